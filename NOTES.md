@@ -1,0 +1,24 @@
+# Notes
+
+## Open questions about the spec
+
+- **What if a household never hands in its points?** The spec doesn't say. Guessing for it would
+  break the promise of an equal share "by its own valuation", so closing is refused until every
+  household has handed them in. The steward can take a silent household off an open bed.
+- **How large is the allowance for rounding?** The spec only says that it's stated. With n
+  households it's 2(n − 1)/n times the household's most valuable centimeter, so never more than two
+  such centimeters. A household that piles its points on a centimeter or two can lose them all to it.
+- **Where between the two middle marks does a cut go?** Even-Paz works anywhere between them. The
+  cut goes halfway, so that both halves share the ground that neither needs.
+- **May the cuts tell anything about the points?** They have to: whoever gets the sunny end probably
+  asked for it. So a bed closes only once, and nobody can preview its cuts.
+
+## Rules that must always hold
+
+1. My stretch is in one piece, in whole centimeters, and has some usable ground.
+2. No centimeter of the bed belongs to two households, and none belongs to nobody.
+3. By my own points, my stretch is worth at least my equal share, less the allowance that I'm told.
+4. Nobody else sees my points, or what my stretch is worth to me. That includes the steward.
+5. Nobody else can hand in or alter my points, and the bed isn't divided without them.
+6. Once the bed is closed, my stretch never changes.
+7. Only the steward and the households can see a bed, and only the steward can close it.
