@@ -1,0 +1,38 @@
+// The ground that is to be divided: its length, and the parts of it where nothing can grow.
+
+import json { Json }
+
+pub const max_length = 1_000_000  // 10 km
+
+// A position, in whole centimeters from the start of the bed.
+pub type Cm = Int where 0 <= it <= max_length
+
+// The ground from one position up to another, so 0 to 100 and 100 to 200 touch but don't overlap.
+pub data Span { from_cm: Cm, to_cm: Cm } where from_cm < to_cm, "must end after it starts"
+pub Span is Json
+
+pub fn Span.length(self) -> Cm { @to_cm - @from_cm }
+
+// True if each span ends before any later one starts.
+pub fn are_in_order(spans: [Span]) -> Bool {
+  every later in 0..spans.size {
+    every earlier in 0..later { spans[earlier].to_cm <= spans[later].from_cm }
+  }
+}
+
+pub data Border { length_cm: Cm, unusable: List<Span> }
+  where are_in_order(unusable) and unusable.all(part => part.to_cm <= length_cm)
+
+pub type Mismeasured = past_the_end | overlapping | nothing_usable
+
+// The unusable parts may be given in any order.
+pub fn measure(length_cm: Cm, unusable: [Span]) -> Border {
+  parts = unusable.sorted_by(part => part.from_cm)
+  if not parts.all(part => part.to_cm <= length_cm) { fail Mismeasured.past_the_end }
+  if not are_in_order(parts) { fail Mismeasured.overlapping }
+  border = Border { length_cm, unusable: parts }
+  if border.usable_cm() == 0 { fail Mismeasured.nothing_usable }
+  border
+}
+
+pub fn Border.usable_cm(self) -> Int { @length_cm - @unusable.sum(part => part.length()) }

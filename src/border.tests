@@ -1,0 +1,13 @@
+fn span(from_cm: Cm, to_cm: Cm) -> Span { Span { from_cm, to_cm } }
+
+test "unusable parts are put in order, and may touch each other and the ends" {
+  border = measure(100, [span(90, 100), span(10, 20), span(0, 10)])
+  expect border.unusable == [span(0, 10), span(10, 20), span(90, 100)]
+  expect border.usable_cm() == 70
+}
+
+expect measure(100, [span(90, 101)]) fails :past_the_end
+expect measure(100, [span(19, 30), span(10, 20)]) fails :overlapping
+expect measure(100, [span(10, 50), span(20, 30)]) fails :overlapping
+expect measure(100, [span(0, 100)]) fails :nothing_usable
+expect measure(0, []) fails :nothing_usable
