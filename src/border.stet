@@ -2,6 +2,8 @@
 
 import json { Json }
 
+part proofs/border
+
 pub const max_length = 1_000_000  // 10 km
 
 // A position, in whole centimeters from the start of the bed.
@@ -12,6 +14,12 @@ pub data Span { from_cm: Cm, to_cm: Cm } where from_cm < to_cm, "must end after 
 pub Span is Json
 
 pub fn Span.length(self) -> Cm { @to_cm - @from_cm }
+
+// How many of the span's centimeters lie before a position.
+pub fn Span.part_before(self, position: Cm) -> Cm { position.clamp(@from_cm, @to_cm) - @from_cm }
+
+// True if the centimeter that starts at `cm` is in the span.
+pub spec fn Span.covers(self, cm: Int) -> Bool { @from_cm <= cm < @to_cm }
 
 // True if each span ends before any later one starts.
 pub fn are_in_order(spans: [Span]) -> Bool {
@@ -35,4 +43,24 @@ pub fn measure(length_cm: Cm, unusable: [Span]) -> Border {
   border
 }
 
-pub fn Border.usable_cm(self) -> Int { @length_cm - @unusable.sum(part => part.length()) }
+pub spec fn Border.is_usable(self, cm: Int) -> Bool { not @unusable.any(part => part.covers(cm)) }
+
+// How many usable centimeters lie before a position. This is where the position would be if the
+// unusable parts were taken out and the rest pushed together, which is the ground that gets cut.
+pub fn Border.usable_before(self, position: Cm) -> Cm {
+  claim result == range_list(0, position).count(cm => @is_usable(cm))
+
+  proof counts_usable(self, position)
+  position - @unusable.sum(part => part.part_before(position))
+}
+
+pub fn Border.usable_cm(self) -> Cm { @usable_before(@length_cm) }
+
+// The way back from `usable_before`: the first position with this much usable ground before it.
+pub fn Border.position_after(self, usable: Cm) -> Cm {
+  require usable <= @usable_cm()
+  claim result <= @length_cm and @usable_before(result) == usable
+  claim if usable == 0 { result == 0 }
+
+  @length_cm.partition_point(position => @usable_before(position) < usable)
+}

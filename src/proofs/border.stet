@@ -1,0 +1,25 @@
+part of border
+
+// Moving on by a centimeter passes one more of the spans' centimeters, or none.
+proof fn one_step(spans: [Span], cm: Cm) {
+  require cm < max_length
+  require every later in 0..spans.size {
+    every earlier in 0..later { spans[earlier].to_cm <= spans[later].from_cm }
+  }
+
+  claim spans.sum(span => span.part_before(cm + 1))
+    == spans.sum(span => span.part_before(cm))
+      + if spans.any(span => span.covers(cm)) { 1 } else { 0 }
+
+  if spans.size > 0 { one_step(spans[..spans.size - 1], cm) }
+}
+
+proof fn counts_usable(border: Border, position: Cm) {
+  claim position - border.unusable.sum(part => part.part_before(position))
+    == range_list(0, position).count(cm => border.is_usable(cm))
+
+  if position > 0 {
+    counts_usable(border, position - 1)
+    one_step(border.unusable, position - 1)
+  }
+}
