@@ -56,6 +56,15 @@ pub fn Border.usable_before(self, position: Cm) -> Cm {
 
 pub fn Border.usable_cm(self) -> Cm { @usable_before(@length_cm) }
 
+pub fn Border.usable_in(self, span: Span) -> Int { @usable_before(span.to_cm) - @usable_before(span.from_cm) }
+
+// Where a span would be with the unusable parts taken out.
+pub fn Border.usable_span(self, span: Span) -> Span {
+  require @usable_in(span) > 0
+
+  Span { from_cm: @usable_before(span.from_cm), to_cm: @usable_before(span.to_cm) }
+}
+
 // The way back from `usable_before`: the first position with this much usable ground before it.
 pub fn Border.position_after(self, usable: Cm) -> Cm {
   require usable <= @usable_cm()
@@ -63,4 +72,9 @@ pub fn Border.position_after(self, usable: Cm) -> Cm {
   claim if usable == 0 { result == 0 }
 
   @length_cm.partition_point(position => @usable_before(position) < usable)
+}
+
+// A later position never has less usable ground before it.
+pub proof fn usable_only_grows(border: Border, from: Cm, to: Cm) {
+  claim if from <= to { border.usable_before(from) <= border.usable_before(to) }
 }

@@ -58,3 +58,13 @@ pub proof fn worth_is_bounded(valuation: Valuation, from: Cm, to: Cm) {
     one_step(valuation.bids, to - 1, valuation.best_cm())
   }
 }
+
+// Rounding loses no points: ground that holds every bid is worth them all.
+pub proof fn all_is_worth_every_point(valuation: Valuation, end: Cm) {
+  require every bid in valuation.bids { bid.span.to_cm <= end }
+  claim valuation.worth(0, end) == valuation.bids.sum(bid => bid.points) * millionths
+
+  prove every bid in valuation.bids {
+    bid.worth_before(0) == 0 and bid.worth_before(end) == bid.points * millionths
+  }
+}

@@ -1,0 +1,72 @@
+// A household's points as it gave them, by positions along the real bed, and what they make of a
+// stretch.
+import json { Json }
+import ./border { Border, Span, usable_only_grows }
+import ./valuation { Bid, max_bids, millionths, Valuation }
+
+pub data Opinion { bids: List<Bid> }
+  where 1 <= bids.size <= max_bids and valuation.are_in_order(bids)
+
+pub type Misplaced = past_the_end | overlapping | nothing_usable
+
+// The bids may be given in any order.
+pub fn spread(border: Border, bids: [Bid]) -> Opinion {
+  require 1 <= bids.size <= max_bids
+  claim if succeeds { result.fits(border) and is_permutation(result.bids, bids) }
+
+  sorted = bids.sorted_by(bid => bid.span.from_cm)
+  if not sorted.all(bid => bid.span.to_cm <= border.length_cm) { fail Misplaced.past_the_end }
+  if not valuation.are_in_order(sorted) { fail Misplaced.overlapping }
+  if not sorted.all(bid => border.usable_in(bid.span) > 0) { fail Misplaced.nothing_usable }
+  Opinion { bids: sorted }
+}
+
+// True if every bid is on the bed, and has usable ground to put its points on.
+pub fn Opinion.fits(self, border: Border) -> Bool {
+  @bids.all(bid => bid.span.to_cm <= border.length_cm and border.usable_in(bid.span) > 0)
+}
+
+pub fn Opinion.total_points(self) -> Int { @bids.sum(bid => bid.points) }
+
+// The same bids with the unusable parts taken out, so that each bid's points are spread over just
+// its usable centimeters.
+pub fn Opinion.on_usable_ground(self, border: Border) -> Valuation {
+  require @fits(border)
+  claim result.worth(0, border.usable_cm()) == @total_points() * millionths
+
+  bids = @bids.map(bid => Bid { span: border.usable_span(bid.span), points: bid.points })
+  prove every bid in @bids { border.usable_before(bid.span.to_cm) <= border.usable_cm() } by {
+    usable_only_grows(border, bid.span.to_cm, border.length_cm)
+  }
+
+  own = Valuation { bids }
+  proof valuation.all_is_worth_every_point(own, border.usable_cm())
+  own
+}
+
+// A number of points, to the millionth.
+pub type Worth = Decimal(6)
+
+// How a stretch compares with an equal share, by one household's points.
+pub data Appraisal is Json {
+  total_points: Int,
+  worth: Worth,
+  equal_share: Worth,
+  rounding_allowance: Worth,
+}
+
+pub fn Opinion.appraise(self, border: Border, stretch: Span, households: Size) -> Appraisal {
+  require @fits(border), 1 <= households <= border.usable_cm()
+  claim result.total_points == @total_points()
+  claim result.equal_share.units == @total_points() * millionths / households
+  claim result.rounding_allowance.units <= 2 * @on_usable_ground(border).best_cm()
+
+  own = @on_usable_ground(border)
+  worth = own.worth(border.usable_before(stretch.from_cm), border.usable_before(stretch.to_cm))
+  Appraisal {
+    total_points: @total_points(),
+    worth: Worth.units(worth),
+    equal_share: Worth.units(@total_points() * millionths / households),
+    rounding_allowance: Worth.units((2 * (households - 1) * own.best_cm()).ceil_div(households)),
+  }
+}
