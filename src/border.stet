@@ -56,7 +56,9 @@ pub fn Border.usable_before(self, position: Cm) -> Cm {
 
 pub fn Border.usable_cm(self) -> Cm { @usable_before(@length_cm) }
 
-pub fn Border.usable_in(self, span: Span) -> Int { @usable_before(span.to_cm) - @usable_before(span.from_cm) }
+pub fn Border.usable_in(self, span: Span) -> Int {
+  @usable_before(span.to_cm) - @usable_before(span.from_cm)
+}
 
 // Where a span would be with the unusable parts taken out.
 pub fn Border.usable_span(self, span: Span) -> Span {

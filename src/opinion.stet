@@ -57,6 +57,7 @@ pub data Appraisal is Json {
 
 pub fn Opinion.appraise(self, border: Border, stretch: Span, households: Size) -> Appraisal {
   require @fits(border), 1 <= households <= border.usable_cm()
+  claim never panics
   claim result.total_points == @total_points()
   claim result.equal_share.units == @total_points() * millionths / households
   claim result.rounding_allowance.units <= 2 * @on_usable_ground(border).best_cm()
