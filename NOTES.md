@@ -22,3 +22,8 @@
 5. Nobody else can hand in or alter my points, and the bed isn't divided without them.
 6. Once the bed is closed, my stretch never changes.
 7. Only the steward and the households can see a bed, and only the steward can close it.
+
+## Other rules
+
+- Whoever has a bed's invitation may join it, so the steward should look over the list before
+  closing. One account is one household, and the steward only gets a stretch by joining too.

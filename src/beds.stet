@@ -1,28 +1,47 @@
-// The routes for marking out beds.
+// The routes for marking out beds, and for looking at them.
 import error
 import json { Json }
 import server/http { Created, Reply, Request, Response, SignedIn }
+import server/members { Members }
 import server/verbs { Verbs }
+import ./access
 import ./border { Cm, Mismeasured, Span }
+import ./households
 import ./state { Bed, database, Title }
 
-pub fn add_routes(edit router: http.Router<Text>) { router.write("POST /beds", create) }
+pub fn add_routes(edit router: http.Router<Text>) {
+  router.write("POST /beds", create)
+  router.read("GET /beds", list)
+  router.read("GET /beds/:id", show)
+}
 
-data BedResponse is Json {
+pub data HouseholdResponse { name: Text? }
+HouseholdResponse is Json { writes_null = true }
+
+pub data BedResponse {
   id: Text,
   title: Text,
+  steward: Text?,
   length_cm: Int,
   unusable: List<Span>,
   usable_cm: Int,
+  households: List<HouseholdResponse>,
 }
 
-fn describe(id: Str, bed: Bed) -> BedResponse {
+BedResponse is Json { writes_null = true }
+
+// The steward and all the households get this, so it must have nothing private.
+pub fn describe(accounts: Members, id: Str, bed: Bed) -> BedResponse {
   BedResponse {
     id,
     title: bed.title,
+    steward: accounts.get(bed.steward)?.name,
     length_cm: bed.border.length_cm,
     unusable: bed.border.unusable,
     usable_cm: bed.border.usable_cm(),
+    households: bed.households.map(member => HouseholdResponse {
+      name: accounts.get(member)?.name,
+    }),
   }
 }
 
@@ -33,9 +52,15 @@ fn create(caller: SignedIn<Text>, request: Request, new: NewBed) -> Response {
   measured = border.measure(new.length_cm, new.unusable) catch why { fail refusal(why) }
   database.write(request, caller, (state, tx) => {
     id = tx.new_id()
-    bed = Bed { title: new.title, steward: tx.user_id, border: measured }
+    bed = Bed {
+      title: new.title,
+      steward: tx.user_id,
+      border: measured,
+      invitation: households.new_invitation(),
+    }
+
     state.beds.insert(id, bed)
-    Created(describe(id, bed)).respond()
+    Created(describe(tx.members, id, bed)).respond()
   })
 }
 
@@ -45,4 +70,27 @@ fn refusal(why: Mismeasured) -> error.Error {
     :overlapping => error.bad_request("Two unusable parts overlap.", code: "overlapping")
     :nothing_usable => error.bad_request("The bed has no usable ground.", code: "nothing_usable")
   }
+}
+
+data Summary is Json { id: Text, title: Text }
+data BedsResponse { beds: List<Summary>, next: Text? }
+BedsResponse is Json { writes_null = true }
+
+type PageSize = Int where 1 <= it <= 200
+data Wanted is http.Query { from: Text = "", limit: PageSize = 50 }
+
+fn list(caller: SignedIn<Text>, request: Request, wanted: Wanted) -> BedsResponse {
+  database.read(request, state => {
+    newest_first = state.beds.all_with_key(it => it.involved, caller.id).reversed()
+    page =
+      newest_first.page(wanted.from, wanted.limit, (id, bed) => Summary { id, title: bed.title })
+    BedsResponse { beds: page.items, next: page.next }
+  })
+}
+
+fn show(caller: SignedIn<Text>, request: Request, id: Str) -> BedResponse {
+  accounts = database.members()
+  database.read(request, state => {
+    describe(accounts, id, access.bed(state, access.viewer_for(caller), id))
+  })
 }

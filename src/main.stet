@@ -11,11 +11,13 @@ import server/members
 import server/saved_state
 import ./accounts
 import ./beds
+import ./households
 import ./state { database }
 
 fn add_routes(edit router: http.Router<Text>) {
   accounts.add_routes(edit router)
   beds.add_routes(edit router)
+  households.add_routes(edit router)
   router.health("/healthz", () => true)
 }
 

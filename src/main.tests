@@ -1,7 +1,8 @@
 // These tests run the real server on a simulated network, disk and clock.
+import tasks
 import server/access_test { Customer }
 import server/request_search
-import server/scenarios { TestClient, anonymous, as_user }
+import server/scenarios { Reply, TestClient, anonymous, as_user }
 
 with scenarios
 
@@ -47,15 +48,77 @@ test "a bed that can't exist is refused" {
   })
 }
 
+fn join(household: TestClient, steward: TestClient, bed: Str) -> Reply {
+  household.post("/households", steward.get("{bed}/invitation").body)
+}
+
+// Has the steward mark out a bed that these households then join, and returns its path.
+fn mark_out(steward: TestClient, households: [TestClient], plan: Str = lawn) -> Text {
+  bed = "/beds/{steward.post("/beds", plan).text_at("id")}"
+  for household in households { expect join(household, steward, bed).status() == 200 }
+  bed
+}
+
+test "only the steward and the households see a bed" {
+  with_server(() => {
+    (sam, ann, eve) = (sign_up("sam"), sign_up("ann"), sign_up("eve"))
+    bed = mark_out(sam, [ann])
+    for client in [sam, ann] {
+      expect client.get(bed).text_at("steward") == "sam"
+      expect client.get(bed).text_at("households.0.name") == "ann"
+      expect client.get("/beds").int_at("beds.size") == 1
+    }
+
+    expect ann.get("{bed}/invitation").status() == 403
+    expect eve.post("/households", `{"invitation":""}`).status() == 404
+    expect eve.get(bed).status() == 404 and eve.get("/beds").int_at("beds.size") == 0
+  })
+}
+
+test "beds are listed once each, newest first, in pages" {
+  with_server(() => {
+    sam = sign_up("sam")
+    for title in ["North", "East", "South"] {
+      _ = mark_out(sam, [sam], lawn.replace("Lawn", title))
+    }
+
+    first = sam.get("/beds?limit=2")
+    expect first.text_at("beds.0.title") == "South" and first.text_at("beds.1.title") == "East"
+    rest = sam.get("/beds?from={first.text_at("next")}")
+    expect rest.int_at("beds.size") == 1 and rest.json_at("next") == "null"
+  })
+}
+
+test "a household that joins twice is listed once" {
+  with_server(() => {
+    (sam, ann) = (sign_up("sam"), sign_up("ann"))
+    expect sam.get(mark_out(sam, [ann, ann])).int_at("households.size") == 1
+  })
+}
+
+test "when two households race for the last usable centimeter, one gets it" {
+  with_server(() => {
+    (sam, rivals) = (sign_up("sam"), [sign_up("ann"), sign_up("bo")])
+    bed = mark_out(sam, [], `{"title":"Pot","length_cm":9,"unusable":[{"from_cm":0,"to_cm":8}]}`)
+    statuses = simulate(only: [], () => tasks.map_index(2, i => join(rivals[i], sam, bed).status()))
+    expect statuses.sorted() == [200, 409]
+  })
+}
+
 fn set_up_customer(name: Str) -> Customer {
-  (steward, spare) = (sign_up(name), log_in(name))
-  _ = steward.post("/beds", lawn.replace("Lawn", name))
-  Customer { people: [steward], leavers: [(spare, spare.new_request("POST", "/logout", ""))] }
+  (steward, spare, household) = (sign_up(name), log_in(name), sign_up("{name}-household"))
+  _ = mark_out(steward, [steward, household], lawn.replace("Lawn", name))
+  Customer {
+    people: [steward, household],
+    leavers: [(spare, spare.new_request("POST", "/logout", ""))],
+  }
 }
 
 test "each route keeps one garden from another" {
   set_time_limit(5m)
-  access_test.run(with_server, set_up_customer)
+
+  // An invitation works for whoever has it.
+  access_test.run(with_server, set_up_customer, [:shared_input("POST /households", "invitation")])
 }
 
 test "no sequence of requests breaks a rule, panics or gets a 500" (seed: request_search.Seed) {

@@ -1,19 +1,38 @@
 // The stored data, and the rules that every change to it has to pass.
+import sha256
 import server/saved_state { Tx }
 import server/store
 import ./border { Border }
 
-pub const max_beds_per_steward = 1_000
+pub const max_beds_per_member = 200
+pub const max_households = 200
 
 pub type Title = Text where 1 <= it.char_count() <= 200
 
-// People are stored as their members' ids.
-pub data Bed { title: Title, steward: Text, border: Border }
+// People are stored as their members' ids. The households are in the order that they joined, and
+// the steward may be one of them.
+pub data Bed {
+  title: Title,
+  steward: Text,
+  border: Border,
+  invitation: Text,
+  households: List<Text> = [],
+} where households.size <= min(max_households, border.usable_cm())
 
-pub data BedIndexes { steward: store.Index<Text> }
+pub fn Bed.involves(self, member: Str) -> Bool { @steward == member or @households.has(member) }
+
+// Each household needs a usable centimeter of its own.
+pub fn Bed.is_full(self) -> Bool { @households.size >= min(max_households, @border.usable_cm()) }
+
+// An invitation is found by its hash, so that a search's timing says nothing about the real ones.
+pub data BedIndexes { involved: store.Index<Text>, invitation: store.Index<[u8; 32]> }
 
 pub BedIndexes is store.Indexes<Text, Bed> {
-  fn add_keys(edit self, _id: Text, bed: Bed) { @steward.add(bed.steward) }
+  fn add_keys(edit self, _id: Text, bed: Bed) {
+    @invitation.add_unique(sha256.sha256(bed.invitation))
+    if not bed.households.has(bed.steward) { @involved.add(bed.steward) }
+    for household in bed.households { @involved.add(household) }
+  }
 }
 
 pub type State { pub beds: store.Table<Text, Bed, store.InMemory, BedIndexes> = store.Table() }
@@ -30,11 +49,16 @@ pub State is saved_state.Stored {
     own_beds = beds.all_new_values(before.beds, bed => bed.steward, id => id == tx.user_id)
     tx.guard_rule("a bed's steward is whoever marked it out", own_beds)
 
-    within_quota = beds.all_new_values(
-      before.beds,
-      bed => bed.steward,
-      id => beds.count_by(it => it.steward, id) <= max_beds_per_steward,
-    )
-    tx.guard_rule("a steward's quota", within_quota, message: "You have too many beds.")
+    joins_itself = beds.all_changes(before.beds, (_, was, now) => {
+      bed = now else return true
+      bed.households.all(
+        id => id == tx.user_id or (was is some(old_bed) and old_bed.households.has(id))
+      )
+    })
+
+    tx.guard_rule("only a household can add itself to a bed", joins_itself)
+
+    within_quota = beds.count_by(it => it.involved, tx.user_id) <= max_beds_per_member
+    tx.guard_rule("a member's quota", within_quota, message: "You have too many beds.")
   }
 }

@@ -2,7 +2,12 @@
 // would notice if a rule were weakened or removed.
 
 fn bed_of(steward: Str) -> Bed {
-  Bed { title: "Lawn", steward, border: Border { length_cm: 100, unusable: [] } }
+  Bed {
+    title: "Lawn",
+    steward,
+    border: Border { length_cm: 100, unusable: [] },
+    invitation: "come",
+  }
 }
 
 // Returns whether the rules let `user_id` make this edit to `before`.
@@ -18,11 +23,22 @@ test "a bed's steward is whoever marked it out" {
   expect not is_allowed(State {}, "ann", state => state.beds.put("lawn", bed_of("sam")))
 }
 
-test "a steward has at most 1,000 beds" {
-  count = each(1_000, 1_001)
+test "only a household can add itself to a bed" {
+  var before = State {}
+  before.beds.put("lawn", bed_of("sam"))
+  joined = Bed { ..bed_of("sam"), households: ["ann"] }
+  expect is_allowed(before, "ann", state => state.beds.put("lawn", joined))
+  expect not is_allowed(before, "sam", state => state.beds.put("lawn", joined))
+  expect not is_allowed(State {}, "sam", state => state.beds.put("lawn", joined))
+}
+
+test "a member has a part in at most 200 beds" {
+  count = each(200, 201)
   is_saved = is_allowed(State {}, "sam", state => {
-    for i in 0..count { state.beds.put("{i}", bed_of("sam")) }
+    for i in 0..count {
+      state.beds.put("{i}", Bed { ..bed_of("sam"), invitation: "{i}" })
+    }
   })
 
-  expect is_saved == (count == 1_000)
+  expect is_saved == (count == 200)
 }
