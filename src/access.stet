@@ -3,42 +3,57 @@
 import error
 import sha256
 import server/http
+import server/private_rows { Reader }
 import server/saved_state { Tx }
+import ./opinion { Opinion }
 import ./state { Bed, State }
 
 // Who is asking. A handler can only get one for its own caller.
-pub check Viewer { pub readonly id: Text }
+pub check Viewer { reader: Reader }
+
+fn Viewer.id(self) -> Str { @reader.owner }
 
 pub fn viewer_for(caller: http.SignedIn<Text>) -> Viewer {
-  claim result.id == caller.id
+  claim result.id() == caller.id
 
-  Viewer { id: caller.id }
+  Viewer { reader: private_rows.read_as(caller.id) }
 }
 
 // Who a change is for. Use this inside a change, so that a proof of the rules knows it too.
 pub fn writer_for(tx: Tx) -> Viewer {
-  claim result.id == tx.user_id
+  claim result.id() == tx.user_id
 
-  Viewer { id: tx.user_id }
+  Viewer { reader: private_rows.read_as(tx.user_id) }
 }
 
 // Anyone who has no part in the bed gets 404, as if it didn't exist.
 pub fn bed(state: State, viewer: Viewer, id: Str) -> Bed {
   claim if succeeds {
-    result.steward == viewer.id or result.households.has(viewer.id)
+    result.steward == viewer.id() or result.households.has(viewer.id())
   }
 
   found = error.found(state.beds.get(id))
-  if not found.involves(viewer.id) { fail error.not_found() }
+  if not found.involves(viewer.id()) { fail error.not_found() }
   found
 }
 
 pub fn bed_as_steward(state: State, viewer: Viewer, id: Str) -> Bed {
-  claim if succeeds { result.steward == viewer.id }
+  claim if succeeds { result.steward == viewer.id() }
 
   found = bed(state, viewer, id)
-  if found.steward != viewer.id {
+  if found.steward != viewer.id() {
     fail error.forbidden("Only the steward may do that.", code: "not_steward")
+  }
+
+  found
+}
+
+pub fn bed_as_household(state: State, viewer: Viewer, id: Str) -> Bed {
+  claim if succeeds { result.households.has(viewer.id()) }
+
+  found = bed(state, viewer, id)
+  if not found.households.has(viewer.id()) {
+    fail error.forbidden("Only a household of this bed may do that.", code: "not_household")
   }
 
   found
@@ -47,4 +62,12 @@ pub fn bed_as_steward(state: State, viewer: Viewer, id: Str) -> Bed {
 // Whoever has a bed's invitation may join it. Returns the bed and its id.
 pub fn bed_by_invitation(state: State, invitation: Str) -> (Text, Bed) {
   error.found(state.beds.find(it => it.invitation, sha256.sha256(invitation)))
+}
+
+// Returns none if the viewer has handed in no points for this bed.
+pub fn own_opinion(state: State, viewer: Viewer, id: Str) -> Opinion? {
+  claim if result is not none { state.opinions.row((id, viewer.id()))?.owner == viewer.id() }
+
+  stored = try state.opinions.get((id, viewer.id()))
+  stored.read(viewer.reader) else panic("points are stored under their owner's id")
 }

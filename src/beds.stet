@@ -7,7 +7,7 @@ import server/verbs { Verbs }
 import ./access
 import ./border { Cm, Mismeasured, Span }
 import ./households
-import ./state { Bed, database, Title }
+import ./state { Bed, database, State, Title }
 
 pub fn add_routes(edit router: http.Router<Text>) {
   router.write("POST /beds", create)
@@ -15,7 +15,7 @@ pub fn add_routes(edit router: http.Router<Text>) {
   router.read("GET /beds/:id", show)
 }
 
-pub data HouseholdResponse { name: Text? }
+pub data HouseholdResponse { name: Text?, has_points: Bool }
 HouseholdResponse is Json { writes_null = true }
 
 pub data BedResponse {
@@ -31,7 +31,7 @@ pub data BedResponse {
 BedResponse is Json { writes_null = true }
 
 // The steward and all the households get this, so it must have nothing private.
-pub fn describe(accounts: Members, id: Str, bed: Bed) -> BedResponse {
+pub fn describe(state: State, accounts: Members, id: Str, bed: Bed) -> BedResponse {
   BedResponse {
     id,
     title: bed.title,
@@ -41,6 +41,7 @@ pub fn describe(accounts: Members, id: Str, bed: Bed) -> BedResponse {
     usable_cm: bed.border.usable_cm(),
     households: bed.households.map(member => HouseholdResponse {
       name: accounts.get(member)?.name,
+      has_points: state.opinions.has((id, member)),
     }),
   }
 }
@@ -60,7 +61,7 @@ fn create(caller: SignedIn<Text>, request: Request, new: NewBed) -> Response {
     }
 
     state.beds.insert(id, bed)
-    Created(describe(tx.members, id, bed)).respond()
+    Created(describe(state, tx.members, id, bed)).respond()
   })
 }
 
@@ -91,6 +92,6 @@ fn list(caller: SignedIn<Text>, request: Request, wanted: Wanted) -> BedsRespons
 fn show(caller: SignedIn<Text>, request: Request, id: Str) -> BedResponse {
   accounts = database.members()
   database.read(request, state => {
-    describe(accounts, id, access.bed(state, access.viewer_for(caller), id))
+    describe(state, accounts, id, access.bed(state, access.viewer_for(caller), id))
   })
 }

@@ -40,6 +40,6 @@ fn join(caller: SignedIn<Text>, request: Request, sent: Invitation) -> Response 
       state.beds.put(id, bed)
     }
 
-    http.json_of(200, beds.describe(tx.members, id, bed))
+    http.json_of(200, beds.describe(state, tx.members, id, bed))
   })
 }

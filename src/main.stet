@@ -8,16 +8,24 @@ import server/auth
 import server/config
 import server/http
 import server/members
+import server/private_rows
 import server/saved_state
+import ./access
 import ./accounts
 import ./beds
 import ./households
+import ./points
 import ./state { database }
+
+// Saved points can only be read for the household that handed them in. It doesn't follow them once
+// they've been read, so tests check that replies give nothing away.
+claim never uses private_rows.read_as except [access.viewer_for, access.writer_for]
 
 fn add_routes(edit router: http.Router<Text>) {
   accounts.add_routes(edit router)
   beds.add_routes(edit router)
   households.add_routes(edit router)
+  points.add_routes(edit router)
   router.health("/healthz", () => true)
 }
 

@@ -3,6 +3,7 @@ import tasks
 import server/access_test { Customer }
 import server/request_search
 import server/scenarios { Reply, TestClient, anonymous, as_user }
+import server/two_worlds
 
 with scenarios
 
@@ -105,9 +106,75 @@ test "when two households race for the last usable centimeter, one gets it" {
   })
 }
 
+const sunny_end = `{"parts":[{"from_cm":0,"to_cm":300,"points":100}]}`
+
+const faucet =
+  `{"parts":[{"from_cm":0,"to_cm":1000,"points":30},{"from_cm":1000,"to_cm":1200,"points":70}]}`
+
+fn hand_in(household: TestClient, bed: Str, sheet: Str) {
+  expect household.put("{bed}/points", sheet).status() == 204
+}
+
+test "a household hands in its points, and may change its mind" {
+  with_server(() => {
+    (sam, ann) = (sign_up("sam"), sign_up("ann"))
+    bed = mark_out(sam, [ann])
+    expect ann.get("{bed}/points").status() == 404
+    expect sam.get(bed).json_at("households") == `[{"name":"ann","has_points":false}]`
+    for sheet in [sunny_end, faucet] {
+      hand_in(ann, bed, sheet)
+      expect ann.get("{bed}/points").body == sheet
+    }
+
+    expect sam.get(bed).json_at("households") == `[{"name":"ann","has_points":true}]`
+    expect sam.get("{bed}/points").status() == 403
+    expect sam.put("{bed}/points", faucet).status() == 403
+  })
+}
+
+test "points that don't fit the bed are refused, and the earlier ones stand" {
+  with_server(() => {
+    sam = sign_up("sam")
+    bed = mark_out(sam, [sam])
+    hand_in(sam, bed, sunny_end)
+    for (wrong, code) in [
+      (faucet.replace("1200", "1201"), "past_the_end"),
+      (faucet.replace(`"to_cm":1000`, `"to_cm":1001`), "overlapping"),
+      (sunny_end.replace(`0,"to_cm":300`, `500,"to_cm":600`), "nothing_usable"),
+    ] {
+      refused = sam.put("{bed}/points", wrong)
+      expect refused.status() == 400 and refused.text_at("error") == code
+    }
+
+    for (right, wrong) in [("100", "0"), ("100", "-5"), ("100", "1000001"), ("300", "0")] {
+      expect sam.put("{bed}/points", sunny_end.replace(right, wrong)).status() == 400
+    }
+
+    expect sam.put("{bed}/points", `{"parts":[]}`).status() == 400
+    expect sam.get("{bed}/points").body == sunny_end
+  })
+}
+
+// This runs in two worlds, where Ann's points differ. The others then try every route, and must be
+// sent the same in both.
+test "nobody else can tell where Ann put her points" {
+  two_worlds.run(with_server, worlds => {
+    (sam, ann, bo) = (sign_up("sam"), sign_up("ann"), sign_up("bo"))
+    bed = mark_out(sam, [ann, bo])
+    _ = worlds.secretly_either(
+      owner: ann,
+      outsiders: [sam, bo, sign_up("eve"), anonymous()],
+      () => ann.put("{bed}/points", sunny_end),
+      () => ann.put("{bed}/points", faucet),
+    )
+  })
+}
+
 fn set_up_customer(name: Str) -> Customer {
   (steward, spare, household) = (sign_up(name), log_in(name), sign_up("{name}-household"))
-  _ = mark_out(steward, [steward, household], lawn.replace("Lawn", name))
+  bed = mark_out(steward, [steward, household], lawn.replace("Lawn", name))
+  hand_in(steward, bed, sunny_end)
+  hand_in(household, bed, faucet)
   Customer {
     people: [steward, household],
     leavers: [(spare, spare.new_request("POST", "/logout", ""))],

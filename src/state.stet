@@ -1,8 +1,10 @@
 // The stored data, and the rules that every change to it has to pass.
 import sha256
+import server/private_rows { Private }
 import server/saved_state { Tx }
 import server/store
 import ./border { Border }
+import ./opinion { Opinion }
 
 pub const max_beds_per_member = 200
 pub const max_households = 200
@@ -35,7 +37,14 @@ pub BedIndexes is store.Indexes<Text, Bed> {
   }
 }
 
-pub type State { pub beds: store.Table<Text, Bed, store.InMemory, BedIndexes> = store.Table() }
+pub type State {
+  pub beds: store.Table<Text, Bed, store.InMemory, BedIndexes> = store.Table(),
+
+  // By bed and household. Any module can see that one is there, but only access.stet can look
+  // inside.
+  pub opinions: store.Table<(Text, Text), Private<Opinion>> = store.Table(),
+}
+
 pub State is store.Tables
 
 pub const database = saved_state.Database<State>.new()
@@ -44,7 +53,7 @@ pub State is saved_state.Stored {
   keeps_members = true
 
   fn rules(before: State, after: State, edit tx: Tx) {
-    State { beds } = after  // A new table won't compile until it's listed here.
+    State { beds, opinions } = after  // A new table won't compile until it's listed here.
 
     own_beds = beds.all_new_values(before.beds, bed => bed.steward, id => id == tx.user_id)
     tx.guard_rule("a bed's steward is whoever marked it out", own_beds)
@@ -57,6 +66,13 @@ pub State is saved_state.Stored {
     })
 
     tx.guard_rule("only a household can add itself to a bed", joins_itself)
+
+    own_points = opinions.all_changes(before.opinions, ((_, household), _, now) => {
+      household == tx.user_id and (now is none or now?.owner == household)
+    })
+
+    kept_own_points = tx.keeps_rule("only a household can hand in or change its points", own_points)
+    proved require kept_own_points
 
     within_quota = beds.count_by(it => it.involved, tx.user_id) <= max_beds_per_member
     tx.guard_rule("a member's quota", within_quota, message: "You have too many beds.")

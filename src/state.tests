@@ -1,6 +1,9 @@
 // These tests break each rule in `State.rules` on purpose. The routes never do, so nothing else
 // would notice if a rule were weakened or removed.
 
+import ./border { Span }
+import ./valuation { Bid }
+
 fn bed_of(steward: Str) -> Bed {
   Bed {
     title: "Lawn",
@@ -8,6 +11,18 @@ fn bed_of(steward: Str) -> Bed {
     border: Border { length_cm: 100, unusable: [] },
     invitation: "come",
   }
+}
+
+fn sealed_by(owner: Str, points: valuation.Points = 1) -> Private<Opinion> {
+  Private(owner, Opinion { bids: [Bid { span: Span { from_cm: 0, to_cm: 100 }, points }] })
+}
+
+// Sam's lawn, for which Ann has handed in her points and Bo hasn't.
+fn open_lawn() -> State {
+  var state = State {}
+  state.beds.put("lawn", Bed { ..bed_of("sam"), households: ["ann", "bo"] })
+  state.opinions.put(("lawn", "ann"), sealed_by("ann"))
+  state
 }
 
 // Returns whether the rules let `user_id` make this edit to `before`.
@@ -41,4 +56,12 @@ test "a member has a part in at most 200 beds" {
   })
 
   expect is_saved == (count == 200)
+}
+
+test "only a household can hand in or change its points" {
+  key = ("lawn", "ann")
+  expect is_allowed(open_lawn(), "ann", state => state.opinions.put(key, sealed_by("ann", 2)))
+  expect not is_allowed(open_lawn(), "sam", state => state.opinions.put(key, sealed_by("ann", 2)))
+  expect not is_allowed(open_lawn(), "sam", state => state.opinions.remove(key))
+  expect not is_allowed(open_lawn(), "ann", state => state.opinions.put(key, sealed_by("sam")))
 }
