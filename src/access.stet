@@ -5,6 +5,7 @@ import sha256
 import server/http
 import server/private_rows { Reader }
 import server/saved_state { Tx }
+import ./division { Entry }
 import ./opinion { Opinion }
 import ./state { Bed, State }
 
@@ -59,6 +60,13 @@ pub fn bed_as_household(state: State, viewer: Viewer, id: Str) -> Bed {
   found
 }
 
+// Nobody may change a closed bed, or the points that it was divided by.
+pub fn check_open(found: Bed) {
+  if not found.is_open() {
+    fail error.conflict("The bed has been closed.", code: "closed")
+  }
+}
+
 // Whoever has a bed's invitation may join it. Returns the bed and its id.
 pub fn bed_by_invitation(state: State, invitation: Str) -> (Text, Bed) {
   error.found(state.beds.find(it => it.invitation, sha256.sha256(invitation)))
@@ -70,4 +78,47 @@ pub fn own_opinion(state: State, viewer: Viewer, id: Str) -> Opinion? {
 
   stored = try state.opinions.get((id, viewer.id()))
   stored.read(viewer.reader) else panic("points are stored under their owner's id")
+}
+
+// The points that a household has handed in for a bed.
+spec fn sealed(state: State, id: Str, household: Str) -> Opinion? {
+  stored = try state.opinions.row((id, household))
+  stored.read(private_rows.read_as(household))
+}
+
+// This is the only place where anyone's points are read for someone else. All that leaves it is the
+// stretches, and it saves those itself so that no caller can use it for a preview.
+pub fn close(edit state: State, viewer: Viewer, id: Str) -> Bed {
+  claim if succeeds { state.beds.row(id) == some(result) }
+  claim if succeeds {
+    result.stretches is some(stretches)
+      and is_permutation(stretches.map(stretch => stretch.household), result.households)
+      and division.cover(stretches, result.border)
+      and every stretch in stretches {
+        sealed(state, id, stretch.household) is some(own)
+          and own.fits(result.border)
+          and division.keeps_promise(result.border, own, stretch.span, result.households.size)
+      }
+  }
+
+  var closing = bed_as_steward(state, viewer, id)
+  check_open(closing)
+  if closing.households.is_empty() {
+    fail error.conflict("No household has joined.", code: "no_households")
+  }
+
+  if not closing.households.all(household => state.opinions.has((id, household))) {
+    fail error.conflict("Some households haven't handed in their points.", code: "points_missing")
+  }
+
+  entries = closing.households.map(household => {
+    stored = state.opinions.get((id, household)) else panic("every household has points")
+    opinion = stored.read(private_rows.read_as(household))
+      else panic("points are stored under their owner's id")
+    Entry { household, opinion }
+  })
+
+  closing.stretches = division.divide(closing.border, entries)
+  state.beds.put(id, closing)
+  closing
 }

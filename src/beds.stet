@@ -13,10 +13,14 @@ pub fn add_routes(edit router: http.Router<Text>) {
   router.write("POST /beds", create)
   router.read("GET /beds", list)
   router.read("GET /beds/:id", show)
+  router.write("POST /beds/:id/close", close)
 }
 
 pub data HouseholdResponse { name: Text?, has_points: Bool }
 HouseholdResponse is Json { writes_null = true }
+
+pub data StretchResponse { household: Text?, from_cm: Int, to_cm: Int }
+StretchResponse is Json { writes_null = true }
 
 pub data BedResponse {
   id: Text,
@@ -26,6 +30,7 @@ pub data BedResponse {
   unusable: List<Span>,
   usable_cm: Int,
   households: List<HouseholdResponse>,
+  stretches: List<StretchResponse>?,
 }
 
 BedResponse is Json { writes_null = true }
@@ -43,6 +48,11 @@ pub fn describe(state: State, accounts: Members, id: Str, bed: Bed) -> BedRespon
       name: accounts.get(member)?.name,
       has_points: state.opinions.has((id, member)),
     }),
+    stretches: bed.stretches.map(stretches => stretches.map(stretch => StretchResponse {
+      household: accounts.get(stretch.household)?.name,
+      from_cm: stretch.span.from_cm,
+      to_cm: stretch.span.to_cm,
+    })),
   }
 }
 
@@ -73,7 +83,7 @@ fn refusal(why: Mismeasured) -> error.Error {
   }
 }
 
-data Summary is Json { id: Text, title: Text }
+data Summary is Json { id: Text, title: Text, is_open: Bool }
 data BedsResponse { beds: List<Summary>, next: Text? }
 BedsResponse is Json { writes_null = true }
 
@@ -83,8 +93,12 @@ data Wanted is http.Query { from: Text = "", limit: PageSize = 50 }
 fn list(caller: SignedIn<Text>, request: Request, wanted: Wanted) -> BedsResponse {
   database.read(request, state => {
     newest_first = state.beds.all_with_key(it => it.involved, caller.id).reversed()
-    page =
-      newest_first.page(wanted.from, wanted.limit, (id, bed) => Summary { id, title: bed.title })
+    page = newest_first.page(wanted.from, wanted.limit, (id, bed) => Summary {
+      id,
+      title: bed.title,
+      is_open: bed.is_open(),
+    })
+
     BedsResponse { beds: page.items, next: page.next }
   })
 }
@@ -93,5 +107,13 @@ fn show(caller: SignedIn<Text>, request: Request, id: Str) -> BedResponse {
   accounts = database.members()
   database.read(request, state => {
     describe(state, accounts, id, access.bed(state, access.viewer_for(caller), id))
+  })
+}
+
+// The cuts are worked out in the same change that saves them, so no points can slip in between.
+fn close(caller: SignedIn<Text>, request: Request, id: Str) -> Response {
+  database.write(request, caller, (state, tx) => {
+    bed = access.close(edit state, access.writer_for(tx), id)
+    http.json_of(200, describe(state, tx.members, id, bed))
   })
 }

@@ -10,9 +10,17 @@ part proofs/division
 pub data Entry { household: Text, opinion: Opinion }
 pub data Stretch { household: Text, span: Span }
 
+// No centimeter goes to two households or to nobody, and no ground outside the bed goes to anyone.
+pub spec fn cover(stretches: [Stretch], border: Border) -> Bool {
+  every cm: Int {
+    stretches.count(stretch => stretch.span.covers(cm))
+      == if 0 <= cm < border.length_cm { 1 } else { 0 }
+  }
+}
+
 // The promise to one of n households: its stretch has usable ground, and the worth and the
 // allowance that it's told come to an nth of its points or more.
-spec fn keeps_promise(border: Border, opinion: Opinion, stretch: Span, n: Size) -> Bool {
+pub spec fn keeps_promise(border: Border, opinion: Opinion, stretch: Span, n: Size) -> Bool {
   require opinion.fits(border), 1 <= n <= border.usable_cm()
 
   appraisal = opinion.appraise(border, stretch, n)
@@ -32,13 +40,7 @@ pub fn divide(border: Border, entries: [Entry]) -> List<Stretch> {
     entries.map(entry => entry.household),
   )
 
-  // No centimeter goes to two households or to nobody, and no ground outside the bed goes to
-  // anyone.
-  claim every cm: Int {
-    result.count(stretch => stretch.span.covers(cm))
-      == if 0 <= cm < border.length_cm { 1 } else { 0 }
-  }
-
+  claim cover(result, border)
   claim every stretch in result {
     any entry in entries {
       entry.household == stretch.household

@@ -32,6 +32,7 @@ fn join(caller: SignedIn<Text>, request: Request, sent: Invitation) -> Response 
     (id, found) = access.bed_by_invitation(state, sent.invitation)
     var bed = found
     if not bed.households.has(tx.user_id) {
+      access.check_open(bed)
       if bed.is_full() {
         fail error.conflict("The bed has no room for another household.", code: "full")
       }

@@ -17,9 +17,9 @@ import ./households
 import ./points
 import ./state { database }
 
-// Saved points can only be read for the household that handed them in. It doesn't follow them once
-// they've been read, so tests check that replies give nothing away.
-claim never uses private_rows.read_as except [access.viewer_for, access.writer_for]
+// Saved points can only be read for the household that handed them in, and to close their bed.
+// It doesn't follow them once they've been read, so tests check that replies give nothing away.
+claim never uses private_rows.read_as except [access.viewer_for, access.writer_for, access.close]
 
 fn add_routes(edit router: http.Router<Text>) {
   accounts.add_routes(edit router)

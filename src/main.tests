@@ -2,7 +2,7 @@
 import tasks
 import server/access_test { Customer }
 import server/request_search
-import server/scenarios { Reply, TestClient, anonymous, as_user }
+import server/scenarios { Reply, TestClient, anonymous, as_user, power_loss, start }
 import server/two_worlds
 
 with scenarios
@@ -155,6 +155,96 @@ test "points that don't fit the bed are refused, and the earlier ones stand" {
   })
 }
 
+const anywhere = `{"parts":[{"from_cm":0,"to_cm":1200,"points":11}]}`
+
+fn close(steward: TestClient, bed: Str) -> Reply { steward.post("{bed}/close", "") }
+
+// In usable centimeters the first marks are at 200, 733 and 1005, so the cut is at 869. Then Ann
+// and Cy mark 150 and 435, and the cut is at 292.
+test "closing gives everyone their measurements, and each household its own worth" {
+  with_server(() => {
+    (sam, ann, bo, cy) = (sign_up("sam"), sign_up("ann"), sign_up("bo"), sign_up("cy"))
+    bed = mark_out(sam, [ann, bo, cy])
+    for (household, sheet) in [(ann, sunny_end), (bo, faucet), (cy, anywhere)] {
+      hand_in(household, bed, sheet)
+    }
+
+    expect ann.get(bed).json_at("stretches") == "null"
+    expect ann.get("{bed}/share").text_at("error") == "open"
+    stretches = `[{"household":"ann","from_cm":0,"to_cm":292},`
+      + `{"household":"cy","from_cm":292,"to_cm":969},`
+      + `{"household":"bo","from_cm":969,"to_cm":1200}]`
+    expect close(sam, bed).json_at("stretches") == stretches
+    expect bo.get(bed).json_at("stretches") == stretches
+    expect cy.get("{bed}/share").body
+      == `{"from_cm":292,"to_cm":969,"length_cm":677,"usable_cm":577,"total_points":11,`
+        + `"worth":5.770000,"equal_share":3.666666,"rounding_allowance":0.013334}`
+    expect ann.get("{bed}/share").json_at("worth") == "97.333333"
+    expect bo.get("{bed}/share").json_at("worth") == "71.033334"
+    expect sam.get("{bed}/share").status() == 403
+  })
+}
+
+test "only the steward can close a bed, with everyone's points, and just once" {
+  with_server(() => {
+    (sam, ann, bo) = (sign_up("sam"), sign_up("ann"), sign_up("bo"))
+    expect close(sam, mark_out(sam, [])).text_at("error") == "no_households"
+    bed = mark_out(sam, [sam, ann])
+    hand_in(sam, bed, sunny_end)
+    expect close(sam, bed).text_at("error") == "points_missing"
+    hand_in(ann, bed, faucet)
+    expect close(ann, bed).status() == 403 and close(bo, bed).status() == 404
+
+    closed = close(sam, bed)
+    for late in [close(sam, bed), ann.put("{bed}/points", anywhere), join(bo, sam, bed)] {
+      expect late.status() == 409 and late.text_at("error") == "closed"
+    }
+
+    power_loss()
+    start([])
+    expect ann.get(bed).body == closed.body and ann.get("{bed}/points").body == faucet
+  })
+}
+
+// This runs many times, with crashes, power losses, disk faults and other orders of the requests.
+test "whatever fails or races, the cuts are made from the points that were saved" {
+  with_server(() => {
+    (sam, ann) = (sign_up("sam"), sign_up("ann"))
+    bed = mark_out(sam, [sam, ann])
+    hand_in(sam, bed, anywhere)
+    hand_in(ann, bed, sunny_end)
+    replies = simulate(() => tasks.map_index(3, i => {
+      if i == 0 { ann.put("{bed}/points", faucet) } else { close(sam, bed) }
+    }))
+
+    closings = replies[1..] + [close(sam, bed)]
+    expect closings.count(reply => reply.end is :status(200)) <= 1
+    has_changed = ann.get("{bed}/points").body == faucet
+    if replies[0].end is :status(204) { expect has_changed }
+    if replies[0].end is :status(409) { expect not has_changed }
+    expect ann.get("{bed}/share").int_at("from_cm") == if has_changed { 853 } else { 0 }
+    for reply in closings {
+      if reply.end is :status(200) { expect reply.body == sam.get(bed).body }
+    }
+  })
+}
+
+// Either way Ann's mark is at 150, so the cuts are the same, though her stretch's worth isn't.
+test "a closed bed tells nobody more about Ann's points than its cuts do" {
+  two_worlds.run(with_server, worlds => {
+    (sam, ann) = (sign_up("sam"), sign_up("ann"))
+    bed = mark_out(sam, [sam, ann])
+    hand_in(sam, bed, anywhere)
+    _ = worlds.secretly_either(
+      owner: ann,
+      outsiders: [sam, sign_up("eve"), anonymous()],
+      () => ann.put("{bed}/points", sunny_end),
+      () => ann.put("{bed}/points", `{"parts":[{"from_cm":100,"to_cm":200,"points":7}]}`),
+    )
+    expect close(sam, bed).status() == 200
+  })
+}
+
 // This runs in two worlds, where Ann's points differ. The others then try every route, and must be
 // sent the same in both.
 test "nobody else can tell where Ann put her points" {
@@ -167,14 +257,19 @@ test "nobody else can tell where Ann put her points" {
       () => ann.put("{bed}/points", sunny_end),
       () => ann.put("{bed}/points", faucet),
     )
+    expect close(sam, bed).status() == 409 and close(bo, bed).status() == 403
   })
 }
 
 fn set_up_customer(name: Str) -> Customer {
   (steward, spare, household) = (sign_up(name), log_in(name), sign_up("{name}-household"))
-  bed = mark_out(steward, [steward, household], lawn.replace("Lawn", name))
-  hand_in(steward, bed, sunny_end)
-  hand_in(household, bed, faucet)
+  for is_closed in [true, false] {
+    bed = mark_out(steward, [steward, household], lawn.replace("Lawn", name))
+    hand_in(steward, bed, sunny_end)
+    hand_in(household, bed, faucet)
+    if is_closed { expect close(steward, bed).status() == 200 }
+  }
+
   Customer {
     people: [steward, household],
     leavers: [(spare, spare.new_request("POST", "/logout", ""))],

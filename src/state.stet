@@ -4,6 +4,7 @@ import server/private_rows { Private }
 import server/saved_state { Tx }
 import server/store
 import ./border { Border }
+import ./division { Stretch }
 import ./opinion { Opinion }
 
 pub const max_beds_per_member = 200
@@ -19,7 +20,10 @@ pub data Bed {
   border: Border,
   invitation: Text,
   households: List<Text> = [],
+  stretches: List<Stretch>? = none,  // none until it's closed
 } where households.size <= min(max_households, border.usable_cm())
+
+pub fn Bed.is_open(self) -> Bool { @stretches is none }
 
 pub fn Bed.involves(self, member: Str) -> Bool { @steward == member or @households.has(member) }
 
@@ -73,6 +77,27 @@ pub State is saved_state.Stored {
 
     kept_own_points = tx.keeps_rule("only a household can hand in or change its points", own_points)
     proved require kept_own_points
+
+    closed_is_final = beds.all_old_rows(before.beds, bed => bed.is_open())
+    kept_closed_is_final = tx.keeps_rule("a closed bed never changes", closed_is_final)
+    proved require kept_closed_is_final
+
+    in_time = opinions.all_changes(before.opinions, ((id, _), _, now) => {
+      now is none or (before.beds.get(id) is some(bed) and bed.is_open())
+    })
+
+    kept_in_time = tx.keeps_rule("points can't be handed in after closing", in_time)
+    proved require kept_in_time
+
+    properly_closed = beds.all_changes(before.beds, (id, _, now) => {
+      bed = now else return true
+      bed.is_open()
+        or (bed.steward == tx.user_id and bed.households.all(each => opinions.has((id, each))))
+    })
+
+    kept_properly_closed =
+      tx.keeps_rule("only its steward closes a bed, with everyone's points", properly_closed)
+    proved require kept_properly_closed
 
     within_quota = beds.count_by(it => it.involved, tx.user_id) <= max_beds_per_member
     tx.guard_rule("a member's quota", within_quota, message: "You have too many beds.")

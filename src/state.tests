@@ -65,3 +65,31 @@ test "only a household can hand in or change its points" {
   expect not is_allowed(open_lawn(), "sam", state => state.opinions.remove(key))
   expect not is_allowed(open_lawn(), "ann", state => state.opinions.put(key, sealed_by("sam")))
 }
+
+fn close(edit state: State) {
+  stretches = [
+    Stretch { household: "ann", span: Span { from_cm: 0, to_cm: 50 } },
+    Stretch { household: "bo", span: Span { from_cm: 50, to_cm: 100 } },
+  ]
+  expect state.beds.update("lawn", bed => { bed.stretches = copy stretches })
+}
+
+test "only its steward closes a bed, with everyone's points" {
+  var ready = open_lawn()
+  expect not is_allowed(ready, "sam", close)
+  ready.opinions.put(("lawn", "bo"), sealed_by("bo"))
+  expect is_allowed(ready, "sam", close)
+  expect not is_allowed(ready, "ann", close)
+}
+
+test "a closed bed never changes, and nor do its points" {
+  var closed = open_lawn()
+  close(edit closed)
+  expect not is_allowed(closed, "sam", state => state.beds.put("lawn", bed_of("sam")))
+  expect not is_allowed(closed, "sam", state => state.beds.remove("lawn"))
+  expect not is_allowed(
+    closed,
+    "ann",
+    state => state.opinions.put(("lawn", "ann"), sealed_by("ann", 2)),
+  )
+}
