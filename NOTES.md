@@ -27,3 +27,5 @@
 
 - Whoever has a bed's invitation may join it, so the steward should look over the list before
   closing. One account is one household, and the steward only gets a stretch by joining too.
+- When the steward removes a household, the bed gets a new invitation and the old one stops working.
+- A household that leaves an open bed, or is removed from it, loses the points that it handed in.

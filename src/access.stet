@@ -60,6 +60,13 @@ pub fn bed_as_household(state: State, viewer: Viewer, id: Str) -> Bed {
   found
 }
 
+// A household may leave, and the steward may remove any of them.
+pub fn check_may_remove(viewer: Viewer, found: Bed, household: Str) {
+  if viewer.id() != household and viewer.id() != found.steward {
+    fail error.forbidden("Only the steward may remove another household.", code: "not_steward")
+  }
+}
+
 // Nobody may change a closed bed, or the points that it was divided by.
 pub fn check_open(found: Bed) {
   if not found.is_open() {

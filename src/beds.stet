@@ -1,4 +1,4 @@
-// The routes for marking out beds, and for looking at them.
+// The routes for marking out beds, looking at them and closing them.
 import error
 import json { Json }
 import server/http { Created, Reply, Request, Response, SignedIn }
@@ -13,6 +13,7 @@ pub fn add_routes(edit router: http.Router<Text>) {
   router.write("POST /beds", create)
   router.read("GET /beds", list)
   router.read("GET /beds/:id", show)
+  router.write("DELETE /beds/:id", delete)
   router.write("POST /beds/:id/close", close)
 }
 
@@ -107,6 +108,14 @@ fn show(caller: SignedIn<Text>, request: Request, id: Str) -> BedResponse {
   accounts = database.members()
   database.read(request, state => {
     describe(state, accounts, id, access.bed(state, access.viewer_for(caller), id))
+  })
+}
+
+fn delete(caller: SignedIn<Text>, request: Request, id: Str) -> Response {
+  database.write(request, caller, (state, tx) => {
+    access.check_open(access.bed_as_steward(state, access.writer_for(tx), id))
+    state.remove_bed(id)
+    http.empty(204)
   })
 }
 

@@ -12,6 +12,7 @@ import ./state { database }
 pub fn add_routes(edit router: http.Router<Text>) {
   router.read("GET /beds/:id/invitation", show_invitation)
   router.write("POST /households", join)
+  router.write("DELETE /beds/:id/households/:name", remove)
 }
 
 pub fn new_invitation() -> Text { codec.hex(Random.bytes(16)) }
@@ -42,5 +43,24 @@ fn join(caller: SignedIn<Text>, request: Request, sent: Invitation) -> Response 
     }
 
     http.json_of(200, beds.describe(state, tx.members, id, bed))
+  })
+}
+
+fn remove(caller: SignedIn<Text>, request: Request, id: Str, name: Str) -> Response {
+  database.write(request, caller, (state, tx) => {
+    viewer = access.writer_for(tx)
+    bed = access.bed(state, viewer, id)
+    household = error.found(tx.members.any_by_name(name)).id
+    if not bed.households.has(household) { fail error.not_found() }
+    access.check_may_remove(viewer, bed, household)
+    access.check_open(bed)
+    state.remove_household(id, household)
+
+    // Otherwise someone whom the steward removed could walk straight back in.
+    if household != tx.user_id {
+      _ = state.beds.update(id, each => { each.invitation = new_invitation() })
+    }
+
+    http.empty(204)
   })
 }

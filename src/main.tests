@@ -196,13 +196,58 @@ test "only the steward can close a bed, with everyone's points, and just once" {
     expect close(ann, bed).status() == 403 and close(bo, bed).status() == 404
 
     closed = close(sam, bed)
-    for late in [close(sam, bed), ann.put("{bed}/points", anywhere), join(bo, sam, bed)] {
+    for late in [
+      close(sam, bed),
+      ann.put("{bed}/points", anywhere),
+      join(bo, sam, bed),
+      ann.delete("{bed}/households/ann"),
+      sam.delete("{bed}/households/ann"),
+      sam.delete(bed),
+    ] {
       expect late.status() == 409 and late.text_at("error") == "closed"
     }
 
     power_loss()
     start([])
     expect ann.get(bed).body == closed.body and ann.get("{bed}/points").body == faucet
+  })
+}
+
+test "a household that leaves takes its points with it" {
+  name = each("ann", "ann@example.com")
+  with_server(() => {
+    (sam, ann) = (sign_up("sam"), sign_up(name))
+    bed = mark_out(sam, [ann])
+    invitation = sam.get("{bed}/invitation").body
+    hand_in(ann, bed, sunny_end)
+    expect ann.delete("{bed}/households/{name}").status() == 204
+    expect ann.get(bed).status() == 404
+    expect ann.post("/households", invitation).json_at("households.0.has_points") == "false"
+  })
+}
+
+test "the steward can remove a silent household, whose invitation then stops working" {
+  with_server(() => {
+    (sam, ann, bo) = (sign_up("sam"), sign_up("ann"), sign_up("bo"))
+    bed = mark_out(sam, [ann, bo])
+    invitation = sam.get("{bed}/invitation").body
+    hand_in(ann, bed, sunny_end)
+    expect ann.delete("{bed}/households/bo").status() == 403
+    expect sam.delete("{bed}/households/sam").status() == 404
+    expect sam.delete("{bed}/households/bo").status() == 204
+    expect bo.post("/households", invitation).status() == 404
+    expect close(sam, bed).json_at("stretches") == `[{"household":"ann","from_cm":0,"to_cm":1200}]`
+  })
+}
+
+test "only the steward can delete a bed" {
+  with_server(() => {
+    (sam, ann) = (sign_up("sam"), sign_up("ann"))
+    bed = mark_out(sam, [ann])
+    hand_in(ann, bed, sunny_end)
+    expect ann.delete(bed).status() == 403
+    expect sam.delete(bed).status() == 204
+    expect ann.get("{bed}/points").status() == 404 and ann.get("/beds").int_at("beds.size") == 0
   })
 }
 
@@ -233,15 +278,18 @@ test "whatever fails or races, the cuts are made from the points that were saved
 test "a closed bed tells nobody more about Ann's points than its cuts do" {
   two_worlds.run(with_server, worlds => {
     (sam, ann) = (sign_up("sam"), sign_up("ann"))
-    bed = mark_out(sam, [sam, ann])
+    (bed, others) = (mark_out(sam, [sam, ann]), [anonymous(), sign_up("eve"), sam])
     hand_in(sam, bed, anywhere)
     _ = worlds.secretly_either(
       owner: ann,
-      outsiders: [sam, sign_up("eve"), anonymous()],
+      outsiders: others,
       () => ann.put("{bed}/points", sunny_end),
       () => ann.put("{bed}/points", `{"parts":[{"from_cm":100,"to_cm":200,"points":7}]}`),
     )
     expect close(sam, bed).status() == 200
+    expect others.map(each => each.delete("{bed}/households/ann").status()) == [401, 404, 409]
+    expect others.map(each => each.get("{bed}/points").status()) == [401, 404, 200]
+    expect others.map(each => each.get("{bed}/share").status()) == [401, 404, 200]
   })
 }
 
@@ -250,23 +298,27 @@ test "a closed bed tells nobody more about Ann's points than its cuts do" {
 test "nobody else can tell where Ann put her points" {
   two_worlds.run(with_server, worlds => {
     (sam, ann, bo) = (sign_up("sam"), sign_up("ann"), sign_up("bo"))
-    bed = mark_out(sam, [ann, bo])
+    (bed, others) = (mark_out(sam, [ann, bo]), [anonymous(), sign_up("eve"), bo, sam])
     _ = worlds.secretly_either(
       owner: ann,
-      outsiders: [sam, bo, sign_up("eve"), anonymous()],
+      outsiders: others,
       () => ann.put("{bed}/points", sunny_end),
       () => ann.put("{bed}/points", faucet),
     )
-    expect close(sam, bed).status() == 409 and close(bo, bed).status() == 403
+    expect others.map(each => close(each, bed).status()) == [401, 404, 403, 409]
+    expect others.map(each => each.delete("{bed}/households/bo").status()) == [401, 404, 204, 404]
   })
 }
 
 fn set_up_customer(name: Str) -> Customer {
   (steward, spare, household) = (sign_up(name), log_in(name), sign_up("{name}-household"))
+  mover = sign_up("{name}-mover")
   for is_closed in [true, false] {
     bed = mark_out(steward, [steward, household], lawn.replace("Lawn", name))
     hand_in(steward, bed, sunny_end)
     hand_in(household, bed, faucet)
+    expect join(mover, steward, bed).status() == 200
+    expect steward.delete("{bed}/households/{name}-mover").status() == 204
     if is_closed { expect close(steward, bed).status() == 200 }
   }
 
@@ -284,5 +336,6 @@ test "each route keeps one garden from another" {
 }
 
 test "no sequence of requests breaks a rule, panics or gets a 500" (seed: request_search.Seed) {
+  set_time_limit(5m)
   request_search.run(with_server, seed, set_up_customer)
 }

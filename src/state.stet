@@ -53,6 +53,20 @@ pub State is store.Tables
 
 pub const database = saved_state.Database<State>.new()
 
+fn State.has_household(self, id: Str, household: Str) -> Bool {
+  @beds.get(id) is some(bed) and bed.households.has(household)
+}
+
+pub fn State.remove_household(edit self, id: Str, household: Str) {
+  _ = @beds.update(id, bed => bed.households.retain(each => each != household))
+  @opinions.remove((id, household))
+}
+
+pub fn State.remove_bed(edit self, id: Str) {
+  @beds.remove(id)
+  _ = @opinions.remove_range(:under(id))
+}
+
 pub State is saved_state.Stored {
   keeps_members = true
 
@@ -71,8 +85,19 @@ pub State is saved_state.Stored {
 
     tx.guard_rule("only a household can add itself to a bed", joins_itself)
 
-    own_points = opinions.all_changes(before.opinions, ((_, household), _, now) => {
-      household == tx.user_id and (now is none or now?.owner == household)
+    stays_listed = beds.all_changes(before.beds, (_, was, now) => {
+      old_bed = was else return true
+      old_bed.steward == tx.user_id
+        or (now is some(bed)
+          and old_bed.households.all(each => each == tx.user_id or bed.households.has(each)))
+    })
+
+    tx.guard_rule("only the steward can remove a bed, or someone else from it", stays_listed)
+
+    // Someone else may only discard them, along with the household's place on the bed.
+    own_points = opinions.all_changes(before.opinions, ((id, household), _, now) => match now {
+      some(sealed) => household == tx.user_id and sealed.owner == household
+      none => household == tx.user_id or not after.has_household(id, household)
     })
 
     kept_own_points = tx.keeps_rule("only a household can hand in or change its points", own_points)

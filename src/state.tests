@@ -93,3 +93,17 @@ test "a closed bed never changes, and nor do its points" {
     state => state.opinions.put(("lawn", "ann"), sealed_by("ann", 2)),
   )
 }
+
+test "only the steward can remove a bed, or someone else from it" {
+  user = each("sam", "ann", "bo")
+  expect is_allowed(open_lawn(), user, state => state.remove_bed("lawn")) == (user == "sam")
+  expect is_allowed(open_lawn(), user, state => state.remove_household("lawn", "ann"))
+    == (user != "bo")
+}
+
+test "a bed's points go with it, and no other bed's do" {
+  var state = open_lawn()
+  state.opinions.put(("lawn2", "ann"), sealed_by("ann"))
+  state.remove_bed("lawn")
+  expect state.opinions.all().keys() == [("lawn2", "ann")]
+}
