@@ -29,3 +29,6 @@
   closing. One account is one household, and the steward only gets a stretch by joining too.
 - When the steward removes a household, the bed gets a new invitation and the old one stops working.
 - A household that leaves an open bed, or is removed from it, loses the points that it handed in.
+- Deleting an account deletes its points and the open beds that it stewards, and takes it off other
+  open beds. A closed bed keeps its cuts, shows `null` for the name, and is deleted along with the
+  last of its households' accounts.

@@ -2,7 +2,7 @@
 import tasks
 import server/access_test { Customer }
 import server/request_search
-import server/scenarios { Reply, TestClient, anonymous, as_user, power_loss, start }
+import server/scenarios { Reply, TestClient, anonymous, as_user, power_loss, start, wait }
 import server/two_worlds
 
 with scenarios
@@ -248,6 +248,26 @@ test "only the steward can delete a bed" {
     expect ann.delete(bed).status() == 403
     expect sam.delete(bed).status() == 204
     expect ann.get("{bed}/points").status() == 404 and ann.get("/beds").int_at("beds.size") == 0
+  })
+}
+
+test "deleting an account ends its part in open beds, and moves nobody's stretch" {
+  with_server(() => {
+    (sam, ann) = (sign_up("sam"), sign_up("ann"))
+    (closed, joined, stewarded) =
+      (mark_out(ann, [sam, ann]), mark_out(sam, [ann]), mark_out(ann, [sam]))
+    for household in [sam, ann] { hand_in(household, closed, anywhere) }
+    stretches = close(ann, closed).json_at("stretches")
+    share = sam.get("{closed}/share").body
+
+    expect ann.delete("/me").status() == 204
+    wait(1m)
+    expect sam.get(joined).json_at("households") == "[]" and sam.get(stewarded).status() == 404
+
+    // Someone who takes the name gets nothing of hers.
+    expect sign_up("ann").get(closed).status() == 404
+    expect sam.get(closed).json_at("stretches") == stretches.replace(`"ann"`, "null")
+    expect sam.get("{closed}/share").body == share
   })
 }
 

@@ -67,6 +67,37 @@ pub fn State.remove_bed(edit self, id: Str) {
   _ = @opinions.remove_range(:under(id))
 }
 
+// True if no household but this one is left to care about a closed bed. A closed bed's points are
+// only removed along with their account.
+fn State.is_last_household(self, id: Str, bed: Bed, member: Str) -> Bool {
+  bed.households.all(each => each == member or not @opinions.has((id, each)))
+}
+
+// Deletes a removed member's points and open beds. A closed bed stays as it is for the neighbors.
+// The library calls this as that member.
+pub fn State.remove_member(edit self, edit tx: Tx, _member_id: Str) {
+  State { beds: _, opinions: _ } = self  // A new table won't compile until it's listed here.
+  member = tx.user_id
+  for id in @beds.all_with_key(it => it.involved, member).keys() {
+    invariant every other: Text {
+      every household: Text {
+        not @beds.has(other)
+          or household == member
+          or @opinions.has((other, household)) == (old @opinions).has((other, household))
+      }
+    }
+
+    bed = @beds.get(id) else panic("an index only has rows that exist")
+    if bed.is_open() {
+      if bed.steward == member { @remove_bed(id) } else { @remove_household(id, member) }
+    } else if @is_last_household(id, bed, member) {
+      @remove_bed(id)
+    } else {
+      @opinions.remove((id, member))
+    }
+  }
+}
+
 pub State is saved_state.Stored {
   keeps_members = true
 
@@ -87,12 +118,13 @@ pub State is saved_state.Stored {
 
     stays_listed = beds.all_changes(before.beds, (_, was, now) => {
       old_bed = was else return true
-      old_bed.steward == tx.user_id
+      not old_bed.is_open()
+        or old_bed.steward == tx.user_id
         or (now is some(bed)
           and old_bed.households.all(each => each == tx.user_id or bed.households.has(each)))
     })
 
-    tx.guard_rule("only the steward can remove a bed, or someone else from it", stays_listed)
+    tx.guard_rule("only the steward can remove an open bed, or someone else from it", stays_listed)
 
     // Someone else may only discard them, along with the household's place on the bed.
     own_points = opinions.all_changes(before.opinions, ((id, household), _, now) => match now {
@@ -103,8 +135,15 @@ pub State is saved_state.Stored {
     kept_own_points = tx.keeps_rule("only a household can hand in or change its points", own_points)
     proved require kept_own_points
 
-    closed_is_final = beds.all_old_rows(before.beds, bed => bed.is_open())
-    kept_closed_is_final = tx.keeps_rule("a closed bed never changes", closed_is_final)
+    closed_is_final = beds.all_changes(before.beds, (id, was, now) => {
+      bed = was else return true
+      bed.is_open() or (now is none and before.is_last_household(id, bed, tx.user_id))
+    })
+
+    kept_closed_is_final = tx.keeps_rule(
+      "a closed bed never changes, and lasts as long as its households",
+      closed_is_final,
+    )
     proved require kept_closed_is_final
 
     in_time = opinions.all_changes(before.opinions, ((id, _), _, now) => {

@@ -94,7 +94,7 @@ test "a closed bed never changes, and nor do its points" {
   )
 }
 
-test "only the steward can remove a bed, or someone else from it" {
+test "only the steward can remove an open bed, or someone else from it" {
   user = each("sam", "ann", "bo")
   expect is_allowed(open_lawn(), user, state => state.remove_bed("lawn")) == (user == "sam")
   expect is_allowed(open_lawn(), user, state => state.remove_household("lawn", "ann"))
@@ -106,4 +106,15 @@ test "a bed's points go with it, and no other bed's do" {
   state.opinions.put(("lawn2", "ann"), sealed_by("ann"))
   state.remove_bed("lawn")
   expect state.opinions.all().keys() == [("lawn2", "ann")]
+}
+
+test "a removed member's points go, and a closed bed goes with its last household" {
+  var state = open_lawn()
+  state.opinions.put(("lawn", "bo"), sealed_by("bo"))
+  close(edit state)
+  for (member, beds_left, opinions_left) in [("sam", 1, 2), ("ann", 1, 1), ("bo", 0, 0)] {
+    var tx = saved_state.fake_tx(member, Moment.epoch())
+    state.remove_member(edit tx, member)
+    expect state.beds.size() == beds_left and state.opinions.size() == opinions_left
+  }
 }
