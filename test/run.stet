@@ -1,13 +1,32 @@
-// Checks the built server, for what a simulation can't show: real sockets and files, and speed.
+// Divides the largest bed that the limits allow on the built server, with real sockets and files.
 // It runs in an empty folder, with the program's path in PROGRAM and its address in URL.
 import exec
 import json { Json }
 import settings
 import web
 
+const length_cm = 1_000_000
+const households = 200
+const parts = 100
+const part_cm = length_cm / parts
+
+type Worth = Decimal(6)
 data Login is Json { name: Text, password: Text }
 data Joined is Json { token: Text }
-data Bed is Json { usable_cm: Int }
+data Span is Json { from_cm: Int, to_cm: Int }
+data NewBed is Json { title: Text, length_cm: Int, unusable: List<Span> }
+data Bed is Json { id: Text, stretches: List<Span>? }
+data Invitation is Json { invitation: Text }
+data Part is Json { from_cm: Int, to_cm: Int, points: Int }
+data Sheet is Json { parts: List<Part> }
+
+data Share is Json {
+  from_cm: Int,
+  to_cm: Int,
+  worth: Worth,
+  equal_share: Worth,
+  rounding_allowance: Worth,
+}
 
 // Starts the server, and waits until it says that it's ready.
 fn start() -> exec.Child {
@@ -18,14 +37,67 @@ fn start() -> exec.Child {
   server
 }
 
-fn main() {
+fn sign_up(name: Str) -> web.Client {
   url = settings.url("URL") else panic("URL isn't set")
-  var api = web.Client { site: web.site(url) }
+  var client = web.Client { site: web.site(url) }
+  login = Login { name, password: "a long password" }
+  client.auth =
+    web.bearer_from_secret(client.post_json<Joined>("/join", json.encode(login)).token, url)
+  client
+}
+
+// Every household wants all of the bed, each in its own way, with nearly the most points allowed.
+fn sheet_for(household: Int) -> Sheet {
+  Sheet {
+    parts: List.filled_by(parts, i => Part {
+      from_cm: i * part_cm,
+      to_cm: (i + 1) * part_cm,
+      points: 1_000_000 - household * i * 7_919 % 100_000,
+    }),
+  }
+}
+
+fn main() {
+  var server = start()
+  steward = sign_up("steward")
+  unusable = List.filled_by(parts, i => Span { from_cm: i * part_cm + 10, to_cm: i * part_cm + 17 })
+  plan = NewBed { title: "Boulevard", length_cm, unusable }
+  id = steward.post_json<Bed>("/beds", json.encode(plan)).id
+  invitation = json.encode(steward.get_json<Invitation>("/beds/{id}/invitation"))
+
+  clients = List.filled_by(households, i => sign_up("household-{i}"))
+  for i, client in clients {
+    _ = client.post_json<Bed>("/households", invitation)
+    body = json.encode(sheet_for(i))
+    _ = client.request("/beds/{id}/points", web.Request {
+      method: "PUT",
+      body: :bytes("application/json", body.bytes),
+    })
+  }
+
+  began = Clock.monotonic()
+  stretches =
+    steward.post_json<Bed>("/beds/{id}/close", "\{}").stretches else panic("it didn't close")
+  Console.print("closing took {Clock.monotonic() - began}")
+  var end = 0
+  for stretch in stretches {
+    if stretch.from_cm != end or stretch.to_cm <= end { panic("the stretches don't line up") }
+    end = stretch.to_cm
+  }
+
+  if end != length_cm or stretches.size != households { panic("the bed isn't all divided") }
+
+  // The cuts and the points are really on the disk.
+  _ = exec.stop(server, :kill, 0s)
   server = start()
-  login = Login { name: "sam", password: "a long password" }
-  token = api.post_json<Joined>("/join", json.encode(login)).token
-  api.auth = web.bearer_from_secret(copy token, url)
-  bed = api.post_json<Bed>("/beds", `{"title":"Lawn","length_cm":1200}`)
-  if bed.usable_cm != 1200 { panic("the bed is mismeasured") }
+  for client in clients {
+    share = client.get_json<Share>("/beds/{id}/share")
+    if not stretches.has(Span { from_cm: share.from_cm, to_cm: share.to_cm }) {
+      panic("a stretch has moved")
+    }
+
+    if share.worth + share.rounding_allowance < share.equal_share { panic("a share is too small") }
+  }
+
   if exec.stop(server, :term, 10s) is not :exited(0) { panic("the server didn't stop cleanly") }
 }
