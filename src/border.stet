@@ -75,8 +75,3 @@ pub fn Border.position_after(self, usable: Cm) -> Cm {
 
   @length_cm.partition_point(position => @usable_before(position) < usable)
 }
-
-// A later position never has less usable ground before it.
-pub proof fn usable_only_grows(border: Border, from: Cm, to: Cm) {
-  claim if from <= to { border.usable_before(from) <= border.usable_before(to) }
-}

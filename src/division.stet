@@ -1,6 +1,6 @@
 // Divides a real bed. Only its usable ground is cut, and each unusable part then goes with the
 // ground around it. One that falls exactly on a cut goes to the later stretch.
-import ./border { Border, Cm, Span, usable_only_grows }
+import ./border { Border, Cm, Span }
 import ./even_paz { Piece }
 import ./opinion { Opinion }
 import ./valuation { millionths }

@@ -93,14 +93,12 @@ fn halve(valuations: [Valuation], group: [Size], ground: Span) -> Halves {
   spec unsorted = marks
   prove unsorted.map(each => each.household) == group
   marks.sort_by_int(each => each.at)
-  proof permutation_map(marks, unsorted, each => each.household)
   middle = near_size(group.size)
 
   // Any cut between the two middle marks is fair. Halfway shares out what neither half needs.
   cut = (marks[middle - 1].at + marks[middle].at) / 2
   households = marks.map(each => each.household)
   proof cut_suits_marks(valuations, marks, ground, cut)
-  prove households[..middle] + households[middle..] == households
   Halves { near: copy households[..middle], cut, far: copy households[middle..] }
 }
 

@@ -1,7 +1,7 @@
 // A household's points as it gave them, by positions along the real bed, and what they make of a
 // stretch.
 import json { Json }
-import ./border { Border, Span, usable_only_grows }
+import ./border { Border, Span }
 import ./valuation { Bid, max_bids, millionths, Valuation }
 
 pub data Opinion { bids: List<Bid> }
@@ -35,10 +35,6 @@ pub fn Opinion.on_usable_ground(self, border: Border) -> Valuation {
   claim result.worth(0, border.usable_cm()) == @total_points() * millionths
 
   bids = @bids.map(bid => Bid { span: border.usable_span(bid.span), points: bid.points })
-  prove every bid in @bids { border.usable_before(bid.span.to_cm) <= border.usable_cm() } by {
-    usable_only_grows(border, bid.span.to_cm, border.length_cm)
-  }
-
   own = Valuation { bids }
   proof valuation.all_is_worth_every_point(own, border.usable_cm())
   own

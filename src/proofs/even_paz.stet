@@ -34,13 +34,14 @@ proof fn rounding_is_allowed_for(valuation: Valuation, ground: Span, n: Size, at
   claim is_mark(valuation, ground, n, at.clamp(from + near, to - n / 2))
 
   spec best = valuation.best_cm()
-  worth_is_bounded(valuation, from, to)
   if at > from { worth_is_bounded(valuation, at - 1, at) }
   if at < to { worth_is_bounded(valuation, at, at + 1) }
   if at < from + near {
+    // The near half's worth lies within as many centimeters as it has households.
     worth_is_bounded(valuation, from, at + 1)
     is_worth_little(whole, n, valuation.worth(from, at + 1), near, best)
   } else if at > to - n / 2 {
+    // The same, for the far half.
     worth_is_bounded(valuation, at - 1, to)
     is_worth_little(whole, n, valuation.worth(at - 1, to), n / 2, best)
   } else {
@@ -54,9 +55,6 @@ proof fn rounding_is_allowed_for(valuation: Valuation, ground: Span, n: Size, at
 proof fn is_worth_little(whole: Int, n: Int, part: Int, m: Int, best: Int) {
   require 1 <= m < n, best >= 0, part <= m * best, m * whole <= n * part
   claim whole <= 2 * (n - 1) * best
-
-  prove m * whole <= m * (n * best)
-  prove whole <= n * best
 }
 
 // If a part is enough for m of n, a fair piece of the part is a fair piece of the whole.
@@ -66,7 +64,6 @@ proof fn shares_multiply(whole: Int, n: Int, part: Int, m: Int, piece: Int, best
   claim n * piece >= whole - 2 * (n - 1) * best
 
   prove n * (m * piece) >= n * (part - 2 * (m - 1) * best)
-  prove m * (n * piece) >= m * (whole - 2 * (n - 1) * best)
 }
 
 // A household is content with any cut that gives its half more ground than its own mark would.
