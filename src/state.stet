@@ -135,9 +135,12 @@ pub State is saved_state.Stored {
     kept_own_points = tx.keeps_rule("only a household can hand in or change its points", own_points)
     proved require kept_own_points
 
+    // This doesn't call `is_last_household`, so that a slip there can't pass it.
     closed_is_final = beds.all_changes(before.beds, (id, was, now) => {
       bed = was else return true
-      bed.is_open() or (now is none and before.is_last_household(id, bed, tx.user_id))
+      is_still_needed =
+        bed.households.any(each => each != tx.user_id and before.opinions.has((id, each)))
+      bed.stretches is none or (now is none and not is_still_needed)
     })
 
     kept_closed_is_final = tx.keeps_rule(
