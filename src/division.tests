@@ -100,6 +100,11 @@ test "the promises hold in exact fractions, and what's told is true to a million
     expect i128(told.total_points) * common_denominator == total
     expect is_within_a_millionth(told.worth, worth)
     expect is_within_a_millionth(told.equal_share, total / n)
+
+    // The best centimeter is rounded up before it's doubled, and then the allowance is too.
+    excess =
+      n * i128(told.rounding_allowance.units) * common_denominator - 2 * (n - 1) * best * 1_000_000
+    expect 0 <= excess < 3 * i128(n) * common_denominator
     expect told.worth + told.rounding_allowance >= told.equal_share
   }
 }
