@@ -32,3 +32,12 @@
 - Deleting an account deletes its points and the open beds that it stewards, and takes it off other
   open beds. A closed bed keeps its cuts, shows `null` for the name, and is deleted along with the
   last of its households' accounts.
+- A bed's title and measurements can't be edited, since points refer to them. Delete the open bed and
+  mark it out again.
+- Every household gets at least one usable centimeter, so a bed takes no more households than it has
+  usable centimeters. A mark is moved if it would leave too few on one side.
+- Households whose marks tie keep their order from the cut before, and at first the order that they
+  joined in.
+- An unusable part belongs to the stretch around it. One that falls exactly on a cut goes to the later
+  stretch.
+- Points on a part that has no usable ground are refused, since they could never be won.
