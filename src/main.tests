@@ -359,3 +359,60 @@ test "no sequence of requests breaks a rule, panics or gets a 500" (seed: reques
   set_time_limit(5m)
   request_search.run(with_server, seed, set_up_customer)
 }
+
+// JSON for this many parts of one centimeter each, with a centimeter between them.
+fn many_parts(count: Size, more_fields: Str = "") -> Text {
+  parts = List.filled_by(count, i => "\{\"from_cm\":{2 * i},\"to_cm\":{2 * i + 1}{more_fields}}")
+  "[{parts.join(",")}]"
+}
+
+test "a bed takes 100 unusable parts, and no more" {
+  with_server(() => {
+    sam = sign_up("sam")
+    stump = `[{"from_cm":500,"to_cm":600}]`
+    expect sam.post("/beds", lawn.replace(stump, many_parts(100))).int_at("usable_cm") == 1100
+    expect sam.post("/beds", lawn.replace(stump, many_parts(101))).status() == 400
+    expect sam.get("/beds").int_at("beds.size") == 1
+  })
+}
+
+test "a sheet takes 100 parts, and no more" {
+  with_server(() => {
+    sam = sign_up("sam")
+    bed = mark_out(sam, [sam])
+    longest = "\{\"parts\":{many_parts(100, `,"points":1000000`)}}"
+    hand_in(sam, bed, longest)
+    expect sam.put("{bed}/points", "\{\"parts\":{many_parts(101, `,"points":1`)}}").status() == 400
+    expect sam.get("{bed}/points").body == longest
+  })
+}
+
+test "a bed takes 200 households, and the next one has to wait for a place" {
+  set_time_limit(120s)
+  with_server(() => {
+    (sam, late) = (sign_up("sam"), sign_up("late"))
+    bed = mark_out(sam, List.filled_by(199, i => sign_up("household-{i}")) + [sam])
+    refused = join(late, sam, bed)
+    expect refused.status() == 409 and refused.text_at("error") == "full"
+    expect late.get(bed).status() == 404
+
+    // Someone who already has a place isn't turned away.
+    expect join(sam, sam, bed).int_at("households.size") == 200
+    expect sam.delete("{bed}/households/sam").status() == 204
+    expect join(late, sam, bed).text_at("households.199.name") == "late"
+  })
+}
+
+test "a member with 200 beds can't mark out or join another" {
+  with_server(() => {
+    (sam, ann) = (sign_up("sam"), sign_up("ann"))
+    others_bed = mark_out(ann, [])
+    own_beds = List.filled_by(200, _ => mark_out(sam, []))
+    expect sam.post("/beds", lawn).status() == 409
+    expect join(sam, ann, others_bed).status() == 409
+    expect join(sam, sam, own_beds[0]).status() == 200
+
+    expect sam.delete(own_beds[0]).status() == 204
+    expect join(sam, ann, others_bed).status() == 200
+  })
+}
