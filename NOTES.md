@@ -36,6 +36,8 @@
   mark it out again.
 - Every household gets at least one usable centimeter, so a bed takes no more households than it has
   usable centimeters. A mark is moved if it would leave too few on one side.
+- A mark that falls on half a centimeter is rounded up, and a cut that does is rounded down. If ground
+  that's worth nothing to a household lies just where its mark falls, the mark goes at its far end.
 - Households whose marks tie keep their order from the cut before, and at first the order that they
   joined in.
 - An unusable part belongs to the stretch around it. One that falls exactly on a cut goes to the later

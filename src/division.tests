@@ -1,3 +1,5 @@
+import random
+import ./model
 import ./valuation { Bid, Points }
 
 fn span(from_cm: Cm, to_cm: Cm) -> Span { Span { from_cm, to_cm } }
@@ -106,5 +108,86 @@ test "the promises hold in exact fractions, and what's told is true to a million
       n * i128(told.rounding_allowance.units) * common_denominator - 2 * (n - 1) * best * 1_000_000
     expect 0 <= excess < 3 * i128(n) * common_denominator
     expect told.worth + told.rounding_allowance >= told.equal_share
+  }
+}
+
+fn expect_the_models_cuts(is_usable: [Bool], sheets: [List<Bid>]) {
+  positions = List.filled_by(is_usable.size, cm => cm)
+  stumps = positions.filter(cm => not is_usable[cm]).map(cm => span(cm, cm + 1))
+  bed = border.measure(is_usable.size, stumps)
+  entries = List.filled_by(sheets.size, i => {
+    Entry { household: "{i}", opinion: opinion.spread(bed, sheets[i]) }
+  })
+
+  households = List.filled_by(sheets.size, i => model.Household {
+    name: "{i}",
+    parts: sheets[i].map(bid => {
+      model.Part { from_cm: bid.span.from_cm, to_cm: bid.span.to_cm, points: bid.points }
+    }),
+  })
+
+  stretches = divide(bed, entries).map(each => {
+    model.Stretch { household: each.household, from_cm: each.span.from_cm, to_cm: each.span.to_cm }
+  })
+
+  expect stretches
+    == model.divide(is_usable.size, positions.filter(cm => is_usable[cm]), households)
+}
+
+// Small beds are full of ties, exact halves and marks that have to be moved.
+test "the cuts are the model's, wherever three households put one point on five centimeters" {
+  stump = each(0..=5)  // 5 is off the bed.
+  is_usable = List.filled_by(5, cm => cm != stump)
+  var sheets = List<List<Bid>>()
+  for from in 0..5 {
+    for to in from + 1..=5 {
+      if is_usable[from..to].has(true) { sheets.push([Bid { span: span(from, to), points: 1 }]) }
+    }
+  }
+
+  for ann in sheets {
+    for bo in sheets {
+      expect_the_models_cuts(is_usable, [ann, bo])
+      for cy in sheets { expect_the_models_cuts(is_usable, [ann, bo, cy]) }
+    }
+  }
+}
+
+// Up to `most` parts, with gaps between some of them.
+fn random_bids(edit rng: random.Rng, is_usable: [Bool], most: Int) -> List<Bid> {
+  step = is_usable.size.ceil_div(1 + rng.below(most))
+  most_points = if rng.below(2) == 0 { 2 } else { 1_000_000 }
+  var bids = List<Bid>(), at = 0
+  while at < is_usable.size and bids.size < most {
+    to = min(at + 1 + rng.below(2 * step), is_usable.size)
+    if rng.below(3) > 0 and is_usable[at..to].has(true) {
+      bids.push(Bid { span: span(at, to), points: 1 + rng.below(most_points) })
+    }
+
+    at = to
+  }
+
+  if bids.is_empty() { [Bid { span: span(0, is_usable.size), points: 1 }] } else { bids }
+}
+
+test "the cuts are the model's, on crowded beds and long ones" (seed: u64) {
+  var rng = random.new(seed)
+  for (most_cm, most_households, most_bids) in [
+    (12, 12, 4),
+    (60, 9, 10),
+    (250, 200, 3),
+    (3000, 6, 20),
+  ] {
+    length = 1 + rng.below(most_cm)
+    var is_usable = List.filled(length, true)
+    for _ in 0..rng.below(min(length, 12)) { is_usable[rng.below(length)] = false }
+    var sheets = List<List<Bid>>()
+    for _ in 0..=rng.below(min(most_households, is_usable.count(it => it))) {
+      // Households that agree have marks that tie.
+      agrees = not sheets.is_empty() and rng.below(4) == 0
+      sheets.push(if agrees { sheets[0] } else { random_bids(edit rng, is_usable, most_bids) })
+    }
+
+    expect_the_models_cuts(is_usable, sheets)
   }
 }

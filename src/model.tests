@@ -1,0 +1,69 @@
+// Where the cuts should fall, written from README.md and NOTES.md alone. It lists the bed
+// centimeter by centimeter and calls none of the service's code, so keep it that way.
+
+pub data Part { from_cm: Int, to_cm: Int, points: Int }
+pub data Household { name: Text, parts: List<Part> }
+pub data Stretch { household: Text, from_cm: Int, to_cm: Int }
+
+// What a household's points put on each usable centimeter, in millionths of a point.
+data Worths { name: Text, each_cm: List<Int> }
+
+// `usable` has the position of each usable centimeter. The households are in the order they joined.
+pub fn divide(length_cm: Int, usable: [Int], households: [Household]) -> List<Stretch> {
+  group = households.map(each => Worths { name: each.name, each_cm: spread(each.parts, usable) })
+  var stretches = List<Stretch>(), from_cm = 0
+  for (household, end) in ends(group, 0, usable.size) {
+    // An unusable part on a cut goes to the later stretch.
+    to_cm = if end == usable.size { length_cm } else { usable[end - 1] + 1 }
+    stretches.push(Stretch { household, from_cm, to_cm })
+    from_cm = to_cm
+  }
+
+  stretches
+}
+
+// A fraction of a millionth is carried on to the part's next centimeter.
+pub fn spread(parts: [Part], usable: [Int]) -> List<Int> {
+  var worths = List.filled(usable.size, 0)
+  for part in parts {
+    count = usable.count(cm => part.from_cm <= cm < part.to_cm)
+    var carried = 0
+    for i, cm in usable {
+      if not (part.from_cm <= cm < part.to_cm) { continue }
+      carried += part.points * 1_000_000
+      worths[i] = carried / count
+      carried = carried % count
+    }
+  }
+
+  worths
+}
+
+// Each household in its order along the bed, and how many usable centimeters lie before its end.
+fn ends(group: [Worths], from: Int, to: Int) -> List<(Text, Int)> {
+  if group is [only] { return [(only.name, to)] }
+  first_half = (group.size + 1) / 2
+  marks = group.map(each => from + mark(each.each_cm[from..to], first_half, group.size))
+
+  // Those whose marks tie keep their order.
+  order = List.filled_by(group.size, i => i).sorted_by(i => (marks[i], i))
+  cut = (marks[order[first_half - 1]] + marks[order[first_half]]) / 2
+  ends(order[..first_half].map(i => group[i]), from, cut)
+    + ends(order[first_half..].map(i => group[i]), cut, to)
+}
+
+// How many of these centimeters the first half of n households should have.
+fn mark(worths: [Int], first_half: Int, n: Int) -> Int {
+  // Take whole centimeters while they fit in the half's part, even those that are worth nothing.
+  var still_due = first_half * worths.sum(), taken = 0
+  while taken < worths.size and n * worths[taken] <= still_due {
+    still_due -= n * worths[taken]
+    taken += 1
+  }
+
+  // Take the next one too, if at least half of it is due.
+  if taken < worths.size and 2 * still_due >= n * worths[taken] { taken += 1 }
+
+  // Leave a centimeter for each household on both sides.
+  min(max(taken, first_half), worths.size - (n - first_half))
+}
