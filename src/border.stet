@@ -33,12 +33,41 @@ pub data Border { length_cm: Cm, unusable: List<Span> }
 
 pub type Mismeasured = past_the_end | overlapping | nothing_usable
 
+spec fn times_covered(spans: [Span], cm: Int) -> Int { spans.count(span => span.covers(cm)) }
+
+// True if no two of the spans share a centimeter, whatever their order.
+pub spec fn are_apart(spans: [Span]) -> Bool {
+  every cm: Int { times_covered(spans, cm) <= 1 }
+}
+
 // The unusable parts may be given in any order.
 pub fn measure(length_cm: Cm, unusable: [Span]) -> Border {
+  claim if succeeds {
+    result.length_cm == length_cm and is_permutation(result.unusable, unusable)
+  }
+
+  claim if succeeds {
+    every cm: Int {
+      result.is_usable(cm) == not unusable.any(part => part.covers(cm))
+    }
+  }
+
+  claim succeeds
+    == (unusable.all(part => part.to_cm <= length_cm)
+      and are_apart(unusable)
+      and any cm in 0..length_cm { not unusable.any(part => part.covers(cm)) })
+
   parts = unusable.sorted_by(part => part.from_cm)
+  proof apart_means_in_order(parts)
   if not parts.all(part => part.to_cm <= length_cm) { fail Mismeasured.past_the_end }
   if not are_in_order(parts) { fail Mismeasured.overlapping }
   border = Border { length_cm, unusable: parts }
+  prove every cm: Int {
+    border.is_usable(cm) == not unusable.any(part => part.covers(cm))
+  }
+
+  proof count_range(range_list(0, length_cm), cm => border.is_usable(cm))
+  prove (border.usable_cm() > 0) == any cm in 0..length_cm { border.is_usable(cm) }
   if border.usable_cm() == 0 { fail Mismeasured.nothing_usable }
   border
 }
@@ -57,6 +86,8 @@ pub fn Border.usable_before(self, position: Cm) -> Cm {
 pub fn Border.usable_cm(self) -> Cm { @usable_before(@length_cm) }
 
 pub fn Border.usable_in(self, span: Span) -> Int {
+  claim result == range_list(span.from_cm, span.to_cm).count(cm => @is_usable(cm))
+
   @usable_before(span.to_cm) - @usable_before(span.from_cm)
 }
 

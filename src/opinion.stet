@@ -1,7 +1,7 @@
 // A household's points as it gave them, by positions along the real bed, and what they make of a
 // stretch.
 import json { Json }
-import ./border { Border, Span }
+import ./border { apart_means_in_order, are_apart, Border, Span }
 import ./valuation { Bid, max_bids, millionths, Valuation }
 
 pub data Opinion { bids: List<Bid> }
@@ -13,8 +13,12 @@ pub type Misplaced = past_the_end | overlapping | nothing_usable
 pub fn spread(border: Border, bids: [Bid]) -> Opinion {
   require 1 <= bids.size <= max_bids
   claim if succeeds { result.fits(border) and is_permutation(result.bids, bids) }
+  claim succeeds
+    == (bids.all(bid => bid.span.to_cm <= border.length_cm and border.usable_in(bid.span) > 0)
+      and are_apart(bids.map(bid => bid.span)))
 
   sorted = bids.sorted_by(bid => bid.span.from_cm)
+  proof apart_means_in_order(sorted.map(bid => bid.span))
   if not sorted.all(bid => bid.span.to_cm <= border.length_cm) { fail Misplaced.past_the_end }
   if not valuation.are_in_order(sorted) { fail Misplaced.overlapping }
   if not sorted.all(bid => border.usable_in(bid.span) > 0) { fail Misplaced.nothing_usable }

@@ -23,3 +23,47 @@ proof fn counts_usable(border: Border, position: Cm) {
     one_step(border.unusable, position - 1)
   }
 }
+
+// Spans that are sorted by their starts are out of order just when two of them overlap.
+pub proof fn apart_means_in_order(spans: [Span]) {
+  require every later in 0..spans.size {
+    every earlier in 0..later { spans[earlier].from_cm <= spans[later].from_cm }
+  }
+
+  spec is_in_order = every later in 0..spans.size {
+    every earlier in 0..later { spans[earlier].to_cm <= spans[later].from_cm }
+  }
+
+  claim are_apart(spans) == is_in_order
+
+  if is_in_order {
+    prove every cm: Int { times_covered(spans, cm) <= 1 } by { covered_at_most_once(spans, cm) }
+  }
+
+  if are_apart(spans) {
+    prove every later in 0..spans.size {
+      every earlier in 0..later { spans[earlier].to_cm <= spans[later].from_cm }
+    } by {
+      ends_before(spans, earlier, later)
+    }
+  }
+}
+
+proof fn covered_at_most_once(spans: [Span], cm: Int) {
+  require every later in 0..spans.size {
+    every earlier in 0..later { spans[earlier].to_cm <= spans[later].from_cm }
+  }
+
+  claim times_covered(spans, cm) <= 1
+
+  if spans.size > 0 { covered_at_most_once(spans[..spans.size - 1], cm) }
+}
+
+proof fn ends_before(spans: [Span], earlier: Int, later: Int) {
+  require 0 <= earlier < later < spans.size, spans[earlier].from_cm <= spans[later].from_cm
+  require are_apart(spans)
+  claim spans[earlier].to_cm <= spans[later].from_cm
+
+  spec cm = spans[later].from_cm
+  prove times_covered(spans, cm) <= 1
+}
