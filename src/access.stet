@@ -12,7 +12,7 @@ import ./state { Bed, State }
 // Who is asking. A handler can only get one for its own caller.
 pub check Viewer { reader: Reader }
 
-fn Viewer.id(self) -> Str { @reader.owner }
+pub fn Viewer.id(self) -> Str { @reader.owner }
 
 pub fn viewer_for(caller: http.SignedIn<Text>) -> Viewer {
   claim result.id() == caller.id
@@ -29,8 +29,11 @@ pub fn writer_for(tx: Tx) -> Viewer {
 
 // Anyone who has no part in the bed gets 404, as if it didn't exist.
 pub fn bed(state: State, viewer: Viewer, id: Str) -> Bed {
-  claim if succeeds {
-    result.steward == viewer.id() or result.households.has(viewer.id())
+  claim if state.beds.row(id) is some(saved)
+      and (saved.steward == viewer.id() or saved.households.has(viewer.id())) {
+    succeeds and result == saved
+  } else {
+    fails error.Error { status: 404, .. }
   }
 
   found = error.found(state.beds.get(id))
@@ -39,7 +42,11 @@ pub fn bed(state: State, viewer: Viewer, id: Str) -> Bed {
 }
 
 pub fn bed_as_steward(state: State, viewer: Viewer, id: Str) -> Bed {
-  claim if succeeds { result.steward == viewer.id() }
+  claim if state.beds.row(id) is some(saved) and saved.steward == viewer.id() {
+    succeeds and result == saved
+  } else {
+    fails
+  }
 
   found = bed(state, viewer, id)
   if found.steward != viewer.id() {
@@ -50,7 +57,11 @@ pub fn bed_as_steward(state: State, viewer: Viewer, id: Str) -> Bed {
 }
 
 pub fn bed_as_household(state: State, viewer: Viewer, id: Str) -> Bed {
-  claim if succeeds { result.households.has(viewer.id()) }
+  claim if state.beds.row(id) is some(saved) and saved.households.has(viewer.id()) {
+    succeeds and result == saved
+  } else {
+    fails
+  }
 
   found = bed(state, viewer, id)
   if not found.households.has(viewer.id()) {
@@ -76,12 +87,18 @@ pub fn check_open(found: Bed) {
 
 // Whoever has a bed's invitation may join it. Returns the bed and its id.
 pub fn bed_by_invitation(state: State, invitation: Str) -> (Text, Bed) {
+  claim if succeeds {
+    state.beds.row(result.0) == some(result.1)
+      and sha256.sha256(result.1.invitation) == sha256.sha256(invitation)
+  }
+
   error.found(state.beds.find(it => it.invitation, sha256.sha256(invitation)))
 }
 
 // Returns none if the viewer has handed in no points for this bed.
 pub fn own_opinion(state: State, viewer: Viewer, id: Str) -> Opinion? {
   claim if result is not none { state.opinions.row((id, viewer.id()))?.owner == viewer.id() }
+  claim result == sealed(state, id, viewer.id())
 
   stored = try state.opinions.get((id, viewer.id()))
   stored.read(viewer.reader) else panic("points are stored under their owner's id")
@@ -96,7 +113,23 @@ spec fn sealed(state: State, id: Str, household: Str) -> Opinion? {
 // This is the only place where anyone's points are read for someone else. All that leaves it is the
 // stretches, and it saves those itself so that no caller can use it for a preview.
 pub fn close(edit state: State, viewer: Viewer, id: Str) -> Bed {
+  // A bed that's ready does close, and closing changes nothing but its stretches.
+  claim succeeds
+    == ((old state).beds.row(id) is some(saved)
+      and saved.steward == viewer.id()
+      and saved.stretches is none
+      and saved.households.size > 0
+      and every household in saved.households {
+        (old state).opinions.row((id, household)) is not none
+      })
+
   claim if succeeds { state.beds.row(id) == some(result) }
+  claim if succeeds {
+    (old state).beds.row(id) == some(Bed { ..result, stretches: none })
+  }
+
+  claim state.beds.differs_only_at((old state).beds, id)
+    and identical(state.opinions, (old state).opinions)
   claim if succeeds {
     result.stretches is some(stretches)
       and is_permutation(stretches.map(stretch => stretch.household), result.households)

@@ -35,6 +35,16 @@ pub data BedIndexes { involved: store.Index<Text>, invitation: store.Index<[u8; 
 
 pub BedIndexes is store.Indexes<Text, Bed> {
   fn add_keys(edit self, _id: Text, bed: Bed) {
+    claim every hash: [u8; 32] {
+      @invitation.has(hash)
+        == ((old self).invitation.has(hash) or hash == sha256.sha256(bed.invitation))
+    }
+
+    claim every member: Text {
+      @involved.has(member)
+        == ((old self).involved.has(member) or bed.steward == member or bed.households.has(member))
+    }
+
     @invitation.add_unique(sha256.sha256(bed.invitation))
     if not bed.households.has(bed.steward) { @involved.add(bed.steward) }
     for household in bed.households { @involved.add(household) }
