@@ -13,6 +13,7 @@ import server/saved_state
 import ./access
 import ./accounts
 import ./beds
+import ./exact
 import ./households
 import ./points
 import ./state { database }

@@ -68,3 +68,25 @@ pub proof fn all_is_worth_every_point(valuation: Valuation, end: Cm) {
     bid.worth_before(0) == 0 and bid.worth_before(end) == bid.points * millionths
   }
 }
+
+// Counting in millionths loses less than one of them. The exact worth is in units of which `point`
+// make a point.
+pub proof fn rounds_down(valuation: Valuation, point: Int, to: Cm) {
+  require point > 0, every bid in valuation.bids { point % bid.span.length() == 0 }
+
+  spec exact =
+    valuation.bids.sum(bid => bid.points * (point / bid.span.length()) * bid.span.part_before(to))
+  claim 0 <= exact * millionths - valuation.worth(0, to) * point < point
+
+  prove every bid in valuation.bids { bid.worth_before(0) == 0 }
+  bids_round_down(valuation.bids, point, to)
+}
+
+// The best centimeter is rounded up, by less than a millionth.
+pub proof fn best_rounds_up(valuation: Valuation) {
+  require valuation.bids.size > 0
+
+  spec best = valuation.best_cm()
+  claim every bid in valuation.bids { best * bid.span.length() >= bid.points * millionths }
+  claim any bid in valuation.bids { (best - 1) * bid.span.length() < bid.points * millionths }
+}

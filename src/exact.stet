@@ -1,0 +1,112 @@
+// What ground is really worth, centimeter by centimeter and with no rounding, and proofs that the
+// service's figures are true to it. The definitions use none of the service's arithmetic, so that a
+// slip there can't pass. Nothing here runs.
+import ./border { Border, Cm, Span }
+import ./division
+import ./opinion { Opinion }
+import ./valuation { Bid }
+
+part proofs/exact
+
+spec fn usable_count(border: Border, span: Span) -> Int {
+  range_list(span.from_cm, span.to_cm).count(cm => border.is_usable(cm))
+}
+
+// Claims have no fractions, so exact worth is counted in a unit that's small enough to spread every
+// bid without a remainder. This is how many of those make a point.
+spec fn units_per_point(border: Border, bids: [Bid]) -> Int {
+  claim result > 0
+
+  last = bids.last() else return 1
+  units_per_point(border, bids[..bids.size - 1]) * max(usable_count(border, last.span), 1)
+}
+
+// What a bid puts on each of its usable centimeters.
+spec fn rate(border: Border, bid: Bid, point: Int) -> Int {
+  bid.points * (point / max(usable_count(border, bid.span), 1))
+}
+
+// All other ground is worth nothing.
+spec fn worth_of_cm(border: Border, bids: [Bid], point: Int, cm: Int) -> Int {
+  bids.sum(bid => if bid.span.covers(cm) and border.is_usable(cm) {
+    rate(border, bid, point)
+  } else {
+    0
+  })
+}
+
+spec fn worth(border: Border, bids: [Bid], point: Int, from: Int, to: Int) -> Int {
+  range_list(from, to).sum(cm => worth_of_cm(border, bids, point, cm))
+}
+
+// The worth that a household is told is less than a millionth of a point from the exact one.
+pub proof fn worth_is_true(border: Border, opinion: Opinion, stretch: Span, n: Size) {
+  require opinion.fits(border), 1 <= n <= border.usable_cm()
+
+  spec point = units_per_point(border, opinion.bids)
+  spec exact = worth(border, opinion.bids, point, stretch.from_cm, stretch.to_cm)
+  claim -point
+    < opinion.appraise(border, stretch, n).worth.units * point - exact * 1_000_000
+    < point
+
+  leaves_no_remainder(border, opinion.bids)
+  worth_before_is_true(border, opinion, point, stretch.from_cm)
+  worth_before_is_true(border, opinion, point, stretch.to_cm)
+}
+
+// Its allowance is 2(n - 1)/n of the best centimeter, rounded up by less than three millionths.
+pub proof fn allowance_is_true(border: Border, opinion: Opinion, stretch: Span, n: Size) {
+  require opinion.fits(border), 1 <= n <= border.usable_cm()
+
+  spec point = units_per_point(border, opinion.bids)
+  spec told = opinion.appraise(border, stretch, n).rounding_allowance.units
+  claim every bid in opinion.bids {
+    n * told * point >= 2 * (n - 1) * rate(border, bid, point) * 1_000_000
+  }
+
+  claim any bid in opinion.bids {
+    n * (told - 3) * point < 2 * (n - 1) * rate(border, bid, point) * 1_000_000
+  }
+
+  spec own = opinion.on_usable_ground(border)
+  leaves_no_remainder(border, opinion.bids)
+  valuation.best_rounds_up(own)
+  prove n * (told - 1) < 2 * (n - 1) * own.best_cm() <= n * told
+  prove every i in 0..opinion.bids.size {
+    own.bids[i].span.length() == usable_count(border, opinion.bids[i].span)
+      and own.bids[i].points == opinion.bids[i].points
+  }
+
+  prove every i, bid in opinion.bids {
+    n * told * point >= 2 * (n - 1) * rate(border, bid, point) * 1_000_000
+      and ((own.best_cm() - 1) * own.bids[i].span.length() >= own.bids[i].points * 1_000_000
+        or n * (told - 3) * point < 2 * (n - 1) * rate(border, bid, point) * 1_000_000)
+  } by {
+    prove own.best_cm() * own.bids[i].span.length() >= own.bids[i].points * 1_000_000
+    allowance_for_bid(border, bid, point, own.best_cm(), n, told)
+  }
+}
+
+// So rounding can't hide an unfair stretch. If the promise is kept by the service's figures, the
+// exact worth plus the allowance is an equal share too, to within a millionth of a point.
+pub proof fn promise_is_true(border: Border, opinion: Opinion, stretch: Span, n: Size) {
+  require opinion.fits(border), 1 <= n <= border.usable_cm()
+  require division.keeps_promise(border, opinion, stretch, n)
+
+  spec point = units_per_point(border, opinion.bids)
+  spec exact = worth(border, opinion.bids, point, stretch.from_cm, stretch.to_cm)
+  spec allowance = opinion.appraise(border, stretch, n).rounding_allowance.units
+  claim n * (exact * 1_000_000 + (allowance + 1) * point)
+    > opinion.bids.sum(bid => bid.points) * 1_000_000 * point
+
+  worth_is_true(border, opinion, stretch, n)
+  spec told = opinion.appraise(border, stretch, n).worth.units
+  nearly_equal_share(
+    n,
+    told,
+    allowance,
+    opinion.total_points() * 1_000_000,
+    exact * 1_000_000,
+    point,
+  )
+}

@@ -1,0 +1,142 @@
+part of exact
+
+proof fn multiple_stays(a: Int, b: Int, divisor: Int) {
+  require a > 0, b > 0, divisor > 0, a % divisor == 0 or b == divisor
+  claim a * b % divisor == 0
+
+  if b != divisor { prove a * b == a / divisor * b * divisor }
+}
+
+proof fn leaves_no_remainder(border: Border, bids: [Bid]) {
+  claim every bid in bids {
+    units_per_point(border, bids) % max(usable_count(border, bid.span), 1) == 0
+  }
+
+  if bids.last() is some(last) {
+    spec earlier = bids[..bids.size - 1]
+    leaves_no_remainder(border, earlier)
+    prove every bid in bids {
+      units_per_point(border, bids) % max(usable_count(border, bid.span), 1) == 0
+    } by {
+      multiple_stays(
+        units_per_point(border, earlier),
+        max(usable_count(border, last.span), 1),
+        max(usable_count(border, bid.span), 1),
+      )
+    }
+  }
+}
+
+// How many of a span's usable centimeters lie before a position.
+spec fn usable_part(border: Border, span: Span, position: Int) -> Int {
+  range_list(0, position).count(cm => span.covers(cm) and border.is_usable(cm))
+}
+
+// Adding up by centimeters is the same as adding up by bids.
+proof fn sum_by_bids(border: Border, bids: [Bid], point: Int, position: Int) {
+  require position >= 0
+  claim worth(border, bids, point, 0, position)
+    == bids.sum(bid => rate(border, bid, point) * usable_part(border, bid.span, position))
+
+  if position > 0 {
+    sum_by_bids(border, bids, point, position - 1)
+    one_more_cm(border, bids, point, position - 1)
+  }
+}
+
+proof fn one_more_cm(border: Border, bids: [Bid], point: Int, cm: Int) {
+  require cm >= 0
+  claim bids.sum(bid => rate(border, bid, point) * usable_part(border, bid.span, cm + 1))
+    == bids.sum(bid => rate(border, bid, point) * usable_part(border, bid.span, cm))
+      + worth_of_cm(border, bids, point, cm)
+
+  if bids.last() is some(last) {
+    one_more_cm(border, bids[..bids.size - 1], point, cm)
+    prove usable_part(border, last.span, cm + 1)
+      == usable_part(border, last.span, cm) + Int(last.span.covers(cm) and border.is_usable(cm))
+  }
+}
+
+// Taking the unusable parts out leaves a span just its usable centimeters.
+proof fn usable_part_is_kept(border: Border, span: Span, position: Cm) {
+  require border.usable_in(span) > 0
+  claim border.usable_span(span).length() == usable_count(border, span)
+  claim border.usable_span(span).part_before(border.usable_before(position))
+    == usable_part(border, span, position)
+
+  if position > 0 { usable_part_is_kept(border, span, position - 1) }
+}
+
+proof fn worth_before_is_true(border: Border, opinion: Opinion, point: Int, position: Cm) {
+  require opinion.fits(border), point > 0
+  require every bid in opinion.bids { point % max(usable_count(border, bid.span), 1) == 0 }
+
+  spec own = opinion.on_usable_ground(border)
+  spec at = border.usable_before(position)
+  claim 0
+    <= worth(border, opinion.bids, point, 0, position) * 1_000_000 - own.worth(0, at) * point
+    < point
+
+  sum_by_bids(border, opinion.bids, point, position)
+  prove every bid in opinion.bids {
+    border.usable_span(bid.span).length() == usable_count(border, bid.span)
+      and border.usable_span(bid.span).part_before(at) == usable_part(border, bid.span, position)
+  } by {
+    usable_part_is_kept(border, bid.span, position)
+  }
+
+  sums_agree(border, opinion.bids, own.bids, point, position, at)
+  valuation.rounds_down(own, point, at)
+}
+
+// `moved` is the same bids with the unusable parts taken out, which moves `position` to `at`.
+proof fn sums_agree(border: Border, bids: [Bid], moved: [Bid], point: Int, position: Cm, at: Cm) {
+  require bids.size == moved.size
+  require every i in 0..bids.size {
+    moved[i].points == bids[i].points
+      and moved[i].span.length() == usable_count(border, bids[i].span)
+      and moved[i].span.part_before(at) == usable_part(border, bids[i].span, position)
+  }
+
+  claim bids.sum(bid => rate(border, bid, point) * usable_part(border, bid.span, position))
+    == moved.sum(bid => bid.points * (point / bid.span.length()) * bid.span.part_before(at))
+
+  if bids.size > 0 {
+    sums_agree(border, bids[..bids.size - 1], moved[..bids.size - 1], point, position, at)
+  }
+}
+
+// `told` is 2(n - 1)/n of `best`, rounded up.
+proof fn allowance_for_bid(border: Border, bid: Bid, point: Int, best: Int, n: Int, told: Int) {
+  spec count = usable_count(border, bid.span)
+
+  require point > 0, count > 0, point % count == 0, n >= 1
+  require n * (told - 1) < 2 * (n - 1) * best <= n * told
+
+  spec exact = rate(border, bid, point) * 1_000_000
+  claim if best * count >= bid.points * 1_000_000 { n * told * point >= 2 * (n - 1) * exact }
+  claim if (best - 1) * count < bid.points * 1_000_000 {
+    n * (told - 3) * point < 2 * (n - 1) * exact
+  }
+
+  prove point == count * (point / count)
+  if best * count >= bid.points * 1_000_000 {
+    prove best * count * (point / count) >= bid.points * 1_000_000 * (point / count)
+    prove best * point >= exact
+    prove 2 * (n - 1) * best * point >= 2 * (n - 1) * exact
+  }
+
+  if (best - 1) * count < bid.points * 1_000_000 {
+    prove (best - 1) * count * (point / count) < bid.points * 1_000_000 * (point / count)
+    prove (best - 1) * point < exact
+    prove n * (told - 3) * point < 2 * (n - 1) * (best - 1) * point
+  }
+}
+
+// An equal share by a worth that's less than one unit too high is less than one unit short.
+proof fn nearly_equal_share(n: Int, told: Int, allowance: Int, total: Int, exact: Int, point: Int) {
+  require n >= 1, point > 0, n * (told + allowance) >= total, told * point - exact < point
+  claim n * (exact + (allowance + 1) * point) > total * point
+
+  prove n * (told + allowance) * point >= total * point
+}
