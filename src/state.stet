@@ -7,6 +7,8 @@ import ./border { Border }
 import ./division { Stretch }
 import ./opinion { Opinion }
 
+part proofs/state
+
 pub const max_beds_per_member = 200
 pub const max_households = 200
 
@@ -29,6 +31,10 @@ pub fn Bed.involves(self, member: Str) -> Bool { @steward == member or @househol
 
 // Each household needs a usable centimeter of its own.
 pub fn Bed.is_full(self) -> Bool { @households.size >= min(max_households, @border.usable_cm()) }
+
+fn Bed.lists_each_once(self) -> Bool {
+  @households.all(household => @households.count(each => each == household) == 1)
+}
 
 // An invitation is found by its hash, so that a search's timing says nothing about the real ones.
 pub data BedIndexes { involved: store.Index<Text>, invitation: store.Index<[u8; 32]> }
@@ -83,27 +89,35 @@ fn State.is_last_household(self, id: Str, bed: Bed, member: Str) -> Bool {
   bed.households.all(each => each == member or not @opinions.has((id, each)))
 }
 
-// Deletes a removed member's points and open beds. A closed bed stays as it is for the neighbors.
-// The library calls this as that member.
+// A closed bed stays as it is for the neighbors.
+fn State.remove_from_bed(edit self, id: Str, member: Str) {
+  claim only_loses(old self, self, id, member)
+  claim every other: Text { other == id or is_untouched(old self, self, other) }
+
+  bed = @beds.get(id) else panic("an index only has rows that exist")
+  if bed.is_open() {
+    if bed.steward == member { @remove_bed(id) } else { @remove_household(id, member) }
+    proof still_listed_once(bed, @beds.row(id), member)
+  } else if @is_last_household(id, bed, member) {
+    @remove_bed(id)
+  } else {
+    @opinions.remove((id, member))
+  }
+}
+
+// Deletes a removed member's points and open beds. The library calls this as that member.
 pub fn State.remove_member(edit self, edit tx: Tx, _member_id: Str) {
+  claim every id: Text { only_loses(old self, self, id, tx.user_id) }
+
   State { beds: _, opinions: _ } = self  // A new table won't compile until it's listed here.
   member = tx.user_id
   for id in @beds.all_with_key(it => it.involved, member).keys() {
-    invariant every other: Text {
-      every household: Text {
-        not @beds.has(other)
-          or household == member
-          or @opinions.has((other, household)) == (old @opinions).has((other, household))
-      }
-    }
+    invariant every other: Text { only_loses(old self, self, other, member) }
 
-    bed = @beds.get(id) else panic("an index only has rows that exist")
-    if bed.is_open() {
-      if bed.steward == member { @remove_bed(id) } else { @remove_household(id, member) }
-    } else if @is_last_household(id, bed, member) {
-      @remove_bed(id)
-    } else {
-      @opinions.remove((id, member))
+    spec so_far = self
+    @remove_from_bed(id, member)
+    prove every other: Text { only_loses(old self, self, other, member) } by {
+      losses_add_up(old self, so_far, self, other, member)
     }
   }
 }
@@ -115,7 +129,19 @@ pub State is saved_state.Stored {
     State { beds, opinions } = after  // A new table won't compile until it's listed here.
 
     own_beds = beds.all_new_values(before.beds, bed => bed.steward, id => id == tx.user_id)
-    tx.guard_rule("a bed's steward is whoever marked it out", own_beds)
+    kept_own_beds = tx.keeps_rule("a bed's steward is whoever marked it out", own_beds)
+    proved require kept_own_beds
+
+    // Without this, anyone could take a bed over by making themselves its steward.
+    as_marked_out = beds.all_changes(before.beds, (_, was, now) => {
+      old_bed = was else return true
+      bed = now else return true
+      bed.steward == old_bed.steward and bed.title == old_bed.title and bed.border == old_bed.border
+    })
+
+    kept_as_marked_out =
+      tx.keeps_rule("a bed keeps its steward, title and measurements", as_marked_out)
+    proved require kept_as_marked_out
 
     joins_itself = beds.all_changes(before.beds, (_, was, now) => {
       bed = now else return true
@@ -124,7 +150,17 @@ pub State is saved_state.Stored {
       )
     })
 
-    tx.guard_rule("only a household can add itself to a bed", joins_itself)
+    kept_joins_itself = tx.keeps_rule("only a household can add itself to a bed", joins_itself)
+    proved require kept_joins_itself
+
+    // Being listed twice would win a household two stretches.
+    listed_once = beds.all_changes(before.beds, (_, was, now) => {
+      bed = now else return true
+      bed.lists_each_once() or (was is some(old_bed) and not old_bed.lists_each_once())
+    })
+
+    kept_listed_once = tx.keeps_rule("a household is listed once", listed_once)
+    proved require kept_listed_once
 
     stays_listed = beds.all_changes(before.beds, (_, was, now) => {
       old_bed = was else return true
@@ -134,7 +170,11 @@ pub State is saved_state.Stored {
           and old_bed.households.all(each => each == tx.user_id or bed.households.has(each)))
     })
 
-    tx.guard_rule("only the steward can remove an open bed, or someone else from it", stays_listed)
+    kept_stays_listed = tx.keeps_rule(
+      "only the steward can remove an open bed, or someone else from it",
+      stays_listed,
+    )
+    proved require kept_stays_listed
 
     // Someone else may only discard them, along with the household's place on the bed.
     own_points = opinions.all_changes(before.opinions, ((id, household), _, now) => match now {
@@ -144,6 +184,19 @@ pub State is saved_state.Stored {
 
     kept_own_points = tx.keeps_rule("only a household can hand in or change its points", own_points)
     proved require kept_own_points
+
+    on_own_bed = opinions.all_changes(before.opinions, ((id, household), _, now) => {
+      now is none or after.has_household(id, household)
+    })
+
+    none_left_behind = beds.all_changes(before.beds, (id, was, _) => {
+      old_bed = was else return true
+      old_bed.households.all(each => after.has_household(id, each) or not opinions.has((id, each)))
+    })
+
+    kept_only_listed =
+      tx.keeps_rule("points are only kept for a bed's households", on_own_bed and none_left_behind)
+    proved require kept_only_listed
 
     // This doesn't call `is_last_household`, so that a slip there can't pass it.
     closed_is_final = beds.all_changes(before.beds, (id, was, now) => {

@@ -17,10 +17,12 @@ fn sealed_by(owner: Str, points: valuation.Points = 1) -> Private<Opinion> {
   Private(owner, Opinion { bids: [Bid { span: Span { from_cm: 0, to_cm: 100 }, points }] })
 }
 
+fn lawn() -> Bed { Bed { ..bed_of("sam"), households: ["ann", "bo"] } }
+
 // Sam's lawn, for which Ann has handed in her points and Bo hasn't.
 fn open_lawn() -> State {
   var state = State {}
-  state.beds.put("lawn", Bed { ..bed_of("sam"), households: ["ann", "bo"] })
+  state.beds.put("lawn", lawn())
   state.opinions.put(("lawn", "ann"), sealed_by("ann"))
   state
 }
@@ -31,6 +33,10 @@ fn is_allowed(before: State, user_id: Str, make_edit: fn(edit State)) -> Bool {
   make_edit(edit after)
   saved_state.run_rules(before, after, edit tx)
   tx.broken_rule is none
+}
+
+fn may_save(before: State, user_id: Str, bed: Bed) -> Bool {
+  is_allowed(before, user_id, state => state.beds.put("lawn", bed))
 }
 
 test "a bed's steward is whoever marked it out" {
@@ -45,6 +51,28 @@ test "only a household can add itself to a bed" {
   expect is_allowed(before, "ann", state => state.beds.put("lawn", joined))
   expect not is_allowed(before, "sam", state => state.beds.put("lawn", joined))
   expect not is_allowed(State {}, "sam", state => state.beds.put("lawn", joined))
+}
+
+test "a bed keeps its steward, title and measurements" {
+  expect may_save(open_lawn(), "sam", Bed { ..lawn(), invitation: "new" })
+  expect not may_save(open_lawn(), "ann", Bed { ..lawn(), steward: "ann" })
+  expect not may_save(open_lawn(), "sam", Bed { ..lawn(), title: "Yard" })
+  shorter = Border { length_cm: 99, unusable: [] }
+  expect not may_save(open_lawn(), "sam", Bed { ..lawn(), border: shorter })
+}
+
+test "a household is listed once" {
+  user = each("cy", "ann")
+  joined = Bed { ..lawn(), households: ["ann", "bo", user] }
+  expect may_save(open_lawn(), user, joined) == (user == "cy")
+}
+
+test "points are only kept for a bed's households" {
+  user = each("bo", "sam")
+  expect is_allowed(open_lawn(), user, state => state.opinions.put(("lawn", user), sealed_by(user)))
+    == (user == "bo")
+  expect not is_allowed(open_lawn(), "sam", state => state.beds.remove("lawn"))
+  expect not may_save(open_lawn(), "ann", Bed { ..lawn(), households: ["bo"] })
 }
 
 test "a member has a part in at most 200 beds" {
@@ -86,7 +114,9 @@ test "a closed bed never changes, and nor do its points" {
   var closed = open_lawn()
   close(edit closed)
   expect not is_allowed(closed, "sam", state => state.beds.put("lawn", bed_of("sam")))
+  expect not may_save(closed, "sam", lawn())
   expect not is_allowed(closed, "sam", state => state.beds.remove("lawn"))
+  expect not is_allowed(closed, "sam", state => state.remove_bed("lawn"))
   expect not is_allowed(
     closed,
     "ann",
