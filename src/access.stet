@@ -98,16 +98,10 @@ pub fn bed_by_invitation(state: State, invitation: Str) -> (Text, Bed) {
 // Returns none if the viewer has handed in no points for this bed.
 pub fn own_opinion(state: State, viewer: Viewer, id: Str) -> Opinion? {
   claim if result is not none { state.opinions.row((id, viewer.id()))?.owner == viewer.id() }
-  claim result == sealed(state, id, viewer.id())
+  claim result == state.sealed(id, viewer.id())
 
   stored = try state.opinions.get((id, viewer.id()))
   stored.read(viewer.reader) else panic("points are stored under their owner's id")
-}
-
-// The points that a household has handed in for a bed.
-spec fn sealed(state: State, id: Str, household: Str) -> Opinion? {
-  stored = try state.opinions.row((id, household))
-  stored.read(private_rows.read_as(household))
 }
 
 // This is the only place where anyone's points are read for someone else. All that leaves it is the
@@ -133,9 +127,10 @@ pub fn close(edit state: State, viewer: Viewer, id: Str) -> Bed {
   claim if succeeds {
     result.stretches is some(stretches)
       and is_permutation(stretches.map(stretch => stretch.household), result.households)
+      and division.line_up(stretches, result.border)
       and division.cover(stretches, result.border)
       and every stretch in stretches {
-        sealed(state, id, stretch.household) is some(own)
+        state.sealed(id, stretch.household) is some(own)
           and own.fits(result.border)
           and division.keeps_promise(result.border, own, stretch.span, result.households.size)
       }

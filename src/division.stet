@@ -18,6 +18,29 @@ pub spec fn cover(stretches: [Stretch], border: Border) -> Bool {
   }
 }
 
+// Each stretch starts where the one before it ends, and together they run from end to end.
+pub spec fn line_up(stretches: [Stretch], border: Border) -> Bool {
+  stretches.size > 0
+    and stretches[0].span.from_cm == 0
+    and stretches[stretches.size - 1].span.to_cm == border.length_cm
+    and every i in 1..stretches.size { stretches[i - 1].span.to_cm == stretches[i].span.from_cm }
+}
+
+// True if the stretches line up, and there's one for each household.
+pub fn is_complete(stretches: [Stretch], border: Border, households: [Text]) -> Bool {
+  claim result
+    == (line_up(stretches, border)
+      and is_permutation(stretches.map(stretch => stretch.household), households))
+  claim if result { cover(stretches, border) }
+
+  proof lined_up_stretches_cover(stretches, border)
+  owners = stretches.map(stretch => stretch.household)
+  stretches.first()?.span.from_cm == 0
+    and stretches.last()?.span.to_cm == border.length_cm
+    and (every i in 1..stretches.size { stretches[i - 1].span.to_cm == stretches[i].span.from_cm })
+    and owners.sorted() == households.sorted()
+}
+
 // The promise to one of n households: its stretch has usable ground, and the worth and the
 // allowance that it's told come to an nth of its points or more.
 pub spec fn keeps_promise(border: Border, opinion: Opinion, stretch: Span, n: Size) -> Bool {
@@ -40,7 +63,7 @@ pub fn divide(border: Border, entries: [Entry]) -> List<Stretch> {
     entries.map(entry => entry.household),
   )
 
-  claim cover(result, border)
+  claim line_up(result, border) and cover(result, border)
   claim every stretch in result {
     any entry in entries {
       entry.household == stretch.household
@@ -67,13 +90,8 @@ pub fn divide(border: Border, entries: [Entry]) -> List<Stretch> {
     keeps_promise(border, entries[pieces[i].household].opinion, stretches[i].span, entries.size)
   }
 
-  prove every cm: Int {
-    stretches.count(stretch => stretch.span.covers(cm))
-      == if 0 <= cm < border.length_cm { 1 } else { 0 }
-  } by {
-    each_cm_is_covered_once(stretches, cm)
-  }
-
+  prove line_up(stretches, border)
+  proof lined_up_stretches_cover(stretches, border)
   stretches
 }
 

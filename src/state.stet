@@ -69,6 +69,41 @@ pub State is store.Tables
 
 pub const database = saved_state.Database<State>.new()
 
+// The points that a household has handed in for a bed.
+pub spec fn State.sealed(self, id: Str, household: Str) -> Opinion? {
+  stored = try @opinions.row((id, household))
+  stored.read(private_rows.read_as(household))
+}
+
+// The stretch keeps the promise to its household, by the points that are saved for it.
+pub spec fn State.is_equal_share(self, id: Str, bed: Bed, stretch: Stretch) -> Bool {
+  @sealed(id, stretch.household) is some(own)
+    and own.fits(bed.border)
+    and bed.households.size > 0
+    and division.keeps_promise(bed.border, own, stretch.span, bed.households.size)
+}
+
+// What's true of every saved bed at all times. A closed bed lacks a household's points once that
+// household has deleted its account.
+pub spec fn State.is_valid(self) -> Bool {
+  every id: Text {
+    if @beds.row(id) is some(bed) { @is_valid_bed(id, bed) }
+  }
+}
+
+spec fn State.is_valid_bed(self, id: Str, bed: Bed) -> Bool {
+  bed.lists_each_once()
+    and if bed.stretches is some(stretches) {
+      division.cover(stretches, bed.border)
+        and is_permutation(stretches.map(stretch => stretch.household), bed.households)
+        and every stretch in stretches {
+          @opinions.row((id, stretch.household)) is none or @is_equal_share(id, bed, stretch)
+        }
+    }
+}
+
+pub proof fn new_state_is_valid() { claim State {}.is_valid() }
+
 fn State.has_household(self, id: Str, household: Str) -> Bool {
   @beds.get(id) is some(bed) and bed.households.has(household)
 }
@@ -229,7 +264,34 @@ pub State is saved_state.Stored {
       tx.keeps_rule("only its steward closes a bed, with everyone's points", properly_closed)
     proved require kept_properly_closed
 
+    all_divided = beds.all_changes(before.beds, (_, _, now) => {
+      bed = now else return true
+      stretches = bed.stretches else return true
+      division.is_complete(stretches, bed.border, bed.households)
+    })
+
+    kept_all_divided =
+      tx.keeps_rule("the stretches cover the bed, one for each household", all_divided)
+    proved require kept_all_divided
+
     within_quota = beds.count_by(it => it.involved, tx.user_id) <= max_beds_per_member
     tx.guard_rule("a member's quota", within_quota, message: "You have too many beds.")
+
+    // These are proved of every change but never run, so nobody's points are opened for them.
+    if not tx.skips_proof {
+      proved require every id: Text {
+        if beds.row(id) is some(bed)
+            and before.beds.row(id) != some(bed)
+            and bed.stretches is some(stretches) {
+          every stretch in stretches { after.is_equal_share(id, bed, stretch) }
+        }
+      }
+
+      prove every id: Text {
+        if listed_once and before.is_valid() and beds.row(id) is some(bed) { bed.lists_each_once() }
+      }
+
+      proved require if before.is_valid() { after.is_valid() }
+    }
   }
 }

@@ -1,7 +1,7 @@
 // These tests break each rule in `State.rules` on purpose. The routes never do, so nothing else
 // would notice if a rule were weakened or removed.
 
-import ./border { Span }
+import ./border { Cm, Span }
 import ./valuation { Bid }
 
 fn bed_of(steward: Str) -> Bed {
@@ -108,6 +108,30 @@ test "only its steward closes a bed, with everyone's points" {
   ready.opinions.put(("lawn", "bo"), sealed_by("bo"))
   expect is_allowed(ready, "sam", close)
   expect not is_allowed(ready, "ann", close)
+}
+
+fn may_close(stretches: [(Str, Cm, Cm)]) -> Bool {
+  var ready = open_lawn()
+  ready.opinions.put(("lawn", "bo"), sealed_by("bo"))
+  may_save(ready, "sam", Bed {
+    ..lawn(),
+    stretches: stretches.map(((household, from_cm, to_cm)) => Stretch {
+      household,
+      span: Span { from_cm, to_cm },
+    }),
+  })
+}
+
+test "the stretches cover the bed, one for each household" {
+  expect may_close([("bo", 0, 50), ("ann", 50, 100)])
+  expect not may_close([])
+  expect not may_close([("ann", 0, 51), ("bo", 50, 100)])
+  expect not may_close([("ann", 0, 49), ("bo", 50, 100)])
+  expect not may_close([("ann", 1, 50), ("bo", 50, 100)])
+  expect not may_close([("ann", 0, 50), ("bo", 50, 99)])
+  expect not may_close([("ann", 0, 50), ("bo", 50, 101)])
+  expect not may_close([("ann", 0, 100)])
+  expect not may_close([("ann", 0, 50), ("ann", 50, 100)])
 }
 
 test "a closed bed never changes, and nor do its points" {

@@ -11,3 +11,16 @@ proof fn each_cm_is_covered_once(stretches: [Stretch], cm: Int) {
 
   if stretches.size > 1 { each_cm_is_covered_once(stretches[..stretches.size - 1], cm) }
 }
+
+proof fn lined_up_stretches_cover(stretches: [Stretch], border: Border) {
+  claim if line_up(stretches, border) { cover(stretches, border) }
+
+  if line_up(stretches, border) {
+    prove every cm: Int {
+      stretches.count(stretch => stretch.span.covers(cm))
+        == if 0 <= cm < border.length_cm { 1 } else { 0 }
+    } by {
+      each_cm_is_covered_once(stretches, cm)
+    }
+  }
+}
