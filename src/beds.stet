@@ -38,6 +38,17 @@ BedResponse is Json { writes_null = true }
 
 // The steward and all the households get this, so it must have nothing private.
 pub fn describe(state: State, accounts: Members, id: Str, bed: Bed) -> BedResponse {
+  // Everyone is shown the stretches that were saved, each under its own household's name.
+  claim match (bed.stretches, result.stretches) {
+    (some(saved), some(shown)) => shown.size == saved.size and every i, stretch in saved {
+      shown[i].household == accounts.get(stretch.household)?.name
+        and shown[i].from_cm == stretch.span.from_cm
+        and shown[i].to_cm == stretch.span.to_cm
+    }
+    (none, none) => true
+    else => false
+  }
+
   BedResponse {
     id,
     title: bed.title,

@@ -5,10 +5,10 @@ import json { Json }
 import server/http { Request, Response, SignedIn }
 import server/private_rows { Private }
 import server/verbs { Verbs }
-import ./access
+import ./access { Viewer }
 import ./border { Cm, Span }
 import ./opinion { Appraisal, Misplaced }
-import ./state { database }
+import ./state { database, State }
 import ./valuation { Bid, max_bids, Points }
 
 pub fn add_routes(edit router: http.Router<Text>) {
@@ -17,13 +17,15 @@ pub fn add_routes(edit router: http.Router<Text>) {
   router.read("GET /beds/:id/share", show_share)
 }
 
-data Part is Json { from_cm: Cm, to_cm: Cm, points: Points }
+pub data Part is Json { from_cm: Cm, to_cm: Cm, points: Points }
   where from_cm < to_cm, "must end after it starts"
 
-type Parts = List<Part> where 1 <= it.size <= max_bids
-data Sheet is Json { parts: Parts }
+pub type Parts = List<Part> where 1 <= it.size <= max_bids
+pub data Sheet is Json { parts: Parts }
 
 fn Part.to_bid(self) -> Bid {
+  claim result.span.from_cm == @from_cm and result.span.to_cm == @to_cm and result.points == @points
+
   Bid { span: Span { from_cm: @from_cm, to_cm: @to_cm }, points: @points }
 }
 
@@ -31,16 +33,27 @@ fn Part.of_bid(bid: Bid) -> Part {
   Part { from_cm: bid.span.from_cm, to_cm: bid.span.to_cm, points: bid.points }
 }
 
-// These replace any points that the household handed in before.
 fn hand_in(caller: SignedIn<Text>, request: Request, id: Str, sheet: Sheet) -> Response {
-  bids = sheet.parts.map(each => each.to_bid())
   database.write(request, caller, (state, tx) => {
-    bed = access.bed_as_household(state, access.writer_for(tx), id)
-    access.check_open(bed)
-    own = opinion.spread(bed.border, bids) catch why { fail refusal(why) }
-    state.opinions.put((id, tx.user_id), Private(tx.user_id, own))
+    save_sheet(edit state, access.writer_for(tx), id, sheet)
     http.empty(204)
   })
+}
+
+// These replace any points that the household handed in before.
+pub fn save_sheet(edit state: State, viewer: Viewer, id: Str, sheet: Sheet) {
+  claim if succeeds {
+    state.sealed(id, viewer.id()) is some(own)
+      and is_permutation(own.bids, sheet.parts.map(part => part.to_bid()))
+  }
+
+  bed = access.bed_as_household(state, viewer, id)
+  access.check_open(bed)
+  own = opinion.spread(bed.border, sheet.parts.map(part => part.to_bid())) catch why {
+    fail refusal(why)
+  }
+
+  state.opinions.put((id, viewer.id()), Private(viewer.id(), own))
 }
 
 fn refusal(why: Misplaced) -> error.Error {
@@ -52,15 +65,24 @@ fn refusal(why: Misplaced) -> error.Error {
 }
 
 fn show(caller: SignedIn<Text>, request: Request, id: Str) -> Sheet {
-  database.read(request, state => {
-    viewer = access.viewer_for(caller)
-    _ = access.bed_as_household(state, viewer, id)
-    own = error.found(access.own_opinion(state, viewer, id))
-    Sheet { parts: own.bids.map(Part.of_bid) }
-  })
+  claim before own_sheet(_, viewer, asked) { viewer.id() == caller.id and asked == id }
+  claim if succeeds { own_sheet returned result }
+
+  database.read(request, state => own_sheet(state, access.viewer_for(caller), id))
 }
 
-data Share is Json {
+pub fn own_sheet(state: State, viewer: Viewer, id: Str) -> Sheet {
+  claim if succeeds {
+    state.sealed(id, viewer.id()) is some(own)
+      and result.parts.map(part => part.to_bid()) == own.bids
+  }
+
+  _ = access.bed_as_household(state, viewer, id)
+  own = error.found(access.own_opinion(state, viewer, id))
+  Sheet { parts: own.bids.map(Part.of_bid) }
+}
+
+pub data Share is Json {
   from_cm: Int,
   to_cm: Int,
   length_cm: Int,
@@ -69,19 +91,50 @@ data Share is Json {
 }
 
 fn show_share(caller: SignedIn<Text>, request: Request, id: Str) -> Share {
-  database.read(request, state => {
-    viewer = access.viewer_for(caller)
-    bed = access.bed_as_household(state, viewer, id)
-    stretches = bed.stretches else fail error.conflict("The bed is still open.", code: "open")
-    span = stretches.first_where(stretch => stretch.household == caller.id)?.span
-      else panic("each household has a stretch")
-    own = access.own_opinion(state, viewer, id) else panic("a bed closes with everyone's points")
-    Share {
-      from_cm: span.from_cm,
-      to_cm: span.to_cm,
-      length_cm: span.length(),
-      usable_cm: bed.border.usable_in(span),
-      appraisal: format.Flat(own.appraise(bed.border, span, bed.households.size)),
-    }
-  })
+  claim before own_share(_, viewer, asked) { viewer.id() == caller.id and asked == id }
+  claim if succeeds { own_share returned result }
+
+  database.read(request, state => own_share(state, access.viewer_for(caller), id))
+}
+
+pub fn own_share(state: State, viewer: Viewer, id: Str) -> Share {
+  claim succeeds
+    == (state.beds.row(id) is some(bed)
+      and bed.households.has(viewer.id())
+      and bed.stretches is not none)
+
+  // It's the viewer's own stretch, by its own points and the bed's number of households.
+  claim if succeeds {
+    state.beds.row(id) is some(bed)
+      and bed.stretches is some(stretches)
+      and state.sealed(id, viewer.id()) is some(own)
+      and any stretch in stretches {
+        stretch.household == viewer.id()
+          and result.from_cm == stretch.span.from_cm
+          and result.to_cm == stretch.span.to_cm
+          and result.length_cm == result.to_cm - result.from_cm
+          and result.usable_cm == bed.border.usable_in(stretch.span)
+          and result.appraisal.value == own.appraise(bed.border, stretch.span, bed.households.size)
+      }
+  }
+
+  // Nobody is ever shown a stretch that falls short.
+  claim if succeeds and state.is_valid() {
+    result.usable_cm > 0
+      and result.appraisal.value.worth.units + result.appraisal.value.rounding_allowance.units
+        >= result.appraisal.value.equal_share.units
+  }
+
+  bed = access.bed_as_household(state, viewer, id)
+  stretches = bed.stretches else fail error.conflict("The bed is still open.", code: "open")
+  span = stretches.first_where(stretch => stretch.household == viewer.id())?.span
+    else panic("each household has a stretch")
+  own = access.own_opinion(state, viewer, id) else panic("a bed closes with everyone's points")
+  Share {
+    from_cm: span.from_cm,
+    to_cm: span.to_cm,
+    length_cm: span.length(),
+    usable_cm: bed.border.usable_in(span),
+    appraisal: format.Flat(own.appraise(bed.border, span, bed.households.size)),
+  }
 }
