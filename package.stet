@@ -8,3 +8,5 @@ limits src/main.stet
   may edit ($DATA or data) including $MORE_DATA
   // A change that skipped the proof of `State.rules` would make README.md untrue.
   nobody may use saved_state.Tx.skip_proof
+  // This would let a job act as any member, and so read their points.
+  nobody may use saved_state.Tx.act_for

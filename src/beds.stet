@@ -4,7 +4,7 @@ import json { Json }
 import server/http { Created, Reply, Request, Response, SignedIn }
 import server/members { Members }
 import server/verbs { Verbs }
-import ./access
+import ./access { Viewer }
 import ./border { Cm, Mismeasured, Span }
 import ./households
 import ./state { Bed, database, State, Title }
@@ -82,9 +82,13 @@ fn create(caller: SignedIn<Text>, request: Request, new: NewBed) -> Response {
       invitation: households.new_invitation(),
     }
 
-    state.beds.insert(id, bed)
-    Created(describe(state, tx.members, id, bed)).respond()
+    Created(add_bed(edit state, tx.members, id, bed)).respond()
   })
+}
+
+pub fn add_bed(edit state: State, accounts: Members, id: Str, bed: Bed) -> BedResponse {
+  state.beds.insert(id, bed)
+  describe(state, accounts, id, bed)
 }
 
 fn refusal(why: Mismeasured) -> error.Error {
@@ -95,45 +99,57 @@ fn refusal(why: Mismeasured) -> error.Error {
   }
 }
 
-data Summary is Json { id: Text, title: Text, is_open: Bool }
-data BedsResponse { beds: List<Summary>, next: Text? }
+pub data Summary is Json { id: Text, title: Text, is_open: Bool }
+pub data BedsResponse { beds: List<Summary>, next: Text? }
 BedsResponse is Json { writes_null = true }
 
-type PageSize = Int where 1 <= it <= 200
-data Wanted is http.Query { from: Text = "", limit: PageSize = 50 }
+pub type PageSize = Int where 1 <= it <= 200
+pub data Wanted is http.Query { from: Text = "", limit: PageSize = 50 }
 
 fn list(caller: SignedIn<Text>, request: Request, wanted: Wanted) -> BedsResponse {
-  database.read(request, state => {
-    newest_first = state.beds.all_with_key(it => it.involved, caller.id).reversed()
-    page = newest_first.page(wanted.from, wanted.limit, (id, bed) => Summary {
-      id,
-      title: bed.title,
-      is_open: bed.is_open(),
-    })
+  database.read(request, state => own_beds(state, access.viewer_for(caller), wanted))
+}
 
-    BedsResponse { beds: page.items, next: page.next }
+pub fn own_beds(state: State, viewer: Viewer, wanted: Wanted) -> BedsResponse {
+  newest_first = state.beds.all_with_key(it => it.involved, viewer.id()).reversed()
+  page = newest_first.page(wanted.from, wanted.limit, (id, bed) => Summary {
+    id,
+    title: bed.title,
+    is_open: bed.is_open(),
   })
+
+  BedsResponse { beds: page.items, next: page.next }
 }
 
 fn show(caller: SignedIn<Text>, request: Request, id: Str) -> BedResponse {
   accounts = database.members()
-  database.read(request, state => {
-    describe(state, accounts, id, access.bed(state, access.viewer_for(caller), id))
-  })
+  database.read(request, state => view_bed(state, accounts, access.viewer_for(caller), id))
+}
+
+pub fn view_bed(state: State, accounts: Members, viewer: Viewer, id: Str) -> BedResponse {
+  describe(state, accounts, id, access.bed(state, viewer, id))
 }
 
 fn delete(caller: SignedIn<Text>, request: Request, id: Str) -> Response {
   database.write(request, caller, (state, tx) => {
-    access.check_open(access.bed_as_steward(state, access.writer_for(tx), id))
-    state.remove_bed(id)
+    delete_bed(edit state, access.writer_for(tx), id)
     http.empty(204)
   })
+}
+
+pub fn delete_bed(edit state: State, viewer: Viewer, id: Str) {
+  access.check_open(access.bed_as_steward(state, viewer, id))
+  state.remove_bed(id)
 }
 
 // The cuts are worked out in the same change that saves them, so no points can slip in between.
 fn close(caller: SignedIn<Text>, request: Request, id: Str) -> Response {
   database.write(request, caller, (state, tx) => {
-    bed = access.close(edit state, access.writer_for(tx), id)
-    http.json_of(200, describe(state, tx.members, id, bed))
+    http.json_of(200, close_bed(edit state, tx.members, access.writer_for(tx), id))
   })
+}
+
+pub fn close_bed(edit state: State, accounts: Members, viewer: Viewer, id: Str) -> BedResponse {
+  bed = access.close(edit state, viewer, id)
+  describe(state, accounts, id, bed)
 }

@@ -4,10 +4,11 @@ import codec
 import error
 import json { Json }
 import server/http { Request, Response, SignedIn }
+import server/members { Members }
 import server/verbs { Verbs }
-import ./access
-import ./beds
-import ./state { database }
+import ./access { Viewer }
+import ./beds { BedResponse }
+import ./state { database, State }
 
 pub fn add_routes(edit router: http.Router<Text>) {
   router.read("GET /beds/:id/invitation", show_invitation)
@@ -17,50 +18,68 @@ pub fn add_routes(edit router: http.Router<Text>) {
 
 pub fn new_invitation() -> Text { codec.hex(Random.bytes(16)) }
 
-data Invitation is Json { invitation: Text }
+pub data Invitation is Json { invitation: Text }
 
 fn show_invitation(caller: SignedIn<Text>, request: Request, id: Str) -> Invitation {
-  database.read(request, state => {
-    Invitation {
-      invitation: access.bed_as_steward(state, access.viewer_for(caller), id).invitation,
-    }
+  database.read(request, state => invitation_to(state, access.viewer_for(caller), id))
+}
+
+pub fn invitation_to(state: State, viewer: Viewer, id: Str) -> Invitation {
+  Invitation { invitation: access.bed_as_steward(state, viewer, id).invitation }
+}
+
+fn join(caller: SignedIn<Text>, request: Request, sent: Invitation) -> Response {
+  database.write(request, caller, (state, tx) => {
+    http.json_of(200, join_bed(edit state, tx.members, access.writer_for(tx), sent.invitation))
   })
 }
 
 // Joining twice is the same as joining once.
-fn join(caller: SignedIn<Text>, request: Request, sent: Invitation) -> Response {
-  database.write(request, caller, (state, tx) => {
-    (id, found) = access.bed_by_invitation(state, sent.invitation)
-    var bed = found
-    if not bed.households.has(tx.user_id) {
-      access.check_open(bed)
-      if bed.is_full() {
-        fail error.conflict("The bed has no room for another household.", code: "full")
-      }
-
-      bed.households.push(tx.user_id)
-      state.beds.put(id, bed)
+pub fn join_bed(
+  edit state: State,
+  accounts: Members,
+  viewer: Viewer,
+  invitation: Str,
+) -> BedResponse {
+  (id, found) = access.bed_by_invitation(state, invitation)
+  var bed = found
+  if not bed.households.has(viewer.id()) {
+    access.check_open(bed)
+    if bed.is_full() {
+      fail error.conflict("The bed has no room for another household.", code: "full")
     }
 
-    http.json_of(200, beds.describe(state, tx.members, id, bed))
-  })
+    bed.households.push(viewer.id())
+    state.beds.put(id, bed)
+  }
+
+  beds.describe(state, accounts, id, bed)
 }
 
 fn remove(caller: SignedIn<Text>, request: Request, id: Str, name: Str) -> Response {
   database.write(request, caller, (state, tx) => {
-    viewer = access.writer_for(tx)
-    bed = access.bed(state, viewer, id)
-    household = error.found(tx.members.any_by_name(name)).id
-    if not bed.households.has(household) { fail error.not_found() }
-    access.check_may_remove(viewer, bed, household)
-    access.check_open(bed)
-    state.remove_household(id, household)
-
-    // Otherwise someone whom the steward removed could walk straight back in.
-    if household != tx.user_id {
-      _ = state.beds.update(id, each => { each.invitation = new_invitation() })
-    }
-
+    take_off(edit state, tx.members, access.writer_for(tx), id, name, new_invitation())
     http.empty(204)
   })
+}
+
+pub fn take_off(
+  edit state: State,
+  accounts: Members,
+  viewer: Viewer,
+  id: Str,
+  name: Str,
+  next_invitation: Str,
+) {
+  bed = access.bed(state, viewer, id)
+  household = error.found(accounts.any_by_name(name)).id
+  if not bed.households.has(household) { fail error.not_found() }
+  access.check_may_remove(viewer, bed, household)
+  access.check_open(bed)
+  state.remove_household(id, household)
+
+  // Otherwise someone whom the steward removed could walk straight back in.
+  if household != viewer.id() {
+    _ = state.beds.update(id, each => { each.invitation = next_invitation })
+  }
 }

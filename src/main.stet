@@ -16,11 +16,17 @@ import ./beds
 import ./exact
 import ./households
 import ./points
+import ./privacy
 import ./state { database }
 
 // Saved points can only be read for the household that handed them in, and to close their bed.
-// It doesn't follow them once they've been read, so tests check that replies give nothing away.
 claim never uses private_rows.read_as except [access.viewer_for, access.writer_for, access.close]
+claim never uses private_rows.Private.read_for_index
+
+// Only these routes get at them, so a new one can't show them or preview the cuts. privacy.stet
+// proves that these give nothing away.
+claim never uses access.own_opinion except [points.show, points.show_share]
+claim never uses access.close except [beds.close]
 
 fn add_routes(edit router: http.Router<Text>) {
   accounts.add_routes(edit router)
