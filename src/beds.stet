@@ -72,6 +72,12 @@ type UnusableParts = List<Span> where it.size <= 100
 data NewBed is Json { title: Title, length_cm: Cm, unusable: UnusableParts = [] }
 
 fn create(caller: SignedIn<Text>, request: Request, new: NewBed) -> Response {
+  claim before add_bed(_, _, _, bed) {
+    bed.title == new.title
+      and bed.border.length_cm == new.length_cm
+      and is_permutation(bed.border.unusable, new.unusable)
+  }
+
   measured = border.measure(new.length_cm, new.unusable) catch why { fail refusal(why) }
   database.write(request, caller, (state, tx) => {
     id = tx.new_id()
@@ -111,6 +117,13 @@ fn list(caller: SignedIn<Text>, request: Request, wanted: Wanted) -> BedsRespons
 }
 
 pub fn own_beds(state: State, viewer: Viewer, wanted: Wanted) -> BedsResponse {
+  claim if succeeds {
+    every listed in result.beds {
+      state.beds.row(listed.id) is some(bed)
+        and (bed.steward == viewer.id() or bed.households.has(viewer.id()))
+    }
+  }
+
   newest_first = state.beds.all_with_key(it => it.involved, viewer.id()).reversed()
   page = newest_first.page(wanted.from, wanted.limit, (id, bed) => Summary {
     id,
@@ -127,6 +140,12 @@ fn show(caller: SignedIn<Text>, request: Request, id: Str) -> BedResponse {
 }
 
 pub fn view_bed(state: State, accounts: Members, viewer: Viewer, id: Str) -> BedResponse {
+  claim if succeeds {
+    state.beds.row(id) is some(bed)
+      and (bed.steward == viewer.id() or bed.households.has(viewer.id()))
+      and result == describe(state, accounts, id, bed)
+  }
+
   describe(state, accounts, id, access.bed(state, viewer, id))
 }
 

@@ -34,6 +34,8 @@ fn Part.of_bid(bid: Bid) -> Part {
 }
 
 fn hand_in(caller: SignedIn<Text>, request: Request, id: Str, sheet: Sheet) -> Response {
+  claim before save_sheet(_, _, asked, sent) { asked == id and sent == sheet }
+
   database.write(request, caller, (state, tx) => {
     save_sheet(edit state, access.writer_for(tx), id, sheet)
     http.empty(204)
