@@ -1,9 +1,13 @@
 // These tests run the real server on a simulated network, disk and clock.
+import json
 import tasks
 import server/access_test { Customer }
 import server/request_search
 import server/scenarios { Reply, TestClient, anonymous, as_user, power_loss, start, wait }
 import server/two_worlds
+import ./model
+import ./opinion { Worth }
+import ./valuation { Points }
 
 with scenarios
 
@@ -414,5 +418,204 @@ test "a member with 200 beds can't mark out or join another" {
 
     expect sam.delete(own_beds[0]).status() == 204
     expect join(sam, ann, others_bed).status() == 200
+  })
+}
+
+// A bed so small that generated sheets often tie, or lead to the same cuts.
+const pot = `{"title":"Pot","length_cm":9,"unusable":[{"from_cm":3,"to_cm":5}]}`
+const pot_usable: List<Int> = [0, 1, 2, 5, 6, 7, 8]
+
+// Some points on each side of a position.
+type Split = Int where 1 <= it <= 8
+data Taste { before: Points, split: Split, after: Points }
+
+fn Taste.parts(self) -> List<model.Part> {
+  [
+    model.Part { from_cm: 0, to_cm: @split, points: @before },
+    model.Part { from_cm: @split, to_cm: 9, points: @after },
+  ]
+}
+
+fn Taste.sheet(self) -> Text { json.object().put("parts", @parts()).finish() }
+
+fn cuts_for(tastes: [(Str, Taste)]) -> List<model.Stretch> {
+  model.divide(9, pot_usable, tastes.map(((name, taste)) => model.Household {
+    name,
+    parts: taste.parts(),
+  }))
+}
+
+test "whatever two sheets Ann might hand in, the others can only tell them apart by the cuts" (
+  sams: Taste,
+  first: Taste,
+  second: Taste,
+) {
+  set_time_limit(5m)
+  if first == second { return }
+  has_same_cuts =
+    cuts_for([("sam", sams), ("ann", first)]) == cuts_for([("sam", sams), ("ann", second)])
+  two_worlds.run(
+    with_server,
+    worlds => {
+      (sam, ann) = (sign_up("sam"), sign_up("ann"))
+      bed = mark_out(sam, [sam, ann], pot)
+      _ = worlds.secretly_either(
+        owner: ann,
+        outsiders: [sam],
+        () => ann.put("{bed}/points", first.sheet()),
+        () => ann.put("{bed}/points", second.sheet()),
+      )
+      expect close(sam, bed).status() == 409
+
+      // Sam's guess is right in one world, which mustn't show either.
+      hand_in(sam, bed, first.sheet())
+      hand_in(sam, bed, sams.sheet())
+      if has_same_cuts { expect close(sam, bed).status() == 200 }
+    },
+    except: if has_same_cuts { [] } else { ["POST /beds/:id/close"] },
+  )
+}
+
+// Sam is the steward.
+type Person = sam | ann | bo | cy
+
+type Action =
+  | join(Person)
+  | hand_in(Person, Taste)
+  | take_off(by: Person, household: Person)
+  | close(Person)
+  | lose_power
+
+type Actions = List<Action> where it.size <= 12
+
+// The households are in the order that they joined.
+type PlainBed {
+  households: List<Person> = [],
+  tastes: Map<Person, Taste> = Map(),
+  is_closed: Bool = false,
+}
+
+// Takes the action, and returns the status that the server should answer it with.
+fn PlainBed.take_action(edit self, action: Action) -> Int {
+  match action {
+    :join(person) => {
+      if @households.has(person) { return 200 }
+      if @is_closed { return 409 }
+      @households.push(person)
+      200
+    }
+    :hand_in(person, taste) => {
+      if not @households.has(person) {
+        return if person == :sam { 403 } else { 404 }
+      }
+
+      if @is_closed { return 409 }
+      @tastes[person] = taste
+      204
+    }
+    :take_off(by, household) => {
+      if not @is_seen_by(by) or not @households.has(household) { return 404 }
+      if by != :sam and by != household { return 403 }
+      if @is_closed { return 409 }
+      @households.retain(each => each != household)
+      @tastes.retain((each, _) => each != household)
+      204
+    }
+    :close(person) => {
+      if person != :sam {
+        return if @is_seen_by(person) { 403 } else { 404 }
+      }
+
+      if @is_closed or @households.is_empty() or @tastes.size < @households.size { return 409 }
+      @is_closed = true
+      200
+    }
+    :lose_power => 200
+  }
+}
+
+fn PlainBed.is_seen_by(self, person: Person) -> Bool { person == :sam or @households.has(person) }
+
+fn send(action: Action, clients: [TestClient], bed: Str) -> Reply {
+  match action {
+    :join(person) => join(clients[Int(person)], clients[0], bed)
+    :hand_in(person, taste) => clients[Int(person)].put("{bed}/points", taste.sheet())
+    :take_off(by, household) => clients[Int(by)].delete("{bed}/households/{household.name}")
+    :close(person) => close(clients[Int(person)], bed)
+    :lose_power => {
+      power_loss()
+      start([])
+      clients[0].get(bed)
+    }
+  }
+}
+
+fn PlainBed.expect_to_be_shown(self, person: Person, client: TestClient, bed: Str) {
+  (shown, points, share) = (client.get(bed), client.get("{bed}/points"), client.get("{bed}/share"))
+  if not @is_seen_by(person) {
+    expect [shown.status(), points.status(), share.status()] == [404, 404, 404]
+    return
+  }
+
+  expect shown.int_at("households.size") == @households.size
+  for i, household in @households {
+    expect shown.text_at("households.{i}.name") == household.name
+    expect shown.json_at("households.{i}.has_points") == "{@tastes.has(household)}"
+  }
+
+  cuts = if @is_closed {
+    some(cuts_for(@households.map(each => (each.name, @tastes[each]))))
+  } else {
+    none
+  }
+
+  expect shown.json_at("stretches") == json.encode(cuts)
+  if not @households.has(person) {
+    expect [points.status(), share.status()] == [403, 403]
+    return
+  }
+
+  if @tastes.get(person) is some(taste) {
+    expect points.body == taste.sheet()
+  } else {
+    expect points.status() == 404
+  }
+
+  if cuts is some(stretches) {
+    [own] = stretches.filter(each => each.household == person.name) else panic("not one stretch")
+    expect_share(share, own, @tastes[person], @households.size)
+  } else {
+    expect share.status() == 409
+  }
+}
+
+fn expect_share(share: Reply, own: model.Stretch, taste: Taste, n: Int) {
+  worths = model.spread(taste.parts(), pot_usable)
+  (from, to) = (pot_usable.count(cm => cm < own.from_cm), pot_usable.count(cm => cm < own.to_cm))
+  expect share.int_at("from_cm") == own.from_cm and share.int_at("to_cm") == own.to_cm
+  expect share.int_at("usable_cm") == to - from
+  expect share.json_at("worth") == "{Worth.units(worths[from..to].sum())}"
+  expect share.json_at("equal_share") == "{Worth.units(worths.sum() / n)}"
+}
+
+// Few generated sequences get as far as closing, so the steward then does, and the actions are all
+// tried again.
+test "the server agrees with a plain bed, before and after closing" (
+  actions: Actions,
+  last: Taste,
+) {
+  set_time_limit(5m)
+  with_server(() => {
+    clients = Person.all.map(person => sign_up(person.name))
+    bed = mark_out(clients[0], [], pot)
+    closing =
+      [Action.join(:ann), :join(:bo)] + Person.all.map(person => Action.hand_in(person, last))
+    var plain = PlainBed {}
+    for action in actions + closing + [:close(:sam)] + actions {
+      expect send(action, clients, bed).status() == plain.take_action(action)
+      for person in Person.all { plain.expect_to_be_shown(person, clients[Int(person)], bed) }
+    }
+
+    expect plain.is_closed
   })
 }

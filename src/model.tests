@@ -1,9 +1,10 @@
 // Where the cuts should fall, written from README.md and NOTES.md alone. It lists the bed
 // centimeter by centimeter and calls none of the service's code, so keep it that way.
+import json { Json }
 
-pub data Part { from_cm: Int, to_cm: Int, points: Int }
+pub data Part is Json { from_cm: Int, to_cm: Int, points: Int }
 pub data Household { name: Text, parts: List<Part> }
-pub data Stretch { household: Text, from_cm: Int, to_cm: Int }
+pub data Stretch is Json { household: Text, from_cm: Int, to_cm: Int }
 
 // What a household's points put on each usable centimeter, in millionths of a point.
 data Worths { name: Text, each_cm: List<Int> }
