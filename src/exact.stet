@@ -71,7 +71,6 @@ pub proof fn allowance_is_true(border: Border, opinion: Opinion, stretch: Span, 
   spec own = opinion.on_usable_ground(border)
   leaves_no_remainder(border, opinion.bids)
   valuation.best_rounds_up(own)
-  prove n * (told - 1) < 2 * (n - 1) * own.best_cm() <= n * told
   prove every i in 0..opinion.bids.size {
     own.bids[i].span.length() == usable_count(border, opinion.bids[i].span)
       and own.bids[i].points == opinion.bids[i].points

@@ -147,6 +147,7 @@ pub fn State.remove_member(edit self, edit tx: Tx, _member_id: Str) {
   State { beds: _, opinions: _ } = self  // A new table won't compile until it's listed here.
   member = tx.user_id
   for id in @beds.all_with_key(it => it.involved, member).keys() {
+    // Each bed's loss is one that's allowed, and two such losses add up to a third.
     invariant every other: Text { only_loses(old self, self, other, member) }
 
     spec so_far = self

@@ -36,10 +36,6 @@ pub proof fn apart_means_in_order(spans: [Span]) {
 
   claim are_apart(spans) == is_in_order
 
-  if is_in_order {
-    prove every cm: Int { times_covered(spans, cm) <= 1 } by { covered_at_most_once(spans, cm) }
-  }
-
   if are_apart(spans) {
     prove every later in 0..spans.size {
       every earlier in 0..later { spans[earlier].to_cm <= spans[later].from_cm }
@@ -47,16 +43,6 @@ pub proof fn apart_means_in_order(spans: [Span]) {
       ends_before(spans, earlier, later)
     }
   }
-}
-
-proof fn covered_at_most_once(spans: [Span], cm: Int) {
-  require every later in 0..spans.size {
-    every earlier in 0..later { spans[earlier].to_cm <= spans[later].from_cm }
-  }
-
-  claim times_covered(spans, cm) <= 1
-
-  if spans.size > 0 { covered_at_most_once(spans[..spans.size - 1], cm) }
 }
 
 proof fn ends_before(spans: [Span], earlier: Int, later: Int) {

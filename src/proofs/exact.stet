@@ -1,12 +1,5 @@
 part of exact
 
-proof fn multiple_stays(a: Int, b: Int, divisor: Int) {
-  require a > 0, b > 0, divisor > 0, a % divisor == 0 or b == divisor
-  claim a * b % divisor == 0
-
-  if b != divisor { prove a * b == a / divisor * b * divisor }
-}
-
 proof fn leaves_no_remainder(border: Border, bids: [Bid]) {
   claim every bid in bids {
     units_per_point(border, bids) % max(usable_count(border, bid.span), 1) == 0
@@ -15,15 +8,6 @@ proof fn leaves_no_remainder(border: Border, bids: [Bid]) {
   if bids.last() is some(last) {
     spec earlier = bids[..bids.size - 1]
     leaves_no_remainder(border, earlier)
-    prove every bid in bids {
-      units_per_point(border, bids) % max(usable_count(border, bid.span), 1) == 0
-    } by {
-      multiple_stays(
-        units_per_point(border, earlier),
-        max(usable_count(border, last.span), 1),
-        max(usable_count(border, bid.span), 1),
-      )
-    }
   }
 }
 
@@ -50,11 +34,7 @@ proof fn one_more_cm(border: Border, bids: [Bid], point: Int, cm: Int) {
     == bids.sum(bid => rate(border, bid, point) * usable_part(border, bid.span, cm))
       + worth_of_cm(border, bids, point, cm)
 
-  if bids.last() is some(last) {
-    one_more_cm(border, bids[..bids.size - 1], point, cm)
-    prove usable_part(border, last.span, cm + 1)
-      == usable_part(border, last.span, cm) + Int(last.span.covers(cm) and border.is_usable(cm))
-  }
+  if bids.last() is some(last) { one_more_cm(border, bids[..bids.size - 1], point, cm) }
 }
 
 // Taking the unusable parts out leaves a span just its usable centimeters.
@@ -119,16 +99,11 @@ proof fn allowance_for_bid(border: Border, bid: Bid, point: Int, best: Int, n: I
     n * (told - 3) * point < 2 * (n - 1) * exact
   }
 
-  prove point == count * (point / count)
   if best * count >= bid.points * 1_000_000 {
-    prove best * count * (point / count) >= bid.points * 1_000_000 * (point / count)
-    prove best * point >= exact
     prove 2 * (n - 1) * best * point >= 2 * (n - 1) * exact
   }
 
   if (best - 1) * count < bid.points * 1_000_000 {
-    prove (best - 1) * count * (point / count) < bid.points * 1_000_000 * (point / count)
-    prove (best - 1) * point < exact
     prove n * (told - 3) * point < 2 * (n - 1) * (best - 1) * point
   }
 }
@@ -137,6 +112,4 @@ proof fn allowance_for_bid(border: Border, bid: Bid, point: Int, best: Int, n: I
 proof fn nearly_equal_share(n: Int, told: Int, allowance: Int, total: Int, exact: Int, point: Int) {
   require n >= 1, point > 0, n * (told + allowance) >= total, told * point - exact < point
   claim n * (exact + (allowance + 1) * point) > total * point
-
-  prove n * (told + allowance) * point >= total * point
 }

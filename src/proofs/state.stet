@@ -47,14 +47,6 @@ proof fn still_listed_once(was: Bed, now: Bed?, member: Str) {
     prove every household in bed.households {
       bed.households.count(each => each == household)
         == was.households.count(each => each == household)
-    } by {
-      keeps_count(was.households, member, household)
     }
   }
-}
-
-proof fn keeps_count(households: [Text], member: Str, other: Str) {
-  require other != member
-  claim households.filter(each => each != member).count(each => each == other)
-    == households.count(each => each == other)
 }
