@@ -32,8 +32,8 @@
 - Deleting an account deletes its points and the open beds that it stewards, and takes it off other
   open beds. A closed bed keeps its cuts, shows `null` for the name, and is deleted along with the
   last of its households' accounts.
-- A bed's title and measurements can't be edited, since points refer to them. Delete the open bed and
-  mark it out again.
+- A bed's title and measurements can't be edited, since points refer to them, and it can't be handed to
+  another steward. Delete the open bed and mark it out again.
 - Every household gets at least one usable centimeter, so a bed takes no more households than it has
   usable centimeters. A mark is moved if it would leave too few on one side.
 - A mark that falls on half a centimeter is rounded up, and a cut that does is rounded down. If ground

@@ -78,31 +78,63 @@ With n households, the `equal_share` is an nth of a household's points. Its `rou
 
 ## What's proved
 
-- Closing gives exactly one stretch to each household on the bed's list, and each has usable ground.
-- Every centimeter of the bed is in exactly one stretch, and no stretch leaves the bed.
-- By the points that a household handed in, its stretch's worth plus its allowance is at least an
-  equal share. The allowance is never more than two of its most valuable centimeters. That the worth
-  which the service works out is the one described above is only tested.
-- No route saves points for anyone but the caller, or after closing. Someone else can only discard
-  them, along with the household's place on the bed.
+**Of the saved data, for every route, including any that's added later** (src/state.stet):
+
+- A closed bed has exactly one stretch for each of its households, and each has usable ground. Every
+  centimeter of the bed is in exactly one stretch, and no stretch leaves the bed.
+- By the points that are saved for a household, its stretch's worth plus its allowance is at least
+  an equal share.
+- No route saves points for anyone but the caller, for a bed that doesn't list it, or after closing.
+  Someone else can only discard them, along with the household's place on the bed.
+- Only a household adds itself to a bed, and it's listed once. Only the steward removes someone else,
+  or deletes an open bed. A bed keeps its steward, title and measurements.
 - Only the steward closes a bed, and only with every household's points. No route changes a closed
   bed, or deletes it while another household's points are on it.
-- Saved points are only opened for the household that handed them in, and to close their bed. That
-  no reply then gives them away is only tested.
 
-The proofs take the server library's sign-in and store on trust, and cover calls that return.
+These hold for every change from now on. Nothing reads through older rows to check them.
+
+**Of the figures** (src/exact.stet), on beds of any allowed size:
+
+- The worth that a household is told is less than a millionth of a point from the exact worth of its
+  points spread evenly over usable centimeters. Its allowance is the one described above, rounded up
+  by less than three millionths.
+- So the exact worth plus the allowance is an equal share too, to within a millionth of a point.
+
+**Of today's routes:**
+
+- A bed is saved with the length and unusable parts that the steward sent, and a sheet with the parts
+  that the household sent. Parts that lie on the bed, don't overlap and leave usable ground pass the
+  check of their measurements, and no others do.
+- A bed is only listed or shown to its steward and households. It's the bed that they asked for, with
+  the stretches that were saved.
+- A share is the caller's own stretch, appraised by its own points and the bed's number of
+  households. The points that it's shown are its own too.
+- The steward's closing of an open bed isn't refused, if it has households and all their points.
+
+**Of the sealed points** (src/main.stet and src/privacy.stet):
+
+- Saved points are only opened to show a household its own points or share, and to close their bed.
+- No reply to anyone else from a route under /beds or /households depends on what a household's
+  points are, and that includes refusals. The one exception is the stretches that closing works out,
+  which do hint at the points. No such route copies the points anywhere.
+
+**Where the proofs stop.** They take the server library's sign-in, store and JSON on trust, and cover
+calls that return, so they don't rule out a panic. The proofs about replies are of the function that
+each handler calls. That the handler sends its answer and nothing more is proved for GET points and
+GET share, and only tested for the others. They say nothing of how long a reply takes, or of the log.
+Whoever runs the server can read its files, which aren't encrypted.
 
 ## What's only tested, or checked as it runs
 
-- The worth that a household is told is within a millionth of a point of an exact model's, and its
-  allowance is within three.
-- A household that joins twice is listed once, and a bed that's ready does close.
-- The cuts are where the method above puts them, and replies show what was saved.
-- The steward, the other households and strangers get the same replies whatever a household's points
-  are, as long as the cuts come out the same. The cuts themselves do hint at the points. Whoever runs
-  the server can read its files, which aren't encrypted.
+- The cuts are where the method above puts them, ties and halves included. They're compared with a
+  plain model (src/model.tests), on generated beds of up to 3,000 cm or 200 households.
+- On beds of up to 36 cm, the equal share holds in exact fractions, without that last millionth.
+- The whole server agrees with a plain model of one bed, as people join, leave, hand in points and
+  close it. It gives others the same replies for generated pairs of sheets that lead to the same cuts.
+- Joining takes the bed's current invitation, which only the steward is shown.
+- Deleting an account deletes its points and its open beds.
+- The limits on households, beds, unusable parts and a sheet's parts each take the last one that's
+  allowed, and refuse the next. The quota of beds is also checked at every write.
 - Strangers can't see or change a bed, and generated sequences of requests get no 500.
 - What was acknowledged survives crashes, power losses and disk faults, even if points race a closing.
 - The largest bed that the limits allow is divided by the built server, in test/run.stet.
-- Every write is checked against the quota of beds, and against who may add or remove a household or
-  a bed.
