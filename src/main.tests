@@ -453,7 +453,7 @@ test "whatever two sheets Ann might hand in, the others can only tell them apart
   set_time_limit(5m)
   if first == second { return }
   has_same_cuts =
-    cuts_for([("sam", sams), ("ann", first)]) == cuts_for([("sam", sams), ("ann", second)])
+    cuts_for([("ann", first), ("sam", sams)]) == cuts_for([("ann", second), ("sam", sams)])
   two_worlds.run(
     with_server,
     worlds => {
@@ -466,6 +466,8 @@ test "whatever two sheets Ann might hand in, the others can only tell them apart
         () => ann.put("{bed}/points", second.sheet()),
       )
       expect close(sam, bed).status() == 409
+      expect sam.delete("{bed}/households/sam").status() == 204
+      expect join(sam, sam, bed).status() == 200
 
       // Sam's guess is right in one world, which mustn't show either.
       hand_in(sam, bed, first.sheet())
