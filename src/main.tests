@@ -275,6 +275,34 @@ test "deleting an account ends its part in open beds, and moves nobody's stretch
   })
 }
 
+// Ann's rows are deleted by a later change than her account, so Sam's request can come in between.
+test "a household that has just deleted its account gets no stretch" {
+  with_server(() => {
+    (sam, ann) = (sign_up("sam"), sign_up("ann"))
+    bed = mark_out(sam, [sam, ann])
+    for household in [sam, ann] { hand_in(household, bed, anywhere) }
+    closed = simulate(only: [], () => {
+      expect ann.delete("/me").status() == 204
+      close(sam, bed)
+    })
+
+    expect closed.json_at("stretches") == `[{"household":"sam","from_cm":0,"to_cm":1200}]`
+  })
+}
+
+test "the invitation of a steward who has just deleted its account lets nobody in" {
+  with_server(() => {
+    (sam, ann) = (sign_up("sam"), sign_up("ann"))
+    invitation = sam.get("{mark_out(sam, [])}/invitation").body
+    joined = simulate(only: [], () => {
+      expect sam.delete("/me").status() == 204
+      ann.post("/households", invitation)
+    })
+
+    expect joined.status() == 404
+  })
+}
+
 // This runs many times, with crashes, power losses, disk faults and other orders of the requests.
 test "whatever fails or races, the cuts are made from the points that were saved" {
   with_server(() => {
