@@ -1,5 +1,6 @@
 // The stored data, and the rules that every change to it has to pass.
 import sha256
+import server/members { Members }
 import server/private_rows { Private }
 import server/saved_state { Tx }
 import server/store
@@ -100,6 +101,15 @@ spec fn State.is_valid_bed(self, id: Str, bed: Bed) -> Bool {
           @opinions.row((id, stretch.household)) is none or @is_equal_share(id, bed, stretch)
         }
     }
+}
+
+// An account's rows outlast it, until `remove_member` has run. Meanwhile it gets no ground, and
+// nobody joins the beds that it stewards.
+spec fn heeds_deleted_accounts(was: Bed, now: Bed, accounts: Members) -> Bool {
+  every household in now.households {
+    (if was.is_open() and not now.is_open() { accounts.get(household) is not none })
+      and if not was.households.has(household) { accounts.get(now.steward) is not none }
+  }
 }
 
 pub proof fn new_state_is_valid() { claim State {}.is_valid() }
@@ -285,6 +295,12 @@ pub State is saved_state.Stored {
             and before.beds.row(id) != some(bed)
             and bed.stretches is some(stretches) {
           every stretch in stretches { after.is_equal_share(id, bed, stretch) }
+        }
+      }
+
+      proved require every id: Text {
+        if before.beds.row(id) is some(was) and beds.row(id) is some(bed) {
+          heeds_deleted_accounts(was, bed, tx.members)
         }
       }
 
