@@ -22,6 +22,7 @@
 5. Nobody else can hand in or alter my points, and the bed isn't divided without them.
 6. Once the bed is closed, my stretch never changes.
 7. Only the steward and the households can see a bed, and only the steward can close it.
+8. No ground goes to a household that deleted its account before the closing.
 
 ## Other rules
 
@@ -32,6 +33,8 @@
 - Deleting an account deletes its points and the open beds that it stewards, and takes it off other
   open beds. A closed bed keeps its cuts, shows `null` for the name, and is deleted along with the
   last of its households' accounts.
+- For a moment after an account is deleted, its open beds can still be shown, with `null` for its
+  name. Closing leaves it out even then, and its invitations let nobody in.
 - A bed's title and measurements can't be edited, since points refer to them, and it can't be handed to
   another steward. Delete the open bed and mark it out again.
 - Every household gets at least one usable centimeter, so a bed takes no more households than it has

@@ -90,6 +90,8 @@ With n households, the `equal_share` is an nth of a household's points. Its `rou
   or deletes an open bed. A bed keeps its steward, title and measurements.
 - Only the steward closes a bed, and only with every household's points. No route changes a closed
   bed, or deletes it while another household's points are on it.
+- No ground goes to a household whose account was deleted before the closing, and nobody joins a bed
+  whose steward's account is gone.
 
 These hold for every change from now on. Nothing reads through older rows to check them.
 
@@ -110,6 +112,7 @@ These hold for every change from now on. Nothing reads through older rows to che
 - A share is the caller's own stretch, appraised by its own points and the bed's number of
   households. The points that it's shown are its own too.
 - The steward's closing of an open bed isn't refused, if it has households and all their points.
+  Everyone on it who still has an account gets a stretch.
 
 **Of the sealed points** (src/main.stet and src/privacy.stet):
 

@@ -3,6 +3,7 @@
 import error
 import sha256
 import server/http
+import server/members { Members }
 import server/private_rows { Reader }
 import server/saved_state { Tx }
 import ./division { Entry }
@@ -86,13 +87,17 @@ pub fn check_open(found: Bed) {
 }
 
 // Whoever has a bed's invitation may join it. Returns the bed and its id.
-pub fn bed_by_invitation(state: State, invitation: Str) -> (Text, Bed) {
+pub fn bed_by_invitation(state: State, accounts: Members, invitation: Str) -> (Text, Bed) {
   claim if succeeds {
     state.beds.row(result.0) == some(result.1)
       and sha256.sha256(result.1.invitation) == sha256.sha256(invitation)
   }
 
-  error.found(state.beds.find(it => it.invitation, sha256.sha256(invitation)))
+  (id, found) = error.found(state.beds.find(it => it.invitation, sha256.sha256(invitation)))
+
+  // An open bed goes with its steward's account, though its row is deleted a moment later.
+  if found.is_open() and accounts.get(found.steward) is none { fail error.not_found() }
+  (id, found)
 }
 
 // Returns none if the viewer has handed in no points for this bed.

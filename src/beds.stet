@@ -169,6 +169,28 @@ fn close(caller: SignedIn<Text>, request: Request, id: Str) -> Response {
 }
 
 pub fn close_bed(edit state: State, accounts: Members, viewer: Viewer, id: Str) -> BedResponse {
+  // A bed that's ready does close, and everyone on it who still has an account gets a stretch.
+  claim succeeds
+    == ((old state).beds.row(id) is some(saved)
+      and saved.steward == viewer.id()
+      and saved.stretches is none
+      and saved.households.any(household => accounts.get(household) is not none)
+      and every household in saved.households {
+        accounts.get(household) is none or (old state).opinions.row((id, household)) is not none
+      })
+
+  claim if succeeds {
+    (old state).beds.row(id) is some(saved)
+      and state.beds.row(id) is some(closed)
+      and closed.stretches is not none
+      and closed.households == saved.households.filter(each => accounts.get(each) is not none)
+      and result == describe(state, accounts, id, closed)
+  }
+
+  access.check_open(access.bed_as_steward(state, viewer, id))
+
+  // A deleted account stays on the list for a moment, and a stretch of its own would last for good.
+  state.remove_deleted_households(accounts, id)
   bed = access.close(edit state, viewer, id)
   describe(state, accounts, id, bed)
 }

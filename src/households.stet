@@ -41,7 +41,7 @@ pub fn join_bed(
   viewer: Viewer,
   invitation: Str,
 ) -> BedResponse {
-  (id, found) = access.bed_by_invitation(state, invitation)
+  (id, found) = access.bed_by_invitation(state, accounts, invitation)
   var bed = found
   if not bed.households.has(viewer.id()) {
     access.check_open(bed)

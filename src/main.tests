@@ -277,10 +277,12 @@ test "deleting an account ends its part in open beds, and moves nobody's stretch
 
 // Ann's rows are deleted by a later change than her account, so Sam's request can come in between.
 test "a household that has just deleted its account gets no stretch" {
+  has_points = each(true, false)
   with_server(() => {
     (sam, ann) = (sign_up("sam"), sign_up("ann"))
     bed = mark_out(sam, [sam, ann])
-    for household in [sam, ann] { hand_in(household, bed, anywhere) }
+    hand_in(sam, bed, anywhere)
+    if has_points { hand_in(ann, bed, anywhere) }
     closed = simulate(only: [], () => {
       expect ann.delete("/me").status() == 204
       close(sam, bed)

@@ -176,6 +176,18 @@ pub fn closing_tells_only_the_cuts(
   proved require differ_only_in_points(one, other, household)
   claim result
 
+  // The worlds still look alike once the households with deleted accounts have been taken off.
+  if one.beds.has(id) {
+    var one_left = copy one, other_left = copy other
+
+    // allow(lost-edit): only the proof looks at these copies
+    one_left.remove_deleted_households(accounts, id)
+
+    // allow(lost-edit): as above
+    other_left.remove_deleted_households(accounts, id)
+    prove differ_only_in_points(one_left, other_left, household)
+  }
+
   here = outcome(() => beds.close_bed(edit one, accounts, viewer, id))
   there = outcome(() => beds.close_bed(edit other, accounts, viewer, id))
   cuts_differ = here is :replied(_)

@@ -37,6 +37,19 @@ fn Bed.lists_each_once(self) -> Bool {
   @households.all(household => @households.count(each => each == household) == 1)
 }
 
+fn Bed.without_deleted(self, accounts: Members) -> Bed {
+  claim result
+    == Bed { ..self, households: @households.filter(each => accounts.get(each) is not none) }
+  claim if @lists_each_once() { result.lists_each_once() }
+
+  left = @households.filter(each => accounts.get(each) is not none)
+  prove every household in left {
+    left.count(each => each == household) == @households.count(each => each == household)
+  }
+
+  Bed { ..self, households: left }
+}
+
 // An invitation is found by its hash, so that a search's timing says nothing about the real ones.
 pub data BedIndexes { involved: store.Index<Text>, invitation: store.Index<[u8; 32]> }
 
@@ -121,6 +134,23 @@ fn State.has_household(self, id: Str, household: Str) -> Bool {
 pub fn State.remove_household(edit self, id: Str, household: Str) {
   _ = @beds.update(id, bed => bed.households.retain(each => each != household))
   @opinions.remove((id, household))
+}
+
+fn State.remove_points(edit self, id: Str, households: [Text]) {
+  claim identical(@beds, (old self).beds)
+  claim every key: (Text, Text) {
+    @opinions.row(key)
+      == if key.0 == id and households.has(key.1) { none } else { (old self).opinions.row(key) }
+  }
+
+  for household in households { @opinions.remove((id, household)) }
+}
+
+// Takes those who have deleted their accounts off an open bed, ahead of `remove_member`.
+pub fn State.remove_deleted_households(edit self, accounts: Members, id: Str) {
+  bed = @beds.get(id) else panic("the caller has found the bed")
+  @remove_points(id, bed.households.filter(each => accounts.get(each) is none))
+  @beds.put(id, bed.without_deleted(accounts))
 }
 
 pub fn State.remove_bed(edit self, id: Str) {
