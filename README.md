@@ -108,7 +108,9 @@ These hold for every change from now on. Nothing reads through older rows to che
   that the household sent. Parts that lie on the bed, don't overlap and leave usable ground pass the
   check of their measurements, and no others do.
 - A bed is only listed or shown to its steward and households. It's the bed that they asked for, with
-  the stretches that were saved.
+  the measurements, households and stretches that were saved.
+- Only the steward is shown a bed's invitation, and joining takes the current one. When the steward
+  removes someone else, it's replaced.
 - A share is the caller's own stretch, appraised by its own points and the bed's number of
   households. The points that it's shown are its own too.
 - The steward's closing of an open bed isn't refused, if it has households and all their points.
@@ -134,7 +136,7 @@ Whoever runs the server can read its files, which aren't encrypted.
 - On beds of up to 36 cm, the equal share holds in exact fractions, without that last millionth.
 - The whole server agrees with a plain model of one bed, as people join, leave, hand in points and
   close it. It gives others the same replies for generated pairs of sheets that lead to the same cuts.
-- Joining takes the bed's current invitation, which only the steward is shown.
+- The invitation that a removed household knows stops working, since its replacement is random.
 - Deleting an account deletes its points and its open beds.
 - The limits on households, beds, unusable parts and a sheet's parts each take the last one that's
   allowed, and refuse the next. The quota of beds is also checked at every write.

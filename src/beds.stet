@@ -38,6 +38,16 @@ BedResponse is Json { writes_null = true }
 
 // The steward and all the households get this, so it must have nothing private.
 pub fn describe(state: State, accounts: Members, id: Str, bed: Bed) -> BedResponse {
+  claim result.id == id
+    and result.length_cm == bed.border.length_cm
+    and result.unusable == bed.border.unusable
+
+  // The steward goes by this list in deciding to close the bed.
+  claim result.households.size == bed.households.size and every i, member in bed.households {
+    result.households[i].name == accounts.get(member)?.name
+      and result.households[i].has_points == (state.opinions.row((id, member)) is not none)
+  }
+
   // Everyone is shown the stretches that were saved, each under its own household's name.
   claim match (bed.stretches, result.stretches) {
     (some(saved), some(shown)) => shown.size == saved.size and every i, stretch in saved {
@@ -93,6 +103,8 @@ fn create(caller: SignedIn<Text>, request: Request, new: NewBed) -> Response {
 }
 
 pub fn add_bed(edit state: State, accounts: Members, id: Str, bed: Bed) -> BedResponse {
+  claim state.beds.row(id) == some(bed) and result == describe(state, accounts, id, bed)
+
   state.beds.insert(id, bed)
   describe(state, accounts, id, bed)
 }

@@ -3,6 +3,7 @@
 import codec
 import error
 import json { Json }
+import sha256
 import server/http { Request, Response, SignedIn }
 import server/members { Members }
 import server/verbs { Verbs }
@@ -25,6 +26,12 @@ fn show_invitation(caller: SignedIn<Text>, request: Request, id: Str) -> Invitat
 }
 
 pub fn invitation_to(state: State, viewer: Viewer, id: Str) -> Invitation {
+  claim if state.beds.row(id) is some(bed) and bed.steward == viewer.id() {
+    succeeds and result.invitation == bed.invitation
+  } else {
+    fails
+  }
+
   Invitation { invitation: access.bed_as_steward(state, viewer, id).invitation }
 }
 
@@ -41,6 +48,15 @@ pub fn join_bed(
   viewer: Viewer,
   invitation: Str,
 ) -> BedResponse {
+  // Only someone who has the bed's current invitation is let in, and it's shown to nobody else.
+  claim if succeeds {
+    state.beds.row(result.id) is some(joined)
+      and sha256.sha256(joined.invitation) == sha256.sha256(invitation)
+      and joined.households.has(viewer.id())
+      and result == beds.describe(state, accounts, result.id, joined)
+      and state.beds.differs_only_at((old state).beds, result.id)
+  }
+
   (id, found) = access.bed_by_invitation(state, accounts, invitation)
   var bed = found
   if not bed.households.has(viewer.id()) {
@@ -71,6 +87,14 @@ pub fn take_off(
   name: Str,
   next_invitation: Str,
 ) {
+  // The household is gone, and unless it left by itself, so is the invitation that it knows.
+  claim if succeeds {
+    accounts.any_by_name(name) is some(member)
+      and state.beds.row(id) is some(left)
+      and not left.households.has(member.id)
+      and (member.id == viewer.id() or left.invitation == next_invitation)
+  }
+
   bed = access.bed(state, viewer, id)
   household = error.found(accounts.any_by_name(name)).id
   if not bed.households.has(household) { fail error.not_found() }

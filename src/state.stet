@@ -132,7 +132,12 @@ fn State.has_household(self, id: Str, household: Str) -> Bool {
 }
 
 pub fn State.remove_household(edit self, id: Str, household: Str) {
+  spec was = @beds.row(id)
   _ = @beds.update(id, bed => bed.households.retain(each => each != household))
+  proof {
+    if was is some(bed) { still_listed_once(bed, @beds.row(id), household) }
+  }
+
   @opinions.remove((id, household))
 }
 
