@@ -113,6 +113,8 @@ These hold for every change from now on. Nothing reads through older rows to che
   removes someone else, it's replaced.
 - A share is the caller's own stretch, appraised by its own points and the bed's number of
   households. The points that it's shown are its own too.
+- The job that follows an account's deletion removes its points and the open beds that it stewards,
+  and takes it off other open beds.
 - The steward's closing of an open bed isn't refused, if it has households and all their points.
   Everyone on it who still has an account gets a stretch.
 
@@ -137,7 +139,7 @@ Whoever runs the server can read its files, which aren't encrypted.
 - The whole server agrees with a plain model of one bed, as people join, leave, hand in points and
   close it. It gives others the same replies for generated pairs of sheets that lead to the same cuts.
 - The invitation that a removed household knows stops working, since its replacement is random.
-- Deleting an account deletes its points and its open beds.
+- The job that follows an account's deletion does run, even after a crash.
 - The limits on households, beds, unusable parts and a sheet's parts each take the last one that's
   allowed, and refuse the next. The quota of beds is also checked at every write.
 - Strangers can't see or change a bed, and generated sequences of requests get no 500.

@@ -3,7 +3,9 @@ import json
 import tasks
 import server/access_test { Customer }
 import server/request_search
-import server/scenarios { Reply, TestClient, anonymous, as_user, power_loss, start, wait }
+import server/scenarios {
+  Reply, TestClient, anonymous, as_user, power_loss, start, stored_rows, wait,
+}
 import server/two_worlds
 import ./model
 import ./opinion { Worth }
@@ -302,6 +304,27 @@ test "the invitation of a steward who has just deleted its account lets nobody i
     })
 
     expect joined.status() == 404
+  })
+}
+
+test "whatever fails, a deleted account's points and open beds go too" {
+  with_server(() => {
+    (sam, ann) = (sign_up("sam"), sign_up("ann"))
+    (joined, stewarded) = (mark_out(sam, [ann]), mark_out(ann, [sam]))
+    hand_in(ann, joined, sunny_end)
+    hand_in(sam, stewarded, faucet)
+    reply = simulate(() => {
+      deleted = ann.delete("/me")
+      wait(1s)
+      deleted
+    })
+
+    wait(1m)
+    is_deleted = ann.get("/beds").status() == 401
+    if reply.end is :status(204) { expect is_deleted }
+    expect stored_rows("opinions").size == if is_deleted { 0 } else { 2 }
+    expect sam.get(joined).int_at("households.size") == if is_deleted { 0 } else { 1 }
+    expect sam.get(stewarded).status() == if is_deleted { 404 } else { 200 }
   })
 }
 

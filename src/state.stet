@@ -169,8 +169,15 @@ fn State.is_last_household(self, id: Str, bed: Bed, member: Str) -> Bool {
   bed.households.all(each => each == member or not @opinions.has((id, each)))
 }
 
+// The member has no points on this bed, and no part in it unless it's closed.
+spec fn State.is_rid_of(self, id: Str, member: Str) -> Bool {
+  @opinions.row((id, member)) is none
+    and if @beds.row(id) is some(bed) and bed.is_open() { not bed.involves(member) }
+}
+
 // A closed bed stays as it is for the neighbors.
 fn State.remove_from_bed(edit self, id: Str, member: Str) {
+  claim @is_rid_of(id, member)
   claim only_loses(old self, self, id, member)
   claim every other: Text { other == id or is_untouched(old self, self, other) }
 
@@ -187,11 +194,20 @@ fn State.remove_from_bed(edit self, id: Str, member: Str) {
 
 // Deletes a removed member's points and open beds. The library calls this as that member.
 pub fn State.remove_member(edit self, edit tx: Tx, _member_id: Str) {
+  claim every id: Text {
+    if (old self).beds.row(id) is some(bed) and bed.involves(tx.user_id) {
+      @is_rid_of(id, tx.user_id)
+    }
+  }
+
   claim every id: Text { only_loses(old self, self, id, tx.user_id) }
 
   State { beds: _, opinions: _ } = self  // A new table won't compile until it's listed here.
   member = tx.user_id
-  for id in @beds.all_with_key(it => it.involved, member).keys() {
+  ids = @beds.all_with_key(it => it.involved, member).keys()
+  for done, id in ids {
+    invariant every i in 0..done { @is_rid_of(ids[i], member) }
+
     // Each bed's loss is one that's allowed, and two such losses add up to a third.
     invariant every other: Text { only_loses(old self, self, other, member) }
 
