@@ -7,11 +7,30 @@
   household has handed them in. The steward can take a silent household off an open bed.
 - **How large is the allowance for rounding?** The spec only says that it's stated. With n
   households it's 2(n − 1)/n times the household's most valuable centimeter, so never more than two
-  such centimeters. A household that piles its points on a centimeter or two can lose them all to it.
+  such centimeters. So it promises nothing to a household that has 1/(2n − 2) of its points or more
+  on one centimeter, as ten households do that each want the same 18 cm. One of ten that want the same
+  9 cm has to get nothing. But a loss can be needless too, since marks are rounded before they're
+  compared: on 1,200 cm, Bo wants everything and Ann only 599 to 600. If Bo joined first she gets none
+  of her points, and otherwise all. Breaking ties by the exact marks would mend that case, and a
+  least width for a part would shrink the allowance.
 - **Where between the two middle marks does a cut go?** Even-Paz works anywhere between them. The
   cut goes halfway, so that both halves share the ground that neither needs.
 - **May the cuts tell anything about the points?** They have to: whoever gets the sunny end probably
-  asked for it. So a bed closes only once, and nobody can preview its cuts.
+  asked for it. So a bed closes only once, and nobody can preview its cuts. But of two households,
+  each can work out the middle of the other's points to a centimeter or two. A steward can bring that
+  about by removing the rest once the points are in. Having the households agree to the final list
+  would stop that.
+- **Should the steward be able to withdraw an invitation?** It's only replaced when the steward
+  removes someone. So an intruder who leaves first keeps it, and can join and hand in points between
+  the steward's last look and the closing, which is for good. A route that renews the invitation, or a
+  closing that names the households it expects, would stop that.
+- **Should closed beds count toward an account's 200?** They do, and they can't be left or deleted.
+  So a steward who has closed 200 beds needs a new account. Counting only open beds would lift that,
+  but then nothing would limit what one account stores.
+- **How many retries should the server remember?** It keeps the library's limit of 100,000 idempotency
+  keys a day for each account. With the replies of the largest bed, that's about 1 GB of memory. The
+  library refuses such an account before it refuses others, and a lower limit could refuse a busy
+  steward.
 
 ## Rules that must always hold
 

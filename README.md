@@ -74,7 +74,8 @@ points put a mark, to the nearest centimeter, where the first half would have it
 The bed is cut between the two middle marks, and each half goes on in the same way with its own side.
 
 With n households, the `equal_share` is an nth of a household's points. Its `rounding_allowance` is
-2(n − 1)/n times the worth of its most valuable centimeter.
+2(n − 1)/n times the worth of its most valuable centimeter. If the points are piled on a few
+centimeters, that can be more than the equal share, and the stretch may then be worth nothing.
 
 ## What's proved
 
@@ -129,7 +130,8 @@ These hold for every change from now on. Nothing reads through older rows to che
 calls that return, so they don't rule out a panic. The proofs about replies are of the function that
 each handler calls. That the handler sends its answer and nothing more is proved for GET points and
 GET share, and only tested for the others. They say nothing of how long a reply takes, or of the log.
-Whoever runs the server can read its files, which aren't encrypted.
+Whoever runs the server can read its files, which aren't encrypted, and deleted points can stay in them
+for a day.
 
 ## What's only tested, or checked as it runs
 
