@@ -47,7 +47,6 @@ proof fn rounding_is_allowed_for(valuation: Valuation, ground: Span, n: Size, at
   } else {
     prove 2 * n * valuation.worth(from, at) >= 2 * near * whole - n * best
     prove 2 * n * valuation.worth(from, at) <= 2 * near * whole + n * best
-    prove n * best <= 2 * near * best and n * best <= 4 * (n / 2) * best
   }
 }
 
