@@ -8,10 +8,10 @@
 - **How large is the allowance for rounding?** The spec only says that it's stated. With n
   households it's 2(n − 1)/n times the household's most valuable centimeter, so never more than two
   such centimeters. So it promises nothing to a household that has 1/(2n − 2) of its points or more
-  on one centimeter, as ten households do that each want the same 18 cm. One of ten that want the same
-  9 cm has to get nothing. But a loss can be needless too, since marks are rounded before they're
-  compared: on 1,200 cm, Bo wants everything and Ann only 599 to 600. If Bo joined first she gets none
-  of her points, and otherwise all. Breaking ties by the exact marks would mend that case, and a
+  on one centimeter. Among ten households, that's anyone who wants only 18 cm. Some losses can't be
+  helped, as when all ten want the same 9 cm. Others can, since marks are rounded before they're
+  compared. On 1,200 cm, say Bo wants everything and Ann only 599 to 600. If Bo joined first she gets
+  none of her points, and otherwise all. Breaking ties by the exact marks would mend that case, and a
   least width for a part would shrink the allowance.
 - **Where between the two middle marks does a cut go?** Even-Paz works anywhere between them. The
   cut goes halfway, so that both halves share the ground that neither needs.
