@@ -328,6 +328,49 @@ test "whatever fails, a deleted account's points and open beds go too" {
   })
 }
 
+const plain_lawn = `{"title":"Lawn","length_cm":1200,"unusable":[]}`
+const all_of_it = `{"parts":[{"from_cm":0,"to_cm":1200,"points":100}]}`
+
+const halves =
+  `[{"household":"ann","from_cm":0,"to_cm":600},{"household":"bo","from_cm":600,"to_cm":1200}]`
+
+// Ann stewards a bed for herself and Bo, and both want all of it. Returns them and its path.
+fn ready_bed() -> (TestClient, TestClient, Text) {
+  (ann, bo) = (sign_up("ann"), sign_up("bo"))
+  bed = mark_out(ann, [ann, bo], plain_lawn)
+  for household in [ann, bo] { hand_in(household, bed, all_of_it) }
+  (ann, bo, bed)
+}
+
+fn close_for(steward: TestClient, bed: Str, names: List<Text>) -> Reply {
+  steward.post("{bed}/close", json.object().put("households", names).finish())
+}
+
+fn expect_conflict(reply: Reply, code: Str) {
+  expect reply.status() == 409 and reply.text_at("error") == code
+}
+
+test "an intruder who rejoins just before the closing gets no stretch" {
+  with_server(() => {
+    (ann, _, bed) = ready_bed()
+    (eve, invitation) = (sign_up("eve"), ann.get("{bed}/invitation").body)
+    expect eve.post("/households", invitation).status() == 200
+    expect eve.delete("{bed}/households/eve").status() == 204
+    expect eve.post("/households", invitation).status() == 200
+    hand_in(eve, bed, all_of_it)
+
+    expect_conflict(close_for(ann, bed, ["ann", "bo"]), "households_changed")
+    expect ann.get(bed).json_at("stretches") == "null"
+    expect ann.get(bed).json_at("households")
+      == `[{"name":"ann","has_points":true},{"name":"bo","has_points":true},`
+        + `{"name":"eve","has_points":true}]`
+
+    expect ann.delete("{bed}/households/eve").status() == 204
+    closed = close_for(ann, bed, ["ann", "bo"])
+    expect closed.status() == 200 and closed.json_at("stretches") == halves
+  })
+}
+
 // This runs many times, with crashes, power losses, disk faults and other orders of the requests.
 test "whatever fails or races, the cuts are made from the points that were saved" {
   with_server(() => {
