@@ -576,12 +576,13 @@ test "whatever two sheets Ann might hand in, the others can only tell them apart
 
 // Sam is the steward.
 type Person = sam | ann | bo | cy
+type People = List<Person> where it.size <= 6
 
 type Action =
   | join(Person)
   | hand_in(Person, Taste)
   | take_off(by: Person, household: Person)
-  | close(Person)
+  | close(by: Person, named: People?)
   | lose_power
 
 type Actions = List<Action> where it.size <= 12
@@ -619,12 +620,13 @@ fn PlainBed.take_action(edit self, action: Action) -> Int {
       @tastes.retain((each, _) => each != household)
       204
     }
-    :close(person) => {
+    :close(person, named) => {
       if person != :sam {
         return if @is_seen_by(person) { 403 } else { 404 }
       }
 
       if @is_closed or @households.is_empty() or @tastes.size < @households.size { return 409 }
+      if named is some(people) and Set.of(people) != Set.of(@households) { return 409 }
       @is_closed = true
       200
     }
@@ -639,7 +641,9 @@ fn send(action: Action, clients: [TestClient], bed: Str) -> Reply {
     :join(person) => join(clients[Int(person)], clients[0], bed)
     :hand_in(person, taste) => clients[Int(person)].put("{bed}/points", taste.sheet())
     :take_off(by, household) => clients[Int(by)].delete("{bed}/households/{household.name}")
-    :close(person) => close(clients[Int(person)], bed)
+    :close(person, none) => close(clients[Int(person)], bed)
+    :close(person, some(people)) =>
+      close_for(clients[Int(person)], bed, people.map(each => copy each.name))
     :lose_power => {
       power_loss()
       start([])
@@ -701,6 +705,7 @@ fn expect_share(share: Reply, own: model.Stretch, taste: Taste, n: Int) {
 test "the server agrees with a plain bed, before and after closing" (
   actions: Actions,
   last: Taste,
+  named: People,
 ) {
   set_time_limit(5m)
   with_server(() => {
@@ -709,11 +714,83 @@ test "the server agrees with a plain bed, before and after closing" (
     closing =
       [Action.join(:ann), :join(:bo)] + Person.all.map(person => Action.hand_in(person, last))
     var plain = PlainBed {}
-    for action in actions + closing + [:close(:sam)] + actions {
+    for action in actions + closing + [:close(:sam, named), :close(:sam, none)] + actions {
       expect send(action, clients, bed).status() == plain.take_action(action)
       for person in Person.all { plain.expect_to_be_shown(person, clients[Int(person)], bed) }
     }
 
     expect plain.is_closed
+  })
+}
+
+// The names in one of the lists that a bed is shown with, in alphabetical order.
+fn names_in(shown: Reply, list: Str, field: Str) -> List<Text> {
+  List.filled_by(shown.int_at("{list}.size"), i => shown.text_at("{list}.{i}.{field}")).sorted()
+}
+
+type Move = joins(Person) | leaves(Person) | deletes_account(Person)
+type Moves = List<Move> where it.size <= 6
+
+// Whoever joins also hands in points, so only the names can stop a closing.
+fn make_move(move: Move, people: [TestClient], invitation: Str, bed: Str) {
+  match move {
+    :joins(person) => {
+      _ = people[Int(person)].post("/households", invitation)
+      _ = people[Int(person)].put("{bed}/points", anywhere)
+    }
+    :leaves(person) => _ = people[Int(person)].delete("{bed}/households/{person.name}")
+    :deletes_account(person) => _ = people[Int(person)].delete("/me")
+  }
+}
+
+test "whoever comes or goes after the steward's last look, only those that it saw get ground" (
+  earlier: Moves,
+  meanwhile: Moves,
+) {
+  set_time_limit(5m)
+  with_server(() => {
+    (steward, people) = (sign_up("steward"), Person.all.map(person => sign_up(person.name)))
+    bed = mark_out(steward, [])
+    invitation = steward.get("{bed}/invitation").body
+    for move in [Move.joins(:ann), :joins(:bo)] + earlier {
+      make_move(move, people, invitation, bed)
+    }
+
+    wait(1m)
+    seen = names_in(steward.get(bed), "households", "name")
+
+    for move in meanwhile { make_move(move, people, invitation, bed) }
+    reply = close_for(steward, bed, seen)
+    wait(1m)
+    shown = steward.get(bed)
+    if names_in(shown, "households", "name") != seen {
+      expect_conflict(reply, "households_changed")
+      expect shown.json_at("stretches") == "null"
+    } else if seen.is_empty() {
+      expect_conflict(reply, "no_households")
+    } else {
+      expect reply.status() == 200 and names_in(shown, "stretches", "household") == seen
+    }
+  })
+}
+
+test "whatever fails or races with a closing, only the households that it names get ground" {
+  with_server(() => {
+    (ann, bo, bed) = ready_bed()
+    (eve, invitation) = (sign_up("eve"), ann.get("{bed}/invitation").body)
+    replies = simulate(() => tasks.map_index(3, i => match i {
+      0 => {
+        _ = eve.post("/households", invitation)
+        eve.put("{bed}/points", all_of_it)
+      }
+      1 => bo.delete("{bed}/households/bo")
+      else => close_for(ann, bed, ["ann", "bo"])
+    }))
+
+    stretches = ann.get(bed).json_at("stretches")
+    expect stretches == "null" or stretches == halves
+    if replies[2].end is :status(200) { expect stretches == halves }
+    if replies[2].end is :status(409) { expect_conflict(replies[2], "households_changed") }
+    if replies[..2].any(reply => reply.end is :status(204)) { expect stretches == "null" }
   })
 }
