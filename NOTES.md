@@ -42,11 +42,18 @@
 6. Once the bed is closed, my stretch never changes.
 7. Only the steward and the households can see a bed, and only the steward can close it.
 8. No ground goes to a household that deleted its account before the closing.
+9. If I name the households when I close, they and nobody else get the stretches, whoever joins or
+   leaves meanwhile.
 
 ## Other rules
 
-- Whoever has a bed's invitation may join it, so the steward should look over the list before
+- Whoever has a bed's invitation may join it, so the steward should name the households when
   closing. One account is one household, and the steward only gets a stretch by joining too.
+- A closing is refused for the first of these: a bad body (400, which includes a `null` list and a
+  body of only spaces), a stranger, `not_steward`, `closed`, `households_changed`, `no_households` and
+  `points_missing`.
+- A name with no account, or a deleted one, is refused just like a name that isn't on the bed. The
+  names have no effect on the cuts.
 - When the steward removes a household, the bed gets a new invitation and the old one stops working.
 - A household that leaves an open bed, or is removed from it, loses the points that it handed in.
 - Deleting an account deletes its points and the open beds that it stewards, and takes it off other

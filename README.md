@@ -30,7 +30,7 @@ curl -s -X PUT $bed/points -H "$ann" --json \
   '{"parts":[{"from_cm":0,"to_cm":400,"points":80},{"from_cm":1000,"to_cm":1200,"points":20}]}'
 curl -s -X PUT $bed/points -H "$bo" --json '{"parts":[{"from_cm":0,"to_cm":1200,"points":100}]}'
 
-curl -s -X POST $bed/close -H "$ann"
+curl -s $bed/close -H "$ann" --json '{"households":["ann","bo"]}'
 curl -s $bed/share -H "$bo"
 ```
 
@@ -54,9 +54,14 @@ The last reply is:
 | `DELETE /beds/:id/households/:name` | steward, that household | Takes a household off an open bed |
 | `PUT /beds/:id/points` | a household | Hands in or replaces its points, while the bed is open |
 | `GET /beds/:id/points` | a household | Its own points |
-| `POST /beds/:id/close` | steward | Cuts the bed for good, once every household has handed in points |
+| `POST /beds/:id/close` | steward | Cuts the bed for good, once every household has handed in points. May name the `households` |
 | `GET /beds/:id/share` | a household | Its stretch and that stretch's worth, once the bed is closed |
 | `DELETE /beds/:id` | steward | Deletes an open bed |
+
+A closing that names its `households` only goes through if exactly those would get the stretches.
+Otherwise it gets 409 `households_changed`, and the bed stays open. Order, repeats and case don't
+matter. With no body, or with `{}`, the bed closes with whoever is on it at that moment. Any other
+body gets 400.
 
 A refusal is JSON with an `error` code and a `message`. A write may carry an `idempotency-key` header,
 which makes it safe to retry. A bed can have 1,000,000 cm, 100 unusable parts and 200 households, and
@@ -116,8 +121,10 @@ These hold for every change from now on. Nothing reads through older rows to che
   households. The points that it's shown are its own too.
 - The job that follows an account's deletion removes its points and the open beds that it stewards,
   and takes it off other open beds.
-- The steward's closing of an open bed isn't refused, if it has households and all their points.
-  Everyone on it who still has an account gets a stretch.
+- If a closing names households, each of them gets a stretch and nobody else does. A closing that
+  has a body goes by the names that were read from it.
+- The steward's closing of an open bed isn't refused, if it has households and all their points, and
+  any names that were sent are exactly theirs. Everyone on it who still has an account gets a stretch.
 
 **Of the sealed points** (src/main.stet and src/privacy.stet):
 
@@ -140,6 +147,8 @@ for a day.
 - On beds of up to 36 cm, the equal share holds in exact fractions, without that last millionth.
 - The whole server agrees with a plain model of one bed, as people join, leave, hand in points and
   close it. It gives others the same replies for generated pairs of sheets that lead to the same cuts.
+- A closing's names are matched to accounts in either case, a mistyped body gets 400, and the refusals
+  come in their order. Named closings are tried against generated comings and goings, and in races.
 - The invitation that a removed household knows stops working, since its replacement is random.
 - The job that follows an account's deletion does run, even after a crash.
 - The limits on households, beds, unusable parts and a sheet's parts each take the last one that's

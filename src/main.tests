@@ -371,6 +371,109 @@ test "an intruder who rejoins just before the closing gets no stretch" {
   })
 }
 
+test "order, repeats and case don't matter in the names, and a closed bed is refused first" {
+  with_server(() => {
+    (ann, _, bed) = ready_bed()
+    closed = close_for(ann, bed, ["BO", "ann", "bo"])
+    expect closed.status() == 200 and closed.json_at("stretches") == halves
+    expect_conflict(close_for(ann, bed, ["ann"]), "closed")
+  })
+}
+
+test "any name that can sign up can be named, in either case" {
+  (name, shouted) = each(("ann@example.com", "ANN@Example.com"), ("zoë", "ZOË"))
+  with_server(() => {
+    (sam, ann) = (sign_up("sam"), sign_up(name))
+    bed = mark_out(sam, [ann])
+    hand_in(ann, bed, anywhere)
+    expect close_for(sam, bed, [shouted]).text_at("stretches.0.household") == name
+  })
+}
+
+test "any other names are refused alike, and leave the bed as it was" {
+  with_server(() => {
+    (ann, bo, bed) = ready_bed()
+    (eve, shown) = (sign_up("eve"), ann.get(bed).body)
+    refused = close_for(ann, bed, ["ann"])
+    expect_conflict(refused, "households_changed")
+    wrong_lists: List<List<Text>> = [
+      [],
+      ["ann", "ann"],
+      ["ann", "eve"],
+      ["ann", "bo", "eve"],
+      ["ann", "bo", "nobody"],
+      ["ann", "bo", ""],
+      ["ann", "bo", "o".repeat(60_000)],
+    ]
+    for names in wrong_lists {
+      reply = close_for(ann, bed, names)
+      expect reply.status() == 409 and reply.body == refused.body
+    }
+
+    by_household = close_for(bo, bed, ["ann"])
+    expect by_household.status() == 403 and by_household.text_at("error") == "not_steward"
+    expect close_for(eve, bed, ["ann"]).status() == 404
+    expect ann.get(bed).body == shown and bo.get("{bed}/points").body == all_of_it
+  })
+}
+
+test "the names are checked before whether there are households, and have points" {
+  with_server(() => {
+    (ann, _, bed) = ready_bed()
+    expect join(sign_up("cy"), ann, bed).status() == 200
+    expect_conflict(close_for(ann, bed, ["ann", "bo"]), "households_changed")
+    expect_conflict(close_for(ann, bed, ["ann", "bo", "cy"]), "points_missing")
+
+    empty_bed = mark_out(ann, [])
+    expect_conflict(close_for(ann, empty_bed, ["ann"]), "households_changed")
+    expect_conflict(close_for(ann, empty_bed, []), "no_households")
+  })
+}
+
+test "a household that has just deleted its account can't be named, and needn't be" {
+  is_named_first = each(true, false)
+  with_server(() => {
+    (ann, bo, bed) = ready_bed()
+    closed = simulate(only: [], () => {
+      expect bo.delete("/me").status() == 204
+      if is_named_first {
+        expect_conflict(close_for(ann, bed, ["ann", "bo"]), "households_changed")
+      }
+
+      close_for(ann, bed, ["ann"])
+    })
+
+    expect closed.json_at("stretches") == `[{"household":"ann","from_cm":0,"to_cm":1200}]`
+  })
+}
+
+test "a mistyped closing closes nothing, whatever type it's sent as" {
+  body_type = each(scenarios.BodyType.json, :form, :text)
+  with_server(() => {
+    (ann, _, bed) = ready_bed()
+    for mistyped in [
+      `{"household":["ann","bo"]}`,
+      `{"households":"ann"}`,
+      "not json",
+      `{"households":null}`,
+      `{"households":["ann","bo",null]}`,
+      `{"households":["ann"],"households":["ann","bo"]}`,
+      `{"households":["ann","bo"],"more":1}`,
+      `{"households":["ann","bo"]`,
+      `["ann","bo"]`,
+      "households=ann",
+      "[]",
+      "null",
+      " ",
+    ] {
+      expect ann.post("{bed}/close", mistyped, body_type).status() == 400
+    }
+
+    expect ann.get(bed).json_at("stretches") == "null"
+    expect ann.post("{bed}/close", `{}`, body_type).json_at("stretches") == halves
+  })
+}
+
 // This runs many times, with crashes, power losses, disk faults and other orders of the requests.
 test "whatever fails or races, the cuts are made from the points that were saved" {
   with_server(() => {
@@ -439,7 +542,9 @@ fn set_up_customer(name: Str) -> Customer {
     hand_in(household, bed, faucet)
     expect join(mover, steward, bed).status() == 200
     expect steward.delete("{bed}/households/{name}-mover").status() == 204
-    if is_closed { expect close(steward, bed).status() == 200 }
+    if is_closed {
+      expect close_for(steward, bed, [name, "{name}-household"]).status() == 200
+    }
   }
 
   Customer {

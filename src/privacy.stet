@@ -172,6 +172,7 @@ pub fn closing_tells_only_the_cuts(
   accounts: Members,
   viewer: Viewer,
   id: Str,
+  named: List<Text>?,
 ) -> ProofOnly<Bool> fails nothing {
   proved require differ_only_in_points(one, other, household)
   claim result
@@ -188,8 +189,8 @@ pub fn closing_tells_only_the_cuts(
     prove differ_only_in_points(one_left, other_left, household)
   }
 
-  here = outcome(() => beds.close_bed(edit one, accounts, viewer, id))
-  there = outcome(() => beds.close_bed(edit other, accounts, viewer, id))
+  here = outcome(() => beds.close_bed(edit one, accounts, viewer, id, named))
+  there = outcome(() => beds.close_bed(edit other, accounts, viewer, id, named))
   cuts_differ = here is :replied(_)
     and there is :replied(_)
     and one.beds.get(id)?.stretches != other.beds.get(id)?.stretches

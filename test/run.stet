@@ -7,6 +7,7 @@ import web
 
 const length_cm = 1_000_000
 const households = 200
+const longest_name = 64
 const parts = 100
 const part_cm = length_cm / parts
 
@@ -19,6 +20,7 @@ data Bed is Json { id: Text, stretches: List<Span>? }
 data Invitation is Json { invitation: Text }
 data Part is Json { from_cm: Int, to_cm: Int, points: Int }
 data Sheet is Json { parts: List<Part> }
+data Closing is Json { households: List<Text> }
 
 data Share is Json {
   from_cm: Int,
@@ -65,7 +67,8 @@ fn main() {
   id = steward.post_json<Bed>("/beds", json.encode(plan)).id
   invitation = json.encode(steward.get_json<Invitation>("/beds/{id}/invitation"))
 
-  clients = List.filled_by(households, i => sign_up("household-{i}"))
+  names = List.filled_by(households, i => "household-{i}-".pad_end(longest_name, 'x'))
+  clients = names.map(name => sign_up(name))
   for i, client in clients {
     _ = client.post_json<Bed>("/households", invitation)
     body = json.encode(sheet_for(i))
@@ -75,9 +78,10 @@ fn main() {
     })
   }
 
+  closing = json.encode(Closing { households: names })
   began = Clock.monotonic()
   stretches =
-    steward.post_json<Bed>("/beds/{id}/close", "\{}").stretches else panic("it didn't close")
+    steward.post_json<Bed>("/beds/{id}/close", closing).stretches else panic("it didn't close")
   Console.print("closing took {Clock.monotonic() - began}")
   var end = 0
   for stretch in stretches {
