@@ -44,6 +44,7 @@
 8. No ground goes to a household that deleted its account before the closing.
 9. If I name the households when I close, they and nobody else get the stretches, whoever joins or
    leaves meanwhile.
+10. Only the steward can replace the invitation, and a replaced one never lets anyone in.
 
 ## Other rules
 

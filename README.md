@@ -93,7 +93,7 @@ centimeters, that can be more than the equal share, and the stretch may then be 
 - No route saves points for anyone but the caller, for a bed that doesn't list it, or after closing.
   Someone else can only discard them, along with the household's place on the bed.
 - Only a household adds itself to a bed, and it's listed once. Only the steward removes someone else,
-  or deletes an open bed. A bed keeps its steward, title and measurements.
+  replaces the invitation or deletes an open bed. A bed keeps its steward, title and measurements.
 - Only the steward closes a bed, and only with every household's points. No route changes a closed
   bed, or deletes it while another household's points are on it.
 - No ground goes to a household whose account was deleted before the closing, and nobody joins a bed

@@ -240,6 +240,16 @@ pub State is saved_state.Stored {
       tx.keeps_rule("a bed keeps its steward, title and measurements", as_marked_out)
     proved require kept_as_marked_out
 
+    stewards_invitation = beds.all_changes(before.beds, (_, was, now) => {
+      old_bed = was else return true
+      bed = now else return true
+      bed.invitation == old_bed.invitation or old_bed.steward == tx.user_id
+    })
+
+    kept_stewards_invitation =
+      tx.keeps_rule("only the steward can replace the invitation", stewards_invitation)
+    proved require kept_stewards_invitation
+
     joins_itself = beds.all_changes(before.beds, (_, was, now) => {
       bed = now else return true
       bed.households.all(

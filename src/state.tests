@@ -61,6 +61,11 @@ test "a bed keeps its steward, title and measurements" {
   expect not may_save(open_lawn(), "sam", Bed { ..lawn(), border: shorter })
 }
 
+test "only the steward can replace the invitation" {
+  user = each("sam", "ann", "eve")
+  expect may_save(open_lawn(), user, Bed { ..lawn(), invitation: "new" }) == (user == "sam")
+}
+
 test "a household is listed once" {
   user = each("cy", "ann")
   joined = Bed { ..lawn(), households: ["ann", "bo", user] }
