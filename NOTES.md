@@ -20,10 +20,6 @@
   each can work out the middle of the other's points to a centimeter or two. A steward can bring that
   about by removing the rest once the points are in. Having the households agree to the final list
   would stop that.
-- **Should the steward be able to withdraw an invitation?** It's only replaced when the steward
-  removes someone. So an intruder who leaves first keeps it, and can join and hand in points between
-  the steward's last look and the closing, which is for good. A route that renews the invitation, or a
-  closing that names the households it expects, would stop that.
 - **Should closed beds count toward an account's 200?** They do, and they can't be left or deleted.
   So a steward who has closed 200 beds needs a new account. Counting only open beds would lift that,
   but then nothing would limit what one account stores.
@@ -56,6 +52,9 @@
 - A name with no account, or a deleted one, is refused just like a name that isn't on the bed. The
   names have no effect on the cuts.
 - When the steward removes a household, the bed gets a new invitation and the old one stops working.
+- A retry under the same `idempotency-key` gets the first reply and changes nothing. So a retried
+  replacement may show an invitation that has since been replaced, and a retried join may show 200
+  without putting anyone back on the bed.
 - A household that leaves an open bed, or is removed from it, loses the points that it handed in.
 - Deleting an account deletes its points and the open beds that it stewards, and takes it off other
   open beds. A closed bed keeps its cuts, shows `null` for the name, and is deleted along with the

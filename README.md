@@ -50,6 +50,7 @@ The last reply is:
 | `GET /beds` | signed in | Lists the caller's beds. Takes a `limit`, and the last page's `next` as `from` |
 | `GET /beds/:id` | steward, households | The bed, who has handed in points, and once it's closed the `stretches` |
 | `GET /beds/:id/invitation` | steward | The invitation to hand to the neighbors |
+| `POST /beds/:id/invitation` | steward | Replaces an open bed's invitation and returns the new one. Earlier ones then get 404 |
 | `POST /households` | whoever has the `invitation` | Joins that bed |
 | `DELETE /beds/:id/households/:name` | steward, that household | Takes a household off an open bed |
 | `PUT /beds/:id/points` | a household | Hands in or replaces its points, while the bed is open |
@@ -117,6 +118,8 @@ These hold for every change from now on. Nothing reads through older rows to che
   the measurements, households and stretches that were saved.
 - Only the steward is shown a bed's invitation, and joining takes the current one. When the steward
   removes someone else, it's replaced.
+- The steward of an open bed can replace its invitation, and gets the one that was saved. Nothing else
+  changes.
 - A share is the caller's own stretch, appraised by its own points and the bed's number of
   households. The points that it's shown are its own too.
 - The job that follows an account's deletion removes its points and the open beds that it stewards,
@@ -145,11 +148,13 @@ for a day.
 - The cuts are where the method above puts them, ties and halves included. They're compared with a
   plain model (src/model.tests), on generated beds of up to 3,000 cm or 200 households.
 - On beds of up to 36 cm, the equal share holds in exact fractions, without that last millionth.
-- The whole server agrees with a plain model of one bed, as people join, leave, hand in points and
-  close it. It gives others the same replies for generated pairs of sheets that lead to the same cuts.
+- The whole server agrees with a plain model of one bed, as people join, leave, hand in points,
+  replace the invitation and close it. It gives others the same replies for generated pairs of sheets
+  that lead to the same cuts.
 - A closing's names are matched to accounts in either case, a mistyped body gets 400, and the refusals
   come in their order. Named closings are tried against generated comings and goings, and in races.
-- The invitation that a removed household knows stops working, since its replacement is random.
+- A replaced invitation never works again, since each replacement is random. That's tried after a
+  restart, and with a join that races the replacement.
 - The job that follows an account's deletion does run, even after a crash.
 - The limits on households, beds, unusable parts and a sheet's parts each take the last one that's
   allowed, and refuse the next. The quota of beds is also checked at every write.

@@ -9,10 +9,11 @@ import server/members { Members }
 import server/verbs { Verbs }
 import ./access { Viewer }
 import ./beds { BedResponse }
-import ./state { database, State }
+import ./state { Bed, database, State }
 
 pub fn add_routes(edit router: http.Router<Text>) {
   router.read("GET /beds/:id/invitation", show_invitation)
+  router.write("POST /beds/:id/invitation", replace_invitation)
   router.write("POST /households", join)
   router.write("DELETE /beds/:id/households/:name", remove)
 }
@@ -33,6 +34,30 @@ pub fn invitation_to(state: State, viewer: Viewer, id: Str) -> Invitation {
   }
 
   Invitation { invitation: access.bed_as_steward(state, viewer, id).invitation }
+}
+
+fn replace_invitation(caller: SignedIn<Text>, request: Request, id: Str) -> Response {
+  database.write(request, caller, (state, tx) => {
+    http.json_of(200, set_invitation(edit state, access.writer_for(tx), id, new_invitation()))
+  })
+}
+
+pub fn set_invitation(edit state: State, viewer: Viewer, id: Str, invitation: Str) -> Invitation {
+  claim if (old state).beds.row(id) is some(bed) and bed.steward == viewer.id() and bed.is_open() {
+    succeeds
+      and result.invitation == invitation
+      and state.beds.row(id) == some(Bed { ..bed, invitation })
+  } else {
+    fails
+  }
+
+  claim state.beds.differs_only_at((old state).beds, id)
+    and identical(state.opinions, (old state).opinions)
+
+  bed = access.bed_as_steward(state, viewer, id)
+  access.check_open(bed)
+  state.beds.put(id, Bed { ..bed, invitation })
+  Invitation { invitation }
 }
 
 fn join(caller: SignedIn<Text>, request: Request, sent: Invitation) -> Response {

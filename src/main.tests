@@ -474,6 +474,82 @@ test "a mistyped closing closes nothing, whatever type it's sent as" {
   })
 }
 
+fn replace_invitation(steward: TestClient, bed: Str) -> Reply {
+  steward.post("{bed}/invitation", "")
+}
+
+test "a replaced invitation lets nobody in, even after a restart, and the points stay" {
+  with_server(() => {
+    (ann, bo, bed) = ready_bed()
+    (eve, cy, first) = (sign_up("eve"), sign_up("cy"), ann.get("{bed}/invitation").body)
+    expect eve.post("/households", first).status() == 200
+    expect eve.delete("{bed}/households/eve").status() == 204
+    replaced = replace_invitation(ann, bed)
+    expect replaced.status() == 200 and replaced.body != first
+    expect ann.get("{bed}/invitation").body == replaced.body
+
+    power_loss()
+    start([])
+    expect eve.post("/households", first).status() == 404
+    expect cy.post("/households", replaced.body).status() == 200
+    for household in [ann, bo] { expect household.get("{bed}/points").body == all_of_it }
+  })
+}
+
+test "only the steward can replace the invitation, and only while the bed is open" {
+  with_server(() => {
+    (ann, bo, bed) = ready_bed()
+    (cy, first) = (sign_up("cy"), ann.get("{bed}/invitation").body)
+    by_household = replace_invitation(bo, bed)
+    expect by_household.status() == 403 and by_household.text_at("error") == "not_steward"
+    expect replace_invitation(sign_up("eve"), bed).status() == 404
+    expect cy.post("/households", first).status() == 200
+
+    expect cy.delete("{bed}/households/cy").status() == 204
+    expect close(ann, bed).status() == 200
+    expect_conflict(replace_invitation(ann, bed), "closed")
+  })
+}
+
+test "a retry doesn't replace the invitation again, or let its sender back in" {
+  with_server(() => {
+    (ann, _, bed) = ready_bed()
+    (eve, first) = (sign_up("eve"), ann.get("{bed}/invitation").body)
+    (ann_once, eve_once) =
+      (ann.with_header("idempotency-key", "once"), eve.with_header("idempotency-key", "once"))
+    joined = eve_once.post("/households", first)
+    expect eve.delete("{bed}/households/eve").status() == 204
+
+    replaced = replace_invitation(ann_once, bed)
+    expect replace_invitation(ann_once, bed).body == replaced.body
+    expect ann.get("{bed}/invitation").body == replaced.body
+    expect eve_once.post("/households", first).body == joined.body
+    expect eve.get(bed).status() == 404
+  })
+}
+
+test "whatever fails or races, nobody joins by an invitation once it has been replaced" {
+  with_server(() => {
+    (ann, _, bed) = ready_bed()
+    (eve, first) = (sign_up("eve"), ann.get("{bed}/invitation").body)
+    (joined, (replaced, shown)) = simulate(
+      () => tasks.all(
+        () => eve.post("/households", first),
+        () => (replace_invitation(ann, bed), ann.get(bed)),
+      )
+    )
+
+    if joined.end is :status(200) { expect eve.get(bed).status() == 200 }
+    if replaced.end is :status(200) {
+      expect ann.get("{bed}/invitation").body == replaced.body
+      expect eve.post("/households", first).status() == 404
+
+      // The list that Ann saw just afterward is final.
+      if shown.end is :status(200) { expect ann.get(bed).body == shown.body }
+    }
+  })
+}
+
 // This runs many times, with crashes, power losses, disk faults and other orders of the requests.
 test "whatever fails or races, the cuts are made from the points that were saved" {
   with_server(() => {
@@ -687,6 +763,7 @@ type Action =
   | join(Person)
   | hand_in(Person, Taste)
   | take_off(by: Person, household: Person)
+  | replace_invitation(Person)
   | close(by: Person, named: People?)
   | lose_power
 
@@ -696,6 +773,7 @@ type Actions = List<Action> where it.size <= 12
 type PlainBed {
   households: List<Person> = [],
   tastes: Map<Person, Taste> = Map(),
+  times_replaced: Int = 0,
   is_closed: Bool = false,
 }
 
@@ -723,7 +801,17 @@ fn PlainBed.take_action(edit self, action: Action) -> Int {
       if @is_closed { return 409 }
       @households.retain(each => each != household)
       @tastes.retain((each, _) => each != household)
+      if by != household { @times_replaced += 1 }
       204
+    }
+    :replace_invitation(person) => {
+      if person != :sam {
+        return if @is_seen_by(person) { 403 } else { 404 }
+      }
+
+      if @is_closed { return 409 }
+      @times_replaced += 1
+      200
     }
     :close(person, named) => {
       if person != :sam {
@@ -746,6 +834,7 @@ fn send(action: Action, clients: [TestClient], bed: Str) -> Reply {
     :join(person) => join(clients[Int(person)], clients[0], bed)
     :hand_in(person, taste) => clients[Int(person)].put("{bed}/points", taste.sheet())
     :take_off(by, household) => clients[Int(by)].delete("{bed}/households/{household.name}")
+    :replace_invitation(person) => replace_invitation(clients[Int(person)], bed)
     :close(person, none) => close(clients[Int(person)], bed)
     :close(person, some(people)) =>
       close_for(clients[Int(person)], bed, people.map(each => copy each.name))
@@ -818,10 +907,21 @@ test "the server agrees with a plain bed, before and after closing" (
     bed = mark_out(clients[0], [], pot)
     closing =
       [Action.join(:ann), :join(:bo)] + Person.all.map(person => Action.hand_in(person, last))
-    var plain = PlainBed {}
-    for action in actions + closing + [:close(:sam, named), :close(:sam, none)] + actions {
+    var plain = PlainBed {}, invitations: List<Text> = [clients[0].get("{bed}/invitation").body]
+    for action in actions
+        + [:replace_invitation(:sam)]
+        + closing
+        + [:close(:sam, named), :close(:sam, none)]
+        + actions {
       expect send(action, clients, bed).status() == plain.take_action(action)
       for person in Person.all { plain.expect_to_be_shown(person, clients[Int(person)], bed) }
+
+      // Each replacement is one that was never used, and all the earlier ones are refused.
+      _ = invitations.push_unique(clients[0].get("{bed}/invitation").body)
+      expect invitations.size == plain.times_replaced + 1
+      for earlier in invitations[..plain.times_replaced] {
+        expect clients[Int(Person.cy)].post("/households", earlier).status() == 404
+      }
     }
 
     expect plain.is_closed

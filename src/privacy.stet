@@ -95,6 +95,22 @@ pub fn deleting_tells_nothing(
   proof_only(identical(here, there) and differ_only_in_points(one, other, household))
 }
 
+pub fn setting_an_invitation_tells_nothing(
+  edit one: State,
+  edit other: State,
+  household: Str,
+  viewer: Viewer,
+  id: Str,
+  invitation: Str,
+) -> ProofOnly<Bool> fails nothing {
+  proved require differ_only_in_points(one, other, household)
+  claim result
+
+  here = outcome(() => households.set_invitation(edit one, viewer, id, invitation))
+  there = outcome(() => households.set_invitation(edit other, viewer, id, invitation))
+  proof_only(identical(here, there) and differ_only_in_points(one, other, household))
+}
+
 pub fn joining_tells_nothing(
   edit one: State,
   edit other: State,
