@@ -2,31 +2,36 @@
 
 ## Open questions about the spec
 
-- **What if a household never hands in its points?** The spec doesn't say. Guessing for it would
-  break the promise of an equal share "by its own valuation", so closing is refused until every
-  household has handed them in. The steward can take a silent household off an open bed.
-- **How large is the allowance for rounding?** The spec only says that it's stated. With n
-  households it's 2(n − 1)/n times the household's most valuable centimeter, so never more than two
-  such centimeters. So it promises nothing to a household that has 1/(2n − 2) of its points or more
-  on one centimeter. Among ten households, that's anyone who wants only 18 cm. Some losses can't be
-  helped, as when all ten want the same 9 cm. Others can, since marks are rounded before they're
-  compared. On 1,200 cm, say Bo wants everything and Ann only 599 to 600. If Bo joined first she gets
-  none of her points, and otherwise all. Breaking ties by the exact marks would mend that case, and a
-  least width for a part would shrink the allowance.
-- **Where between the two middle marks does a cut go?** Even-Paz works anywhere between them. The
-  cut goes halfway, so that both halves share the ground that neither needs.
-- **May the cuts tell anything about the points?** They have to: whoever gets the sunny end probably
-  asked for it. So a bed closes only once, and nobody can preview its cuts. But of two households,
-  each can work out the middle of the other's points to a centimeter or two. A steward can bring that
-  about by removing the rest once the points are in. Having the households agree to the final list
-  would stop that.
-- **Should closed beds count toward an account's 200?** They do, and they can't be left or deleted.
-  So a steward who has closed 200 beds needs a new account. Counting only open beds would lift that,
-  but then nothing would limit what one account stores.
-- **How many retries should the server remember?** It keeps the library's limit of 100,000 idempotency
-  keys a day for each account. With the replies of the largest bed, that's about 1 GB of memory. The
-  library refuses such an account before it refuses others, and a lower limit could refuse a busy
-  steward.
+- **Should a deleted account's name be free to take?** It is, at once, and a closing's name means
+  whoever has it at that moment. Say Bo deletes his account after Ann's last look. Someone who has the
+  invitation can sign up as "bo", join and hand in points, and Ann's closing for "ann" and "bo" then
+  gives them a stretch. Ann can prevent that by replacing the invitation before she looks. Never
+  reusing a name, or closing by account ids, would rule it out.
+
+## Decisions
+
+The owner has settled these.
+
+- **A household that never hands in its points holds up the closing.** Guessing for it would break the
+  promise of an equal share "by its own valuation". The steward can take it off an open bed.
+- **The allowance for rounding** is 2(n − 1)/n times the most valuable centimeter of each of n
+  households, so never more than two such centimeters. It promises nothing to a household that has
+  1/(2n − 2) of its points or more on one centimeter. Among ten households, that's anyone who wants
+  only 18 cm.
+- **Marks are rounded before they're compared, and tied ones keep their order.** On 1,200 cm, say Bo
+  wants everything and Ann only 599 to 600. If Bo joined first she gets none of her points, and
+  otherwise all.
+- **A cut goes halfway between the two middle marks,** so that both halves share the ground that
+  neither needs.
+- **The cuts may tell something about the points.** They have to: whoever gets the sunny end probably
+  asked for it. So a bed closes only once, and nobody can preview its cuts.
+- **A steward may remove households that have handed in points,** even though, of two that are left,
+  each can work out the middle of the other's points from the cut.
+- **Closed beds count toward an account's 200,** and they can't be left or deleted. So a steward who
+  has closed 200 beds needs a new account.
+- **The server remembers 100,000 idempotency keys a day for each account,** which is the library's
+  limit. With the replies of the largest bed, that's about 1 GB of memory. The library refuses such an
+  account before it refuses others.
 
 ## Rules that must always hold
 

@@ -64,9 +64,12 @@ Otherwise it gets 409 `households_changed`, and the bed stays open. Order, repea
 matter. With no body, or with `{}`, the bed closes with whoever is on it at that moment. Any other
 body gets 400.
 
+A name means whoever has that account at the closing, and a deleted account's name is free for anyone
+to take. So if the invitation may have got out, replace it before you look over the list.
+
 A refusal is JSON with an `error` code and a `message`. A write may carry an `idempotency-key` header,
 which makes it safe to retry. A bed can have 1,000,000 cm, 100 unusable parts and 200 households, and
-one account can have a part in 200 beds.
+one account can have a part in 200 beds. Closed beds still count toward that 200.
 
 ## Points, cuts and the allowance
 
@@ -82,6 +85,10 @@ The bed is cut between the two middle marks, and each half goes on in the same w
 With n households, the `equal_share` is an nth of a household's points. Its `rounding_allowance` is
 2(n − 1)/n times the worth of its most valuable centimeter. If the points are piled on a few
 centimeters, that can be more than the equal share, and the stretch may then be worth nothing.
+
+The cuts give something away. With two households, each can work out the middle of the other's points
+from the cut. A steward can bring that about by removing the rest, even after they've handed in their
+points.
 
 ## What's proved
 

@@ -511,6 +511,21 @@ test "only the steward can replace the invitation, and only while the bed is ope
   })
 }
 
+test "once the invitation is replaced, taking a deleted household's name wins no stretch" {
+  with_server(() => {
+    (ann, bo, bed) = ready_bed()
+    leaked = ann.get("{bed}/invitation").body
+    expect replace_invitation(ann, bed).status() == 200
+    refused = simulate(only: [], () => {
+      expect bo.delete("/me").status() == 204
+      expect sign_up("bo").post("/households", leaked).status() == 404
+      close_for(ann, bed, ["ann", "bo"])
+    })
+
+    expect_conflict(refused, "households_changed")
+  })
+}
+
 test "a retry doesn't replace the invitation again, or let its sender back in" {
   with_server(() => {
     (ann, _, bed) = ready_bed()
