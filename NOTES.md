@@ -55,7 +55,7 @@ The owner has settled these.
   body of only spaces), a stranger, `not_steward`, `closed`, `households_changed`, `no_households` and
   `points_missing`.
 - A name with no account, or a deleted one, is refused just like a name that isn't on the bed. The
-  names have no effect on the cuts.
+  names have no effect on the cuts. Spaces around a name are ignored, and no account's name has any.
 - When the steward removes a household, the bed gets a new invitation and the old one stops working.
 - A retry under the same `idempotency-key` gets the first reply and changes nothing. So a retried
   replacement may show an invitation that has since been replaced, and a retried join may show 200

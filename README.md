@@ -131,8 +131,8 @@ These hold for every change from now on. Nothing reads through older rows to che
   households. The points that it's shown are its own too.
 - The job that follows an account's deletion removes its points and the open beds that it stewards,
   and takes it off other open beds.
-- If a closing names households, each of them gets a stretch and nobody else does. A closing that
-  has a body goes by the names that were read from it.
+- If a closing that names households goes through, each of them gets a stretch and nobody else does.
+  Those are the names that were read from its body. Finding a name's account is only tested.
 - The steward's closing of an open bed isn't refused, if it has households and all their points, and
   any names that were sent are exactly theirs. Everyone on it who still has an account gets a stretch.
 

@@ -271,6 +271,8 @@ pub fn close_bed(
   }
 
   bed = access.close(edit state, viewer, id)
+
+  // The stretches went to the same households that the names were compared with.
   prove bed.households == remaining
   prove bed.stretches is some(stretches)
     and every stretch in stretches { remaining.has(stretch.household) }

@@ -380,13 +380,13 @@ test "order, repeats and case don't matter in the names, and a closed bed is ref
   })
 }
 
-test "any name that can sign up can be named, in either case" {
-  (name, shouted) = each(("ann@example.com", "ANN@Example.com"), ("zoë", "ZOË"))
+test "any name that can sign up can be named, in either case and with spaces around it" {
+  (name, typed) = each(("ann@example.com", "ANN@Example.com"), ("zoë", "ZOË"), ("ann", " ann "))
   with_server(() => {
     (sam, ann) = (sign_up("sam"), sign_up(name))
     bed = mark_out(sam, [ann])
     hand_in(ann, bed, anywhere)
-    expect close_for(sam, bed, [shouted]).text_at("stretches.0.household") == name
+    expect close_for(sam, bed, [typed]).text_at("stretches.0.household") == name
   })
 }
 
