@@ -2,11 +2,7 @@
 
 ## Open questions about the spec
 
-- **Should a deleted account's name be free to take?** It is, at once, and a closing's name means
-  whoever has it at that moment. Say Bo deletes his account after Ann's last look. Someone who has the
-  invitation can sign up as "bo", join and hand in points, and Ann's closing for "ann" and "bo" then
-  gives them a stretch. Ann can prevent that by replacing the invitation before she looks. Never
-  reusing a name, or closing by account ids, would rule it out.
+None.
 
 ## Decisions
 
@@ -24,7 +20,8 @@ The owner has settled these.
 - **A cut goes halfway between the two middle marks,** so that both halves share the ground that
   neither needs.
 - **The cuts may tell something about the points.** They have to: whoever gets the sunny end probably
-  asked for it. So a bed closes only once, and nobody can preview its cuts.
+  asked for it, and a widening that stops short hints at a neighbor's points. So a bed closes only
+  once, and nobody can preview its cuts.
 - **A steward may remove households that have handed in points,** even though, of two that are left,
   each can work out the middle of the other's points from the cut.
 - **Closed beds count toward an account's 200,** and they can't be left or deleted. So a steward who
@@ -32,6 +29,12 @@ The owner has settled these.
 - **The server remembers 100,000 idempotency keys a day for each account,** which is the library's
   limit. With the replies of the largest bed, that's about 1 GB of memory. The library refuses such an
   account before it refuses others.
+- **A deleted account's name is free to take at once,** and a closing's name means whoever has it at
+  that moment. So if Bo deletes his account after Ann's last look, someone who has the invitation can
+  sign up as "bo" and get his place. README.md's advice, to replace the invitation before looking, is
+  enough.
+- **Fairness comes before width.** Closing moves the cuts toward `plantable_cm` only as far as
+  everyone's floor allows. It never spends the allowance on that, or is refused for want of width.
 
 ## Rules that must always hold
 
@@ -46,6 +49,12 @@ The owner has settled these.
 9. If I name the households when I close, they and nobody else get the stretches, whoever joins or
    leaves meanwhile.
 10. Only the steward can replace the invitation, and a replaced one never lets anyone in.
+11. Widening never takes me below my equal share, and if rounding had left me below it, takes me no
+    lower.
+12. If some fair layout with the households in the same order gives everyone `plantable_cm`, nobody's
+    stretch is narrow.
+13. With no `plantable_cm`, the cuts are exactly those of the Even-Paz method, and none is moved.
+14. Nobody is shown where the cuts were before they moved, or anyone's floor.
 
 ## Other rules
 
@@ -66,14 +75,15 @@ The owner has settled these.
   last of its households' accounts.
 - For a moment after an account is deleted, its open beds can still be shown, with `null` for its
   name. Closing leaves it out even then, and its invitations let nobody in.
-- A bed's title and measurements can't be edited, since points refer to them, and it can't be handed to
+- A bed's title and measurements, `plantable_cm` among them, can't be edited, and it can't be handed to
   another steward. Delete the open bed and mark it out again.
-- Every household gets at least one usable centimeter, so a bed takes no more households than it has
-  usable centimeters. A mark is moved if it would leave too few on one side.
+- A `plantable_cm` of `null` gets 400. A bed that was saved without one has a `plantable_cm` of 1.
+- Every household gets at least one usable centimeter. A mark is moved if it would leave too few on one
+  side.
 - A mark that falls on half a centimeter is rounded up, and a cut that does is rounded down. If ground
   that's worth nothing to a household lies just where its mark falls, the mark goes at its far end.
 - Households whose marks tie keep their order from the cut before, and at first the order that they
   joined in.
-- An unusable part belongs to the stretch around it. One that falls exactly on a cut goes to the later
-  stretch.
+- An unusable part belongs to the stretch around it. One that falls exactly on a cut, moved or not,
+  goes to the later stretch.
 - Points on a part that has no usable ground are refused, since they could never be won.
