@@ -5,7 +5,7 @@ import server/http { Created, Reply, Request, Response, SignedIn }
 import server/members { Members }
 import server/verbs { Verbs }
 import ./access { Viewer }
-import ./border { Cm, Mismeasured, Span }
+import ./border { Cm, Mismeasured, Span, Width }
 import ./households
 import ./state { Bed, database, State, Title }
 
@@ -30,6 +30,7 @@ pub data BedResponse {
   length_cm: Int,
   unusable: List<Span>,
   usable_cm: Int,
+  plantable_cm: Int,
   households: List<HouseholdResponse>,
   stretches: List<StretchResponse>?,
 }
@@ -41,6 +42,7 @@ pub fn describe(state: State, accounts: Members, id: Str, bed: Bed) -> BedRespon
   claim result.id == id
     and result.length_cm == bed.border.length_cm
     and result.unusable == bed.border.unusable
+    and result.plantable_cm == bed.plantable_cm
 
   // The steward goes by this list in deciding to close the bed.
   claim result.households.size == bed.households.size and every i, member in bed.households {
@@ -66,6 +68,7 @@ pub fn describe(state: State, accounts: Members, id: Str, bed: Bed) -> BedRespon
     length_cm: bed.border.length_cm,
     unusable: bed.border.unusable,
     usable_cm: bed.border.usable_cm(),
+    plantable_cm: bed.plantable_cm,
     households: bed.households.map(member => HouseholdResponse {
       name: accounts.get(member)?.name,
       has_points: state.opinions.has((id, member)),
@@ -79,22 +82,35 @@ pub fn describe(state: State, accounts: Members, id: Str, bed: Bed) -> BedRespon
 }
 
 type UnusableParts = List<Span> where it.size <= 100
-data NewBed is Json { title: Title, length_cm: Cm, unusable: UnusableParts = [] }
+
+data NewBed is Json {
+  title: Title,
+  length_cm: Cm,
+  unusable: UnusableParts = [],
+  plantable_cm: Width = 1,
+}
 
 fn create(caller: SignedIn<Text>, request: Request, new: NewBed) -> Response {
   claim before add_bed(_, _, _, bed) {
     bed.title == new.title
       and bed.border.length_cm == new.length_cm
       and is_permutation(bed.border.unusable, new.unusable)
+      and bed.plantable_cm == new.plantable_cm
+      and bed.plantable_cm <= bed.border.usable_cm()
   }
 
   measured = border.measure(new.length_cm, new.unusable) catch why { fail refusal(why) }
+  if new.plantable_cm > measured.usable_cm() {
+    fail error.bad_request("plantable_cm is more than the bed's usable ground.", code: "too_wide")
+  }
+
   database.write(request, caller, (state, tx) => {
     id = tx.new_id()
     bed = Bed {
       title: new.title,
       steward: tx.user_id,
       border: measured,
+      plantable_cm: new.plantable_cm,
       invitation: households.new_invitation(),
     }
 

@@ -82,6 +82,13 @@ pub fn join_bed(
       and state.beds.differs_only_at((old state).beds, result.id)
   }
 
+  // A newcomer is only let in if there's still enough ground for everyone to have `plantable_cm`.
+  claim if succeeds {
+    state.beds.row(result.id) is some(joined)
+      and ((old state).beds.row(result.id) == some(joined)
+        or joined.households.size * joined.plantable_cm <= joined.border.usable_cm())
+  }
+
   (id, found) = access.bed_by_invitation(state, accounts, invitation)
   var bed = found
   if not bed.households.has(viewer.id()) {

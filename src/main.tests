@@ -1014,3 +1014,49 @@ test "whatever fails or races with a closing, only the households that it names 
     if replies[..2].any(reply => reply.end is :status(204)) { expect stretches == "null" }
   })
 }
+
+fn with_plantable(plan: Str, value: Str) -> Text {
+  "{plan.trim_suffix("}")},\"plantable_cm\":{value}}"
+}
+
+const ten_meters = `{"title":"Lawn","length_cm":1000,"unusable":[{"from_cm":400,"to_cm":500}]}`
+
+test "plantable_cm is a whole number from 1 to the usable centimeters, and 1 if it's left out" {
+  with_server(() => {
+    sam = sign_up("sam")
+    for wrong in ["0", "901", "60.5", `"wide"`, `"60"`, "-1", "null", "true", "1000001"] {
+      expect sam.post("/beds", with_plantable(ten_meters, wrong)).status() == 400
+    }
+
+    expect sam.get("/beds").int_at("beds.size") == 0
+    expect sam.post("/beds", ten_meters).int_at("plantable_cm") == 1
+    for plantable_cm in [1, 900] {
+      created = sam.post("/beds", with_plantable(ten_meters, "{plantable_cm}"))
+      expect created.status() == 201 and created.int_at("plantable_cm") == plantable_cm
+      expect sam.get("/beds/{created.text_at("id")}").body == created.body
+    }
+  })
+}
+
+test "a bed takes only as many households as could each have plantable_cm" {
+  with_server(() => {
+    (ann, bo, cy) = (sign_up("ann"), sign_up("bo"), sign_up("cy"))
+    bed = mark_out(ann, [ann, bo, ann], with_plantable(ten_meters, "301"))
+    expect_conflict(join(cy, ann, bed), "full")
+    expect bo.delete("{bed}/households/bo").status() == 204
+    joined = join(cy, ann, bed)
+    expect joined.status() == 200 and joined.int_at("plantable_cm") == 301
+
+    exact_fit = mark_out(ann, [ann, bo, cy], with_plantable(ten_meters, "300"))
+    expect ann.get(exact_fit).int_at("households.size") == 3
+  })
+}
+
+test "when three households race for two plantable stretches, two get in" {
+  with_server(() => {
+    (sam, rivals) = (sign_up("sam"), [sign_up("ann"), sign_up("bo"), sign_up("cy")])
+    bed = mark_out(sam, [], with_plantable(ten_meters, "301"))
+    statuses = simulate(only: [], () => tasks.map_index(3, i => join(rivals[i], sam, bed).status()))
+    expect statuses.sorted() == [200, 200, 409]
+  })
+}

@@ -4,7 +4,7 @@ import server/members { Members }
 import server/private_rows { Private }
 import server/saved_state { Tx }
 import server/store
-import ./border { Border }
+import ./border { Border, Width }
 import ./division { Stretch }
 import ./opinion { Opinion }
 
@@ -21,6 +21,7 @@ pub data Bed {
   title: Title,
   steward: Text,
   border: Border,
+  plantable_cm: Width = 1,
   invitation: Text,
   households: List<Text> = [],
   stretches: List<Stretch>? = none,  // none until it's closed
@@ -30,8 +31,10 @@ pub fn Bed.is_open(self) -> Bool { @stretches is none }
 
 pub fn Bed.involves(self, member: Str) -> Bool { @steward == member or @households.has(member) }
 
-// Each household needs a usable centimeter of its own.
-pub fn Bed.is_full(self) -> Bool { @households.size >= min(max_households, @border.usable_cm()) }
+// There has to be room for each household to have a plantable stretch.
+pub fn Bed.is_full(self) -> Bool {
+  @households.size >= min(max_households, @border.usable_cm() / @plantable_cm)
+}
 
 fn Bed.lists_each_once(self) -> Bool {
   @households.all(household => @households.count(each => each == household) == 1)
@@ -233,7 +236,10 @@ pub State is saved_state.Stored {
     as_marked_out = beds.all_changes(before.beds, (_, was, now) => {
       old_bed = was else return true
       bed = now else return true
-      bed.steward == old_bed.steward and bed.title == old_bed.title and bed.border == old_bed.border
+      bed.steward == old_bed.steward
+        and bed.title == old_bed.title
+        and bed.border == old_bed.border
+        and bed.plantable_cm == old_bed.plantable_cm
     })
 
     kept_as_marked_out =

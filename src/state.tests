@@ -59,6 +59,7 @@ test "a bed keeps its steward, title and measurements" {
   expect not may_save(open_lawn(), "sam", Bed { ..lawn(), title: "Yard" })
   shorter = Border { length_cm: 99, unusable: [] }
   expect not may_save(open_lawn(), "sam", Bed { ..lawn(), border: shorter })
+  expect not may_save(open_lawn(), "sam", Bed { ..lawn(), plantable_cm: 2 })
 }
 
 test "only the steward can replace the invitation" {

@@ -1,0 +1,2 @@
+
+2990674731 7472 20 2 3599

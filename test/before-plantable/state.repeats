@@ -1,0 +1,1 @@
+dφ©βε±±!|hό―‡Tύτ….wÒ' Όώ<ϊ›½Ι
