@@ -20,7 +20,14 @@ pub fn add_routes(edit router: http.Router<Text>) {
 pub data HouseholdResponse { name: Text?, has_points: Bool }
 HouseholdResponse is Json { writes_null = true }
 
-pub data StretchResponse { household: Text?, from_cm: Int, to_cm: Int }
+pub data StretchResponse {
+  household: Text?,
+  from_cm: Int,
+  to_cm: Int,
+  usable_cm: Int,
+  narrow: Bool,
+}
+
 StretchResponse is Json { writes_null = true }
 
 pub data BedResponse {
@@ -56,6 +63,8 @@ pub fn describe(state: State, accounts: Members, id: Str, bed: Bed) -> BedRespon
       shown[i].household == accounts.get(stretch.household)?.name
         and shown[i].from_cm == stretch.span.from_cm
         and shown[i].to_cm == stretch.span.to_cm
+        and shown[i].usable_cm == bed.border.usable_in(stretch.span)
+        and shown[i].narrow == (shown[i].usable_cm < bed.plantable_cm)
     }
     (none, none) => true
     else => false
@@ -77,6 +86,8 @@ pub fn describe(state: State, accounts: Members, id: Str, bed: Bed) -> BedRespon
       household: accounts.get(stretch.household)?.name,
       from_cm: stretch.span.from_cm,
       to_cm: stretch.span.to_cm,
+      usable_cm: bed.border.usable_in(stretch.span),
+      narrow: bed.is_narrow(stretch.span),
     })),
   }
 }

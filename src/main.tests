@@ -1,5 +1,5 @@
 // These tests run the real server on a simulated network, disk and clock.
-import json
+import json { Json }
 import tasks
 import server/access_test { Customer }
 import server/request_search
@@ -165,6 +165,19 @@ const anywhere = `{"parts":[{"from_cm":0,"to_cm":1200,"points":11}]}`
 
 fn close(steward: TestClient, bed: Str) -> Reply { steward.post("{bed}/close", "") }
 
+data ShownStretch is Json {
+  household: Text,
+  from_cm: Int,
+  to_cm: Int,
+  usable_cm: Int,
+  narrow: Bool,
+}
+
+// The stretches of twelve meters that all went to one household.
+fn all_for(household: Str, usable_cm: Int) -> Text {
+  json.encode([ShownStretch { household, from_cm: 0, to_cm: 1200, usable_cm, narrow: false }])
+}
+
 // In usable centimeters the first marks are at 200, 733 and 1005, so the cut is at 869. Then Ann
 // and Cy mark 150 and 435, and the cut is at 292.
 test "closing gives everyone their measurements, and each household its own worth" {
@@ -177,14 +190,14 @@ test "closing gives everyone their measurements, and each household its own wort
 
     expect ann.get(bed).json_at("stretches") == "null"
     expect ann.get("{bed}/share").text_at("error") == "open"
-    stretches = `[{"household":"ann","from_cm":0,"to_cm":292},`
-      + `{"household":"cy","from_cm":292,"to_cm":969},`
-      + `{"household":"bo","from_cm":969,"to_cm":1200}]`
+    stretches = `[{"household":"ann","from_cm":0,"to_cm":292,"usable_cm":292,"narrow":false},`
+      + `{"household":"cy","from_cm":292,"to_cm":969,"usable_cm":577,"narrow":false},`
+      + `{"household":"bo","from_cm":969,"to_cm":1200,"usable_cm":231,"narrow":false}]`
     expect close(sam, bed).json_at("stretches") == stretches
     expect bo.get(bed).json_at("stretches") == stretches
     expect cy.get("{bed}/share").body
-      == `{"from_cm":292,"to_cm":969,"length_cm":677,"usable_cm":577,"total_points":11,`
-        + `"worth":5.770000,"equal_share":3.666666,"rounding_allowance":0.013334}`
+      == `{"from_cm":292,"to_cm":969,"length_cm":677,"usable_cm":577,"narrow":false,`
+        + `"total_points":11,"worth":5.770000,"equal_share":3.666666,"rounding_allowance":0.013334}`
     expect ann.get("{bed}/share").json_at("worth") == "97.333333"
     expect bo.get("{bed}/share").json_at("worth") == "71.033334"
     expect sam.get("{bed}/share").status() == 403
@@ -242,7 +255,7 @@ test "the steward can remove a silent household, whose invitation then stops wor
     expect sam.delete("{bed}/households/sam").status() == 404
     expect sam.delete("{bed}/households/bo").status() == 204
     expect bo.post("/households", invitation).status() == 404
-    expect close(sam, bed).json_at("stretches") == `[{"household":"ann","from_cm":0,"to_cm":1200}]`
+    expect close(sam, bed).json_at("stretches") == all_for("ann", 1100)
   })
 }
 
@@ -290,7 +303,7 @@ test "a household that has just deleted its account gets no stretch" {
       close(sam, bed)
     })
 
-    expect closed.json_at("stretches") == `[{"household":"sam","from_cm":0,"to_cm":1200}]`
+    expect closed.json_at("stretches") == all_for("sam", 1100)
   })
 }
 
@@ -331,8 +344,8 @@ test "whatever fails, a deleted account's points and open beds go too" {
 const plain_lawn = `{"title":"Lawn","length_cm":1200,"unusable":[]}`
 const all_of_it = `{"parts":[{"from_cm":0,"to_cm":1200,"points":100}]}`
 
-const halves =
-  `[{"household":"ann","from_cm":0,"to_cm":600},{"household":"bo","from_cm":600,"to_cm":1200}]`
+const halves = `[{"household":"ann","from_cm":0,"to_cm":600,"usable_cm":600,"narrow":false},`
+  + `{"household":"bo","from_cm":600,"to_cm":1200,"usable_cm":600,"narrow":false}]`
 
 // Ann stewards a bed for herself and Bo, and both want all of it. Returns them and its path.
 fn ready_bed() -> (TestClient, TestClient, Text) {
@@ -443,7 +456,7 @@ test "a household that has just deleted its account can't be named, and needn't 
       close_for(ann, bed, ["ann"])
     })
 
-    expect closed.json_at("stretches") == `[{"household":"ann","from_cm":0,"to_cm":1200}]`
+    expect closed.json_at("stretches") == all_for("ann", 1200)
   })
 }
 
@@ -730,11 +743,13 @@ fn Taste.parts(self) -> List<model.Part> {
 
 fn Taste.sheet(self) -> Text { json.object().put("parts", @parts()).finish() }
 
-fn cuts_for(tastes: [(Str, Taste)]) -> List<model.Stretch> {
-  model.divide(9, pot_usable, tastes.map(((name, taste)) => model.Household {
-    name,
-    parts: taste.parts(),
-  }))
+fn cuts_for(tastes: [(Str, Taste)]) -> List<ShownStretch> {
+  households = tastes.map(((name, taste)) => model.Household { name, parts: taste.parts() })
+  model.divide(9, pot_usable, households).map(each => {
+    model.Stretch { household, from_cm, to_cm } = each
+    usable_cm = pot_usable.count(cm => from_cm <= cm < to_cm)
+    ShownStretch { household, from_cm, to_cm, usable_cm, narrow: false }
+  })
 }
 
 test "whatever two sheets Ann might hand in, the others can only tell them apart by the cuts" (
@@ -900,11 +915,11 @@ fn PlainBed.expect_to_be_shown(self, person: Person, client: TestClient, bed: St
   }
 }
 
-fn expect_share(share: Reply, own: model.Stretch, taste: Taste, n: Int) {
+fn expect_share(share: Reply, own: ShownStretch, taste: Taste, n: Int) {
   worths = model.spread(taste.parts(), pot_usable)
   (from, to) = (pot_usable.count(cm => cm < own.from_cm), pot_usable.count(cm => cm < own.to_cm))
   expect share.int_at("from_cm") == own.from_cm and share.int_at("to_cm") == own.to_cm
-  expect share.int_at("usable_cm") == to - from
+  expect share.int_at("usable_cm") == to - from and share.json_at("narrow") == "{own.narrow}"
   expect share.json_at("worth") == "{Worth.units(worths[from..to].sum())}"
   expect share.json_at("equal_share") == "{Worth.units(worths.sum() / n)}"
 }
@@ -1058,5 +1073,34 @@ test "when three households race for two plantable stretches, two get in" {
     bed = mark_out(sam, [], with_plantable(ten_meters, "301"))
     statuses = simulate(only: [], () => tasks.map_index(3, i => join(rivals[i], sam, bed).status()))
     expect statuses.sorted() == [200, 200, 409]
+  })
+}
+
+// Has these households join in order, each with 100 points on one part, and the first close the
+// bed. Returns them and its path.
+fn closed_bed(plan: Str, wishes: [(Str, Int, Int)]) -> (List<TestClient>, Text) {
+  households = wishes.map(wish => sign_up(wish.0))
+  bed = mark_out(households[0], households, plan)
+  for i, (_, from_cm, to_cm) in wishes {
+    parts = [model.Part { from_cm, to_cm, points: 100 }]
+    hand_in(households[i], bed, json.object().put("parts", parts).finish())
+  }
+
+  closed = close(households[0], bed)
+  expect closed.status() == 200 and closed.body == households[0].get(bed).body
+  (households, bed)
+}
+
+test "a narrow stretch is shown as such, and isn't widened at the cost of a household that's short" {
+  with_server(() => {
+    (households, bed) =
+      closed_bed(with_plantable(plain_lawn, "60"), [("ann", 0, 61), ("bo", 0, 61)])
+    expect households[1].get(bed).json_at("stretches")
+      == `[{"household":"ann","from_cm":0,"to_cm":31,"usable_cm":31,"narrow":true},`
+        + `{"household":"bo","from_cm":31,"to_cm":1200,"usable_cm":1169,"narrow":false}]`
+
+    shares = households.map(each => each.get("{bed}/share"))
+    expect shares.map(share => share.json_at("narrow")) == ["true", "false"]
+    expect shares[1].json_at("worth") == "49.180328"
   })
 }

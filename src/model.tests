@@ -4,7 +4,7 @@ import json { Json }
 
 pub data Part is Json { from_cm: Int, to_cm: Int, points: Int }
 pub data Household { name: Text, parts: List<Part> }
-pub data Stretch is Json { household: Text, from_cm: Int, to_cm: Int }
+pub data Stretch { household: Text, from_cm: Int, to_cm: Int }
 
 // What a household's points put on each usable centimeter, in millionths of a point.
 data Worths { name: Text, each_cm: List<Int> }

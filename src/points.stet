@@ -89,6 +89,7 @@ pub data Share is Json {
   to_cm: Int,
   length_cm: Int,
   usable_cm: Int,
+  narrow: Bool,
   appraisal: format.Flat<Appraisal>,
 }
 
@@ -116,6 +117,7 @@ pub fn own_share(state: State, viewer: Viewer, id: Str) -> Share {
           and result.to_cm == stretch.span.to_cm
           and result.length_cm == result.to_cm - result.from_cm
           and result.usable_cm == bed.border.usable_in(stretch.span)
+          and result.narrow == (result.usable_cm < bed.plantable_cm)
           and result.appraisal.value == own.appraise(bed.border, stretch.span, bed.households.size)
       }
   }
@@ -137,6 +139,7 @@ pub fn own_share(state: State, viewer: Viewer, id: Str) -> Share {
     to_cm: span.to_cm,
     length_cm: span.length(),
     usable_cm: bed.border.usable_in(span),
+    narrow: bed.is_narrow(span),
     appraisal: format.Flat(own.appraise(bed.border, span, bed.households.size)),
   }
 }

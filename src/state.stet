@@ -4,7 +4,7 @@ import server/members { Members }
 import server/private_rows { Private }
 import server/saved_state { Tx }
 import server/store
-import ./border { Border, Width }
+import ./border { Border, Span, Width }
 import ./division { Stretch }
 import ./opinion { Opinion }
 
@@ -35,6 +35,8 @@ pub fn Bed.involves(self, member: Str) -> Bool { @steward == member or @househol
 pub fn Bed.is_full(self) -> Bool {
   @households.size >= min(max_households, @border.usable_cm() / @plantable_cm)
 }
+
+pub fn Bed.is_narrow(self, stretch: Span) -> Bool { @border.usable_in(stretch) < @plantable_cm }
 
 fn Bed.lists_each_once(self) -> Bool {
   @households.all(household => @households.count(each => each == household) == 1)

@@ -12,12 +12,12 @@ const old_files = embed "before-plantable/"
 data Joined is Json { token: Text }
 data Summary is Json { id: Text }
 data Beds is Json { beds: List<Summary> }
-data Stretch is Json { household: Text, from_cm: Int, to_cm: Int }
+data Stretch is Json { household: Text, from_cm: Int, to_cm: Int, usable_cm: Int, narrow: Bool }
 data Bed is Json { plantable_cm: Int, stretches: List<Stretch>? }
 
 const expected: List<Stretch> = [
-  Stretch { household: "ann", from_cm: 0, to_cm: 60 },
-  Stretch { household: "bo", from_cm: 60, to_cm: 1200 },
+  Stretch { household: "ann", from_cm: 0, to_cm: 60, usable_cm: 60, narrow: false },
+  Stretch { household: "bo", from_cm: 60, to_cm: 1200, usable_cm: 1140, narrow: false },
 ]
 
 fn main() {
