@@ -158,7 +158,7 @@ pub fn close(edit state: State, viewer: Viewer, id: Str) -> Bed {
     Entry { household, opinion }
   })
 
-  closing.stretches = division.divide(closing.border, entries)
+  closing.stretches = division.divide(closing.border, entries, closing.plantable_cm)
   state.beds.put(id, closing)
   closing
 }

@@ -1,9 +1,10 @@
 // Divides a real bed. Only its usable ground is cut, and each unusable part then goes with the
 // ground around it. One that falls exactly on a cut goes to the later stretch.
-import ./border { Border, Cm, Span }
+import ./border { Border, Cm, Span, Width }
 import ./even_paz { Piece }
 import ./opinion { Opinion }
 import ./valuation { millionths }
+import ./widening
 
 part proofs/division
 
@@ -53,7 +54,7 @@ pub spec fn keeps_promise(border: Border, opinion: Opinion, stretch: Span, n: Si
 }
 
 // The stretches are in their order along the bed. Ties go to the entry that's listed first.
-pub fn divide(border: Border, entries: [Entry]) -> List<Stretch> {
+pub fn divide(border: Border, entries: [Entry], plantable_cm: Width) -> List<Stretch> {
   require 1 <= entries.size <= border.usable_cm()
   require entries.all(entry => entry.opinion.fits(border))
 
@@ -73,7 +74,8 @@ pub fn divide(border: Border, entries: [Entry]) -> List<Stretch> {
 
   valuations = entries.map(entry => entry.opinion.on_usable_ground(border))
   everyone = List.filled_by(entries.size, index => Size(index))
-  pieces = even_paz.divide(valuations, everyone, Span { from_cm: 0, to_cm: border.usable_cm() })
+  unmoved = even_paz.divide(valuations, everyone, Span { from_cm: 0, to_cm: border.usable_cm() })
+  pieces = widening.widen(valuations, unmoved, border.usable_cm(), plantable_cm)
   stretches = pieces.map(piece => {
     Stretch { household: entries[piece.household].household, span: on_bed(border, piece.span) }
   })

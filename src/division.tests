@@ -9,7 +9,7 @@ fn wants(household: Str, from_cm: Cm, to_cm: Cm) -> Entry {
 }
 
 fn measurements(border: Border, entries: [Entry]) -> Text {
-  divide(border, entries)
+  divide(border, entries, 1)
     .map(each => "{each.household} {each.span.from_cm}-{each.span.to_cm}")
     .join(", ")
 }
@@ -82,7 +82,7 @@ test "the promises hold in exact fractions, and what's told is true to a million
     Entry { household: "{i}", opinion: opinion.spread(bed, bids_from(households[i], is_usable)) }
   })
 
-  stretches = divide(bed, entries)
+  stretches = divide(bed, entries, 1)
   for cm in 0..length {
     expect stretches.count(each => each.span.from_cm <= cm < each.span.to_cm) == 1
   }
@@ -126,7 +126,7 @@ fn expect_the_models_cuts(is_usable: [Bool], sheets: [List<Bid>]) {
     }),
   })
 
-  stretches = divide(bed, entries).map(each => {
+  stretches = divide(bed, entries, 1).map(each => {
     model.Stretch { household: each.household, from_cm: each.span.from_cm, to_cm: each.span.to_cm }
   })
 

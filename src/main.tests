@@ -1104,3 +1104,80 @@ test "a narrow stretch is shown as such, and isn't widened at the cost of a hous
     expect shares[1].json_at("worth") == "49.180328"
   })
 }
+
+// Each stretch's household, ends and width, and whether it's narrow.
+fn layout(viewer: TestClient, bed: Str) -> Text {
+  json.decode<List<ShownStretch>>(viewer.get(bed).json_at("stretches"))
+    .map(each => {
+      narrow = if each.narrow { ", narrow" } else { "" }
+      "{each.household} {each.from_cm}-{each.to_cm} ({each.usable_cm}{narrow})"
+    })
+    .join(", ")
+}
+
+fn worth(household: TestClient, bed: Str) -> Text { household.get("{bed}/share").json_at("worth") }
+
+test "a cut moves until a stretch is plantable, or its neighbor is down to an equal share" {
+  (plan, expected, bos_worth) = each(
+    (plain_lawn, "ann 0-60 (60), bo 60-1200 (1140)", "70.000000"),
+    (with_plantable(plain_lawn, "60"), "ann 0-60 (60), bo 60-1200 (1140)", "70.000000"),
+    (with_plantable(plain_lawn, "80"), "ann 0-80 (80), bo 80-1200 (1120)", "60.000000"),
+    (with_plantable(plain_lawn, "150"), "ann 0-100 (100, narrow), bo 100-1200 (1100)", "50.000000"),
+  )
+  with_server(() => {
+    (households, bed) = closed_bed(plan, [("ann", 0, 40), ("bo", 0, 200)])
+    expect layout(households[0], bed) == expected and worth(households[1], bed) == bos_worth
+  })
+}
+
+test "width is counted in usable centimeters, and an unusable part on a moved cut goes to the later stretch" {
+  (plantable_cm, expected, bos_worth) = each(
+    (80, "ann 0-130 (80), bo 130-1200 (1070)", "60.000000"),
+    (65, "ann 0-65 (65), bo 65-1200 (1085)", "67.500000"),
+  )
+  with_server(() => {
+    plan = with_plantable(lawn.replace("500", "65").replace("600", "115"), "{plantable_cm}")
+    (households, bed) = closed_bed(plan, [("ann", 0, 40), ("bo", 0, 250)])
+    expect layout(households[0], bed) == expected and worth(households[1], bed) == bos_worth
+  })
+}
+
+test "widening one stretch may push the next one along" {
+  with_server(() => {
+    wishes = [("ann", 0, 30), ("bo", 0, 150), ("cy", 0, 300)]
+    (households, bed) = closed_bed(with_plantable(plain_lawn, "100"), wishes)
+    expect layout(households[0], bed) == "ann 0-100 (100), bo 100-200 (100), cy 200-1200 (1000)"
+    expect households.map(each => worth(each, bed)) == ["100.000000", "33.333334", "33.333334"]
+  })
+}
+
+test "a stretch that has to stay narrow doesn't keep the others from widening" {
+  with_server(() => {
+    wishes = [("ann", 0, 40), ("bo", 0, 40), ("cy", 1160, 1200), ("di", 1000, 1200)]
+    (households, bed) = closed_bed(with_plantable(plain_lawn, "80"), wishes)
+    expect layout(households[0], bed)
+      == "ann 0-30 (30, narrow), bo 30-560 (530), di 560-1120 (560), cy 1120-1200 (80)"
+    expect worth(households[1], bed) == "25.000000"
+  })
+}
+
+test "those who want one spot share the width that there is, and keep it after a restart" {
+  with_server(() => {
+    wishes = [
+      ("ann", 600, 725),
+      ("bo", 600, 725),
+      ("cy", 600, 725),
+      ("di", 600, 725),
+      ("ed", 0, 300),
+    ]
+    (households, bed) = closed_bed(with_plantable(plain_lawn, "60"), wishes)
+    expect layout(households[0], bed)
+      == "ed 0-387 (387), ann 387-625 (238), bo 625-663 (38, narrow), cy 663-700 (37, narrow), "
+        + "di 700-1200 (500)"
+
+    shown = households.map(each => (each.get(bed).body, each.get("{bed}/share").body))
+    power_loss()
+    start([])
+    expect households.map(each => (each.get(bed).body, each.get("{bed}/share").body)) == shown
+  })
+}
