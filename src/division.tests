@@ -73,6 +73,7 @@ test "the promises hold in exact fractions, and what's told is true to a million
   length: Short,
   stumps: List<Place>,
   households: List<List<Wish>>,
+  plantable_cm: Short,
 ) {
   is_usable = List.filled_by(length, cm => not stumps.has(cm))
   n = min(households.size, is_usable.count(it => it))
@@ -82,7 +83,7 @@ test "the promises hold in exact fractions, and what's told is true to a million
     Entry { household: "{i}", opinion: opinion.spread(bed, bids_from(households[i], is_usable)) }
   })
 
-  stretches = divide(bed, entries, 1)
+  stretches = divide(bed, entries, each(1, plantable_cm))
   for cm in 0..length {
     expect stretches.count(each => each.span.from_cm <= cm < each.span.to_cm) == 1
   }
@@ -111,7 +112,7 @@ test "the promises hold in exact fractions, and what's told is true to a million
   }
 }
 
-fn expect_the_models_cuts(is_usable: [Bool], sheets: [List<Bid>]) {
+fn expect_the_models_cuts(is_usable: [Bool], sheets: [List<Bid>], plantable_cm: Width = 1) {
   positions = List.filled_by(is_usable.size, cm => cm)
   stumps = positions.filter(cm => not is_usable[cm]).map(cm => span(cm, cm + 1))
   bed = border.measure(is_usable.size, stumps)
@@ -126,25 +127,31 @@ fn expect_the_models_cuts(is_usable: [Bool], sheets: [List<Bid>]) {
     }),
   })
 
-  stretches = divide(bed, entries, 1).map(each => {
+  stretches = divide(bed, entries, plantable_cm).map(each => {
     model.Stretch { household: each.household, from_cm: each.span.from_cm, to_cm: each.span.to_cm }
   })
 
   expect stretches
-    == model.divide(is_usable.size, positions.filter(cm => is_usable[cm]), households)
+    == model.divide(is_usable.size, positions.filter(cm => is_usable[cm]), households, plantable_cm)
+}
+
+// Every sheet that has one point on one part.
+fn single_wishes(is_usable: [Bool]) -> List<List<Bid>> {
+  var sheets = List<List<Bid>>()
+  for from in 0..is_usable.size {
+    for to in from + 1..=is_usable.size {
+      if is_usable[from..to].has(true) { sheets.push([Bid { span: span(from, to), points: 1 }]) }
+    }
+  }
+
+  sheets
 }
 
 // Small beds are full of ties, exact halves and marks that have to be moved.
 test "the cuts are the model's, wherever three households put one point on five centimeters" {
   stump = each(0..=5)  // 5 is off the bed.
   is_usable = List.filled_by(5, cm => cm != stump)
-  var sheets = List<List<Bid>>()
-  for from in 0..5 {
-    for to in from + 1..=5 {
-      if is_usable[from..to].has(true) { sheets.push([Bid { span: span(from, to), points: 1 }]) }
-    }
-  }
-
+  sheets = single_wishes(is_usable)
   for ann in sheets {
     for bo in sheets {
       expect_the_models_cuts(is_usable, [ann, bo])
@@ -189,5 +196,43 @@ test "the cuts are the model's, on crowded beds and long ones" (seed: u64) {
     }
 
     expect_the_models_cuts(is_usable, sheets)
+  }
+}
+
+test "the widened cuts are the best of all layouts, wherever three households want part of seven centimeters" {
+  (stump, plantable_cm) = each((7, 2), (3, 2), (7, 3))  // 7 is off the bed.
+  is_usable = List.filled_by(7, cm => cm != stump)
+  sheets = single_wishes(is_usable)
+  for ann in sheets {
+    for bo in sheets {
+      expect_the_models_cuts(is_usable, [ann, bo], plantable_cm)
+      for cy in sheets {
+        expect_the_models_cuts(is_usable, [ann, bo, cy], plantable_cm)
+      }
+    }
+  }
+}
+
+test "the widened cuts are the best of all layouts, on generated beds" (seed: u64) {
+  var rng = random.new(seed)
+  for (most_cm, n) in [(10, 1), (200, 2), (45, 3), (24, 4), (18, 5), (15, 6)] {
+    length = most_cm - rng.below(most_cm / 4)
+    var is_usable = List.filled(length, true)
+    for _ in 0..rng.below(4) { is_usable[rng.below(length)] = false }
+
+    // Wishes for one small spot are what lead to narrow stretches.
+    sheets = List.filled_by(n, _ => {
+      from = rng.below(length)
+      spot = span(from, min(from + 1 + rng.below(length / 2), length))
+      if rng.below(4) > 0 and is_usable[from..spot.to_cm].has(true) {
+        [Bid { span: spot, points: 1 + rng.below(100) }]
+      } else {
+        random_bids(edit rng, is_usable, 4)
+      }
+    })
+
+    most_plantable = is_usable.count(it => it) / n
+    expect_the_models_cuts(is_usable, sheets, most_plantable)
+    expect_the_models_cuts(is_usable, sheets, 1 + rng.below(most_plantable))
   }
 }

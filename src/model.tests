@@ -10,10 +10,19 @@ pub data Stretch { household: Text, from_cm: Int, to_cm: Int }
 data Worths { name: Text, each_cm: List<Int> }
 
 // `usable` has the position of each usable centimeter. The households are in the order they joined.
-pub fn divide(length_cm: Int, usable: [Int], households: [Household]) -> List<Stretch> {
+pub fn divide(
+  length_cm: Int,
+  usable: [Int],
+  households: [Household],
+  plantable_cm: Int = 1,
+) -> List<Stretch> {
   group = households.map(each => Worths { name: each.name, each_cm: spread(each.parts, usable) })
+  first_cuts = ends(group, 0, usable.size)
+
+  // With no `plantable_cm` nothing moves, so those beds can be too large to try every layout.
+  final_cuts = if plantable_cm == 1 { first_cuts } else { widen(group, first_cuts, plantable_cm) }
   var stretches = List<Stretch>(), from_cm = 0
-  for (household, end) in ends(group, 0, usable.size) {
+  for (household, end) in final_cuts {
     // An unusable part on a cut goes to the later stretch.
     to_cm = if end == usable.size { length_cm } else { usable[end - 1] + 1 }
     stretches.push(Stretch { household, from_cm, to_cm })
@@ -67,4 +76,37 @@ fn mark(worths: [Int], first_half: Int, n: Int) -> Int {
 
   // Leave a centimeter for each household on both sides.
   min(max(taken, first_half), worths.size - (n - first_half))
+}
+
+// Tries every layout that keeps the households in their order, and picks the best fair one.
+fn widen(group: [Worths], first_cuts: [(Text, Int)], plantable_cm: Int) -> List<(Text, Int)> {
+  n = group.size
+  worths = first_cuts.map(
+    ((name, _)) => group.first_where(each => each.name == name)?.each_cm
+      else panic("no such household")
+  )
+  were = [0] + first_cuts.map(((_, end)) => end)
+  floors = List.filled_by(n, i => min(worths[i].sum() / n, worths[i][were[i]..were[i + 1]].sum()))
+  fair = layouts(n, 0, were[n]).filter(cuts => {
+    every i in 0..n { worths[i][cuts[i]..cuts[i + 1]].sum() >= floors[i] }
+  })
+
+  best = fair.max_by(cuts => {
+    widths = List.filled_by(n, i => min(cuts[i + 1] - cuts[i], plantable_cm))
+    nearness = List.filled_by(n, i => -(cuts[i] - were[i]).abs())
+    [widths.sorted()[0]] + widths + nearness
+  }) else panic("the first layout is fair")
+
+  List.filled_by(n, i => (first_cuts[i].0, best[i + 1]))
+}
+
+// Every way to cut the ground into n stretches. Each list of cuts includes both ends.
+fn layouts(n: Int, from: Int, to: Int) -> List<List<Int>> {
+  if n == 1 { return [[from, to]] }
+  var all = List<List<Int>>()
+  for cut in from + 1..to {
+    for rest in layouts(n - 1, cut, to) { all.push([from] + rest) }
+  }
+
+  all
 }
