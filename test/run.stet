@@ -10,12 +10,14 @@ const households = 200
 const longest_name = 64
 const parts = 100
 const part_cm = length_cm / parts
+const stump_cm = 7
+const most_plantable_cm = (length_cm - parts * stump_cm) / households
 
 type Worth = Decimal(6)
 data Login is Json { name: Text, password: Text }
 data Joined is Json { token: Text }
 data Span is Json { from_cm: Int, to_cm: Int }
-data NewBed is Json { title: Text, length_cm: Int, unusable: List<Span> }
+data NewBed is Json { title: Text, length_cm: Int, unusable: List<Span>, plantable_cm: Int }
 data Bed is Json { id: Text, stretches: List<Span>? }
 data Invitation is Json { invitation: Text }
 data Part is Json { from_cm: Int, to_cm: Int, points: Int }
@@ -59,16 +61,16 @@ fn sheet_for(household: Int) -> Sheet {
   }
 }
 
-fn main() {
-  var server = start()
-  steward = sign_up("steward")
-  unusable = List.filled_by(parts, i => Span { from_cm: i * part_cm + 10, to_cm: i * part_cm + 17 })
-  plan = NewBed { title: "Boulevard", length_cm, unusable }
+// Returns the closed bed.
+fn divide(steward: web.Client, names: [Text], clients: [web.Client], plantable_cm: Int) -> Bed {
+  unusable = List.filled_by(parts, i => Span {
+    from_cm: i * part_cm + 10,
+    to_cm: i * part_cm + 10 + stump_cm,
+  })
+
+  plan = NewBed { title: "Boulevard", length_cm, unusable, plantable_cm }
   id = steward.post_json<Bed>("/beds", json.encode(plan)).id
   invitation = json.encode(steward.get_json<Invitation>("/beds/{id}/invitation"))
-
-  names = List.filled_by(households, i => "household-{i}-".pad_end(longest_name, 'x'))
-  clients = names.map(name => sign_up(name))
   for i, client in clients {
     _ = client.post_json<Bed>("/households", invitation)
     body = json.encode(sheet_for(i))
@@ -78,11 +80,14 @@ fn main() {
     })
   }
 
-  closing = json.encode(Closing { households: names })
+  closing = json.encode(Closing { households: copy names })
   began = Clock.monotonic()
-  stretches =
-    steward.post_json<Bed>("/beds/{id}/close", closing).stretches else panic("it didn't close")
-  Console.print("closing took {Clock.monotonic() - began}")
+  closed = steward.post_json<Bed>("/beds/{id}/close", closing)
+  took = Clock.monotonic() - began
+  Console.print("closing with a plantable_cm of {plantable_cm} took {took}")
+  if took > 1s { panic("closing took more than a second") }
+
+  stretches = closed.stretches else panic("it didn't close")
   var end = 0
   for stretch in stretches {
     if stretch.from_cm != end or stretch.to_cm <= end { panic("the stretches don't line up") }
@@ -90,17 +95,35 @@ fn main() {
   }
 
   if end != length_cm or stretches.size != households { panic("the bed isn't all divided") }
+  closed
+}
+
+fn checked_share(client: web.Client, bed: Bed) -> Share {
+  share = client.get_json<Share>("/beds/{bed.id}/share")
+  stretches = bed.stretches else panic("it didn't close")
+  if not stretches.has(Span { from_cm: share.from_cm, to_cm: share.to_cm }) {
+    panic("a stretch has moved")
+  }
+
+  if share.worth + share.rounding_allowance < share.equal_share { panic("a share is too small") }
+  share
+}
+
+fn main() {
+  var server = start()
+  steward = sign_up("steward")
+  names = List.filled_by(households, i => "household-{i}-".pad_end(longest_name, 'x'))
+  clients = names.map(name => sign_up(name))
+  unwidened = divide(steward, names, clients, 1)
+  widened = divide(steward, names, clients, most_plantable_cm)
+  if widened.stretches == unwidened.stretches { panic("no cut moved") }
 
   // The cuts and the points are really on the disk.
   _ = exec.stop(server, :kill, 0s)
   server = start()
   for client in clients {
-    share = client.get_json<Share>("/beds/{id}/share")
-    if not stretches.has(Span { from_cm: share.from_cm, to_cm: share.to_cm }) {
-      panic("a stretch has moved")
-    }
-
-    if share.worth + share.rounding_allowance < share.equal_share { panic("a share is too small") }
+    (before, after) = (checked_share(client, unwidened), checked_share(client, widened))
+    if after.worth < min(before.worth, before.equal_share) { panic("widening was unfair") }
   }
 
   if exec.stop(server, :term, 10s) is not :exited(0) { panic("the server didn't stop cleanly") }
