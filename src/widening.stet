@@ -11,6 +11,7 @@ pub fn widen(
   length: Cm,
   plantable_cm: Width,
 ) -> List<Piece> {
+  if pieces.all(piece => piece.span.length() >= plantable_cm) { return copy pieces }
   needs = pieces.map(piece => {
     valuation = valuations[piece.household]
     equal_share = valuation.worth(0, length) / pieces.size
