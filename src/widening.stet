@@ -2,15 +2,46 @@
 // keep their order. Like the cutting, this is all on the usable ground.
 import ./border { Cm, Span, Width }
 import ./even_paz { Piece }
-import ./valuation { Valuation }
+import ./valuation { Valuation, worth_is_bounded }
 
-// The pieces run from the start of the ground to its end, and so do those that are returned.
+part proofs/widening
+
+// The layout runs from end to end with the households in the order of `pieces`. Each has an equal
+// share, or what it had in `pieces` if that's less.
+pub spec fn is_fair(layout: [Piece], valuations: [Valuation], pieces: [Piece], length: Cm) -> Bool {
+  length > 0
+    and even_paz.tile(layout, Span { from_cm: 0, to_cm: length })
+    and layout.size == pieces.size
+    and every i, piece in pieces {
+      piece.household < valuations.size
+        and layout[i].household == piece.household
+        and valuations[piece.household].worth(layout[i].span.from_cm, layout[i].span.to_cm) >= min(
+          valuations[piece.household].worth(0, length) / pieces.size,
+          valuations[piece.household].worth(piece.span.from_cm, piece.span.to_cm),
+        )
+    }
+}
+
+pub spec fn are_wide(pieces: [Piece], width: Int) -> Bool {
+  every piece in pieces { piece.span.length() >= width }
+}
+
 pub fn widen(
   valuations: [Valuation],
   pieces: [Piece],
   length: Cm,
   plantable_cm: Width,
 ) -> List<Piece> {
+  proved require length > 0 and even_paz.tile(pieces, Span { from_cm: 0, to_cm: length })
+  proved require every piece in pieces { piece.household < valuations.size }
+  claim is_fair(result, valuations, pieces, length)
+  claim if are_wide(pieces, plantable_cm) { result == pieces }
+  claim every rival: List<Piece> {
+    if is_fair(rival, valuations, pieces, length) and are_wide(rival, plantable_cm) {
+      are_wide(result, plantable_cm)
+    }
+  }
+
   if pieces.all(piece => piece.span.length() >= plantable_cm) { return copy pieces }
   needs = pieces.map(piece => {
     valuation = valuations[piece.household]
@@ -21,12 +52,30 @@ pub fn widen(
     }
   })
 
-  cuts = [Cm(0)] + pieces.map(piece => piece.span.to_cm)
-  moved = Row { needs, length }.best_cuts(cuts, plantable_cm)
+  cuts = cuts_of(pieces)
+  row = Row { needs, length }
+  moved = row.best_cuts(cuts, plantable_cm)
+  prove every rival: List<Piece> {
+    if is_fair(rival, valuations, pieces, length) and are_wide(rival, plantable_cm) {
+      row.is_fair_and_wide(moved, plantable_cm)
+    }
+  } by {
+    if is_fair(rival, valuations, pieces, length) and are_wide(rival, plantable_cm) {
+      prove row.is_fair_and_wide(cuts_of(rival), plantable_cm)
+    }
+  }
+
   List.filled_by(pieces.size, i => Piece {
     ..pieces[i],
     span: Span { from_cm: moved[i], to_cm: moved[i + 1] },
   })
+}
+
+fn cuts_of(pieces: [Piece]) -> List<Cm> {
+  claim result.size == pieces.size + 1 and result[0] == 0
+  claim every i in 0..pieces.size { result[i + 1] == pieces[i].span.to_cm }
+
+  [Cm(0)] + pieces.map(piece => piece.span.to_cm)
 }
 
 // `floor` is the least that a household's piece may be worth to it.
@@ -38,19 +87,109 @@ fn Need.is_met(self, from: Cm, to: Cm, width: Width) -> Bool {
 
 // Returns none if not even all the ground before `to` would do.
 fn Need.latest_start(self, to: Cm, width: Width) -> Cm? {
-  Cm.of(to.partition_point(from => @is_met(from, to, width)) - 1)
+  claim if result is some(latest) { @is_met(latest, to, width) }
+  claim every from: Cm {
+    @is_met(from, to, width) == (result is some(latest) and from <= latest)
+  }
+
+  starts = to.partition_point(from => @is_met(from, to, width))
+  prove every from: Cm { @is_met(from, to, width) == (from < starts) } by {
+    more_will_do(self, from, to, width, starts, to)
+    if starts > 0 { more_will_do(self, starts - 1, to, width, from, to) }
+  }
+
+  Cm.of(starts - 1)
 }
 
 // `latest` is an end that would do.
 fn Need.earliest_end(self, from: Cm, latest: Cm, width: Width) -> Cm {
-  latest.partition_point(to => not @is_met(from, to, width))
+  proved require @is_met(from, latest, width)
+  claim result <= latest and @is_met(from, result, width)
+  claim every to: Cm { @is_met(from, to, width) == (to >= result) }
+
+  earliest = latest.partition_point(to => not @is_met(from, to, width))
+  prove every to: Cm { @is_met(from, to, width) == (to >= earliest) } by {
+    more_will_do(self, from, earliest, width, from, to)
+    if earliest > 0 { more_will_do(self, from, to, width, from, earliest - 1) }
+  }
+
+  earliest
 }
 
 // The households in their order along the ground. A layout is a list of cuts that includes both
 // ends of the ground, so the piece of `needs[i]` runs from `cuts[i]` to `cuts[i + 1]`.
 data Row { needs: List<Need>, length: Cm }
 
+// The cuts run from end to end, and leave every household some ground and its floor.
+spec fn Row.is_fair(self, cuts: [Cm]) -> Bool {
+  cuts.size == @needs.size + 1
+    and cuts[0] == 0
+    and cuts[@needs.size] == @length
+    and every i in 0..@needs.size {
+      cuts[i] < cuts[i + 1] and @needs[i].valuation.worth(cuts[i], cuts[i + 1]) >= @needs[i].floor
+    }
+}
+
+spec fn Row.is_fair_with(self, cuts: [Cm], widths: [Width]) -> Bool {
+  @is_fair(cuts)
+    and widths.size == @needs.size
+    and every i in 0..@needs.size { cuts[i + 1] - cuts[i] >= widths[i] }
+}
+
+spec fn Row.is_fair_and_wide(self, cuts: [Cm], width: Int) -> Bool {
+  @is_fair(cuts) and every i in 0..@needs.size { cuts[i + 1] - cuts[i] >= width }
+}
+
+// A piece's width, up to `plantable_cm`.
+spec fn counted_width(cuts: [Cm], i: Int, plantable_cm: Width) -> Int {
+  require 0 <= i < cuts.size - 1
+
+  min(cuts[i + 1] - cuts[i], plantable_cm)
+}
+
+// Each of the rival's first n pieces is at least as wide, up to `plantable_cm`.
+spec fn keeps_widths(rival: [Cm], cuts: [Cm], n: Int, plantable_cm: Width) -> Bool {
+  n < rival.size and n < cuts.size and every i in 0..n {
+    counted_width(rival, i, plantable_cm) >= counted_width(cuts, i, plantable_cm)
+  }
+}
+
 fn Row.best_cuts(self, cuts: [Cm], plantable_cm: Width) -> List<Cm> {
+  proved require @is_fair(cuts) and @needs.size > 0
+  claim @is_fair(result)
+
+  // No fair layout's narrowest piece is wider, up to `plantable_cm`.
+  claim every rival: List<Cm> {
+    every width in 1..=plantable_cm {
+      if @is_fair_and_wide(rival, width) { @is_fair_and_wide(result, width) }
+    }
+  }
+
+  // None that keeps the narrowest piece, and those before this one, makes this one wider.
+  claim every rival: List<Cm> {
+    every i in 0..@needs.size {
+      if @is_fair(rival)
+          and (every width in 1..=plantable_cm {
+            if @is_fair_and_wide(result, width) { @is_fair_and_wide(rival, width) }
+          })
+          and keeps_widths(rival, result, i, plantable_cm) {
+        counted_width(rival, i, plantable_cm) <= counted_width(result, i, plantable_cm)
+      }
+    }
+  }
+
+  // None that keeps all the widths, and the cut before this one, has this one nearer to where it
+  // was.
+  claim every rival: List<Cm> {
+    every i in 1..=@needs.size {
+      if @is_fair(rival)
+          and keeps_widths(rival, result, @needs.size, plantable_cm)
+          and rival[i - 1] == result[i - 1] {
+        (rival[i] - cuts[i]).abs() >= (result[i] - cuts[i]).abs()
+      }
+    }
+  }
+
   widest = @widest_cuts(@best_narrowest(plantable_cm), plantable_cm)
   widths = List.filled_by(@needs.size, i => Width(min(widest[i + 1] - widest[i], plantable_cm)))
   @nearest_cuts(cuts, widths)
@@ -59,8 +198,37 @@ fn Row.best_cuts(self, cuts: [Cm], plantable_cm: Width) -> List<Cm> {
 // How late each cut can be, if every piece after it is to be fair and have its width. Returns none
 // if the pieces don't all fit.
 fn Row.latest_cuts(self, widths: [Width]) -> List<Cm>? {
+  proved require widths.size == @needs.size
+  claim if result is some(latest) {
+    latest.size == @needs.size + 1
+      and latest[@needs.size] == @length
+      and every i in 0..@needs.size { @needs[i].is_met(latest[i], latest[i + 1], widths[i]) }
+  }
+
+  claim every rival: List<Cm> {
+    if @is_fair_with(rival, widths) {
+      result is some(latest) and every i in 0..=@needs.size { rival[i] <= latest[i] }
+    }
+  }
+
   var latest = List.filled(@needs.size + 1, @length)
   for i in reverse 0..@needs.size {
+    invariant latest.size == @needs.size + 1 and latest[@needs.size] == @length
+    invariant every j in i..@needs.size { @needs[j].is_met(latest[j], latest[j + 1], widths[j]) }
+    invariant every rival: List<Cm> {
+      if @is_fair_with(rival, widths) {
+        every j in i..=@needs.size { rival[j] <= latest[j] }
+      }
+    }
+
+    prove every rival: List<Cm> {
+      if @is_fair_with(rival, widths) { @needs[i].is_met(rival[i], latest[i + 1], widths[i]) }
+    } by {
+      if @is_fair_with(rival, widths) {
+        more_will_do(@needs[i], rival[i], rival[i + 1], widths[i], rival[i], latest[i + 1])
+      }
+    }
+
     latest[i] = try @needs[i].latest_start(latest[i + 1], widths[i])
   }
 
@@ -69,6 +237,11 @@ fn Row.latest_cuts(self, widths: [Width]) -> List<Cm>? {
 
 // How wide the narrowest piece can be, up to `plantable_cm`.
 fn Row.best_narrowest(self, plantable_cm: Width) -> Width {
+  claim result <= plantable_cm
+  claim every rival: List<Cm> {
+    result == plantable_cm or not @is_fair_and_wide(rival, result + 1)
+  }
+
   plantable_cm.partition_point(width => {
     @latest_cuts(List.filled(@needs.size, Width(width + 1))) is not none
   })
@@ -78,23 +251,73 @@ fn Row.best_narrowest(self, plantable_cm: Width) -> Width {
 // `narrowest`. Each takes no more than that and its floor call for, which leaves the most for the
 // next.
 fn Row.widest_cuts(self, narrowest: Width, plantable_cm: Width) -> List<Cm> {
+  proved require @needs.size > 0 and narrowest <= plantable_cm
+  claim @is_fair_and_wide(result, narrowest)
+  claim every rival: List<Cm> {
+    every i in 0..@needs.size {
+      if @is_fair_and_wide(rival, narrowest) and keeps_widths(rival, result, i, plantable_cm) {
+        counted_width(rival, i, plantable_cm) <= counted_width(result, i, plantable_cm)
+      }
+    }
+  }
+
   latest =
     @latest_cuts(List.filled(@needs.size, narrowest)) else panic("every piece can be that wide")
   var cuts: List<Cm> = [0]
   for i in 0..@needs.size - 1 {
+    invariant cuts.size == i + 1 and cuts[0] == 0 and cuts[i] <= latest[i]
+    invariant every j in 0..i { @needs[j].is_met(cuts[j], cuts[j + 1], narrowest) }
+    invariant every j in 0..i {
+      counted_width(cuts, j, plantable_cm) == min(latest[j + 1] - cuts[j], plantable_cm)
+        and ends_at_once(@needs[j], cuts[j], cuts[j + 1], plantable_cm)
+    }
+
+    proof more_will_do(@needs[i], latest[i], latest[i + 1], narrowest, cuts[i], latest[i + 1])
     width = min(latest[i + 1] - cuts[i], plantable_cm)
     cuts.push(@needs[i].earliest_end(cuts[i], latest[i + 1], width))
   }
 
+  spec last = @needs.size - 1
+  proof more_will_do(@needs[last], latest[last], @length, narrowest, cuts[last], @length)
   cuts.push(@length)
+  prove every rival: List<Cm> {
+    every i in 0..@needs.size {
+      if @is_fair(rival) and keeps_widths(rival, cuts, i, plantable_cm) { rival[i] >= cuts[i] }
+    }
+  } by {
+    no_rival_is_earlier(self, cuts, rival, plantable_cm, i)
+  }
+
   cuts
 }
 
 // Puts each cut in turn as near to where it was as the floors and the widths allow.
 fn Row.nearest_cuts(self, were: [Cm], widths: [Width]) -> List<Cm> {
+  proved require @is_fair(were) and widths.size == @needs.size and @needs.size > 0
+  claim @is_fair_with(result, widths)
+  claim every rival: List<Cm> {
+    every i in 1..=@needs.size {
+      if @is_fair_with(rival, widths) and rival[i - 1] == result[i - 1] {
+        (rival[i] - were[i]).abs() >= (result[i] - were[i]).abs()
+      }
+    }
+  }
+
   latest = @latest_cuts(widths) else panic("the widths are those of a fair layout")
   var cuts: List<Cm> = [0]
   for i, need in @needs {
+    invariant cuts.size == i + 1 and cuts[0] == 0 and cuts[i] <= latest[i]
+    invariant i < @needs.size or cuts[i] == @length
+    invariant every j in 0..i { @needs[j].is_met(cuts[j], cuts[j + 1], widths[j]) }
+    invariant every j in 0..i {
+      every to in 0..=latest[j + 1] {
+        if @needs[j].is_met(cuts[j], to, widths[j]) {
+          (to - were[j + 1]).abs() >= (cuts[j + 1] - were[j + 1]).abs()
+        }
+      }
+    }
+
+    proof more_will_do(need, latest[i], latest[i + 1], widths[i], cuts[i], latest[i + 1])
     earliest = need.earliest_end(cuts[i], latest[i + 1], widths[i])
     cuts.push(were[i + 1].clamp(earliest, latest[i + 1]))
   }

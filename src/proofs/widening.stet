@@ -1,0 +1,34 @@
+part of widening
+
+// A piece that meets a need still does with more ground at either end.
+proof fn more_will_do(need: Need, from: Cm, to: Cm, width: Width, earlier: Cm, later: Cm) {
+  claim if need.is_met(from, to, width) and earlier <= from and to <= later {
+    need.is_met(earlier, later, width)
+  }
+
+  if earlier <= from { worth_is_bounded(need.valuation, earlier, from) }
+  if to <= later { worth_is_bounded(need.valuation, to, later) }
+}
+
+// The piece couldn't end any sooner, without losing its floor or some of the width that counts.
+spec fn ends_at_once(need: Need, from: Cm, to: Cm, plantable_cm: Width) -> Bool {
+  from < to and not need.is_met(from, to - 1, min(to - from, plantable_cm))
+}
+
+// If every piece ends as soon as it can, no layout with the same widths has an earlier cut.
+proof fn no_rival_is_earlier(row: Row, cuts: [Cm], rival: [Cm], plantable_cm: Width, i: Int) {
+  require 0 <= i < row.needs.size, cuts.size == row.needs.size + 1, cuts[0] == 0
+  require every j in 0..i {
+    ends_at_once(row.needs[j], cuts[j], cuts[j + 1], plantable_cm)
+  }
+
+  claim if row.is_fair(rival) and keeps_widths(rival, cuts, i, plantable_cm) { rival[i] >= cuts[i] }
+  decreases i
+
+  if i > 0 and row.is_fair(rival) and keeps_widths(rival, cuts, i, plantable_cm) {
+    no_rival_is_earlier(row, cuts, rival, plantable_cm, i - 1)
+    prove ends_at_once(row.needs[i - 1], cuts[i - 1], cuts[i], plantable_cm)
+    spec width = counted_width(cuts, i - 1, plantable_cm)
+    more_will_do(row.needs[i - 1], rival[i - 1], rival[i], width, cuts[i - 1], cuts[i] - 1)
+  }
+}
