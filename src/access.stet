@@ -141,6 +141,17 @@ pub fn close(edit state: State, viewer: Viewer, id: Str) -> Bed {
       }
   }
 
+  // What's saved is the division by this bed's measurements, and the points that were handed in.
+  claim if succeeds {
+    any division.divide(border, entries, plantable_cm) returned stretches {
+      result.stretches == some(stretches)
+        and border == result.border
+        and plantable_cm == result.plantable_cm
+        and entries.map(entry => entry.household) == result.households
+        and every entry in entries { state.sealed(id, entry.household) == some(entry.opinion) }
+    }
+  }
+
   var closing = bed_as_steward(state, viewer, id)
   check_open(closing)
   if closing.households.is_empty() {

@@ -3,7 +3,7 @@
 import ./border { Border, Cm, Span, Width }
 import ./even_paz { Piece }
 import ./opinion { Opinion }
-import ./valuation { millionths }
+import ./valuation { millionths, Valuation }
 import ./widening
 
 part proofs/division
@@ -53,6 +53,37 @@ pub spec fn keeps_promise(border: Border, opinion: Opinion, stretch: Span, n: Si
       >= opinion.total_points() * millionths
 }
 
+// The stretches run from end to end, with the households in the order of `unmoved`. The worth that
+// each would be told is at least its equal share, or its worth in `unmoved` if that's less.
+spec fn is_fair(stretches: [Stretch], border: Border, entries: [Entry], unmoved: [Piece]) -> Bool {
+  require 1 <= entries.size <= border.usable_cm()
+
+  line_up(stretches, border) and stretches.size == unmoved.size and every i, piece in unmoved {
+    piece.household < entries.size
+      and piece.span.to_cm <= border.usable_cm()
+      and stretches[i].household == entries[piece.household].household
+      and keeps_floor(
+        border,
+        entries[piece.household].opinion,
+        stretches[i].span,
+        on_bed(border, piece.span),
+        entries.size,
+      )
+  }
+}
+
+spec fn keeps_floor(border: Border, opinion: Opinion, now: Span, was: Span, n: Size) -> Bool {
+  require 1 <= n <= border.usable_cm()
+
+  if not opinion.fits(border) { return false }
+  (told, before) = (opinion.appraise(border, now, n), opinion.appraise(border, was, n))
+  told.worth >= told.equal_share or told.worth >= before.worth
+}
+
+spec fn are_wide(stretches: [Stretch], border: Border, plantable_cm: Width) -> Bool {
+  every stretch in stretches { border.usable_in(stretch.span) >= plantable_cm }
+}
+
 // The stretches are in their order along the bed. Ties go to the entry that's listed first.
 pub fn divide(border: Border, entries: [Entry], plantable_cm: Width) -> List<Stretch> {
   require 1 <= entries.size <= border.usable_cm()
@@ -72,29 +103,76 @@ pub fn divide(border: Border, entries: [Entry], plantable_cm: Width) -> List<Str
     }
   }
 
-  valuations = entries.map(entry => entry.opinion.on_usable_ground(border))
-  everyone = List.filled_by(entries.size, index => Size(index))
-  unmoved = even_paz.divide(valuations, everyone, Span { from_cm: 0, to_cm: border.usable_cm() })
-  pieces = widening.widen(valuations, unmoved, border.usable_cm(), plantable_cm)
-  stretches = pieces.map(piece => {
-    Stretch { household: entries[piece.household].household, span: on_bed(border, piece.span) }
-  })
+  // Widening takes nobody below an equal share, or lower if they were below it already.
+  spec first = cut(on_usable_ground(border, entries), border.usable_cm())
+  claim is_fair(result, border, entries, first)
 
-  prove everyone.map(index => entries[index].household) == entries.map(entry => entry.household)
-  prove pieces.map(piece => piece.household).map(index => entries[index].household)
-    == stretches.map(stretch => stretch.household)
-  proof permutation_map(
-    pieces.map(piece => piece.household),
-    everyone,
-    index => entries[index].household,
-  )
-  prove every i in 0..pieces.size {
-    keeps_promise(border, entries[pieces[i].household].opinion, stretches[i].span, entries.size)
+  // Nobody's stretch is narrow, if there's any fair way to avoid it.
+  claim every rival: List<Stretch> {
+    if is_fair(rival, border, entries, first) and are_wide(rival, border, plantable_cm) {
+      are_wide(result, border, plantable_cm)
+    }
   }
 
-  prove line_up(stretches, border)
+  // No cut moves if every piece is wide enough, as it always is with no `plantable_cm`.
+  claim if plantable_cm == 1 or widening.are_wide(first, plantable_cm) {
+    every i, piece in first { result[i].span == on_bed(border, piece.span) }
+  }
+
+  valuations = on_usable_ground(border, entries)
+  unmoved = cut(valuations, border.usable_cm())
+  pieces = widening.widen(valuations, unmoved, border.usable_cm(), plantable_cm)
+  stretches = lay_out(border, entries, pieces)
+
+  proof owners_are_kept(entries, unmoved, stretches)
+  proof fair_on_the_bed(border, entries, valuations, unmoved, pieces, stretches)
+  prove every rival: List<Stretch> {
+    if is_fair(rival, border, entries, unmoved) and are_wide(rival, border, plantable_cm) {
+      widening.are_wide(pieces, plantable_cm)
+    }
+  } by {
+    if is_fair(rival, border, entries, unmoved) and are_wide(rival, border, plantable_cm) {
+      rival_on_usable_ground(border, entries, valuations, unmoved, rival, plantable_cm)
+    }
+  }
+
   proof lined_up_stretches_cover(stretches, border)
   stretches
+}
+
+fn on_usable_ground(border: Border, entries: [Entry]) -> List<Valuation> {
+  require entries.all(entry => entry.opinion.fits(border))
+  claim are_valuations_of(result, border, entries)
+
+  entries.map(entry => entry.opinion.on_usable_ground(border))
+}
+
+// The pieces of the usable ground, before any cut is moved.
+fn cut(valuations: [Valuation], usable_cm: Cm) -> List<Piece> {
+  require 1 <= valuations.size <= usable_cm
+
+  spec ground = Span { from_cm: 0, to_cm: usable_cm }
+  claim even_paz.tile(result, ground)
+  claim is_permutation(
+    result.map(piece => piece.household),
+    List.filled_by(valuations.size, index => Size(index)),
+  )
+  claim every piece in result {
+    piece.household < valuations.size
+      and piece.span.to_cm <= usable_cm
+      and even_paz.is_fair(valuations[piece.household], piece.span, ground, valuations.size)
+  }
+
+  everyone = List.filled_by(valuations.size, index => Size(index))
+  even_paz.divide(valuations, everyone, Span { from_cm: 0, to_cm: usable_cm })
+}
+
+fn lay_out(border: Border, entries: [Entry], pieces: [Piece]) -> List<Stretch> {
+  claim lie_on(result, border, entries, pieces)
+
+  pieces.map(piece => {
+    Stretch { household: entries[piece.household].household, span: on_bed(border, piece.span) }
+  })
 }
 
 // Where a span of the usable ground lies on the real bed.

@@ -24,3 +24,160 @@ proof fn lined_up_stretches_cover(stretches: [Stretch], border: Border) {
     }
   }
 }
+
+spec fn are_valuations_of(valuations: [Valuation], border: Border, entries: [Entry]) -> Bool {
+  valuations.size == entries.size and every i, entry in entries {
+    entry.opinion.fits(border) and valuations[i] == entry.opinion.on_usable_ground(border)
+  }
+}
+
+// Each stretch is where its piece lies on the real bed.
+spec fn lie_on(stretches: [Stretch], border: Border, entries: [Entry], pieces: [Piece]) -> Bool {
+  stretches.size == pieces.size and every i, piece in pieces {
+    piece.household < entries.size
+      and piece.span.to_cm <= border.usable_cm()
+      and stretches[i].household == entries[piece.household].household
+      and stretches[i].span == on_bed(border, piece.span)
+  }
+}
+
+proof fn owners_are_kept(entries: [Entry], unmoved: [Piece], stretches: [Stretch]) {
+  require entries.size <= border.max_length
+
+  spec everyone = List.filled_by(entries.size, index => Size(index))
+
+  require is_permutation(unmoved.map(piece => piece.household), everyone)
+  require stretches.size == unmoved.size
+  require every i, piece in unmoved {
+    piece.household < entries.size and stretches[i].household == entries[piece.household].household
+  }
+
+  claim is_permutation(
+    stretches.map(stretch => stretch.household),
+    entries.map(entry => entry.household),
+  )
+
+  prove everyone.map(index => entries[index].household) == entries.map(entry => entry.household)
+  prove unmoved.map(piece => piece.household).map(index => entries[index].household)
+    == stretches.map(stretch => stretch.household)
+  permutation_map(
+    unmoved.map(piece => piece.household),
+    everyone,
+    index => entries[index].household,
+  )
+}
+
+// A stretch keeps its floor just when its piece of the usable ground does.
+proof fn floors_agree(border: Border, opinion: Opinion, now: Span, was: Span, n: Size) {
+  require opinion.fits(border), 1 <= n <= border.usable_cm(), was.to_cm <= border.usable_cm()
+
+  spec own = opinion.on_usable_ground(border)
+  claim keeps_floor(border, opinion, now, on_bed(border, was), n)
+    == (own.worth(border.usable_before(now.from_cm), border.usable_before(now.to_cm))
+      >= min(own.worth(0, border.usable_cm()) / n, own.worth(was.from_cm, was.to_cm)))
+}
+
+// The equal share is rounded down, but by less than the allowance.
+proof fn floor_keeps_promise(border: Border, opinion: Opinion, now: Span, was: Span, n: Size) {
+  require opinion.fits(border), 1 <= n <= border.usable_cm(), was.to_cm <= border.usable_cm()
+
+  spec own = opinion.on_usable_ground(border)
+
+  require even_paz.is_fair(own, was, Span { from_cm: 0, to_cm: border.usable_cm() }, n)
+  require border.usable_in(now) > 0, keeps_floor(border, opinion, now, on_bed(border, was), n)
+
+  claim keeps_promise(border, opinion, now, n)
+
+  floors_agree(border, opinion, now, was, n)
+  valuation.worth_is_bounded(own, 0, border.usable_cm())
+  prove opinion.total_points() > 0
+  prove own.best_cm() >= 1
+  spec allowance = opinion.appraise(border, now, n).rounding_allowance.units
+  prove n * allowance >= 2 * (n - 1) * own.best_cm() >= n - 1
+}
+
+proof fn fair_on_the_bed(
+  border: Border,
+  entries: [Entry],
+  valuations: [Valuation],
+  unmoved: [Piece],
+  pieces: [Piece],
+  stretches: [Stretch],
+) {
+  require 1 <= entries.size <= border.usable_cm(), unmoved.size == entries.size
+  require are_valuations_of(valuations, border, entries), lie_on(stretches, border, entries, pieces)
+  require widening.is_fair(pieces, valuations, unmoved, border.usable_cm())
+  require every piece in unmoved {
+    piece.household < entries.size
+      and piece.span.to_cm <= border.usable_cm()
+      and even_paz.is_fair(
+        valuations[piece.household],
+        piece.span,
+        Span { from_cm: 0, to_cm: border.usable_cm() },
+        entries.size,
+      )
+  }
+
+  claim is_fair(stretches, border, entries, unmoved)
+  claim every i, piece in unmoved {
+    keeps_promise(border, entries[piece.household].opinion, stretches[i].span, entries.size)
+  }
+
+  prove line_up(stretches, border)
+  prove every i, piece in unmoved {
+    keeps_floor(
+      border,
+      entries[piece.household].opinion,
+      stretches[i].span,
+      on_bed(border, piece.span),
+      entries.size,
+    ) and keeps_promise(border, entries[piece.household].opinion, stretches[i].span, entries.size)
+  } by {
+    floors_agree(
+      border,
+      entries[piece.household].opinion,
+      stretches[i].span,
+      piece.span,
+      entries.size,
+    )
+    floor_keeps_promise(
+      border,
+      entries[piece.household].opinion,
+      stretches[i].span,
+      piece.span,
+      entries.size,
+    )
+  }
+}
+
+// A fair and wide layout of the real bed makes one of the usable ground.
+proof fn rival_on_usable_ground(
+  border: Border,
+  entries: [Entry],
+  valuations: [Valuation],
+  unmoved: [Piece],
+  rival: List<Stretch>,
+  plantable_cm: Width,
+) {
+  require 1 <= entries.size <= border.usable_cm(), unmoved.size == entries.size
+  require are_valuations_of(valuations, border, entries)
+  require is_fair(rival, border, entries, unmoved), are_wide(rival, border, plantable_cm)
+  claim any pieces: List<Piece> {
+    widening.is_fair(pieces, valuations, unmoved, border.usable_cm())
+      and widening.are_wide(pieces, plantable_cm)
+  }
+
+  spec pieces =
+    List.filled_by(rival.size, i => Piece { ..unmoved[i], span: border.usable_span(rival[i].span) })
+  prove every i, piece in unmoved {
+    valuations[piece.household].worth(pieces[i].span.from_cm, pieces[i].span.to_cm) >= min(
+      valuations[piece.household].worth(0, border.usable_cm()) / unmoved.size,
+      valuations[piece.household].worth(piece.span.from_cm, piece.span.to_cm),
+    )
+  } by {
+    floors_agree(border, entries[piece.household].opinion, rival[i].span, piece.span, entries.size)
+  }
+
+  prove widening.is_fair(pieces, valuations, unmoved, border.usable_cm())
+    and widening.are_wide(pieces, plantable_cm)
+}
