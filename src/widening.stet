@@ -34,6 +34,7 @@ pub fn widen(
 ) -> List<Piece> {
   proved require length > 0 and even_paz.tile(pieces, Span { from_cm: 0, to_cm: length })
   proved require every piece in pieces { piece.household < valuations.size }
+  claim never panics
   claim is_fair(result, valuations, pieces, length)
   claim if are_wide(pieces, plantable_cm) { result == pieces }
   claim every rival: List<Piece> {
@@ -237,7 +238,8 @@ fn Row.latest_cuts(self, widths: [Width]) -> List<Cm>? {
 
 // How wide the narrowest piece can be, up to `plantable_cm`.
 fn Row.best_narrowest(self, plantable_cm: Width) -> Width {
-  claim result <= plantable_cm
+  proved require any cuts: List<Cm> { @is_fair_and_wide(cuts, 1) }
+  claim result <= plantable_cm and @latest_cuts(List.filled(@needs.size, result)) is not none
   claim every rival: List<Cm> {
     result == plantable_cm or not @is_fair_and_wide(rival, result + 1)
   }
@@ -252,6 +254,7 @@ fn Row.best_narrowest(self, plantable_cm: Width) -> Width {
 // next.
 fn Row.widest_cuts(self, narrowest: Width, plantable_cm: Width) -> List<Cm> {
   proved require @needs.size > 0 and narrowest <= plantable_cm
+  proved require @latest_cuts(List.filled(@needs.size, narrowest)) is not none
   claim @is_fair_and_wide(result, narrowest)
   claim every rival: List<Cm> {
     every i in 0..@needs.size {
@@ -293,7 +296,8 @@ fn Row.widest_cuts(self, narrowest: Width, plantable_cm: Width) -> List<Cm> {
 
 // Puts each cut in turn as near to where it was as the floors and the widths allow.
 fn Row.nearest_cuts(self, were: [Cm], widths: [Width]) -> List<Cm> {
-  proved require @is_fair(were) and widths.size == @needs.size and @needs.size > 0
+  proved require @is_fair(were) and @needs.size > 0
+  proved require any cuts: List<Cm> { @is_fair_with(cuts, widths) }
   claim @is_fair_with(result, widths)
   claim every rival: List<Cm> {
     every i in 1..=@needs.size {
