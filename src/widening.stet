@@ -214,8 +214,6 @@ fn Row.latest_cuts(self, widths: [Width]) -> List<Cm>? {
 
   var latest = List.filled(@needs.size + 1, @length)
   for i in reverse 0..@needs.size {
-    invariant latest.size == @needs.size + 1 and latest[@needs.size] == @length
-    invariant every j in i..@needs.size { @needs[j].is_met(latest[j], latest[j + 1], widths[j]) }
     invariant every rival: List<Cm> {
       if @is_fair_with(rival, widths) {
         every j in i..=@needs.size { rival[j] <= latest[j] }

@@ -88,10 +88,6 @@ proof fn floor_keeps_promise(border: Border, opinion: Opinion, now: Span, was: S
 
   claim keeps_promise(border, opinion, now, n)
 
-  floors_agree(border, opinion, now, was, n)
-  valuation.worth_is_bounded(own, 0, border.usable_cm())
-  prove opinion.total_points() > 0
-  prove own.best_cm() >= 1
   spec allowance = opinion.appraise(border, now, n).rounding_allowance.units
   prove n * allowance >= 2 * (n - 1) * own.best_cm() >= n - 1
 }
@@ -123,7 +119,6 @@ proof fn fair_on_the_bed(
     keeps_promise(border, entries[piece.household].opinion, stretches[i].span, entries.size)
   }
 
-  prove line_up(stretches, border)
   prove every i, piece in unmoved {
     keeps_floor(
       border,

@@ -27,7 +27,6 @@ proof fn no_rival_is_earlier(row: Row, cuts: [Cm], rival: [Cm], plantable_cm: Wi
 
   if i > 0 and row.is_fair(rival) and keeps_widths(rival, cuts, i, plantable_cm) {
     no_rival_is_earlier(row, cuts, rival, plantable_cm, i - 1)
-    prove ends_at_once(row.needs[i - 1], cuts[i - 1], cuts[i], plantable_cm)
     spec width = counted_width(cuts, i - 1, plantable_cm)
     more_will_do(row.needs[i - 1], rival[i - 1], rival[i], width, cuts[i - 1], cuts[i] - 1)
   }
