@@ -2,8 +2,8 @@
 
 An HTTP service that cuts a long shared flower bed into one unbroken stretch per household. A steward
 marks out the bed, each household privately spreads points along it, and closing cuts it by the
-Even-Paz method. Everyone then sees the measurements, and each household alone sees what its stretch
-is worth by its own points.
+Even-Paz method and widens the stretches that are too narrow to plant. Everyone then sees the
+measurements, and each household alone sees what its stretch is worth by its own points.
 
 ## Running it
 
@@ -21,7 +21,8 @@ ann="Authorization: Bearer $(sign_up ann)"
 bo="Authorization: Bearer $(sign_up bo)"
 
 bed=$api/beds/$(curl -s $api/beds -H "$ann" --json \
-  '{"title":"Lawn","length_cm":1200,"unusable":[{"from_cm":500,"to_cm":600}]}' | field id)
+  '{"title":"Lawn","length_cm":1200,"unusable":[{"from_cm":500,"to_cm":600}],"plantable_cm":60}' |
+  field id)
 invitation=$(curl -s $bed/invitation -H "$ann")
 curl -s $api/households -H "$ann" --json "$invitation"
 curl -s $api/households -H "$bo" --json "$invitation"
@@ -37,7 +38,7 @@ curl -s $bed/share -H "$bo"
 The last reply is:
 
 ```json
-{"from_cm":400,"to_cm":1200,"length_cm":800,"usable_cm":700,"total_points":100,"worth":63.636364,"equal_share":50.000000,"rounding_allowance":0.090910}
+{"from_cm":400,"to_cm":1200,"length_cm":800,"usable_cm":700,"narrow":false,"total_points":100,"worth":63.636364,"equal_share":50.000000,"rounding_allowance":0.090910}
 ```
 
 ## Routes
@@ -46,7 +47,7 @@ The last reply is:
 |-|-|-|
 | `POST /join`, `POST /login` | anyone | Takes a `name` and a `password`, and returns a `token` |
 | `POST /logout`, `DELETE /me` | signed in | Ends the session, or deletes the account (send the `password`) |
-| `POST /beds` | signed in | Marks out a bed, with the caller as its steward |
+| `POST /beds` | signed in | Marks out a bed, with the caller as its steward. May give a `plantable_cm` |
 | `GET /beds` | signed in | Lists the caller's beds. Takes a `limit`, and the last page's `next` as `from` |
 | `GET /beds/:id` | steward, households | The bed, who has handed in points, and once it's closed the `stretches` |
 | `GET /beds/:id/invitation` | steward | The invitation to hand to the neighbors |
@@ -90,6 +91,37 @@ The cuts give something away. With two households, each can work out the middle 
 from the cut. A steward can bring that about by removing the rest, even after they've handed in their
 points.
 
+## Widening
+
+A stretch's width is its `usable_cm`, whether or not an unusable part lies within it. The steward may
+say how wide one ought to be, by marking out the bed with a `plantable_cm` from 1 to its usable
+centimeters. It's 1 if it's left out, as it is for beds that were saved before there was one, and it
+can't be edited. The bed takes no more households than could each have that much, and the next gets
+409 `full`.
+
+Once the bed has been cut, the cuts are moved, with the households kept in their order. Fairness comes
+first. A household's floor is its `equal_share`, or its `worth` before any cut moved if that's less,
+and a layout is fair if nobody is under their floor. The allowance is never spent on widening. Among
+the fair layouts:
+
+1. The narrowest stretch is as wide as it can be, up to `plantable_cm`.
+2. Keeping that, so is the first stretch along the bed, then the second, and so on.
+3. Keeping all that, the first cut is as near as it can be to where it was, in usable centimeters.
+   Then so is the second, and so on.
+
+So if every stretch is wide enough already, nothing moves. Say that on 1,200 cm Ann wants only 0 to 40
+and Bo only 0 to 200, which puts the cut at 60. A `plantable_cm` of 80 moves it to 80. One of 150 only
+moves it to 100, where Bo is down to half of his points.
+
+A closing is never refused for want of width. A stretch that's still under `plantable_cm` is shown as
+`narrow`, in the bed's `stretches` and in its household's share. Nobody is shown where the cuts were
+before they moved, or anyone's floor. Widening has two limits:
+
+- Several households that want only the same small spot may still get narrow stretches, since each has
+  to keep its part of that spot.
+- A cut that stops short hints at a neighbor's points. When hers stops at 100, Ann can tell that about
+  half of Bo's points lie beyond it.
+
 ## What's proved
 
 **Of the saved data, for every route, including any that's added later** (src/state.stet):
@@ -101,7 +133,8 @@ points.
 - No route saves points for anyone but the caller, for a bed that doesn't list it, or after closing.
   Someone else can only discard them, along with the household's place on the bed.
 - Only a household adds itself to a bed, and it's listed once. Only the steward removes someone else,
-  replaces the invitation or deletes an open bed. A bed keeps its steward, title and measurements.
+  replaces the invitation or deletes an open bed. A bed keeps its steward, title and measurements,
+  including `plantable_cm`.
 - Only the steward closes a bed, and only with every household's points. No route changes a closed
   bed, or deletes it while another household's points are on it.
 - No ground goes to a household whose account was deleted before the closing, and nobody joins a bed
@@ -116,11 +149,23 @@ These hold for every change from now on. Nothing reads through older rows to che
   by less than three millionths.
 - So the exact worth plus the allowance is an equal share too, to within a millionth of a point.
 
+**Of the widening** (src/division.stet and src/widening.stet), on beds of any allowed size:
+
+- The households keep their order, and nobody's `worth` ends up under their floor.
+- If some fair layout in that order gives everyone `plantable_cm`, nobody's stretch is narrow.
+- No cut moves if every stretch is wide enough, as it always is with no `plantable_cm`.
+- The search for new cuts never panics, and no fair layout beats its answer by the three rules. That's
+  proved of the search itself. That the saved stretches follow all three is only tested.
+
 **Of today's routes:**
 
-- A bed is saved with the length and unusable parts that the steward sent, and a sheet with the parts
-  that the household sent. Parts that lie on the bed, don't overlap and leave usable ground pass the
-  check of their measurements, and no others do.
+- A bed is saved with the length, unusable parts and `plantable_cm` that the steward sent, and a sheet
+  with the parts that the household sent. Parts that lie on the bed, don't overlap and leave usable
+  ground pass the check of their measurements, and no others do.
+- Nobody joins a bed that would then have less than `plantable_cm` for each household.
+- Closing saves the division by the bed's own measurements and its households' saved points.
+- A stretch is shown with its usable centimeters, and as `narrow` just when they're under
+  `plantable_cm`.
 - A bed is only listed or shown to its steward and households. It's the bed that they asked for, with
   the measurements, households and stretches that were saved.
 - Only the steward is shown a bed's invitation, and joining takes the current one. When the steward
@@ -154,6 +199,8 @@ for a day.
 
 - The cuts are where the method above puts them, ties and halves included. They're compared with a
   plain model (src/model.tests), on generated beds of up to 3,000 cm or 200 households.
+- The widened cuts are the ones that the model picks by trying every layout, on generated beds from
+  200 cm with two households to 15 cm with six.
 - On beds of up to 36 cm, the equal share holds in exact fractions, without that last millionth.
 - The whole server agrees with a plain model of one bed, as people join, leave, hand in points,
   replace the invitation and close it. It gives others the same replies for generated pairs of sheets
@@ -163,8 +210,11 @@ for a day.
 - A replaced invitation never works again, since each replacement is random. That's tried after a
   restart, and with a join that races the replacement.
 - The job that follows an account's deletion does run, even after a crash.
-- The limits on households, beds, unusable parts and a sheet's parts each take the last one that's
-  allowed, and refuse the next. The quota of beds is also checked at every write.
+- The limits on households, beds, unusable parts, `plantable_cm` and a sheet's parts each take the last
+  one that's allowed, and refuse the next. The quota of beds is also checked at every write.
 - Strangers can't see or change a bed, and generated sequences of requests get no 500.
 - What was acknowledged survives crashes, power losses and disk faults, even if points race a closing.
-- The largest bed that the limits allow is divided by the built server, in test/run.stet.
+- The largest bed that the limits allow is divided by the built server within a second, with the least
+  `plantable_cm` and the most that leaves room for 200 households, in test/run.stet.
+- Beds that were saved before there was a `plantable_cm` keep their stretches, or close as they would
+  have, in test/old_beds.stet.
