@@ -2,7 +2,16 @@
 
 ## Open questions about the spec
 
-None.
+- **Is it right that a cut stays put, though an unusable part is within `snap_cm`?** Moving every such
+  cut would break rules 1, 3, 11 and 12, so those come first. Say 500 to 600 of 1,200 cm is unusable,
+  and Ann and Bo both want all of it. Moving their cut from 650 to 500 would leave Ann 45 of her 100
+  points, so it stays.
+- **May tidying spend the allowance?** For now it may not, and keeps the same floors as widening.
+  SPEC.md gives the allowance for rounding, and it can be all of a household's share. Rule 3 alone
+  would let a few more cuts move.
+- **Should tidying spare the other stretches' widths, where one has to be narrow anyway?** For now it
+  doesn't, since rule 12 promises nothing on such a bed. So there it may make a stretch narrow, or
+  narrower.
 
 ## Decisions
 
@@ -49,12 +58,15 @@ The owner has settled these.
 9. If I name the households when I close, they and nobody else get the stretches, whoever joins or
    leaves meanwhile.
 10. Only the steward can replace the invitation, and a replaced one never lets anyone in.
-11. Widening never takes me below my equal share, and if rounding had left me below it, takes me no
-    lower.
+11. Widening and tidying never take me below my equal share, and if rounding had left me below it,
+    take me no lower.
 12. If some fair layout with the households in the same order gives everyone `plantable_cm`, nobody's
     stretch is narrow.
-13. With no `plantable_cm`, the cuts are exactly those of the Even-Paz method, and none is moved.
+13. With no `plantable_cm` and no `snap_cm`, the cuts are exactly those of the Even-Paz method, and
+    none is moved.
 14. Nobody is shown where the cuts were before they moved, or anyone's floor.
+15. Tidying moves a cut only to an unusable part, and by at most `snap_cm` usable centimeters.
+16. With no `snap_cm`, the cuts stay exactly where cutting and widening put them.
 
 ## Other rules
 
@@ -75,9 +87,14 @@ The owner has settled these.
   last of its households' accounts.
 - For a moment after an account is deleted, its open beds can still be shown, with `null` for its
   name. Closing leaves it out even then, and its invitations let nobody in.
-- A bed's title and measurements, `plantable_cm` among them, can't be edited, and it can't be handed to
-  another steward. Delete the open bed and mark it out again.
-- A `plantable_cm` of `null` gets 400. A bed that was saved without one has a `plantable_cm` of 1.
+- A bed's title and measurements, `plantable_cm` and `snap_cm` among them, can't be edited, and it can't
+  be handed to another steward. Delete the open bed and mark it out again.
+- A `plantable_cm` or `snap_cm` of `null` gets 400. A bed that was saved without them has a
+  `plantable_cm` of 1 and a `snap_cm` of 0.
+- Tidying judges each cut once, with the earlier cuts as they were tidied and the later ones as they
+  were widened. A cut that has to stay isn't tried again after the next one has moved.
+- An unusable part at either end of the bed can be the nearest to a cut. That cut then stays, since
+  moving it would leave a stretch with no usable ground.
 - Every household gets at least one usable centimeter. A mark is moved if it would leave too few on one
   side.
 - A mark that falls on half a centimeter is rounded up, and a cut that does is rounded down. If ground
