@@ -5,7 +5,7 @@ import server/http { Created, Reply, Request, Response, SignedIn }
 import server/members { Members }
 import server/verbs { Verbs }
 import ./access { Viewer }
-import ./border { Cm, Mismeasured, Span, Width }
+import ./border { Cm, Mismeasured, Snap, Span, Width }
 import ./households
 import ./state { Bed, database, State, Title }
 
@@ -38,6 +38,7 @@ pub data BedResponse {
   unusable: List<Span>,
   usable_cm: Int,
   plantable_cm: Int,
+  snap_cm: Int,
   households: List<HouseholdResponse>,
   stretches: List<StretchResponse>?,
 }
@@ -50,6 +51,7 @@ pub fn describe(state: State, accounts: Members, id: Str, bed: Bed) -> BedRespon
     and result.length_cm == bed.border.length_cm
     and result.unusable == bed.border.unusable
     and result.plantable_cm == bed.plantable_cm
+    and result.snap_cm == bed.snap_cm
 
   // The steward goes by this list in deciding to close the bed.
   claim result.households.size == bed.households.size and every i, member in bed.households {
@@ -78,6 +80,7 @@ pub fn describe(state: State, accounts: Members, id: Str, bed: Bed) -> BedRespon
     unusable: bed.border.unusable,
     usable_cm: bed.border.usable_cm(),
     plantable_cm: bed.plantable_cm,
+    snap_cm: bed.snap_cm,
     households: bed.households.map(member => HouseholdResponse {
       name: accounts.get(member)?.name,
       has_points: state.opinions.has((id, member)),
@@ -99,6 +102,7 @@ data NewBed is Json {
   length_cm: Cm,
   unusable: UnusableParts = [],
   plantable_cm: Width = 1,
+  snap_cm: Snap = 0,
 }
 
 fn create(caller: SignedIn<Text>, request: Request, new: NewBed) -> Response {
@@ -108,6 +112,7 @@ fn create(caller: SignedIn<Text>, request: Request, new: NewBed) -> Response {
       and is_permutation(bed.border.unusable, new.unusable)
       and bed.plantable_cm == new.plantable_cm
       and bed.plantable_cm <= bed.border.usable_cm()
+      and bed.snap_cm == new.snap_cm
   }
 
   measured = border.measure(new.length_cm, new.unusable) catch why { fail refusal(why) }
@@ -122,6 +127,7 @@ fn create(caller: SignedIn<Text>, request: Request, new: NewBed) -> Response {
       steward: tx.user_id,
       border: measured,
       plantable_cm: new.plantable_cm,
+      snap_cm: new.snap_cm,
       invitation: households.new_invitation(),
     }
 

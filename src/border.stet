@@ -12,6 +12,9 @@ pub type Cm = Int where 0 <= it <= max_length
 // A number of usable centimeters, whether or not an unusable part lies among them.
 pub type Width = Int where 1 <= it <= max_length
 
+// How many usable centimeters a cut may be moved, to lie at an unusable part.
+pub type Snap = Int where 0 <= it <= 100
+
 // The ground from one position up to another, so 0 to 100 and 100 to 200 touch but don't overlap.
 pub data Span { from_cm: Cm, to_cm: Cm } where from_cm < to_cm, "must end after it starts"
 pub Span is Json

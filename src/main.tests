@@ -1188,3 +1188,26 @@ test "those who want one spot share the width that there is, and keep it after a
     expect households.map(each => (each.get(bed).body, each.get("{bed}/share").body)) == shown
   })
 }
+
+fn with_snap(plan: Str, value: Str) -> Text { "{plan.trim_suffix("}")},\"snap_cm\":{value}}" }
+
+test "snap_cm is a whole number from 0 to 100, and 0 if it's left out" {
+  with_server(() => {
+    sam = sign_up("sam")
+    for wrong in ["-1", "101", "2.5", "null", `"near"`, `"30"`, "true"] {
+      expect sam.post("/beds", with_snap(lawn, wrong)).status() == 400
+    }
+
+    expect sam.get("/beds").int_at("beds.size") == 0
+    expect sam.post("/beds", lawn).int_at("snap_cm") == 0
+    for snap_cm in [0, 100] {
+      created = sam.post("/beds", with_snap(lawn, "{snap_cm}"))
+      expect created.status() == 201 and created.int_at("snap_cm") == snap_cm
+      bed = "/beds/{created.text_at("id")}"
+      expect sam.get(bed).body == created.body
+      expect join(sam, sam, bed).int_at("snap_cm") == snap_cm
+      hand_in(sam, bed, anywhere)
+      expect close(sam, bed).int_at("snap_cm") == snap_cm
+    }
+  })
+}

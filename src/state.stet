@@ -4,7 +4,7 @@ import server/members { Members }
 import server/private_rows { Private }
 import server/saved_state { Tx }
 import server/store
-import ./border { Border, Span, Width }
+import ./border { Border, Snap, Span, Width }
 import ./division { Stretch }
 import ./opinion { Opinion }
 
@@ -22,6 +22,7 @@ pub data Bed {
   steward: Text,
   border: Border,
   plantable_cm: Width = 1,
+  snap_cm: Snap = 0,
   invitation: Text,
   households: List<Text> = [],
   stretches: List<Stretch>? = none,  // none until it's closed
@@ -242,6 +243,7 @@ pub State is saved_state.Stored {
         and bed.title == old_bed.title
         and bed.border == old_bed.border
         and bed.plantable_cm == old_bed.plantable_cm
+        and bed.snap_cm == old_bed.snap_cm
     })
 
     kept_as_marked_out =

@@ -60,6 +60,7 @@ test "a bed keeps its steward, title and measurements" {
   shorter = Border { length_cm: 99, unusable: [] }
   expect not may_save(open_lawn(), "sam", Bed { ..lawn(), border: shorter })
   expect not may_save(open_lawn(), "sam", Bed { ..lawn(), plantable_cm: 2 })
+  expect not may_save(open_lawn(), "sam", Bed { ..lawn(), snap_cm: 1 })
 }
 
 test "only the steward can replace the invitation" {

@@ -1,0 +1,2 @@
+
+2558599127 7620 20 2 3662
