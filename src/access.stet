@@ -143,10 +143,11 @@ pub fn close(edit state: State, viewer: Viewer, id: Str) -> Bed {
 
   // What's saved is the division by this bed's measurements, and the points that were handed in.
   claim if succeeds {
-    any division.divide(border, entries, plantable_cm) returned stretches {
+    any division.divide(border, entries, plantable_cm, snap_cm) returned stretches {
       result.stretches == some(stretches)
         and border == result.border
         and plantable_cm == result.plantable_cm
+        and snap_cm == result.snap_cm
         and entries.map(entry => entry.household) == result.households
         and every entry in entries { state.sealed(id, entry.household) == some(entry.opinion) }
     }
@@ -169,7 +170,8 @@ pub fn close(edit state: State, viewer: Viewer, id: Str) -> Bed {
     Entry { household, opinion }
   })
 
-  closing.stretches = division.divide(closing.border, entries, closing.plantable_cm)
+  closing.stretches =
+    division.divide(closing.border, entries, closing.plantable_cm, closing.snap_cm)
   state.beds.put(id, closing)
   closing
 }

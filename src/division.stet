@@ -1,8 +1,9 @@
 // Divides a real bed. Only its usable ground is cut, and each unusable part then goes with the
 // ground around it. One that falls exactly on a cut goes to the later stretch.
-import ./border { Border, Cm, Span, Width }
+import ./border { Border, Cm, Snap, Span, Width }
 import ./even_paz { Piece }
 import ./opinion { Opinion }
+import ./tidying
 import ./valuation { millionths, Valuation }
 import ./widening
 
@@ -85,7 +86,12 @@ spec fn are_wide(stretches: [Stretch], border: Border, plantable_cm: Width) -> B
 }
 
 // The stretches are in their order along the bed. Ties go to the entry that's listed first.
-pub fn divide(border: Border, entries: [Entry], plantable_cm: Width) -> List<Stretch> {
+pub fn divide(
+  border: Border,
+  entries: [Entry],
+  plantable_cm: Width,
+  snap_cm: Snap,
+) -> List<Stretch> {
   require 1 <= entries.size <= border.usable_cm()
   require entries.all(entry => entry.opinion.fits(border))
 
@@ -103,7 +109,7 @@ pub fn divide(border: Border, entries: [Entry], plantable_cm: Width) -> List<Str
     }
   }
 
-  // Widening takes nobody below an equal share, or lower if they were below it already.
+  // Moving the cuts takes nobody below an equal share, or lower if they were below it already.
   spec first = cut(on_usable_ground(border, entries), border.usable_cm())
   claim is_fair(result, border, entries, first)
 
@@ -114,14 +120,18 @@ pub fn divide(border: Border, entries: [Entry], plantable_cm: Width) -> List<Str
     }
   }
 
-  // No cut moves if every piece is wide enough, as it always is with no `plantable_cm`.
-  claim if plantable_cm == 1 or widening.are_wide(first, plantable_cm) {
+  // With no `snap_cm`, no cut moves if every piece is wide enough, as it always is with no
+  // `plantable_cm`.
+  claim if snap_cm == 0 and (plantable_cm == 1 or widening.are_wide(first, plantable_cm)) {
     every i, piece in first { result[i].span == on_bed(border, piece.span) }
   }
 
   valuations = on_usable_ground(border, entries)
   unmoved = cut(valuations, border.usable_cm())
-  pieces = widening.widen(valuations, unmoved, border.usable_cm(), plantable_cm)
+  widened = widening.widen(valuations, unmoved, border.usable_cm(), plantable_cm)
+  needs = widening.needs_of(valuations, unmoved, border.usable_cm())
+  unusable = border.unusable.map(part => border.usable_before(part.from_cm))
+  pieces = tidying.tidy(needs, widened, unusable, plantable_cm, snap_cm)
   stretches = lay_out(border, entries, pieces)
 
   proof owners_are_kept(entries, unmoved, stretches)

@@ -9,7 +9,7 @@ fn wants(household: Str, from_cm: Cm, to_cm: Cm) -> Entry {
 }
 
 fn measurements(border: Border, entries: [Entry]) -> Text {
-  divide(border, entries, 1)
+  divide(border, entries, 1, 0)
     .map(each => "{each.household} {each.span.from_cm}-{each.span.to_cm}")
     .join(", ")
 }
@@ -74,6 +74,7 @@ test "the promises hold in exact fractions, and what's told is true to a million
   stumps: List<Place>,
   households: List<List<Wish>>,
   plantable_cm: Short,
+  snap_cm: Snap,
 ) {
   is_usable = List.filled_by(length, cm => not stumps.has(cm))
   n = min(households.size, is_usable.count(it => it))
@@ -83,7 +84,7 @@ test "the promises hold in exact fractions, and what's told is true to a million
     Entry { household: "{i}", opinion: opinion.spread(bed, bids_from(households[i], is_usable)) }
   })
 
-  stretches = divide(bed, entries, each(1, plantable_cm))
+  stretches = divide(bed, entries, each(1, plantable_cm), each(0, snap_cm))
   for cm in 0..length {
     expect stretches.count(each => each.span.from_cm <= cm < each.span.to_cm) == 1
   }
@@ -127,7 +128,7 @@ fn expect_the_models_cuts(is_usable: [Bool], sheets: [List<Bid>], plantable_cm: 
     }),
   })
 
-  stretches = divide(bed, entries, plantable_cm).map(each => {
+  stretches = divide(bed, entries, plantable_cm, 0).map(each => {
     model.Stretch { household: each.household, from_cm: each.span.from_cm, to_cm: each.span.to_cm }
   })
 

@@ -1083,9 +1083,9 @@ test "when three households race for two plantable stretches, two get in" {
   })
 }
 
-// Has these households join in order, each with 100 points on one part, and the first close the
-// bed. Returns them and its path.
-fn closed_bed(plan: Str, wishes: [(Str, Int, Int)]) -> (List<TestClient>, Text) {
+// Has these households join in order, each with 100 points on one part. The first is the steward.
+// Returns them and the bed's path.
+fn open_bed(plan: Str, wishes: [(Str, Int, Int)]) -> (List<TestClient>, Text) {
   households = wishes.map(wish => sign_up(wish.0))
   bed = mark_out(households[0], households, plan)
   for i, (_, from_cm, to_cm) in wishes {
@@ -1093,6 +1093,11 @@ fn closed_bed(plan: Str, wishes: [(Str, Int, Int)]) -> (List<TestClient>, Text) 
     hand_in(households[i], bed, json.object().put("parts", parts).finish())
   }
 
+  (households, bed)
+}
+
+fn closed_bed(plan: Str, wishes: [(Str, Int, Int)]) -> (List<TestClient>, Text) {
+  (households, bed) = open_bed(plan, wishes)
   closed = close(households[0], bed)
   expect closed.status() == 200 and closed.body == households[0].get(bed).body
   (households, bed)
@@ -1209,5 +1214,152 @@ test "snap_cm is a whole number from 0 to 100, and 0 if it's left out" {
       hand_in(sam, bed, anywhere)
       expect close(sam, bed).int_at("snap_cm") == snap_cm
     }
+  })
+}
+
+test "a cut moves back to an unusable part that's at most snap_cm away" {
+  (plan, expected) = each(
+    (lawn, "ann 0-625 (525), bo 625-1200 (575)"),
+    (with_snap(lawn, "24"), "ann 0-625 (525), bo 625-1200 (575)"),
+    (with_snap(lawn, "25"), "ann 0-500 (500), bo 500-1200 (600)"),
+  )
+  with_server(() => {
+    (households, bed) = closed_bed(plan, [("ann", 0, 400), ("bo", 700, 1200)])
+    expect layout(households[0], bed) == expected
+  })
+}
+
+test "a cut moves on to an unusable part, which goes to the later stretch" {
+  (snap_cm, expected) =
+    each((0, "ann 0-480 (480), bo 480-1200 (620)"), (30, "ann 0-500 (500), bo 500-1200 (600)"))
+  with_server(() => {
+    (households, bed) =
+      closed_bed(with_snap(lawn, "{snap_cm}"), [("ann", 0, 400), ("bo", 700, 1020)])
+    expect layout(households[0], bed) == expected
+  })
+}
+
+test "tidying may cost a household some worth, and its share is that of the final stretch" {
+  (plan, cut, anns_worth) =
+    each((lawn, 625, "84.000000"), (with_snap(lawn, "30"), 500, "80.000000"))
+  with_server(() => {
+    (households, bed) = closed_bed(plan, [("ann", 0, 725), ("bo", 700, 976)])
+    expect households[0].get("{bed}/share").int_at("to_cm") == cut
+    expect households.map(each => worth(each, bed)) == [anns_worth, "100.000000"]
+  })
+}
+
+// Twelve meters with these unusable parts.
+fn lawn_with(unusable: [(Int, Int)], snap_cm: Int) -> Text {
+  parts = unusable.map(((from_cm, to_cm)) => "\{\"from_cm\":{from_cm},\"to_cm\":{to_cm}}")
+  with_snap(plain_lawn.replace("[]", "[{parts.join(",")}]"), "{snap_cm}")
+}
+
+// Where each stretch but the first starts.
+fn cuts_of(viewer: TestClient, bed: Str) -> List<Int> {
+  json.decode<List<ShownStretch>>(viewer.get(bed).json_at("stretches"))[1..]
+    .map(each => each.from_cm)
+}
+
+test "a cut goes to the nearest unusable part, or the earlier of two, and stays if it's at one" {
+  (bos_start, untidied, tidied) = each((840, 570, 500), (844, 572, 590), (880, 590, 590))
+  (snap_cm, cut) = each((0, untidied), (100, tidied))
+  with_server(() => {
+    plan = lawn_with([(500, 550), (590, 640)], snap_cm)
+    (households, bed) = closed_bed(plan, [("ann", 0, 400), ("bo", bos_start, bos_start + 200)])
+    expect cuts_of(households[0], bed) == [cut]
+  })
+}
+
+test "a cut is widened first, and tidied from there" {
+  (plan, cut, bos_worth) = each(
+    (lawn_with([(130, 150)], 20), 105, "72.368422"),
+    (with_plantable(lawn_with([(130, 150)], 0), "120"), 120, "68.421053"),
+    (with_plantable(lawn_with([(130, 150)], 20), "120"), 130, "65.789474"),
+  )
+  with_server(() => {
+    (households, bed) = closed_bed(plan, [("ann", 0, 40), ("bo", 0, 400)])
+    expect cuts_of(households[0], bed) == [cut] and worth(households[1], bed) == bos_worth
+  })
+}
+
+test "each cut is tidied, whether the server restarts before the closing or after it" {
+  (snap_cm, cuts) = each((0, [295, 888]), (30, [310, 800]))
+  restarts_first = each(true, false)
+  with_server(() => {
+    wishes = [("ann", 0, 200), ("bo", 450, 650), ("cy", 1000, 1200)]
+    (households, bed) = open_bed(lawn_with([(310, 370), (800, 860)], snap_cm), wishes)
+    if restarts_first {
+      power_loss()
+      start([])
+    }
+
+    closed = close(households[0], bed)
+    expect cuts_of(households[0], bed) == cuts
+
+    power_loss()
+    start([])
+    expect households[0].get(bed).body == closed.body
+  })
+}
+
+// In the rest of these an unusable part is near enough, but a promise may keep the cut from it.
+test "a cut stays if moving it would take either household below an equal share" {
+  (part, cut) = each(((500, 600), 650), ((600, 700), 550))
+  with_server(() => {
+    (households, bed) = closed_bed(lawn_with([part], 100), [("ann", 0, 1200), ("bo", 0, 1200)])
+    expect cuts_of(households[0], bed) == [cut]
+    expect households.map(each => worth(each, bed)) == ["50.000000", "50.000000"]
+  })
+}
+
+// Ann's allowance is 0.5, and so would cover that last centimeter.
+test "tidying may take a household down to its equal share, but doesn't spend the allowance" {
+  (stump, cut, anns_worth) = each((100, 100, "50.000000"), (99, 200, "75.000000"))
+  with_server(() => {
+    plan = lawn_with([(stump, stump + 50)], 100)
+    (households, bed) = closed_bed(plan, [("ann", 0, 250), ("bo", 200, 300)])
+    expect cuts_of(households[0], bed) == [cut] and worth(households[0], bed) == anns_worth
+  })
+}
+
+// All three want the first usable centimeter, so Bo and Cy have no worth to lose.
+test "a cut stays if moving it would leave a stretch with no usable ground" {
+  (part, wish, cuts) = each(((0, 10), 10, [11, 12]), ((2, 10), 0, [1, 2]), ((12, 1200), 0, [1, 2]))
+  with_server(() => {
+    wishes = [("ann", wish, wish + 1), ("bo", wish, wish + 1), ("cy", wish, wish + 1)]
+    (households, bed) = closed_bed(lawn_with([part], 100), wishes)
+    expect cuts_of(households[0], bed) == cuts
+  })
+}
+
+test "where everyone can have plantable_cm, tidying makes nobody narrow" {
+  (plantable_cm, cut) = each((500, 500), (501, 625), (540, 640))
+  with_server(() => {
+    plan = with_plantable(with_snap(lawn, "100"), "{plantable_cm}")
+    (households, bed) = closed_bed(plan, [("ann", 0, 400), ("bo", 700, 1200)])
+    expect cuts_of(households[0], bed) == [cut]
+  })
+}
+
+test "where someone has to be narrow, width doesn't keep a cut from being tidied" {
+  (snap_cm, expected) = each(
+    (0, "ann 0-110 (100, narrow), bo 110-1200 (1090)"),
+    (10, "ann 0-90 (90, narrow), bo 90-1200 (1100)"),
+  )
+  with_server(() => {
+    plan = with_plantable(lawn_with([(90, 100)], snap_cm), "150")
+    (households, bed) = closed_bed(plan, [("ann", 0, 40), ("bo", 0, 210)])
+    expect layout(households[0], bed) == expected
+  })
+}
+
+// Bo can spare 86 usable centimeters. The moves would cost him 53 and 57.
+test "of two moves that a household can't both afford, the earlier is made" {
+  (snap_cm, cuts) = each((0, [357, 857]), (100, [410, 857]))
+  with_server(() => {
+    wishes = [("ann", 0, 600), ("bo", 0, 1200), ("cy", 300, 1200)]
+    (households, bed) = closed_bed(lawn_with([(410, 420), (790, 800)], snap_cm), wishes)
+    expect cuts_of(households[0], bed) == cuts
   })
 }

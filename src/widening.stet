@@ -44,17 +44,8 @@ pub fn widen(
   }
 
   if pieces.all(piece => piece.span.length() >= plantable_cm) { return copy pieces }
-  needs = pieces.map(piece => {
-    valuation = valuations[piece.household]
-    equal_share = valuation.worth(0, length) / pieces.size
-    Need {
-      valuation,
-      floor: min(equal_share, valuation.worth(piece.span.from_cm, piece.span.to_cm)),
-    }
-  })
-
   cuts = cuts_of(pieces)
-  row = Row { needs, length }
+  row = Row { needs: needs_of(valuations, pieces, length), length }
   moved = row.best_cuts(cuts, plantable_cm)
   prove every rival: List<Piece> {
     if is_fair(rival, valuations, pieces, length) and are_wide(rival, plantable_cm) {
@@ -80,9 +71,21 @@ fn cuts_of(pieces: [Piece]) -> List<Cm> {
 }
 
 // `floor` is the least that a household's piece may be worth to it.
-data Need { valuation: Valuation, floor: Int }
+pub data Need { valuation: Valuation, floor: Int }
 
-fn Need.is_met(self, from: Cm, to: Cm, width: Width) -> Bool {
+// `pieces` are as they were before any cut moved.
+pub fn needs_of(valuations: [Valuation], pieces: [Piece], length: Cm) -> List<Need> {
+  pieces.map(piece => {
+    valuation = valuations[piece.household]
+    equal_share = valuation.worth(0, length) / pieces.size
+    Need {
+      valuation,
+      floor: min(equal_share, valuation.worth(piece.span.from_cm, piece.span.to_cm)),
+    }
+  })
+}
+
+pub fn Need.is_met(self, from: Cm, to: Cm, width: Width) -> Bool {
   to - from >= width and @valuation.worth(from, to) >= @floor
 }
 
