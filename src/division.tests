@@ -113,7 +113,12 @@ test "the promises hold in exact fractions, and what's told is true to a million
   }
 }
 
-fn expect_the_models_cuts(is_usable: [Bool], sheets: [List<Bid>], plantable_cm: Width = 1) {
+fn expect_the_models_cuts(
+  is_usable: [Bool],
+  sheets: [List<Bid>],
+  plantable_cm: Width = 1,
+  snap_cm: Snap = 0,
+) {
   positions = List.filled_by(is_usable.size, cm => cm)
   stumps = positions.filter(cm => not is_usable[cm]).map(cm => span(cm, cm + 1))
   bed = border.measure(is_usable.size, stumps)
@@ -128,12 +133,17 @@ fn expect_the_models_cuts(is_usable: [Bool], sheets: [List<Bid>], plantable_cm: 
     }),
   })
 
-  stretches = divide(bed, entries, plantable_cm, 0).map(each => {
+  stretches = divide(bed, entries, plantable_cm, snap_cm).map(each => {
     model.Stretch { household: each.household, from_cm: each.span.from_cm, to_cm: each.span.to_cm }
   })
 
-  expect stretches
-    == model.divide(is_usable.size, positions.filter(cm => is_usable[cm]), households, plantable_cm)
+  expect stretches == model.divide(
+    is_usable.size,
+    positions.filter(cm => is_usable[cm]),
+    households,
+    plantable_cm,
+    snap_cm,
+  )
 }
 
 // Every sheet that has one point on one part.
@@ -197,6 +207,7 @@ test "the cuts are the model's, on crowded beds and long ones" (seed: u64) {
     }
 
     expect_the_models_cuts(is_usable, sheets)
+    expect_the_models_cuts(is_usable, sheets, snap_cm: 1 + rng.below(min(length, 100)))
   }
 }
 
@@ -235,5 +246,29 @@ test "the widened cuts are the best of all layouts, on generated beds" (seed: u6
     most_plantable = is_usable.count(it => it) / n
     expect_the_models_cuts(is_usable, sheets, most_plantable)
     expect_the_models_cuts(is_usable, sheets, 1 + rng.below(most_plantable))
+    expect_the_models_cuts(
+      is_usable,
+      sheets,
+      1 + rng.below(most_plantable),
+      1 + rng.below(most_cm / 2),
+    )
+  }
+}
+
+test "the tidied cuts are the model's, wherever three households want part of eight centimeters" {
+  (first, second) = each((0, 7), (2, 5), (3, 4), (1, 6))
+  (plantable_cm, snap_cm) = each((1, 1), (1, 2), (2, 1))
+  is_usable = List.filled_by(8, cm => cm != first and cm != second)
+
+  // A part that starts or ends with unusable ground is worth the same as one without it.
+  sheets = single_wishes(is_usable)
+    .filter(bids => is_usable[bids[0].span.from_cm] and is_usable[bids[0].span.to_cm - 1])
+  for ann in sheets {
+    for bo in sheets {
+      expect_the_models_cuts(is_usable, [ann, bo], plantable_cm, snap_cm)
+      for cy in sheets {
+        expect_the_models_cuts(is_usable, [ann, bo, cy], plantable_cm, snap_cm)
+      }
+    }
   }
 }

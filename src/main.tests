@@ -733,6 +733,9 @@ const pot_usable: List<Int> = [0, 1, 2, 5, 6, 7, 8]
 // These leave room for two households or more.
 type PotWidth = Int where 1 <= it <= 3
 
+// No cut is further than this from the unusable part.
+type PotSnap = Int where 0 <= it <= 3
+
 // Some points on each side of a position.
 type Split = Int where 1 <= it <= 8
 data Taste { before: Points, split: Split, after: Points }
@@ -746,9 +749,9 @@ fn Taste.parts(self) -> List<model.Part> {
 
 fn Taste.sheet(self) -> Text { json.object().put("parts", @parts()).finish() }
 
-fn cuts_for(tastes: [(Str, Taste)], plantable_cm: Int) -> List<ShownStretch> {
+fn cuts_for(tastes: [(Str, Taste)], plantable_cm: Int, snap_cm: Int) -> List<ShownStretch> {
   households = tastes.map(((name, taste)) => model.Household { name, parts: taste.parts() })
-  model.divide(9, pot_usable, households, plantable_cm).map(each => {
+  model.divide(9, pot_usable, households, plantable_cm, snap_cm).map(each => {
     model.Stretch { household, from_cm, to_cm } = each
     usable_cm = pot_usable.count(cm => from_cm <= cm < to_cm)
     ShownStretch { household, from_cm, to_cm, usable_cm, narrow: usable_cm < plantable_cm }
@@ -760,16 +763,17 @@ test "whatever two sheets Ann might hand in, the others can only tell them apart
   first: Taste,
   second: Taste,
   plantable_cm: PotWidth,
+  snap_cm: PotSnap,
 ) {
   set_time_limit(5m)
   if first == second { return }
-  has_same_cuts = cuts_for([("ann", first), ("sam", sams)], plantable_cm)
-    == cuts_for([("ann", second), ("sam", sams)], plantable_cm)
+  has_same_cuts = cuts_for([("ann", first), ("sam", sams)], plantable_cm, snap_cm)
+    == cuts_for([("ann", second), ("sam", sams)], plantable_cm, snap_cm)
   two_worlds.run(
     with_server,
     worlds => {
       (sam, ann) = (sign_up("sam"), sign_up("ann"))
-      bed = mark_out(sam, [sam, ann], with_plantable(pot, "{plantable_cm}"))
+      bed = mark_out(sam, [sam, ann], with_snap(with_plantable(pot, "{plantable_cm}"), "{snap_cm}"))
       _ = worlds.secretly_either(
         owner: ann,
         outsiders: [sam],
@@ -806,6 +810,7 @@ type Actions = List<Action> where it.size <= 12
 // The households are in the order that they joined.
 type PlainBed {
   plantable_cm: PotWidth,
+  snap_cm: PotSnap,
   households: List<Person> = [],
   tastes: Map<Person, Taste> = Map(),
   times_replaced: Int = 0,
@@ -895,7 +900,7 @@ fn PlainBed.expect_to_be_shown(self, person: Person, client: TestClient, bed: St
   }
 
   cuts = if @is_closed {
-    some(cuts_for(@households.map(each => (each.name, @tastes[each])), @plantable_cm))
+    some(cuts_for(@households.map(each => (each.name, @tastes[each])), @plantable_cm, @snap_cm))
   } else {
     none
   }
@@ -936,14 +941,15 @@ test "the server agrees with a plain bed, before and after closing" (
   last: Taste,
   named: People,
   plantable_cm: PotWidth,
+  snap_cm: PotSnap,
 ) {
   set_time_limit(5m)
   with_server(() => {
     clients = Person.all.map(person => sign_up(person.name))
-    bed = mark_out(clients[0], [], with_plantable(pot, "{plantable_cm}"))
+    bed = mark_out(clients[0], [], with_snap(with_plantable(pot, "{plantable_cm}"), "{snap_cm}"))
     closing =
       [Action.join(:ann), :join(:bo)] + Person.all.map(person => Action.hand_in(person, last))
-    var plain = PlainBed { plantable_cm }
+    var plain = PlainBed { plantable_cm, snap_cm }
     var invitations: List<Text> = [clients[0].get("{bed}/invitation").body]
     for action in actions
         + [:replace_invitation(:sam)]

@@ -15,12 +15,16 @@ pub fn divide(
   usable: [Int],
   households: [Household],
   plantable_cm: Int = 1,
+  snap_cm: Int = 0,
 ) -> List<Stretch> {
   group = households.map(each => Worths { name: each.name, each_cm: spread(each.parts, usable) })
   first_cuts = ends(group, 0, usable.size)
 
-  // With no `plantable_cm` nothing moves, so those beds can be too large to try every layout.
-  final_cuts = if plantable_cm == 1 { first_cuts } else { widen(group, first_cuts, plantable_cm) }
+  // With no `plantable_cm` nothing is widened, so those beds can be too large to try every layout.
+  widened = if plantable_cm == 1 { first_cuts } else { widen(group, first_cuts, plantable_cm) }
+  unusable = List.filled_by(length_cm, cm => cm).filter(cm => not usable.has(cm))
+  stumps = unusable.map(stump => usable.count(cm => cm < stump))
+  final_cuts = tidy(group, first_cuts, widened, stumps, plantable_cm, snap_cm)
   var stretches = List<Stretch>(), from_cm = 0
   for (household, end) in final_cuts {
     // An unusable part on a cut goes to the later stretch.
@@ -78,8 +82,8 @@ fn mark(worths: [Int], first_half: Int, n: Int) -> Int {
   min(max(taken, first_half), worths.size - (n - first_half))
 }
 
-// Tries every layout that keeps the households in their order, and picks the best fair one.
-fn widen(group: [Worths], first_cuts: [(Text, Int)], plantable_cm: Int) -> List<(Text, Int)> {
+// Each household's worths and its floor, in their order along the bed.
+fn worths_and_floors(group: [Worths], first_cuts: [(Text, Int)]) -> (List<List<Int>>, List<Int>) {
   n = group.size
   worths = first_cuts.map(
     ((name, _)) => group.first_where(each => each.name == name)?.each_cm
@@ -87,6 +91,14 @@ fn widen(group: [Worths], first_cuts: [(Text, Int)], plantable_cm: Int) -> List<
   )
   were = [0] + first_cuts.map(((_, end)) => end)
   floors = List.filled_by(n, i => min(worths[i].sum() / n, worths[i][were[i]..were[i + 1]].sum()))
+  (worths, floors)
+}
+
+// Tries every layout that keeps the households in their order, and picks the best fair one.
+fn widen(group: [Worths], first_cuts: [(Text, Int)], plantable_cm: Int) -> List<(Text, Int)> {
+  n = group.size
+  (worths, floors) = worths_and_floors(group, first_cuts)
+  were = [0] + first_cuts.map(((_, end)) => end)
   fair = layouts(n, 0, were[n]).filter(cuts => {
     every i in 0..n { worths[i][cuts[i]..cuts[i + 1]].sum() >= floors[i] }
   })
@@ -109,4 +121,35 @@ fn layouts(n: Int, from: Int, to: Int) -> List<List<Int>> {
   }
 
   all
+}
+
+// Looks ever further to both sides of each cut, and keeps the move if the whole bed is still as it
+// was promised. `stumps` has how many usable centimeters lie before each unusable one.
+fn tidy(
+  group: [Worths],
+  first_cuts: [(Text, Int)],
+  widened: [(Text, Int)],
+  stumps: [Int],
+  plantable_cm: Int,
+  snap_cm: Int,
+) -> List<(Text, Int)> {
+  n = group.size
+  (worths, floors) = worths_and_floors(group, first_cuts)
+  var cuts = [0] + widened.map(((_, end)) => end)
+  was_wide = every i in 0..n { cuts[i + 1] - cuts[i] >= plantable_cm }
+  for at in 1..n {
+    nearby =
+      List.filled_by(snap_cm + 1, away => [cuts[at] - away, cuts[at] + away]).flat_map(it => it)
+    var moved = copy cuts
+    moved[at] = nearby.first_where(place => stumps.has(place)) else continue
+    is_as_promised = every i in 0..n {
+      moved[i] < moved[i + 1]
+        and worths[i][moved[i]..moved[i + 1]].sum() >= floors[i]
+        and (moved[i + 1] - moved[i] >= plantable_cm or not was_wide)
+    }
+
+    if is_as_promised { cuts = moved }
+  }
+
+  List.filled_by(n, i => (widened[i].0, cuts[i + 1]))
 }
