@@ -12,12 +12,21 @@ const parts = 100
 const part_cm = length_cm / parts
 const stump_cm = 7
 const most_plantable_cm = (length_cm - parts * stump_cm) / households
+const most_snap_cm = 100
 
 type Worth = Decimal(6)
 data Login is Json { name: Text, password: Text }
 data Joined is Json { token: Text }
 data Span is Json { from_cm: Int, to_cm: Int }
-data NewBed is Json { title: Text, length_cm: Int, unusable: List<Span>, plantable_cm: Int }
+
+data NewBed is Json {
+  title: Text,
+  length_cm: Int,
+  unusable: List<Span>,
+  plantable_cm: Int,
+  snap_cm: Int,
+}
+
 data Bed is Json { id: Text, stretches: List<Span>? }
 data Invitation is Json { invitation: Text }
 data Part is Json { from_cm: Int, to_cm: Int, points: Int }
@@ -62,13 +71,19 @@ fn sheet_for(household: Int) -> Sheet {
 }
 
 // Returns the closed bed.
-fn divide(steward: web.Client, names: [Text], clients: [web.Client], plantable_cm: Int) -> Bed {
+fn divide(
+  steward: web.Client,
+  names: [Text],
+  clients: [web.Client],
+  plantable_cm: Int,
+  snap_cm: Int = 0,
+) -> Bed {
   unusable = List.filled_by(parts, i => Span {
     from_cm: i * part_cm + 10,
     to_cm: i * part_cm + 10 + stump_cm,
   })
 
-  plan = NewBed { title: "Boulevard", length_cm, unusable, plantable_cm }
+  plan = NewBed { title: "Boulevard", length_cm, unusable, plantable_cm, snap_cm }
   id = steward.post_json<Bed>("/beds", json.encode(plan)).id
   invitation = json.encode(steward.get_json<Invitation>("/beds/{id}/invitation"))
   for i, client in clients {
@@ -84,7 +99,7 @@ fn divide(steward: web.Client, names: [Text], clients: [web.Client], plantable_c
   began = Clock.monotonic()
   closed = steward.post_json<Bed>("/beds/{id}/close", closing)
   took = Clock.monotonic() - began
-  Console.print("closing with a plantable_cm of {plantable_cm} took {took}")
+  Console.print("closing with plantable_cm {plantable_cm} and snap_cm {snap_cm} took {took}")
   if took > 1s { panic("closing took more than a second") }
 
   stretches = closed.stretches else panic("it didn't close")
@@ -117,13 +132,19 @@ fn main() {
   unwidened = divide(steward, names, clients, 1)
   widened = divide(steward, names, clients, most_plantable_cm)
   if widened.stretches == unwidened.stretches { panic("no cut moved") }
+  tidied = divide(steward, names, clients, 1, most_snap_cm)
+  if tidied.stretches == unwidened.stretches { panic("no cut was tidied") }
+  both = divide(steward, names, clients, most_plantable_cm, most_snap_cm)
 
   // The cuts and the points are really on the disk.
   _ = exec.stop(server, :kill, 0s)
   server = start()
   for client in clients {
-    (before, after) = (checked_share(client, unwidened), checked_share(client, widened))
-    if after.worth < min(before.worth, before.equal_share) { panic("widening was unfair") }
+    before = checked_share(client, unwidened)
+    for moved in [widened, tidied, both] {
+      after = checked_share(client, moved)
+      if after.worth < min(before.worth, before.equal_share) { panic("a move was unfair") }
+    }
   }
 
   if exec.stop(server, :term, 10s) is not :exited(0) { panic("the server didn't stop cleanly") }
