@@ -139,9 +139,10 @@ fn main() {
   // The cuts and the points are really on the disk.
   _ = exec.stop(server, :kill, 0s)
   server = start()
+  moved_beds = [widened, tidied, both]
   for client in clients {
     before = checked_share(client, unwidened)
-    for moved in [widened, tidied, both] {
+    for moved in moved_beds {
       after = checked_share(client, moved)
       if after.worth < min(before.worth, before.equal_share) { panic("a move was unfair") }
     }
