@@ -294,6 +294,16 @@ pub fn close_bed(
       and result == describe(state, accounts, id, closed)
   }
 
+  // No other bed changes, and the only points that go are those of the deleted accounts on this
+  // one.
+  claim if succeeds { state.beds.differs_only_at((old state).beds, id) }
+  claim if succeeds and (old state).beds.row(id) is some(saved) {
+    every key: (Text, Text) {
+      is_dropped = key.0 == id and saved.households.has(key.1) and accounts.get(key.1) is none
+      state.opinions.row(key) == if is_dropped { none } else { (old state).opinions.row(key) }
+    }
+  }
+
   access.check_open(access.bed_as_steward(state, viewer, id))
 
   // A deleted account stays on the list for a moment, and a stretch of its own would last for good.

@@ -109,6 +109,7 @@ pub fn Border.position_after(self, usable: Cm) -> Cm {
   require usable <= @usable_cm()
   claim result <= @length_cm and @usable_before(result) == usable
   claim if usable == 0 { result == 0 }
+  claim result == 0 or @usable_before(result - 1) < usable
 
   @length_cm.partition_point(position => @usable_before(position) < usable)
 }

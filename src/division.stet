@@ -1,6 +1,6 @@
 // Divides a real bed. Only its usable ground is cut, and each unusable part then goes with the
 // ground around it. One that falls exactly on a cut goes to the later stretch.
-import ./border { Border, Cm, Snap, Span, Width }
+import ./border { Border, Cm, comes_back_to_unusable_ground, Snap, Span, Width }
 import ./even_paz { Piece }
 import ./opinion { Opinion }
 import ./tidying
@@ -85,6 +85,13 @@ spec fn are_wide(stretches: [Stretch], border: Border, plantable_cm: Width) -> B
   every stretch in stretches { border.usable_in(stretch.span) >= plantable_cm }
 }
 
+// A cut that has moved has unusable ground just after it, which so goes to the later stretch.
+spec fn is_same_or_snapped(border: Border, now: Cm, was: Cm, snap_cm: Snap) -> Bool {
+  now == was
+    or (not border.is_usable(now)
+      and (border.usable_before(now) - border.usable_before(was)).abs() <= snap_cm)
+}
+
 // The stretches are in their order along the bed. Ties go to the entry that's listed first.
 pub fn divide(
   border: Border,
@@ -126,12 +133,28 @@ pub fn divide(
     every i, piece in first { result[i].span == on_bed(border, piece.span) }
   }
 
+  // Tidying only moves a cut to unusable ground, and by at most `snap_cm`. With none, the cuts are
+  // where widening left them.
+  spec untidied =
+    widening.widen(on_usable_ground(border, entries), first, border.usable_cm(), plantable_cm)
+  claim every i, piece in untidied {
+    piece.span.to_cm <= border.usable_cm()
+      and is_same_or_snapped(
+        border,
+        result[i].span.from_cm,
+        on_bed(border, piece.span).from_cm,
+        snap_cm,
+      )
+  }
+
+  claim if snap_cm == 0 {
+    every i, piece in untidied { result[i].span == on_bed(border, piece.span) }
+  }
+
   valuations = on_usable_ground(border, entries)
   unmoved = cut(valuations, border.usable_cm())
   widened = widening.widen(valuations, unmoved, border.usable_cm(), plantable_cm)
-  needs = widening.needs_of(valuations, unmoved, border.usable_cm())
-  unusable = border.unusable.map(part => border.usable_before(part.from_cm))
-  pieces = tidying.tidy(needs, widened, unusable, plantable_cm, snap_cm)
+  pieces = tidy(border, valuations, unmoved, widened, plantable_cm, snap_cm)
   stretches = lay_out(border, entries, pieces)
 
   proof owners_are_kept(entries, unmoved, stretches)
@@ -144,6 +167,19 @@ pub fn divide(
     if is_fair(rival, border, entries, unmoved) and are_wide(rival, border, plantable_cm) {
       rival_on_usable_ground(border, entries, valuations, unmoved, rival, plantable_cm)
     }
+  }
+
+  prove every i, piece in widened {
+    piece.span.to_cm <= border.usable_cm()
+      and is_same_or_snapped(
+        border,
+        stretches[i].span.from_cm,
+        on_bed(border, piece.span).from_cm,
+        snap_cm,
+      )
+  } by {
+    ends_in_order(widened, i, widened.size - 1)
+    snapped_on_the_bed(border, pieces[i].span, piece.span, snap_cm)
   }
 
   proof lined_up_stretches_cover(stretches, border)
@@ -175,6 +211,31 @@ fn cut(valuations: [Valuation], usable_cm: Cm) -> List<Piece> {
 
   everyone = List.filled_by(valuations.size, index => Size(index))
   even_paz.divide(valuations, everyone, Span { from_cm: 0, to_cm: usable_cm })
+}
+
+// The floors are still those of `unmoved`.
+fn tidy(
+  border: Border,
+  valuations: [Valuation],
+  unmoved: [Piece],
+  widened: [Piece],
+  plantable_cm: Width,
+  snap_cm: Snap,
+) -> List<Piece> {
+  proved require widening.is_fair(widened, valuations, unmoved, border.usable_cm())
+  claim widening.is_fair(result, valuations, unmoved, border.usable_cm())
+  claim if widening.are_wide(widened, plantable_cm) { widening.are_wide(result, plantable_cm) }
+  claim if snap_cm == 0 { result == widened }
+  claim every i, piece in widened {
+    (was, now) = (piece.span.from_cm, result[i].span.from_cm)
+    now == was
+      or ((now - was).abs() <= snap_cm
+        and any part in border.unusable { border.usable_before(part.from_cm) == now })
+  }
+
+  needs = widening.needs_of(valuations, unmoved, border.usable_cm())
+  unusable = border.unusable.map(part => border.usable_before(part.from_cm))
+  tidying.tidy(needs, widened, unusable, plantable_cm, snap_cm)
 }
 
 fn lay_out(border: Border, entries: [Entry], pieces: [Piece]) -> List<Stretch> {

@@ -1,8 +1,36 @@
 // Moves cuts to nearby unusable parts, so that a stump or a path can be the boundary. Like the
 // widening, this is all on the usable ground, where each unusable part has shrunk to a position.
-import ./border { Cm, Snap, Width }
+import ./border { Cm, Snap, Span, Width }
 import ./even_paz { Piece }
 import ./widening { Need }
+
+spec fn are_met(needs: [Need], pieces: [Piece], width: Int) -> Bool {
+  needs.size == pieces.size and every i, piece in pieces {
+    piece.span.length() >= width
+      and needs[i].valuation.worth(piece.span.from_cm, piece.span.to_cm) >= needs[i].floor
+  }
+}
+
+// The cut before piece i is at `target`, if both its neighbors can afford that while the next cut
+// is still where it was. Otherwise it hasn't moved.
+spec fn is_tidied(
+  now: [Piece],
+  needs: [Need],
+  were: [Piece],
+  i: Int,
+  target: Cm?,
+  width: Width,
+) -> Bool {
+  require 1 <= i < now.size, needs.size == now.size, were.size == now.size
+
+  if target is some(cut)
+      and needs[i - 1].is_met(now[i - 1].span.from_cm, cut, width)
+      and needs[i].is_met(cut, were[i].span.to_cm, width) {
+    now[i].span.from_cm == cut
+  } else {
+    now[i].span.from_cm == were[i].span.from_cm
+  }
+}
 
 // `needs[i]` is that of `pieces[i]`, and `unusable` has the parts' positions. A cut stays where it
 // is if moving it would undo a promise to the household on either side.
@@ -13,9 +41,60 @@ pub fn tidy(
   plantable_cm: Width,
   snap_cm: Snap,
 ) -> List<Piece> {
+  proved require pieces.size > 0 and are_met(needs, pieces, 1)
+  claim never panics
+  claim result.size == pieces.size
+  claim every ground: Span {
+    if even_paz.tile(pieces, ground) { even_paz.tile(result, ground) }
+  }
+
+  claim every i, piece in pieces { result[i].household == piece.household }
+
+  // Nobody loses their floor, or a width that everyone had.
+  claim are_met(needs, result, 1)
+  claim if widening.are_wide(pieces, plantable_cm) { widening.are_wide(result, plantable_cm) }
+
+  // A cut only moves to an unusable part, and no further than `snap_cm`.
+  claim every i, piece in pieces {
+    (was, now) = (piece.span.from_cm, result[i].span.from_cm)
+    now == was or (unusable.has(now) and (now - was).abs() <= snap_cm)
+  }
+
+  // Each cut does move, unless that would break one of those promises.
+  spec least = if widening.are_wide(pieces, plantable_cm) { plantable_cm } else { 1 }
+  claim every i in 1..pieces.size {
+    is_tidied(
+      result,
+      needs,
+      pieces,
+      i,
+      nearest_within(unusable, pieces[i].span.from_cm, snap_cm),
+      least,
+    )
+  }
+
   width = promised_width(pieces, plantable_cm)
   var tidied = copy pieces
   for i in 1..pieces.size {
+    invariant are_met(needs, tidied, width) and tidied[0].span.from_cm == pieces[0].span.from_cm
+    invariant every ground: Span {
+      if even_paz.tile(pieces, ground) { even_paz.tile(tidied, ground) }
+    }
+
+    invariant every j, piece in pieces { tidied[j].household == piece.household }
+    invariant every j in i..pieces.size { tidied[j].span == pieces[j].span }
+    invariant tidied[i - 1].span.to_cm == pieces[i - 1].span.to_cm
+    invariant every j in 1..i {
+      is_tidied(
+        tidied,
+        needs,
+        pieces,
+        j,
+        nearest_within(unusable, pieces[j].span.from_cm, snap_cm),
+        width,
+      )
+    }
+
     (from, to) = (tidied[i - 1].span.from_cm, tidied[i].span.to_cm)
     cut = nearest_within(unusable, pieces[i].span.from_cm, snap_cm) else continue
     if needs[i - 1].is_met(from, cut, width) and needs[i].is_met(cut, to, width) {
@@ -34,6 +113,14 @@ fn promised_width(pieces: [Piece], plantable_cm: Width) -> Width {
 
 // Of two that are equally near, it's the earlier.
 fn nearest_within(positions: [Cm], cut: Cm, snap_cm: Snap) -> Cm? {
+  claim (result is not none) == positions.any(position => (position - cut).abs() <= snap_cm)
+  claim if result is some(found) {
+    positions.has(found) and every other in positions {
+      (found - cut).abs() < (other - cut).abs()
+        or ((found - cut).abs() == (other - cut).abs() and found <= other)
+    }
+  }
+
   nearest = try positions.min_by(position => ((position - cut).abs(), position))
   if (nearest - cut).abs() <= snap_cm { nearest } else { none }
 }

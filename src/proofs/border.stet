@@ -53,3 +53,15 @@ proof fn ends_before(spans: [Span], earlier: Int, later: Int) {
   spec cm = spans[later].from_cm
   prove times_covered(spans, cm) <= 1
 }
+
+// The way back from an unusable centimeter leads to the first of the run that it's in.
+pub proof fn comes_back_to_unusable_ground(border: Border, cm: Cm) {
+  require not border.is_usable(cm), border.usable_before(cm) <= border.usable_cm()
+  claim not border.is_usable(border.position_after(border.usable_before(cm)))
+
+  spec first = border.position_after(border.usable_before(cm))
+  prove first <= cm
+  if first < cm {
+    prove border.usable_before(first + 1) <= border.usable_before(cm)
+  }
+}

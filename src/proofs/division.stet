@@ -176,3 +176,30 @@ proof fn rival_on_usable_ground(
   prove widening.is_fair(pieces, valuations, unmoved, border.usable_cm())
     and widening.are_wide(pieces, plantable_cm)
 }
+
+proof fn ends_in_order(pieces: [Piece], earlier: Int, later: Int) {
+  require 0 <= earlier <= later < pieces.size
+  require every i in 1..pieces.size { pieces[i - 1].span.to_cm == pieces[i].span.from_cm }
+  claim pieces[earlier].span.to_cm <= pieces[later].span.to_cm
+  decreases later
+
+  if earlier < later { ends_in_order(pieces, earlier, later - 1) }
+}
+
+proof fn snapped_on_the_bed(border: Border, now: Span, was: Span, snap_cm: Snap) {
+  require now.to_cm <= border.usable_cm(), was.to_cm <= border.usable_cm()
+  require now.from_cm == was.from_cm
+    or ((now.from_cm - was.from_cm).abs() <= snap_cm
+      and any part in border.unusable { border.usable_before(part.from_cm) == now.from_cm })
+  claim is_same_or_snapped(
+    border,
+    on_bed(border, now).from_cm,
+    on_bed(border, was).from_cm,
+    snap_cm,
+  )
+
+  if border.unusable.first_where(part => border.usable_before(part.from_cm) == now.from_cm)
+      is some(part) {
+    comes_back_to_unusable_ground(border, part.from_cm)
+  }
+}
