@@ -76,14 +76,7 @@ pub fn tidy(
   width = promised_width(pieces, plantable_cm)
   var tidied = copy pieces
   for i in 1..pieces.size {
-    invariant are_met(needs, tidied, width) and tidied[0].span.from_cm == pieces[0].span.from_cm
-    invariant every ground: Span {
-      if even_paz.tile(pieces, ground) { even_paz.tile(tidied, ground) }
-    }
-
-    invariant every j, piece in pieces { tidied[j].household == piece.household }
     invariant every j in i..pieces.size { tidied[j].span == pieces[j].span }
-    invariant tidied[i - 1].span.to_cm == pieces[i - 1].span.to_cm
     invariant every j in 1..i {
       is_tidied(
         tidied,

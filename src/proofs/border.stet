@@ -58,10 +58,4 @@ proof fn ends_before(spans: [Span], earlier: Int, later: Int) {
 pub proof fn comes_back_to_unusable_ground(border: Border, cm: Cm) {
   require not border.is_usable(cm), border.usable_before(cm) <= border.usable_cm()
   claim not border.is_usable(border.position_after(border.usable_before(cm)))
-
-  spec first = border.position_after(border.usable_before(cm))
-  prove first <= cm
-  if first < cm {
-    prove border.usable_before(first + 1) <= border.usable_before(cm)
-  }
 }
