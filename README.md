@@ -2,8 +2,9 @@
 
 An HTTP service that cuts a long shared flower bed into one unbroken stretch per household. A steward
 marks out the bed, each household privately spreads points along it, and closing cuts it by the
-Even-Paz method and widens the stretches that are too narrow to plant. Everyone then sees the
-measurements, and each household alone sees what its stretch is worth by its own points.
+Even-Paz method, widens the stretches that are too narrow to plant, and lets a nearby stump or path be
+the boundary. Everyone then sees the measurements, and each household alone sees what its stretch is
+worth by its own points.
 
 ## Running it
 
@@ -47,7 +48,7 @@ The last reply is:
 |-|-|-|
 | `POST /join`, `POST /login` | anyone | Takes a `name` and a `password`, and returns a `token` |
 | `POST /logout`, `DELETE /me` | signed in | Ends the session, or deletes the account (send the `password`) |
-| `POST /beds` | signed in | Marks out a bed, with the caller as its steward. May give a `plantable_cm` |
+| `POST /beds` | signed in | Marks out a bed, with the caller as its steward. May give a `plantable_cm` and a `snap_cm` |
 | `GET /beds` | signed in | Lists the caller's beds. Takes a `limit`, and the last page's `next` as `from` |
 | `GET /beds/:id` | steward, households | The bed, who has handed in points, and once it's closed the `stretches` |
 | `GET /beds/:id/invitation` | steward | The invitation to hand to the neighbors |
@@ -109,9 +110,9 @@ the fair layouts:
 3. Keeping all that, the first cut is as near as it can be to where it was, in usable centimeters.
    Then so is the second, and so on.
 
-So if every stretch is wide enough already, nothing moves. Say that on 1,200 cm Ann wants only 0 to 40
-and Bo only 0 to 200, which puts the cut at 60. A `plantable_cm` of 80 moves it to 80. One of 150 only
-moves it to 100, where Bo is down to half of his points.
+So if every stretch is wide enough already, widening moves nothing. Say that on 1,200 cm Ann wants only
+0 to 40 and Bo only 0 to 200, which puts the cut at 60. A `plantable_cm` of 80 moves it to 80. One of
+150 only moves it to 100, where Bo is down to half of his points.
 
 A closing is never refused for want of width. A stretch that's still under `plantable_cm` is shown as
 `narrow`, in the bed's `stretches` and in its household's share. Nobody is shown where the cuts were
@@ -121,6 +122,39 @@ before they moved, or anyone's floor. Widening has two limits:
   to keep its part of that spot.
 - A cut that stops short hints at a neighbor's points. When hers stops at 100, Ann can tell that about
   half of Bo's points lie beyond it.
+
+## Tidying
+
+A cut that lands just beside a stump leaves one household a scrap on the far side of it. To let the
+stump be the boundary, the steward marks out the bed with a `snap_cm` from 0 to 100. It's 0 if it's
+left out, as it is for beds that were saved before there was one, and it can't be edited. It works with
+or without a `plantable_cm`.
+
+Once the bed has been cut and widened, the cuts are tidied one at a time, from the start of the bed.
+Each moves to its nearest unusable part, if that's at most `snap_cm` usable centimeters away. Of two
+that are equally near, it takes the earlier. The part goes to the later stretch, and the `stretches`
+and the shares describe the final cuts.
+
+```json
+{"title":"Lawn","length_cm":1200,"unusable":[{"from_cm":500,"to_cm":600}],"snap_cm":25}
+```
+
+Say that on this bed Ann wants only 0 to 400, and Bo only 700 to 1,200. That puts the cut at 625, which
+would leave Ann 25 cm beyond the stump. So it moves, and Ann gets 0 to 500 and Bo the rest. With a
+`snap_cm` of 24 it would stay.
+
+Tidying can cost a household some worth, but the earlier promises come first. A cut stays where it is,
+and no other unusable part is tried, if moving it would:
+
+- leave a stretch with no usable ground,
+- take a household under its floor, which is the same as in widening, or
+- make a stretch narrow, on a bed where widening gave everyone `plantable_cm`.
+
+So if Ann and Bo both want all of that bed, their cut stays at 650 whatever the `snap_cm`, since 500
+would leave Ann less than half of her points. Tidying has two limits:
+
+- On a bed where someone has to be narrow anyway, it may make a stretch narrow, or narrower.
+- A cut that stays near an unusable part hints that a neighbor couldn't spare that ground.
 
 ## What's proved
 
@@ -134,7 +168,7 @@ before they moved, or anyone's floor. Widening has two limits:
   Someone else can only discard them, along with the household's place on the bed.
 - Only a household adds itself to a bed, and it's listed once. Only the steward removes someone else,
   replaces the invitation or deletes an open bed. A bed keeps its steward, title and measurements,
-  including `plantable_cm`.
+  including `plantable_cm` and `snap_cm`.
 - Only the steward closes a bed, and only with every household's points. No route changes a closed
   bed, or deletes it while another household's points are on it.
 - No ground goes to a household whose account was deleted before the closing, and nobody joins a bed
@@ -149,19 +183,25 @@ These hold for every change from now on. Nothing reads through older rows to che
   by less than three millionths.
 - So the exact worth plus the allowance is an equal share too, to within a millionth of a point.
 
-**Of the widening** (src/division.stet and src/widening.stet), on beds of any allowed size:
+**Of the widening and the tidying** (src/division.stet, src/widening.stet and src/tidying.stet), on beds
+of any allowed size:
 
 - The households keep their order, and nobody's `worth` ends up under their floor.
 - If some fair layout in that order gives everyone `plantable_cm`, nobody's stretch is narrow.
-- No cut moves if every stretch is wide enough, as it always is with no `plantable_cm`.
-- The search for new cuts never panics, and no fair layout beats its answer by the three rules. That's
-  proved of the search itself. That the saved stretches follow all three is only tested.
+- With no `snap_cm`, the cuts stay where widening left them. None then moves at all if every stretch is
+  wide enough, as it always is with no `plantable_cm`.
+- Widening's search never panics, and no fair layout beats its answer by the three rules. That's proved
+  of the search itself. That the widened stretches follow all three is only tested.
+- Tidying moves a cut by at most `snap_cm` usable centimeters, and only to where the later stretch
+  starts with unusable ground.
+- Given the floors and where the unusable parts lie, tidying never panics, and moves each cut just when
+  it's described above as moving. That the saved stretches have every such move is only tested.
 
 **Of today's routes:**
 
-- A bed is saved with the length, unusable parts and `plantable_cm` that the steward sent, and a sheet
-  with the parts that the household sent. Parts that lie on the bed, don't overlap and leave usable
-  ground pass the check of their measurements, and no others do.
+- A bed is saved with the length, unusable parts, `plantable_cm` and `snap_cm` that the steward sent,
+  and a sheet with the parts that the household sent. Parts that lie on the bed, don't overlap and
+  leave usable ground pass the check of their measurements, and no others do.
 - Nobody joins a bed that would then have less than `plantable_cm` for each household.
 - Closing saves the division by the bed's own measurements and its households' saved points.
 - A stretch is shown with its usable centimeters, and as `narrow` just when they're under
@@ -201,6 +241,7 @@ for a day.
   plain model (src/model.tests), on generated beds of up to 3,000 cm or 200 households.
 - The widened cuts are the ones that the model picks by trying every layout, on generated beds from
   200 cm with two households to 15 cm with six.
+- The tidied cuts are the model's, on all of those beds.
 - On beds of up to 36 cm, the equal share holds in exact fractions, without that last millionth.
 - The whole server agrees with a plain model of one bed, as people join, leave, hand in points,
   replace the invitation and close it. It gives others the same replies for generated pairs of sheets
@@ -210,11 +251,13 @@ for a day.
 - A replaced invitation never works again, since each replacement is random. That's tried after a
   restart, and with a join that races the replacement.
 - The job that follows an account's deletion does run, even after a crash.
-- The limits on households, beds, unusable parts, `plantable_cm` and a sheet's parts each take the last
-  one that's allowed, and refuse the next. The quota of beds is also checked at every write.
+- The limits on households, beds, unusable parts, `plantable_cm`, `snap_cm` and a sheet's parts each
+  take the last one that's allowed, and refuse the next. The quota of beds is also checked at every
+  write.
 - Strangers can't see or change a bed, and generated sequences of requests get no 500.
 - What was acknowledged survives crashes, power losses and disk faults, even if points race a closing.
 - The largest bed that the limits allow is divided by the built server within a second, with the least
-  `plantable_cm` and the most that leaves room for 200 households, in test/run.stet.
-- Beds that were saved before there was a `plantable_cm` keep their stretches, or close as they would
-  have, in test/old_beds.stet.
+  `plantable_cm` and the most that leaves room for 200 households, each with a `snap_cm` of 0 and of
+  100, in test/run.stet.
+- Beds that were saved before there was a `plantable_cm` or a `snap_cm` keep their stretches, or close
+  as they would have, in test/old_beds.stet.
