@@ -163,7 +163,7 @@ would leave Ann less than half of her points. Tidying has two limits:
 - A closed bed has exactly one stretch for each of its households, and each has usable ground. Every
   centimeter of the bed is in exactly one stretch, and no stretch leaves the bed.
 - By the points that are saved for a household, its stretch's worth plus its allowance is at least
-  an equal share.
+  an equal share. If its points are piled on a few centimeters, the allowance can be all of that share.
 - No route saves points for anyone but the caller, for a bed that doesn't list it, or after closing.
   Someone else can only discard them, along with the household's place on the bed.
 - Only a household adds itself to a bed, and it's listed once. Only the steward removes someone else,
@@ -174,50 +174,55 @@ would leave Ann less than half of her points. Tidying has two limits:
 - No ground goes to a household whose account was deleted before the closing, and nobody joins a bed
   whose steward's account is gone.
 
-These hold for every change from now on. Nothing reads through older rows to check them.
+These hold of every change that this version saves. What earlier versions saved isn't checked again.
 
 **Of the figures** (src/exact.stet), on beds of any allowed size:
 
 - The worth that a household is told is less than a millionth of a point from the exact worth of its
   points spread evenly over usable centimeters. Its allowance is the one described above, rounded up
   by less than three millionths.
-- So the exact worth plus the allowance is an equal share too, to within a millionth of a point.
+- So the exact worth plus the allowance is at least an equal share too, to within a millionth of a
+  point.
 
 **Of the widening and the tidying** (src/division.stet, src/widening.stet and src/tidying.stet), on beds
 of any allowed size:
 
 - The households keep their order, and nobody's `worth` ends up under their floor.
 - If some fair layout in that order gives everyone `plantable_cm`, nobody's stretch is narrow.
-- With no `snap_cm`, the cuts stay where widening left them. None then moves at all if every stretch is
-  wide enough, as it always is with no `plantable_cm`.
-- Widening's search never panics, and no fair layout beats its answer by the three rules. That's proved
-  of the search itself. That the widened stretches follow all three is only tested.
-- Tidying moves a cut by at most `snap_cm` usable centimeters, and only to where the later stretch
-  starts with unusable ground.
-- Given the floors and where the unusable parts lie, tidying never panics, and moves each cut just when
-  it's described above as moving. That the saved stretches have every such move is only tested.
+- With no `snap_cm`, tidying moves no cut. If every stretch is also wide enough, as it always is with
+  no `plantable_cm`, no cut moves at all.
+- Tidying moves a cut by at most `snap_cm` usable centimeters, and only to an unusable part, which goes
+  to the later stretch.
+- Widening picks the best fair layout by its three rules.
+- Tidying moves each cut to its nearest unusable part within `snap_cm`, unless one of the three reasons
+  above keeps it where it is.
+
+The last two are proved only of the steps that pick the cuts, and those steps never panic. That the
+saved stretches follow these two rules is only tested.
 
 **Of today's routes:**
 
 - A bed is saved with the length, unusable parts, `plantable_cm` and `snap_cm` that the steward sent,
-  and a sheet with the parts that the household sent. Parts that lie on the bed, don't overlap and
-  leave usable ground pass the check of their measurements, and no others do.
+  and a household's points are saved as it sent them.
+- Unusable parts pass their check just when they lie on the bed, don't overlap and leave some usable
+  ground. A household's parts pass just when they lie on the bed, don't overlap and each have some.
 - Nobody joins a bed that would then have less than `plantable_cm` for each household.
 - Closing saves the division by the bed's own measurements and its households' saved points.
 - A stretch is shown with its usable centimeters, and as `narrow` just when they're under
   `plantable_cm`.
-- A bed is only listed or shown to its steward and households. It's the bed that they asked for, with
-  the measurements, households and stretches that were saved.
-- Only the steward is shown a bed's invitation, and joining takes the current one. When the steward
-  removes someone else, it's replaced.
-- The steward of an open bed can replace its invitation, and gets the one that was saved. Nothing else
-  changes.
+- A bed is only listed or shown to its steward and households. It's shown with the length, unusable
+  parts, `plantable_cm`, `snap_cm`, households and stretches that were saved.
+- Only the steward can ask for a bed's invitation, and joining takes the current one. That no other
+  reply gives it away isn't proved.
+- The invitation is replaced when the steward of an open bed asks for that, or removes someone else.
+  Asking changes nothing else, and returns the one that was saved. That it differs from the earlier
+  ones, so that a removed household can't walk back in, is only tested.
 - A share is the caller's own stretch, appraised by its own points and the bed's number of
-  households. The points that it's shown are its own too.
+  households. A household that asks for its points is shown its own.
 - The job that follows an account's deletion removes its points and the open beds that it stewards,
   and takes it off other open beds.
 - If a closing that names households goes through, each of them gets a stretch and nobody else does.
-  Those are the names that were read from its body. Finding a name's account is only tested.
+  Finding a name's account is only tested.
 - The steward's closing of an open bed isn't refused, if it has households and all their points, and
   any names that were sent are exactly theirs. Everyone on it who still has an account gets a stretch.
 
@@ -228,12 +233,16 @@ of any allowed size:
   points are, and that includes refusals. The one exception is the stretches that closing works out,
   which do hint at the points. No such route copies the points anywhere.
 
-**Where the proofs stop.** They take the server library's sign-in, store and JSON on trust, and cover
-calls that return, so they don't rule out a panic. The proofs about replies are of the function that
-each handler calls. That the handler sends its answer and nothing more is proved for GET points and
-GET share, and only tested for the others. They say nothing of how long a reply takes, or of the log.
-Whoever runs the server can read its files, which aren't encrypted, and deleted points can stay in them
-for a day.
+**Where the proofs stop:**
+
+- They take the server library's sign-in, store and JSON on trust. Except where it says so above, they
+  don't rule out a panic.
+- Each route has a handler, which passes the request to a function and sends its answer. The last two
+  lists are proved of those functions. That a handler passes on the right request, and sends the answer
+  and nothing more, is fully proved only for GET points and GET share. The other handlers are tested.
+- They say nothing of how long a reply takes, or of the log.
+- Whoever runs the server can read its files, which aren't encrypted, and deleted points can stay in
+  them for a day.
 
 ## What's only tested, or checked as it runs
 
