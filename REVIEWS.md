@@ -65,3 +65,48 @@ README.md or NOTES.md names each of these. I tried them, and they could hurt som
 
 Nothing names this one: a name can look just like another, as "bо" with a Cyrillic "о" does. A closing
 that names "bo" doesn't match it, but a steward who copies the names from the bed wouldn't notice.
+
+## 2027-01-07, of commit 0365e38
+
+No new bug. The one above is still there: Ed's 50 and 50 still get him other ground than 30 and 30.
+
+**Tried, on the built server, where the review above didn't look:**
+
+- The fullest accounts: 200 beds, each with 200 households and 100 parts a sheet. All 200 closed, 64 at
+  a time. Deleting the steward cleared its open beds in 1.4 seconds. Thirty households deleted their
+  accounts just before a kill, and were off the beds after the restart.
+- About 28,000 random requests across many beds, against a plain model, with kills and 405 accounts
+  deleted and their names taken again. Every status, list and saved stretch agreed.
+- 1,797 generated beds, each also described in three other ways: with unusable parts split in two and
+  the lists reordered, with those parts made longer, and with the points' unusable ends trimmed off.
+  Everyone got the same ground and worth, which was within a millionth of the exact worth.
+- A data file that can't grow, files removed, replaced or overwritten while in use, a second server
+  through a link, and going back to the build before `snap_cm`. Nothing was lost without warning.
+- Closings whose body is cut short, chunked or compressed, misspelled fields, bad page cursors, and
+  removing households whose names look like part of a URL. The log showed none of the points sent.
+- README.md's first example, and the moved cuts in the ticket's cases 1 to 6.
+
+### For the owner to decide
+
+I tried these, and they could hurt someone. README.md or NOTES.md names the rules behind the first five.
+
+1. **One person with several accounts gets several shares.** On 1,200 cm, Ann is the steward, and she
+   and Bo both want everything. After Bo has handed in his points, she joins with four more accounts
+   and closes. Bo gets 200 cm, not 600. Naming the households protects only the steward.
+2. **Widening can make the very scrap that tidying is for.** Take 1,200 cm with a driveway from 95 to
+   395. Ann wants 0 to 40, and Bo 0 to 600. With neither setting, Ann gets 0 to 85. With a
+   `plantable_cm` and a `snap_cm` of 100, she gets 0 to 400. That's 95 cm and another 5 across the
+   driveway, and it isn't shown as `narrow`.
+3. **A scrap of one centimeter can stay, whatever the `snap_cm`.** Take 1,200 cm with 550 to 648
+   unusable, and a `snap_cm` of 100. Ann and Bo both want everything, and the cut stays at 649. Moving
+   it would cost Ann 0.09 of her 100 points, which is within her allowance. These are NOTES.md's first
+   two open questions.
+4. **A removed household can be told that it's on the bed.** Ann joined under an `idempotency-key`, was
+   removed, and retried. She got 200 and a bed that listed her, though reading that bed gave her 404.
+5. **Names that aren't in the body are ignored, and the bed closes for good.** With Ann, Bo and Gus on
+   a bed, `POST /beds/:id/close?households=ann&households=bo` with no body closed it. So did a body
+   sent with no `content-length` or chunking, which HTTP counts as none.
+6. **A wrong password can delete an account.** README.md says to send the `password` with `DELETE /me`.
+   Just after signing up, Bo sent a wrong one and got 204, and his stretch on a closed bed then had no
+   name. Sending none works too. In a session over ten minutes old, both get 403. The code means to
+   allow this, but neither README.md nor NOTES.md says so.
