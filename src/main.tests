@@ -1369,3 +1369,33 @@ test "of two moves that a household can't both afford, the earlier is made" {
     expect cuts_of(households[0], bed) == cuts
   })
 }
+
+test "tidying doesn't make a stretch narrow because another has to be" {
+  snap_cm = each(0, 100)
+  with_server(() => {
+    wishes = [("ann", 0, 10), ("bo", 30, 330), ("cy", 1170, 1200), ("di", 1170, 1200)]
+    (households, bed) = closed_bed(with_plantable(lawn_with([(10, 30)], snap_cm), "100"), wishes)
+    expect layout(households[0], bed)
+      == "ann 0-120 (100), bo 120-682 (562), cy 682-1178 (496), di 1178-1200 (22, narrow)"
+  })
+}
+
+test "tidying doesn't make a narrow stretch narrower" {
+  with_server(() => {
+    wishes = [("ann", 20, 40), ("bo", 40, 60), ("cy", 80, 90)]
+    (households, bed) = closed_bed(with_plantable(lawn_with([(50, 60)], 30), "100"), wishes)
+    expect layout(households[0], bed)
+      == "ann 0-38 (38, narrow), bo 38-86 (38, narrow), cy 86-1200 (1114)"
+  })
+}
+
+test "where someone has to be narrow, a cut is still tidied if that leaves its neighbors wide" {
+  (part, cuts) = each(((1140, 1150), [30, 557, 1110]), ((570, 600), [30, 570, 1120]))
+  with_server(() => {
+    wishes = [("ann", 0, 40), ("bo", 0, 40), ("cy", 1160, 1200), ("di", 1000, 1200)]
+    (households, bed) = closed_bed(with_plantable(lawn_with([part], 30), "80"), wishes)
+    expect cuts_of(households[0], bed) == cuts
+    expect households.map(each => each.get("{bed}/share").json_at("narrow"))
+      == ["true", "false", "false", "false"]
+  })
+}
