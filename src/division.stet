@@ -151,6 +151,11 @@ pub fn divide(
     every i, piece in untidied { result[i].span == on_bed(border, piece.span) }
   }
 
+  // A `snap_cm` never makes anyone's stretch narrow, or a narrow one narrower.
+  claim every i, piece in untidied {
+    border.usable_in(result[i].span) >= min(plantable_cm, piece.span.length())
+  }
+
   valuations = on_usable_ground(border, entries)
   unmoved = cut(valuations, border.usable_cm())
   widened = widening.widen(valuations, unmoved, border.usable_cm(), plantable_cm)
@@ -224,7 +229,10 @@ fn tidy(
 ) -> List<Piece> {
   proved require widening.is_fair(widened, valuations, unmoved, border.usable_cm())
   claim widening.is_fair(result, valuations, unmoved, border.usable_cm())
-  claim if widening.are_wide(widened, plantable_cm) { widening.are_wide(result, plantable_cm) }
+  claim every i, piece in widened {
+    result[i].span.length() >= min(plantable_cm, piece.span.length())
+  }
+
   claim if snap_cm == 0 { result == widened }
   claim every i, piece in widened {
     (was, now) = (piece.span.from_cm, result[i].span.from_cm)

@@ -113,19 +113,25 @@ test "the promises hold in exact fractions, and what's told is true to a million
   }
 }
 
+fn bed_of(is_usable: [Bool]) -> Border {
+  stumps = List.filled_by(is_usable.size, cm => cm).filter(cm => not is_usable[cm])
+  border.measure(is_usable.size, stumps.map(cm => span(cm, cm + 1)))
+}
+
+// Each household is named by its place in the list.
+fn entries_of(bed: Border, sheets: [List<Bid>]) -> List<Entry> {
+  List.filled_by(sheets.size, i => {
+    Entry { household: "{i}", opinion: opinion.spread(bed, sheets[i]) }
+  })
+}
+
 fn expect_the_models_cuts(
   is_usable: [Bool],
   sheets: [List<Bid>],
   plantable_cm: Width = 1,
   snap_cm: Snap = 0,
 ) {
-  positions = List.filled_by(is_usable.size, cm => cm)
-  stumps = positions.filter(cm => not is_usable[cm]).map(cm => span(cm, cm + 1))
-  bed = border.measure(is_usable.size, stumps)
-  entries = List.filled_by(sheets.size, i => {
-    Entry { household: "{i}", opinion: opinion.spread(bed, sheets[i]) }
-  })
-
+  bed = bed_of(is_usable)
   households = List.filled_by(sheets.size, i => model.Household {
     name: "{i}",
     parts: sheets[i].map(bid => {
@@ -133,13 +139,13 @@ fn expect_the_models_cuts(
     }),
   })
 
-  stretches = divide(bed, entries, plantable_cm, snap_cm).map(each => {
+  stretches = divide(bed, entries_of(bed, sheets), plantable_cm, snap_cm).map(each => {
     model.Stretch { household: each.household, from_cm: each.span.from_cm, to_cm: each.span.to_cm }
   })
 
   expect stretches == model.divide(
     is_usable.size,
-    positions.filter(cm => is_usable[cm]),
+    List.filled_by(is_usable.size, cm => cm).filter(cm => is_usable[cm]),
     households,
     plantable_cm,
     snap_cm,
@@ -270,5 +276,20 @@ test "the tidied cuts are the model's, wherever three households want part of ei
         expect_the_models_cuts(is_usable, [ann, bo, cy], plantable_cm, snap_cm)
       }
     }
+  }
+}
+
+test "a snap_cm costs nobody any width up to plantable_cm" (seed: u64) {
+  var rng = random.new(seed)
+  (length, n) = (40 + rng.below(160), 2 + rng.below(7))
+  var is_usable = List.filled(length, true)
+  for _ in 0..10 { is_usable[rng.below(length)] = false }
+  bed = bed_of(is_usable)
+  entries = entries_of(bed, List.filled_by(n, _ => random_bids(edit rng, is_usable, 6)))
+  plantable_cm = 1 + rng.below(bed.usable_cm() / n)
+  tidied = divide(bed, entries, plantable_cm, 1 + rng.below(100))
+  for i, untidied in divide(bed, entries, plantable_cm, 0) {
+    expect tidied[i].household == untidied.household
+    expect bed.usable_in(tidied[i].span) >= min(plantable_cm, bed.usable_in(untidied.span))
   }
 }

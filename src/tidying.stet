@@ -50,9 +50,11 @@ pub fn tidy(
 
   claim every i, piece in pieces { result[i].household == piece.household }
 
-  // Nobody loses their floor, or a width that everyone had.
+  // Nobody loses their floor, or any of their width up to `plantable_cm`.
   claim are_met(needs, result, 1)
-  claim if widening.are_wide(pieces, plantable_cm) { widening.are_wide(result, plantable_cm) }
+  claim every i, piece in pieces {
+    result[i].span.length() >= min(plantable_cm, piece.span.length())
+  }
 
   // A cut only moves to an unusable part, and no further than `snap_cm`.
   claim every i, piece in pieces {
