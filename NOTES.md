@@ -2,16 +2,7 @@
 
 ## Open questions about the spec
 
-- **Is it right that a cut stays put, though an unusable part is within `snap_cm`?** Moving every such
-  cut would break rules 1, 3, 11 and 12, so those come first. Say 500 to 600 of 1,200 cm is unusable,
-  and Ann and Bo both want all of it. Moving their cut from 650 to 500 would leave Ann 45 of her 100
-  points, so it stays.
-- **May tidying spend the allowance?** For now it may not, and keeps the same floors as widening.
-  SPEC.md gives the allowance for rounding, and it can be all of a household's share. Rule 3 alone
-  would let a few more cuts move.
-- **Should tidying spare the other stretches' widths, where one has to be narrow anyway?** For now it
-  doesn't, since rule 12 promises nothing on such a bed. So there it may make a stretch narrow, or
-  narrower.
+None.
 
 ## Decisions
 
@@ -44,6 +35,8 @@ The owner has settled these.
   enough.
 - **Fairness comes before width.** Closing moves the cuts toward `plantable_cm` only as far as
   everyone's floor allows. It never spends the allowance on that, or is refused for want of width.
+- **A cut stays put where tidying it would break an older promise,** even if that leaves a scrap beyond
+  a driveway. Nor may tidying spend the allowance, so it keeps the same floors as widening.
 
 ## Rules that must always hold
 
@@ -67,6 +60,8 @@ The owner has settled these.
 14. Nobody is shown where the cuts were before they moved, or anyone's floor.
 15. Tidying moves a cut only to an unusable part, and by at most `snap_cm` usable centimeters.
 16. With no `snap_cm`, the cuts stay exactly where cutting and widening put them.
+17. Tidying never leaves my stretch narrower than the lesser of `plantable_cm` and what I'd have had
+    with no `snap_cm`.
 
 ## Other rules
 

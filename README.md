@@ -148,12 +148,14 @@ and no other unusable part is tried, if moving it would:
 
 - leave a stretch with no usable ground,
 - take a household under its floor, which is the same as in widening, or
-- make a stretch narrow, on a bed where widening gave everyone `plantable_cm`.
+- leave a stretch under both `plantable_cm` and the width that widening gave it.
 
-So if Ann and Bo both want all of that bed, their cut stays at 650 whatever the `snap_cm`, since 500
-would leave Ann less than half of her points. Tidying has two limits:
+So tidying never makes a stretch narrow, or a narrow one narrower, and it never spends the allowance.
+The bed's other cuts are still tidied. If Ann and Bo both want all of that bed, their cut stays at 650
+whatever the `snap_cm`, since 500 would leave Ann less than half of her points. Tidying has two limits:
 
-- On a bed where someone has to be narrow anyway, it may make a stretch narrow, or narrower.
+- A cut that has to stay can leave a household a scrap beyond a stump or a driveway, even one of a
+  single centimeter. The scrap counts toward its width, so that stretch needn't be shown as `narrow`.
 - A cut that stays near an unusable part hints that a neighbor couldn't spare that ground.
 
 ## What's proved
@@ -191,6 +193,8 @@ of any allowed size:
 - If some fair layout in that order gives everyone `plantable_cm`, nobody's stretch is narrow.
 - With no `snap_cm`, tidying moves no cut. If every stretch is also wide enough, as it always is with
   no `plantable_cm`, no cut moves at all.
+- Tidying leaves each stretch at least `plantable_cm`, or the width that it would have had with no
+  `snap_cm` if that's less.
 - Tidying moves a cut by at most `snap_cm` usable centimeters, and only to an unusable part, which goes
   to the later stretch.
 - Widening picks the best fair layout by its three rules.

@@ -1348,15 +1348,12 @@ test "where everyone can have plantable_cm, tidying makes nobody narrow" {
   })
 }
 
-test "where someone has to be narrow, width doesn't keep a cut from being tidied" {
-  (snap_cm, expected) = each(
-    (0, "ann 0-110 (100, narrow), bo 110-1200 (1090)"),
-    (10, "ann 0-90 (90, narrow), bo 90-1200 (1100)"),
-  )
+test "a narrow stretch keeps its scrap beyond an unusable part" {
+  snap_cm = each(0, 10)
   with_server(() => {
     plan = with_plantable(lawn_with([(90, 100)], snap_cm), "150")
     (households, bed) = closed_bed(plan, [("ann", 0, 40), ("bo", 0, 210)])
-    expect layout(households[0], bed) == expected
+    expect layout(households[0], bed) == "ann 0-110 (100, narrow), bo 110-1200 (1090)"
   })
 }
 

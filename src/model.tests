@@ -136,7 +136,7 @@ fn tidy(
   n = group.size
   (worths, floors) = worths_and_floors(group, first_cuts)
   var cuts = [0] + widened.map(((_, end)) => end)
-  was_wide = every i in 0..n { cuts[i + 1] - cuts[i] >= plantable_cm }
+  widened_cm = List.filled_by(n, i => cuts[i + 1] - cuts[i])
   for at in 1..n {
     nearby =
       List.filled_by(snap_cm + 1, away => [cuts[at] - away, cuts[at] + away]).flat_map(it => it)
@@ -145,7 +145,7 @@ fn tidy(
     is_as_promised = every i in 0..n {
       moved[i] < moved[i + 1]
         and worths[i][moved[i]..moved[i + 1]].sum() >= floors[i]
-        and (moved[i + 1] - moved[i] >= plantable_cm or not was_wide)
+        and (moved[i + 1] - moved[i] >= plantable_cm or moved[i + 1] - moved[i] >= widened_cm[i])
     }
 
     if is_as_promised { cuts = moved }

@@ -4,10 +4,9 @@ import ./border { Cm, Snap, Span, Width }
 import ./even_paz { Piece }
 import ./widening { Need }
 
-spec fn are_met(needs: [Need], pieces: [Piece], width: Int) -> Bool {
+spec fn keep_floors(needs: [Need], pieces: [Piece]) -> Bool {
   needs.size == pieces.size and every i, piece in pieces {
-    piece.span.length() >= width
-      and needs[i].valuation.worth(piece.span.from_cm, piece.span.to_cm) >= needs[i].floor
+    needs[i].valuation.worth(piece.span.from_cm, piece.span.to_cm) >= needs[i].floor
   }
 }
 
@@ -19,13 +18,17 @@ spec fn is_tidied(
   were: [Piece],
   i: Int,
   target: Cm?,
-  width: Width,
+  plantable_cm: Width,
 ) -> Bool {
   require 1 <= i < now.size, needs.size == now.size, were.size == now.size
 
   if target is some(cut)
-      and needs[i - 1].is_met(now[i - 1].span.from_cm, cut, width)
-      and needs[i].is_met(cut, were[i].span.to_cm, width) {
+      and needs[i - 1].is_met(
+        now[i - 1].span.from_cm,
+        cut,
+        min(plantable_cm, were[i - 1].span.length()),
+      )
+      and needs[i].is_met(cut, were[i].span.to_cm, min(plantable_cm, were[i].span.length())) {
     now[i].span.from_cm == cut
   } else {
     now[i].span.from_cm == were[i].span.from_cm
@@ -41,7 +44,7 @@ pub fn tidy(
   plantable_cm: Width,
   snap_cm: Snap,
 ) -> List<Piece> {
-  proved require pieces.size > 0 and are_met(needs, pieces, 1)
+  proved require pieces.size > 0 and keep_floors(needs, pieces)
   claim never panics
   claim result.size == pieces.size
   claim every ground: Span {
@@ -51,7 +54,7 @@ pub fn tidy(
   claim every i, piece in pieces { result[i].household == piece.household }
 
   // Nobody loses their floor, or any of their width up to `plantable_cm`.
-  claim are_met(needs, result, 1)
+  claim keep_floors(needs, result)
   claim every i, piece in pieces {
     result[i].span.length() >= min(plantable_cm, piece.span.length())
   }
@@ -63,7 +66,6 @@ pub fn tidy(
   }
 
   // Each cut does move, unless that would break one of those promises.
-  spec least = if widening.are_wide(pieces, plantable_cm) { plantable_cm } else { 1 }
   claim every i in 1..pieces.size {
     is_tidied(
       result,
@@ -71,11 +73,11 @@ pub fn tidy(
       pieces,
       i,
       nearest_within(unusable, pieces[i].span.from_cm, snap_cm),
-      least,
+      plantable_cm,
     )
   }
 
-  width = promised_width(pieces, plantable_cm)
+  widths = pieces.map(piece => Width(min(plantable_cm, piece.span.length())))
   var tidied = copy pieces
   for i in 1..pieces.size {
     invariant every j in i..pieces.size { tidied[j].span == pieces[j].span }
@@ -86,24 +88,19 @@ pub fn tidy(
         pieces,
         j,
         nearest_within(unusable, pieces[j].span.from_cm, snap_cm),
-        width,
+        plantable_cm,
       )
     }
 
     (from, to) = (tidied[i - 1].span.from_cm, tidied[i].span.to_cm)
     cut = nearest_within(unusable, pieces[i].span.from_cm, snap_cm) else continue
-    if needs[i - 1].is_met(from, cut, width) and needs[i].is_met(cut, to, width) {
+    if needs[i - 1].is_met(from, cut, widths[i - 1]) and needs[i].is_met(cut, to, widths[i]) {
       tidied[i - 1].span.to_cm = cut
       tidied[i].span.from_cm = cut
     }
   }
 
   tidied
-}
-
-// `plantable_cm` is only promised where everyone can have it. Some usable ground always is.
-fn promised_width(pieces: [Piece], plantable_cm: Width) -> Width {
-  if pieces.all(piece => piece.span.length() >= plantable_cm) { plantable_cm } else { 1 }
 }
 
 // Of two that are equally near, it's the earlier.
