@@ -1089,14 +1089,19 @@ test "when three households race for two plantable stretches, two get in" {
   })
 }
 
+// A sheet with the same points on each of these parts.
+fn sheet_of(points: Int, spans: [(Int, Int)]) -> Text {
+  parts = spans.map(((from_cm, to_cm)) => model.Part { from_cm, to_cm, points })
+  json.object().put("parts", parts).finish()
+}
+
 // Has these households join in order, each with 100 points on one part. The first is the steward.
 // Returns them and the bed's path.
 fn open_bed(plan: Str, wishes: [(Str, Int, Int)]) -> (List<TestClient>, Text) {
   households = wishes.map(wish => sign_up(wish.0))
   bed = mark_out(households[0], households, plan)
   for i, (_, from_cm, to_cm) in wishes {
-    parts = [model.Part { from_cm, to_cm, points: 100 }]
-    hand_in(households[i], bed, json.object().put("parts", parts).finish())
+    hand_in(households[i], bed, sheet_of(100, [(from_cm, to_cm)]))
   }
 
   (households, bed)
@@ -1394,5 +1399,58 @@ test "where someone has to be narrow, a cut is still tidied if that leaves its n
     expect cuts_of(households[0], bed) == cuts
     expect households.map(each => each.get("{bed}/share").json_at("narrow"))
       == ["true", "false", "false", "false"]
+  })
+}
+
+// Has these households join in order, and hand in their sheets. The first then closes the bed.
+fn layout_for(plan: Str, sheets: [(Str, Text)]) -> Text {
+  households = sheets.map(sheet => sign_up(sheet.0))
+  bed = mark_out(households[0], households, plan)
+  for i, (_, sheet) in sheets { hand_in(households[i], bed, sheet) }
+  expect close(households[0], bed).status() == 200
+  layout(households[0], bed)
+}
+
+const long_lawn = `{"title":"Lawn","length_cm":1800}`
+
+// Di and Ed share 900 to 1,500, and exactly half of Ed's worth there lies before 1,100 to 1,300.
+test "a mark goes to the far end of worthless ground, whatever the size of the points" {
+  eds_points = each(1, 30, 50)
+  with_server(() => {
+    expect layout_for(long_lawn, [
+      ("ann", sheet_of(100, [(0, 1200)])),
+      ("bo", sheet_of(100, [(0, 1200)])),
+      ("cy", sheet_of(100, [(0, 1200)])),
+      ("di", sheet_of(100, [(600, 1800)])),
+      ("ed", sheet_of(eds_points, [(800, 1100), (1300, 1600)])),
+      ("flo", sheet_of(100, [(900, 1800)])),
+    ]).contains("di 900-1250 (350), ed 1250-1500 (250)")
+  })
+}
+
+// Bo's and Ed's marks both fall on 1,334.5.
+test "a mark on half a centimeter is rounded up, whatever the size of the points" {
+  eds_points = each(100, 900)
+  with_server(() => {
+    expect layout_for(long_lawn, [
+      ("ann", sheet_of(100, [(0, 1800)])),
+      ("bo", sheet_of(100, [(600, 1800)])),
+      ("cy", sheet_of(100, [(0, 1800)])),
+      ("di", sheet_of(50, [(0, 300), (600, 1200)])),
+      ("ed", sheet_of(eds_points, [(900, 1800)])),
+      ("flo", sheet_of(50, [(0, 1200), (1500, 1800)])),
+    ]).contains("bo 1050-1335 (285), ed 1335-1619 (284)")
+  })
+}
+
+// The first cuts are at 5, 9 and 12, so Bo's floor is what any four centimeters are worth to him.
+test "widening may move a stretch to other ground that's worth exactly its floor" {
+  with_server(() => {
+    expect layout_for(`{"title":"Pot","length_cm":18,"plantable_cm":4}`, [
+      ("ann", sheet_of(100, [(0, 14)])),
+      ("bo", sheet_of(100, [(0, 18)])),
+      ("cy", sheet_of(100, [(3, 15)])),
+      ("di", sheet_of(100, [(6, 8), (9, 15)])),
+    ]) == "ann 0-4 (4), bo 4-8 (4), cy 8-12 (4), di 12-18 (6)"
   })
 }
