@@ -293,3 +293,26 @@ test "a snap_cm costs nobody any width up to plantable_cm" (seed: u64) {
     expect bed.usable_in(tidied[i].span) >= min(plantable_cm, bed.usable_in(untidied.span))
   }
 }
+
+// Small points on small beds make for exact ties, which any rounding would break.
+test "nobody's stretch changes when a household multiplies all of its points" (seed: u64) {
+  var rng = random.new(seed)
+  (length, n) = (12 + rng.below(24), 2 + rng.below(5))
+  var is_usable = List.filled(length, true)
+  for _ in 0..rng.below(4) { is_usable[rng.below(length)] = false }
+  bed = bed_of(is_usable)
+  sheets = List.filled_by(n, _ => {
+    random_bids(edit rng, is_usable, 3).map(bid => Bid { ..bid, points: 1 + rng.below(2) })
+  })
+
+  for (plantable_cm, snap_cm) in [(1, 0), (bed.usable_cm() / n, 0), (1, 3), (2, 2)] {
+    stretches = divide(bed, entries_of(bed, sheets), plantable_cm, snap_cm)
+    for i, sheet in sheets {
+      for factor in [3, 7, 1 + rng.below(500_000)] {
+        var multiplied = copy sheets
+        multiplied[i] = sheet.map(bid => Bid { ..bid, points: bid.points * factor })
+        expect divide(bed, entries_of(bed, multiplied), plantable_cm, snap_cm) == stretches
+      }
+    }
+  }
+}

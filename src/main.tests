@@ -926,7 +926,7 @@ fn PlainBed.expect_to_be_shown(self, person: Person, client: TestClient, bed: St
 }
 
 fn expect_share(share: Reply, own: ShownStretch, taste: Taste, n: Int) {
-  worths = model.spread(taste.parts(), pot_usable)
+  worths = model.shown_worths(taste.parts(), pot_usable)
   (from, to) = (pot_usable.count(cm => cm < own.from_cm), pot_usable.count(cm => cm < own.to_cm))
   expect share.int_at("from_cm") == own.from_cm and share.int_at("to_cm") == own.to_cm
   expect share.int_at("usable_cm") == to - from and share.json_at("narrow") == "{own.narrow}"

@@ -1,13 +1,19 @@
 // Where the cuts should fall, written from README.md and NOTES.md alone. It lists the bed
 // centimeter by centimeter and calls none of the service's code, so keep it that way.
+import big { Integer }
 import json { Json }
 
 pub data Part is Json { from_cm: Int, to_cm: Int, points: Int }
 pub data Household { name: Text, parts: List<Part> }
 pub data Stretch { household: Text, from_cm: Int, to_cm: Int }
 
-// What a household's points put on each usable centimeter, in millionths of a point.
-data Worths { name: Text, each_cm: List<Int> }
+// What a household's points put before each usable centimeter, and before the end. It's counted in
+// a unit so small that nothing is rounded.
+data Worths { name: Text, before: List<Integer> }
+
+fn Worths.of(self, from: Int, to: Int) -> Integer { @before[to].sub(@before[from]) }
+
+fn is_at_most(one: Integer, other: Integer) -> Bool { one.compare(other) <= 0 }
 
 // `usable` has the position of each usable centimeter. The households are in the order they joined.
 pub fn divide(
@@ -17,7 +23,7 @@ pub fn divide(
   plantable_cm: Int = 1,
   snap_cm: Int = 0,
 ) -> List<Stretch> {
-  group = households.map(each => Worths { name: each.name, each_cm: spread(each.parts, usable) })
+  group = households.map(each => Worths { name: each.name, before: spread(each.parts, usable) })
   first_cuts = ends(group, 0, usable.size)
 
   // With no `plantable_cm` nothing is widened, so those beds can be too large to try every layout.
@@ -36,8 +42,33 @@ pub fn divide(
   stretches
 }
 
-// A fraction of a millionth is carried on to the part's next centimeter.
-pub fn spread(parts: [Part], usable: [Int]) -> List<Int> {
+fn spread(parts: [Part], usable: [Int]) -> List<Integer> {
+  counts = parts.map(part => usable.count(cm => part.from_cm <= cm < part.to_cm))
+
+  // A point is as many units as the product of the counts.
+  rates = List.filled_by(parts.size, i => {
+    var rate = Integer.from_int(parts[i].points)
+    for other, count in counts {
+      if other != i { rate = rate.mul_int(count) }
+    }
+
+    rate
+  })
+
+  var before: List<Integer> = [Integer.from_int(0)]
+  for i, cm in usable {
+    before.push(match parts.find_where(part => part.from_cm <= cm < part.to_cm) {
+      some(part) => before[i].add(rates[part])
+      none => before[i]
+    })
+  }
+
+  before
+}
+
+// What a share shows of each usable centimeter, in millionths of a point. A fraction of one is
+// carried on to the part's next centimeter.
+pub fn shown_worths(parts: [Part], usable: [Int]) -> List<Int> {
   var worths = List.filled(usable.size, 0)
   for part in parts {
     count = usable.count(cm => part.from_cm <= cm < part.to_cm)
@@ -57,7 +88,7 @@ pub fn spread(parts: [Part], usable: [Int]) -> List<Int> {
 fn ends(group: [Worths], from: Int, to: Int) -> List<(Text, Int)> {
   if group is [only] { return [(only.name, to)] }
   first_half = (group.size + 1) / 2
-  marks = group.map(each => from + mark(each.each_cm[from..to], first_half, group.size))
+  marks = group.map(each => mark(each, from, to, first_half, group.size))
 
   // Those whose marks tie keep their order.
   order = List.filled_by(group.size, i => i).sorted_by(i => (marks[i], i))
@@ -66,43 +97,41 @@ fn ends(group: [Worths], from: Int, to: Int) -> List<(Text, Int)> {
     + ends(order[first_half..].map(i => group[i]), cut, to)
 }
 
-// How many of these centimeters the first half of n households should have.
-fn mark(worths: [Int], first_half: Int, n: Int) -> Int {
+// Where the first half of n households should end.
+fn mark(worths: Worths, from: Int, to: Int, first_half: Int, n: Int) -> Int {
   // Take whole centimeters while they fit in the half's part, even those that are worth nothing.
-  var still_due = first_half * worths.sum(), taken = 0
-  while taken < worths.size and n * worths[taken] <= still_due {
-    still_due -= n * worths[taken]
-    taken += 1
+  var still_due = worths.of(from, to).mul_int(first_half), end = from
+  while end < to and is_at_most(worths.of(end, end + 1).mul_int(n), still_due) {
+    still_due = still_due.sub(worths.of(end, end + 1).mul_int(n))
+    end += 1
   }
 
   // Take the next one too, if at least half of it is due.
-  if taken < worths.size and 2 * still_due >= n * worths[taken] { taken += 1 }
+  if end < to and is_at_most(worths.of(end, end + 1).mul_int(n), still_due.mul_int(2)) { end += 1 }
 
   // Leave a centimeter for each household on both sides.
-  min(max(taken, first_half), worths.size - (n - first_half))
+  min(max(end, from + first_half), to - (n - first_half))
 }
 
-// Each household's worths and its floor, in their order along the bed.
-fn worths_and_floors(group: [Worths], first_cuts: [(Text, Int)]) -> (List<List<Int>>, List<Int>) {
-  n = group.size
-  worths = first_cuts.map(
-    ((name, _)) => group.first_where(each => each.name == name)?.each_cm
-      else panic("no such household")
-  )
-  were = [0] + first_cuts.map(((_, end)) => end)
-  floors = List.filled_by(n, i => min(worths[i].sum() / n, worths[i][were[i]..were[i + 1]].sum()))
-  (worths, floors)
+// Each household's worths, in their order along the bed.
+fn in_order(group: [Worths], cuts: [(Text, Int)]) -> List<Worths> {
+  cuts.map(((name, _)) => group.first_where(each => each.name == name) else panic("no such household"))
+}
+
+// True if everyone has an equal share, or as much as before any cut moved.
+fn is_fair(row: [Worths], were: [Int], cuts: [Int]) -> Bool {
+  every i, worths in row {
+    now = worths.of(cuts[i], cuts[i + 1])
+    is_at_most(worths.of(0, were[row.size]), now.mul_int(row.size))
+      or is_at_most(worths.of(were[i], were[i + 1]), now)
+  }
 }
 
 // Tries every layout that keeps the households in their order, and picks the best fair one.
 fn widen(group: [Worths], first_cuts: [(Text, Int)], plantable_cm: Int) -> List<(Text, Int)> {
   n = group.size
-  (worths, floors) = worths_and_floors(group, first_cuts)
-  were = [0] + first_cuts.map(((_, end)) => end)
-  fair = layouts(n, 0, were[n]).filter(cuts => {
-    every i in 0..n { worths[i][cuts[i]..cuts[i + 1]].sum() >= floors[i] }
-  })
-
+  (row, were) = (in_order(group, first_cuts), [0] + first_cuts.map(((_, end)) => end))
+  fair = layouts(n, 0, were[n]).filter(cuts => is_fair(row, were, cuts))
   best = fair.max_by(cuts => {
     widths = List.filled_by(n, i => min(cuts[i + 1] - cuts[i], plantable_cm))
     nearness = List.filled_by(n, i => -(cuts[i] - were[i]).abs())
@@ -134,7 +163,7 @@ fn tidy(
   snap_cm: Int,
 ) -> List<(Text, Int)> {
   n = group.size
-  (worths, floors) = worths_and_floors(group, first_cuts)
+  (row, were) = (in_order(group, first_cuts), [0] + first_cuts.map(((_, end)) => end))
   var cuts = [0] + widened.map(((_, end)) => end)
   widened_cm = List.filled_by(n, i => cuts[i + 1] - cuts[i])
   for at in 1..n {
@@ -142,13 +171,12 @@ fn tidy(
       List.filled_by(snap_cm + 1, away => [cuts[at] - away, cuts[at] + away]).flat_map(it => it)
     var moved = copy cuts
     moved[at] = nearby.first_where(place => stumps.has(place)) else continue
-    is_as_promised = every i in 0..n {
+    keeps_widths = every i in 0..n {
       moved[i] < moved[i + 1]
-        and worths[i][moved[i]..moved[i + 1]].sum() >= floors[i]
         and (moved[i + 1] - moved[i] >= plantable_cm or moved[i + 1] - moved[i] >= widened_cm[i])
     }
 
-    if is_as_promised { cuts = moved }
+    if keeps_widths and is_fair(row, were, moved) { cuts = moved }
   }
 
   List.filled_by(n, i => (widened[i].0, cuts[i + 1]))
