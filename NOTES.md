@@ -62,6 +62,7 @@ The owner has settled these.
 16. With no `snap_cm`, the cuts stay exactly where cutting and widening put them.
 17. Tidying never leaves my stretch narrower than the lesser of `plantable_cm` and what I'd have had
     with no `snap_cm`.
+18. If I multiply all of my points by the same number, nobody's stretch changes.
 
 ## Other rules
 
@@ -94,6 +95,8 @@ The owner has settled these.
   side.
 - A mark that falls on half a centimeter is rounded up, and a cut that does is rounded down. If ground
   that's worth nothing to a household lies just where its mark falls, the mark goes at its far end.
+- Marks and floors go by the exact worth, but a share's figures are rounded. So ground that's worth
+  exactly the same can be shown a millionth of a point apart.
 - Households whose marks tie keep their order from the cut before, and at first the order that they
   joined in.
 - An unusable part belongs to the stretch around it. One that falls exactly on a cut, moved or not,

@@ -78,7 +78,9 @@ one account can have a part in 200 beds. Closed beds still count toward that 200
 Positions are whole centimeters from the start of the bed. A household gives 1 to 1,000,000 points to
 each of up to 100 parts, which mustn't overlap. They needn't add up to any total, since only their
 proportions matter. A part's points are spread evenly over its usable centimeters, and all other
-ground is worth nothing. Worth is counted to a millionth of a point.
+ground is worth nothing. The cuts go by the exact worth, so multiplying all of a household's points by
+the same number changes nobody's stretch. Only the figures in a share are rounded, to a millionth of a
+point.
 
 At closing, the group is split in two, with the odd household in the first half. Each household's
 points put a mark, to the nearest centimeter, where the first half would have its part of the worth.
@@ -101,9 +103,9 @@ can't be edited. The bed takes no more households than could each have that much
 409 `full`.
 
 Once the bed has been cut, the cuts are moved, with the households kept in their order. Fairness comes
-first. A household's floor is its `equal_share`, or its `worth` before any cut moved if that's less,
-and a layout is fair if nobody is under their floor. The allowance is never spent on widening. Among
-the fair layouts:
+first. A household's floor is its exact equal share, or its exact worth before any cut moved if that's
+less, and a layout is fair if nobody is under their floor. The allowance is never spent on widening.
+Among the fair layouts:
 
 1. The narrowest stretch is as wide as it can be, up to `plantable_cm`.
 2. Keeping that, so is the first stretch along the bed, then the second, and so on.
@@ -164,8 +166,9 @@ whatever the `snap_cm`, since 500 would leave Ann less than half of her points. 
 
 - A closed bed has exactly one stretch for each of its households, and each has usable ground. Every
   centimeter of the bed is in exactly one stretch, and no stretch leaves the bed.
-- By the points that are saved for a household, its stretch's worth plus its allowance is at least
-  an equal share. If its points are piled on a few centimeters, the allowance can be all of that share.
+- By the points that are saved for a household, its stretch's exact worth plus its allowance is at
+  least an equal share, and its share's figures say so too. If its points are piled on a few
+  centimeters, the allowance can be all of that share.
 - No route saves points for anyone but the caller, for a bed that doesn't list it, or after closing.
   Someone else can only discard them, along with the household's place on the bed.
 - Only a household adds itself to a bed, and it's listed once. Only the steward removes someone else,
@@ -180,16 +183,19 @@ These hold of every change that this version saves. What earlier versions saved 
 
 **Of the figures** (src/exact.stet), on beds of any allowed size:
 
-- The worth that a household is told is less than a millionth of a point from the exact worth of its
-  points spread evenly over usable centimeters. Its allowance is the one described above, rounded up
-  by less than three millionths.
-- So the exact worth plus the allowance is at least an equal share too, to within a millionth of a
-  point.
+- The exact worth in these lists is that of each part's points spread evenly over its usable
+  centimeters, with no rounding.
+- The worth that a household is told is less than a millionth of a point from that. Its allowance is
+  the one described above, rounded up by less than three millionths.
+
+**Of each mark** (src/even_paz.stet): it's at the nearest centimeter by the exact worth, unless it has
+to leave room for the households on one side. A half is rounded up, and a mark in worthless ground goes
+to its far end. How the marks then make the cuts is only tested.
 
 **Of the widening and the tidying** (src/division.stet, src/widening.stet and src/tidying.stet), on beds
 of any allowed size:
 
-- The households keep their order, and nobody's `worth` ends up under their floor.
+- The households keep their order, and nobody's exact worth ends up under their floor.
 - If some fair layout in that order gives everyone `plantable_cm`, nobody's stretch is narrow.
 - With no `snap_cm`, tidying moves no cut. If every stretch is also wide enough, as it always is with
   no `plantable_cm`, no cut moves at all.
@@ -251,11 +257,13 @@ saved stretches follow these two rules is only tested.
 ## What's only tested, or checked as it runs
 
 - The cuts are where the method above puts them, ties and halves included. They're compared with a
-  plain model (src/model.tests), on generated beds of up to 3,000 cm or 200 households.
+  plain model that rounds no worth (src/model.tests), on generated beds of up to 3,000 cm or 200
+  households.
 - The widened cuts are the ones that the model picks by trying every layout, on generated beds from
   200 cm with two households to 15 cm with six.
 - The tidied cuts are the model's, on all of those beds.
-- On beds of up to 36 cm, the equal share holds in exact fractions, without that last millionth.
+- Multiplying one household's points moves no cut, on generated beds with and without widening and
+  tidying.
 - The whole server agrees with a plain model of one bed, as people join, leave, hand in points,
   replace the invitation and close it. It gives others the same replies for generated pairs of sheets
   that lead to the same cuts.

@@ -170,6 +170,7 @@ pub fn close(edit state: State, viewer: Viewer, id: Str) -> Bed {
     Entry { household, opinion }
   })
 
+  prove entries.map(entry => entry.household) == closing.households
   closing.stretches =
     division.divide(closing.border, entries, closing.plantable_cm, closing.snap_cm)
   state.beds.put(id, closing)

@@ -43,19 +43,33 @@ pub fn is_complete(stretches: [Stretch], border: Border, households: [Text]) -> 
     and owners.sorted() == households.sorted()
 }
 
-// The promise to one of n households: its stretch has usable ground, and the worth and the
-// allowance that it's told come to an nth of its points or more.
+// The promise to one of n households: its stretch has usable ground, and its worth and allowance
+// come to an equal share or more. That's so exactly, and in the figures that it's told.
 pub spec fn keeps_promise(border: Border, opinion: Opinion, stretch: Span, n: Size) -> Bool {
+  opaque
+
   require opinion.fits(border), 1 <= n <= border.usable_cm()
 
-  appraisal = opinion.appraise(border, stretch, n)
+  told = opinion.appraise(border, stretch, n)
   border.usable_in(stretch) > 0
-    and n * (appraisal.worth.units + appraisal.rounding_allowance.units)
-      >= opinion.total_points() * millionths
+    and is_within_allowance(border, opinion, stretch, n)
+    and told.worth.units + told.rounding_allowance.units >= told.equal_share.units
 }
 
-// The stretches run from end to end, with the households in the order of `unmoved`. The worth that
-// each would be told is at least its equal share, or its worth in `unmoved` if that's less.
+// The exact worth and the allowance that it's told come to an nth of its points or more.
+spec fn is_within_allowance(border: Border, opinion: Opinion, stretch: Span, n: Size) -> Bool {
+  opaque
+
+  require opinion.fits(border), 1 <= n <= border.usable_cm()
+
+  allowance = opinion.appraise(border, stretch, n).rounding_allowance.units
+  point = opinion.on_usable_ground(border).point()
+  n * (opinion.exact_worth(border, stretch) * millionths + allowance * point)
+    >= opinion.total_points() * millionths * point
+}
+
+// The stretches run from end to end, with the households in the order of `unmoved`. Each one's
+// exact worth is at least its equal share, or its worth in `unmoved` if that's less.
 spec fn is_fair(stretches: [Stretch], border: Border, entries: [Entry], unmoved: [Piece]) -> Bool {
   require 1 <= entries.size <= border.usable_cm()
 
@@ -77,8 +91,9 @@ spec fn keeps_floor(border: Border, opinion: Opinion, now: Span, was: Span, n: S
   require 1 <= n <= border.usable_cm()
 
   if not opinion.fits(border) { return false }
-  (told, before) = (opinion.appraise(border, now, n), opinion.appraise(border, was, n))
-  told.worth >= told.equal_share or told.worth >= before.worth
+  worth = opinion.exact_worth(border, now)
+  n * worth >= opinion.total_points() * opinion.on_usable_ground(border).point()
+    or worth >= opinion.exact_worth(border, was)
 }
 
 spec fn are_wide(stretches: [Stretch], border: Border, plantable_cm: Width) -> Bool {
@@ -241,7 +256,7 @@ fn tidy(
         and any part in border.unusable { border.usable_before(part.from_cm) == now })
   }
 
-  needs = widening.needs_of(valuations, unmoved, border.usable_cm())
+  needs = widening.needs_of(valuations, unmoved)
   unusable = border.unusable.map(part => border.usable_before(part.from_cm))
   tidying.tidy(needs, widened, unusable, plantable_cm, snap_cm)
 }

@@ -2,6 +2,7 @@
 // group's ground in proportion to the two halves of the group. Those with the earlier marks share
 // the ground before the cut, the others share the rest, and each half does the same again.
 import ./border { Cm, Span }
+import ./fraction
 import ./valuation { Valuation, worth_is_bounded }
 
 part proofs/even_paz
@@ -108,17 +109,61 @@ fn mark(valuation: Valuation, ground: Span, n: Size) -> Cm {
   require 2 <= n <= ground.length()
   claim is_mark(valuation, ground, n, result)
 
+  // As far as that leaves room, it takes in just the centimeters that are at least half due. So a
+  // half is rounded up, and worthless ground at the mark is passed over.
+  claim every cm in ground.from_cm + (n - n / 2)..ground.to_cm - n / 2 {
+    (cm < result) == is_half_due(valuation, ground, n, cm)
+  }
+
   Span { from_cm, to_cm } = ground
   near = near_size(n)
-
-  // Count the centimeters whose middles the near half needs. Just rounding up would let a millionth
-  // of a point move an exact mark, and three equals would get 101, 100 and 99 cm.
-  needed = 2 * i128(near) * valuation.worth(from_cm, to_cm)
-  length = ground.length().partition_point(length => {
-    cm = from_cm + length
-    i128(n) * (valuation.worth(from_cm, cm) + valuation.worth(from_cm, cm + 1)) <= needed
-  })
-
+  length = ground.length().partition_point(length => is_due(valuation, ground, n, from_cm + length))
   proof rounding_is_allowed_for(valuation, ground, n, from_cm + length)
+  prove every cm in from_cm..to_cm {
+    (cm < from_cm + length) == is_half_due(valuation, ground, n, cm)
+  } by {
+    if cm < from_cm + length {
+      earlier_is_due_too(valuation, ground, n, cm, from_cm + length - 1)
+    } else {
+      earlier_is_due_too(valuation, ground, n, from_cm + length, cm)
+    }
+  }
+
   (from_cm + length).clamp(from_cm + near, to_cm - (n - near))
+}
+
+// True if the near half's part of the ground's worth reaches the middle of this centimeter.
+spec fn is_half_due(valuation: Valuation, ground: Span, n: Int, cm: Cm) -> Bool {
+  opaque
+
+  require cm < ground.to_cm
+
+  n * (valuation.worth(ground.from_cm, cm) + valuation.worth(ground.from_cm, cm + 1))
+    <= 2 * (n - n / 2) * valuation.worth(ground.from_cm, ground.to_cm)
+}
+
+fn is_due(valuation: Valuation, ground: Span, n: Size, cm: Cm) -> Bool {
+  require cm < ground.to_cm
+  claim result == is_half_due(valuation, ground, n, cm)
+
+  // Both sides are counted from the start of the bed, which keeps the fractions small.
+  (start, end) = (valuation.points_before(ground.from_cm), valuation.points_before(ground.to_cm))
+  (left, right) = (valuation.points_before(cm), valuation.points_before(cm + 1))
+  near = near_size(n)
+  due = start.times(2 * (n - near)).plus(end.times(2 * near))
+  middle = left.times(n).plus(right.times(n))
+  proof {
+    spec (point, at_start, at_end) = (
+      valuation.point(),
+      valuation.worth_before(ground.from_cm),
+      valuation.worth_before(ground.to_cm),
+    )
+    spec (at_left, at_right) = (valuation.worth_before(cm), valuation.worth_before(cm + 1))
+    fraction.units_add_up(start, at_start, 2 * (n - near), end, at_end, 2 * near, point)
+    fraction.units_add_up(left, at_left, n, right, at_right, n, point)
+    fraction.needs_its_units(middle, n * at_left + n * at_right, point)
+    fraction.units_compare(due, 2 * (n - near) * at_start + 2 * near * at_end, middle, point)
+  }
+
+  due.is_at_least(middle)
 }

@@ -44,3 +44,14 @@ test "a length that divides evenly is divided evenly" {
   n = each(1..=12)
   expect ends(n * 70, List.filled(n, wants(0, n * 70))) == List.filled_by(n, i => (i, (i + 1) * 70))
 }
+
+// Nearly all of these points lie before a bid that's nearly as long as a bed can be.
+test "the largest fractions don't overflow, and give the same cuts as the smallest points" {
+  spans =
+    List.filled_by(100, i => Span { from_cm: i, to_cm: if i < 99 { i + 1 } else { 1_000_000 } })
+  [least, most] = [1, 1_000_000].map(points => {
+    ends(1_000_000, List.filled(200, Valuation { bids: spans.map(span => Bid { span, points }) }))
+  }) else panic("there are two")
+
+  expect most == least
+}

@@ -39,6 +39,20 @@ spec fn worth(border: Border, bids: [Bid], point: Int, from: Int, to: Int) -> In
   range_list(from, to).sum(cm => worth_of_cm(border, bids, point, cm))
 }
 
+// The marks, the floors and the promise all go by `exact_worth`, and it's just that.
+pub proof fn exact_worth_is_true(border: Border, opinion: Opinion, stretch: Span) {
+  require opinion.fits(border)
+
+  spec point = units_per_point(border, opinion.bids)
+  claim opinion.on_usable_ground(border).point() == point
+  claim opinion.exact_worth(border, stretch)
+    == worth(border, opinion.bids, point, stretch.from_cm, stretch.to_cm)
+
+  units_agree(border, opinion.bids, opinion.on_usable_ground(border).bids)
+  worth_before_is_true(border, opinion, point, stretch.from_cm)
+  worth_before_is_true(border, opinion, point, stretch.to_cm)
+}
+
 // The worth that a household is told is less than a millionth of a point from the exact one.
 pub proof fn worth_is_true(border: Border, opinion: Opinion, stretch: Span, n: Size) {
   require opinion.fits(border), 1 <= n <= border.usable_cm()
@@ -49,9 +63,7 @@ pub proof fn worth_is_true(border: Border, opinion: Opinion, stretch: Span, n: S
     < opinion.appraise(border, stretch, n).worth.units * point - exact * 1_000_000
     < point
 
-  leaves_no_remainder(border, opinion.bids)
-  worth_before_is_true(border, opinion, point, stretch.from_cm)
-  worth_before_is_true(border, opinion, point, stretch.to_cm)
+  exact_worth_is_true(border, opinion, stretch)
 }
 
 // Its allowance is 2(n - 1)/n of the best centimeter, rounded up by less than three millionths.
@@ -78,16 +90,17 @@ pub proof fn allowance_is_true(border: Border, opinion: Opinion, stretch: Span, 
 
   prove every i, bid in opinion.bids {
     n * told * point >= 2 * (n - 1) * rate(border, bid, point) * 1_000_000
-      and ((own.best_cm() - 1) * own.bids[i].span.length() >= own.bids[i].points * 1_000_000
+      and ((own.millionths_in_best_cm() - 1) * own.bids[i].span.length()
+          >= own.bids[i].points * 1_000_000
         or n * (told - 3) * point < 2 * (n - 1) * rate(border, bid, point) * 1_000_000)
   } by {
-    prove own.best_cm() * own.bids[i].span.length() >= own.bids[i].points * 1_000_000
-    allowance_for_bid(border, bid, point, own.best_cm(), n, told)
+    prove own.millionths_in_best_cm() * own.bids[i].span.length() >= own.bids[i].points * 1_000_000
+    allowance_for_bid(border, bid, point, own.millionths_in_best_cm(), n, told)
   }
 }
 
-// So rounding can't hide an unfair stretch. If the promise is kept by the service's figures, the
-// exact worth plus the allowance is an equal share too, to within a millionth of a point.
+// So rounding can't hide an unfair stretch. If the promise is kept, the worth of its centimeters
+// plus the allowance is an equal share.
 pub proof fn promise_is_true(border: Border, opinion: Opinion, stretch: Span, n: Size) {
   require opinion.fits(border), 1 <= n <= border.usable_cm()
   require division.keeps_promise(border, opinion, stretch, n)
@@ -95,17 +108,8 @@ pub proof fn promise_is_true(border: Border, opinion: Opinion, stretch: Span, n:
   spec point = units_per_point(border, opinion.bids)
   spec exact = worth(border, opinion.bids, point, stretch.from_cm, stretch.to_cm)
   spec allowance = opinion.appraise(border, stretch, n).rounding_allowance.units
-  claim n * (exact * 1_000_000 + (allowance + 1) * point)
-    > opinion.bids.sum(bid => bid.points) * 1_000_000 * point
+  claim n * (exact * 1_000_000 + allowance * point)
+    >= opinion.bids.sum(bid => bid.points) * 1_000_000 * point
 
-  worth_is_true(border, opinion, stretch, n)
-  spec told = opinion.appraise(border, stretch, n).worth.units
-  nearly_equal_share(
-    n,
-    told,
-    allowance,
-    opinion.total_points() * 1_000_000,
-    exact * 1_000_000,
-    point,
-  )
+  exact_worth_is_true(border, opinion, stretch)
 }

@@ -115,7 +115,9 @@ fn mark(worths: Worths, from: Int, to: Int, first_half: Int, n: Int) -> Int {
 
 // Each household's worths, in their order along the bed.
 fn in_order(group: [Worths], cuts: [(Text, Int)]) -> List<Worths> {
-  cuts.map(((name, _)) => group.first_where(each => each.name == name) else panic("no such household"))
+  cuts.map(
+    ((name, _)) => group.first_where(each => each.name == name) else panic("no such household")
+  )
 }
 
 // True if everyone has an equal share, or as much as before any cut moved.

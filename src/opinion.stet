@@ -36,12 +36,21 @@ pub fn Opinion.total_points(self) -> Int { @bids.sum(bid => bid.points) }
 // its usable centimeters.
 pub fn Opinion.on_usable_ground(self, border: Border) -> Valuation {
   require @fits(border)
-  claim result.worth(0, border.usable_cm()) == @total_points() * millionths
+  claim result.total_points() == @total_points()
+  claim result.worth(0, border.usable_cm()) == @total_points() * result.point()
 
   bids = @bids.map(bid => Bid { span: border.usable_span(bid.span), points: bid.points })
   own = Valuation { bids }
   proof valuation.all_is_worth_every_point(own, border.usable_cm())
   own
+}
+
+// What a stretch of the real bed is worth with no rounding, in the units of `Valuation.point`.
+pub spec fn Opinion.exact_worth(self, border: Border, stretch: Span) -> Int {
+  require @fits(border)
+
+  @on_usable_ground(border)
+    .worth(border.usable_before(stretch.from_cm), border.usable_before(stretch.to_cm))
 }
 
 // A number of points, to the millionth.
@@ -60,14 +69,17 @@ pub fn Opinion.appraise(self, border: Border, stretch: Span, households: Size) -
   claim never panics
   claim result.total_points == @total_points()
   claim result.equal_share.units == @total_points() * millionths / households
-  claim result.rounding_allowance.units <= 2 * @on_usable_ground(border).best_cm()
+  claim result.rounding_allowance.units <= 2 * @on_usable_ground(border).millionths_in_best_cm()
 
   own = @on_usable_ground(border)
-  worth = own.worth(border.usable_before(stretch.from_cm), border.usable_before(stretch.to_cm))
+  worth =
+    own.millionths_in(border.usable_before(stretch.from_cm), border.usable_before(stretch.to_cm))
   Appraisal {
     total_points: @total_points(),
     worth: Worth.units(worth),
     equal_share: Worth.units(@total_points() * millionths / households),
-    rounding_allowance: Worth.units((2 * (households - 1) * own.best_cm()).ceil_div(households)),
+    rounding_allowance: Worth.units(
+      (2 * (households - 1) * own.millionths_in_best_cm()).ceil_div(households)
+    ),
   }
 }

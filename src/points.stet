@@ -7,6 +7,7 @@ import server/private_rows { Private }
 import server/verbs { Verbs }
 import ./access { Viewer }
 import ./border { Cm, Span }
+import ./division
 import ./opinion { Appraisal, Misplaced }
 import ./state { database, State }
 import ./valuation { Bid, max_bids, Points }
@@ -134,6 +135,12 @@ pub fn own_share(state: State, viewer: Viewer, id: Str) -> Share {
   span = stretches.first_where(stretch => stretch.household == viewer.id())?.span
     else panic("each household has a stretch")
   own = access.own_opinion(state, viewer, id) else panic("a bed closes with everyone's points")
+
+  // Without this step, the last claim takes a long search.
+  prove if state.is_valid() {
+    division.keeps_promise(bed.border, own, span, bed.households.size)
+  }
+
   Share {
     from_cm: span.from_cm,
     to_cm: span.to_cm,

@@ -1,6 +1,7 @@
-// What ground is worth to one household. Worth is counted in whole millionths of a point, so that
-// it adds up exactly and no float decides a cut.
-import ./border { Cm, Span }
+// What ground is worth to one household. Whatever decides a cut is worked out in exact fractions,
+// so that only the points' proportions matter. Millionths of a point are just for showing.
+import ./border { Cm, max_length, Span }
+import ./fraction { Fraction }
 
 part proofs/valuation
 
@@ -9,18 +10,10 @@ pub const max_bids = 100
 
 pub type Points = Int where 1 <= it <= 1_000_000
 
+const max_total = max_bids * 1_000_000
+
 // Some points, spread evenly along a span.
 pub data Bid { span: Span, points: Points }
-
-// What the bid puts before a position, rounded down.
-fn Bid.worth_before(self, position: Cm) -> Int {
-  claim 0 <= result <= @points * millionths
-
-  @points * millionths * @span.part_before(position) / @span.length()
-}
-
-// What the bid puts on each of its centimeters, rounded up.
-fn Bid.worth_per_cm(self) -> Int { (@points * millionths).ceil_div(@span.length()) }
 
 // True if each bid ends before any later one starts.
 pub fn are_in_order(bids: [Bid]) -> Bool {
@@ -32,19 +25,128 @@ pub fn are_in_order(bids: [Bid]) -> Bool {
 // Ground that no bid covers is worth nothing.
 pub data Valuation { bids: List<Bid> } where bids.size <= max_bids and are_in_order(bids)
 
-fn Valuation.worth_before(self, position: Cm) -> Int {
-  @bids.sum(bid => bid.worth_before(position))
+// Claims count worth in whole units, and this is how many of those make a point. They're small
+// enough to spread every bid without a remainder.
+pub spec fn Valuation.point(self) -> Int { product_of_lengths(@bids) }
+
+pub spec fn product_of_lengths(bids: [Bid]) -> Int {
+  claim result > 0
+
+  last = bids.last() else return 1
+  product_of_lengths(bids[..bids.size - 1]) * last.span.length()
 }
 
-// At most one bid is cut by each end, so this is less than a millionth from the exact worth.
-pub fn Valuation.worth(self, from: Cm, to: Cm) -> Int { @worth_before(to) - @worth_before(from) }
+// What the bid puts on each of its centimeters.
+pub spec fn Bid.rate(self, point: Int) -> Int { @points * (point / @span.length()) }
+
+pub spec fn Valuation.worth_before(self, position: Cm) -> Int {
+  opaque
+  @bids.sum(bid => bid.rate(@point()) * bid.span.part_before(position))
+}
+
+pub spec fn Valuation.worth(self, from: Cm, to: Cm) -> Int {
+  @worth_before(to) - @worth_before(from)
+}
 
 // The worth of the most valuable centimeter.
-pub fn Valuation.best_cm(self) -> Int {
-  claim every bid in @bids { bid.worth_per_cm() <= result }
-  claim result == 0 or any bid in @bids { bid.worth_per_cm() == result }
+pub spec fn Valuation.best_cm(self) -> Int { best_rate(@bids, @point()) }
 
-  @bids.map(bid => bid.worth_per_cm()).max() else 0
+spec fn best_rate(bids: [Bid], point: Int) -> Int {
+  claim result >= 0 and every bid in bids { bid.rate(point) <= result }
+  claim result == 0 or any bid in bids { bid.rate(point) == result }
+
+  last = bids.last() else return 0
+  max(best_rate(bids[..bids.size - 1], point), last.rate(point))
+}
+
+// The least worth that's an nth of all the points.
+pub spec fn Valuation.equal_share(self, n: Int) -> Int {
+  require n > 0
+
+  (@total_points() * @point()).ceil_div(n)
+}
+
+pub fn Valuation.total_points(self) -> Int {
+  claim 0 <= result <= max_total
+
+  @bids.sum(bid => bid.points)
+}
+
+// A position can only cut one bid in two, which keeps the denominator small.
+pub fn Valuation.points_before(self, position: Cm) -> Fraction {
+  claim never panics
+  claim result.comes_to(@worth_before(position), @point())
+  claim 0 <= result.numerator <= max_total * result.denominator and result.denominator <= max_length
+
+  var passed = 0
+  for i, bid in @bids {
+    invariant passed == @bids[..i].sum(each => each.points) and 0 <= passed <= i * 1_000_000
+    invariant every j in 0..i { @bids[j].span.to_cm <= position }
+
+    if position < bid.span.to_cm {
+      proof cuts_one_bid(self, position, i)
+      return Fraction {
+        numerator: passed * bid.span.length() + bid.points * bid.span.part_before(position),
+        denominator: bid.span.length(),
+      }
+    }
+
+    passed += bid.points
+  }
+
+  proof all_is_worth_every_point(self, position)
+  Fraction { numerator: passed, denominator: 1 }
+}
+
+// A number of points, in terms so small that comparing two of them can't overflow.
+pub type ExactWorth = Fraction
+  where -max_numerator <= it.numerator <= max_numerator and it.denominator <= 1 << 56
+
+const max_numerator: i128 = i128(max_total) * max_length * max_length
+
+pub fn Valuation.points_in(self, from: Cm, to: Cm) -> ExactWorth {
+  claim never panics
+  claim result.comes_to(@worth(from, to), @point())
+
+  (start, end) = (@points_before(from), @points_before(to))
+  proof fraction.units_add_up(end, @worth_before(to), 1, start, @worth_before(from), -1, @point())
+  end.minus(start)
+}
+
+pub fn Valuation.is_worth(self, from: Cm, to: Cm, least: ExactWorth) -> Bool {
+  claim never panics
+  claim result == (@worth(from, to) >= least.units_needed(@point()))
+
+  points = @points_in(from, to)
+  proof fraction.units_compare(points, @worth(from, to), least, @point())
+  points.is_at_least(least)
+}
+
+// This is rounded down.
+fn Valuation.millionths_before(self, position: Cm) -> Int {
+  claim never panics
+  claim 0 <= result <= max_total * millionths
+  claim 0 <= @worth_before(position) * millionths - result * @point() < @point()
+
+  points = @points_before(position)
+  Int(points.numerator * millionths / points.denominator)
+}
+
+// Each end is rounded by itself, so the figures for neighboring ground add up.
+pub fn Valuation.millionths_in(self, from: Cm, to: Cm) -> Int {
+  claim -@point() < result * @point() - @worth(from, to) * millionths < @point()
+
+  @millionths_before(to) - @millionths_before(from)
+}
+
+// What the bid puts on each of its centimeters, rounded up.
+fn Bid.millionths_per_cm(self) -> Int { (@points * millionths).ceil_div(@span.length()) }
+
+pub fn Valuation.millionths_in_best_cm(self) -> Int {
+  claim every bid in @bids { bid.millionths_per_cm() <= result }
+  claim result == 0 or any bid in @bids { bid.millionths_per_cm() == result }
+
+  @bids.map(bid => bid.millionths_per_cm()).max() else 0
 }
 
 // No ground is worth less than nothing, or more than if all of it were like the best centimeter.
@@ -55,38 +157,33 @@ pub proof fn worth_is_bounded(valuation: Valuation, from: Cm, to: Cm) {
 
   if from < to {
     worth_is_bounded(valuation, from, to - 1)
-    one_step(valuation.bids, to - 1, valuation.best_cm())
+    one_step(valuation.bids, valuation.point(), to - 1, valuation.best_cm())
   }
 }
 
-// Rounding loses no points: ground that holds every bid is worth them all.
+// Ground that holds every bid is worth them all.
 pub proof fn all_is_worth_every_point(valuation: Valuation, end: Cm) {
   require every bid in valuation.bids { bid.span.to_cm <= end }
-  claim valuation.worth(0, end) == valuation.bids.sum(bid => bid.points) * millionths
+  claim valuation.worth_before(0) == 0
+  claim valuation.worth_before(end) == valuation.bids.sum(bid => bid.points) * valuation.point()
 
-  prove every bid in valuation.bids {
-    bid.worth_before(0) == 0 and bid.worth_before(end) == bid.points * millionths
-  }
-}
-
-// Counting in millionths loses less than one of them. The exact worth is in units of which `point`
-// make a point.
-pub proof fn rounds_down(valuation: Valuation, point: Int, to: Cm) {
-  require point > 0, every bid in valuation.bids { point % bid.span.length() == 0 }
-
-  spec exact =
-    valuation.bids.sum(bid => bid.points * (point / bid.span.length()) * bid.span.part_before(to))
-  claim 0 <= exact * millionths - valuation.worth(0, to) * point < point
-
-  prove every bid in valuation.bids { bid.worth_before(0) == 0 }
-  bids_round_down(valuation.bids, point, to)
+  leaves_no_remainder(valuation.bids)
+  passed_bids_count_in_full(valuation.bids, valuation.point(), end)
 }
 
 // The best centimeter is rounded up, by less than a millionth.
 pub proof fn best_rounds_up(valuation: Valuation) {
   require valuation.bids.size > 0
 
-  spec best = valuation.best_cm()
+  spec best = valuation.millionths_in_best_cm()
   claim every bid in valuation.bids { best * bid.span.length() >= bid.points * millionths }
   claim any bid in valuation.bids { (best - 1) * bid.span.length() < bid.points * millionths }
+  claim best * valuation.point() >= valuation.best_cm() * millionths
+
+  leaves_no_remainder(valuation.bids)
+  prove every bid in valuation.bids {
+    best * valuation.point() >= bid.rate(valuation.point()) * millionths
+  } by {
+    rate_rounds_up(bid, valuation.point(), best)
+  }
 }

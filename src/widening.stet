@@ -2,7 +2,8 @@
 // keep their order. Like the cutting, this is all on the usable ground.
 import ./border { Cm, Span, Width }
 import ./even_paz { Piece }
-import ./valuation { Valuation, worth_is_bounded }
+import ./fraction { Fraction }
+import ./valuation { ExactWorth, Valuation, worth_is_bounded }
 
 part proofs/widening
 
@@ -16,7 +17,7 @@ pub spec fn is_fair(layout: [Piece], valuations: [Valuation], pieces: [Piece], l
       piece.household < valuations.size
         and layout[i].household == piece.household
         and valuations[piece.household].worth(layout[i].span.from_cm, layout[i].span.to_cm) >= min(
-          valuations[piece.household].worth(0, length) / pieces.size,
+          valuations[piece.household].equal_share(pieces.size),
           valuations[piece.household].worth(piece.span.from_cm, piece.span.to_cm),
         )
     }
@@ -45,7 +46,7 @@ pub fn widen(
 
   if pieces.all(piece => piece.span.length() >= plantable_cm) { return copy pieces }
   cuts = cuts_of(pieces)
-  row = Row { needs: needs_of(valuations, pieces, length), length }
+  row = Row { needs: needs_of(valuations, pieces), length }
   moved = row.best_cuts(cuts, plantable_cm)
   prove every rival: List<Piece> {
     if is_fair(rival, valuations, pieces, length) and are_wide(rival, plantable_cm) {
@@ -71,22 +72,35 @@ fn cuts_of(pieces: [Piece]) -> List<Cm> {
 }
 
 // `floor` is the least that a household's piece may be worth to it.
-pub data Need { valuation: Valuation, floor: Int }
+pub data Need { valuation: Valuation, floor: ExactWorth }
+
+// The floor, in the units of the valuation's `worth`.
+pub spec fn Need.least(self) -> Int { @floor.units_needed(@valuation.point()) }
 
 // `pieces` are as they were before any cut moved.
-pub fn needs_of(valuations: [Valuation], pieces: [Piece], length: Cm) -> List<Need> {
-  pieces.map(piece => {
-    valuation = valuations[piece.household]
-    equal_share = valuation.worth(0, length) / pieces.size
-    Need {
-      valuation,
-      floor: min(equal_share, valuation.worth(piece.span.from_cm, piece.span.to_cm)),
-    }
-  })
+pub fn needs_of(valuations: [Valuation], pieces: [Piece]) -> List<Need> {
+  pieces.map(piece => need_of(valuations[piece.household], piece.span, pieces.size))
+}
+
+fn need_of(valuation: Valuation, was: Span, n: Size) -> Need {
+  require n > 0
+  claim result.valuation == valuation
+  claim result.least() == min(valuation.equal_share(n), valuation.worth(was.from_cm, was.to_cm))
+
+  equal_share = Fraction { numerator: valuation.total_points(), denominator: n }
+  if valuation.is_worth(was.from_cm, was.to_cm, equal_share) {
+    return Need { valuation, floor: equal_share }
+  }
+
+  floor = valuation.points_in(was.from_cm, was.to_cm)
+  proof fraction.needs_its_units(floor, valuation.worth(was.from_cm, was.to_cm), valuation.point())
+  Need { valuation, floor }
 }
 
 pub fn Need.is_met(self, from: Cm, to: Cm, width: Width) -> Bool {
-  to - from >= width and @valuation.worth(from, to) >= @floor
+  claim result == (to - from >= width and @valuation.worth(from, to) >= @least())
+
+  to - from >= width and @valuation.is_worth(from, to, @floor)
 }
 
 // Returns none if not even all the ground before `to` would do.
@@ -130,7 +144,7 @@ spec fn Row.is_fair(self, cuts: [Cm]) -> Bool {
     and cuts[0] == 0
     and cuts[@needs.size] == @length
     and every i in 0..@needs.size {
-      cuts[i] < cuts[i + 1] and @needs[i].valuation.worth(cuts[i], cuts[i + 1]) >= @needs[i].floor
+      cuts[i] < cuts[i + 1] and @needs[i].valuation.worth(cuts[i], cuts[i + 1]) >= @needs[i].least()
     }
 }
 

@@ -74,10 +74,9 @@ proof fn floors_agree(border: Border, opinion: Opinion, now: Span, was: Span, n:
   spec own = opinion.on_usable_ground(border)
   claim keeps_floor(border, opinion, now, on_bed(border, was), n)
     == (own.worth(border.usable_before(now.from_cm), border.usable_before(now.to_cm))
-      >= min(own.worth(0, border.usable_cm()) / n, own.worth(was.from_cm, was.to_cm)))
+      >= min(own.equal_share(n), own.worth(was.from_cm, was.to_cm)))
 }
 
-// The equal share is rounded down, but by less than the allowance.
 proof fn floor_keeps_promise(border: Border, opinion: Opinion, now: Span, was: Span, n: Size) {
   require opinion.fits(border), 1 <= n <= border.usable_cm(), was.to_cm <= border.usable_cm()
 
@@ -88,8 +87,58 @@ proof fn floor_keeps_promise(border: Border, opinion: Opinion, now: Span, was: S
 
   claim keeps_promise(border, opinion, now, n)
 
-  spec allowance = opinion.appraise(border, now, n).rounding_allowance.units
-  prove n * allowance >= 2 * (n - 1) * own.best_cm() >= n - 1
+  spec told = opinion.appraise(border, now, n)
+  spec worth = opinion.exact_worth(border, now)
+  spec (total, point) = (opinion.total_points(), own.point())
+  valuation.best_rounds_up(own)
+  spec before = opinion.exact_worth(border, on_bed(border, was))
+  prove n * before >= total * point - 2 * (n - 1) * own.best_cm()
+  floor_is_fair(n, worth, before, total * point, own.best_cm())
+  allowance_covers(
+    n,
+    worth,
+    total,
+    point,
+    own.best_cm(),
+    own.millionths_in_best_cm(),
+    told.rounding_allowance.units,
+  )
+  figures_keep_promise(n, worth, total, point, told.worth.units, told.rounding_allowance.units)
+}
+
+proof fn floor_is_fair(n: Int, worth: Int, before: Int, whole: Int, best: Int) {
+  require n >= 1, best >= 0, n * before >= whole - 2 * (n - 1) * best
+  require n * worth >= whole or worth >= before
+  claim n * worth >= whole - 2 * (n - 1) * best
+}
+
+// The allowance is worked out from `told_best`, which is the best centimeter rounded up.
+proof fn allowance_covers(
+  n: Int,
+  worth: Int,
+  total: Int,
+  point: Int,
+  best: Int,
+  told_best: Int,
+  allowance: Int,
+) {
+  require n >= 1, point > 0, n * worth >= total * point - 2 * (n - 1) * best
+  require told_best * point >= best * millionths, n * allowance >= 2 * (n - 1) * told_best
+  claim n * (worth * millionths + allowance * point) >= total * millionths * point
+}
+
+// The worth that's told is less than a millionth too low, and the equal share is rounded down.
+proof fn figures_keep_promise(
+  n: Int,
+  worth: Int,
+  total: Int,
+  point: Int,
+  told: Int,
+  allowance: Int,
+) {
+  require n >= 1, point > 0, total >= 0, worth * millionths < (told + 1) * point
+  require n * (worth * millionths + allowance * point) >= total * millionths * point
+  claim told + allowance >= total * millionths / n
 }
 
 proof fn fair_on_the_bed(
@@ -166,7 +215,7 @@ proof fn rival_on_usable_ground(
     List.filled_by(rival.size, i => Piece { ..unmoved[i], span: border.usable_span(rival[i].span) })
   prove every i, piece in unmoved {
     valuations[piece.household].worth(pieces[i].span.from_cm, pieces[i].span.to_cm) >= min(
-      valuations[piece.household].worth(0, border.usable_cm()) / unmoved.size,
+      valuations[piece.household].equal_share(unmoved.size),
       valuations[piece.household].worth(piece.span.from_cm, piece.span.to_cm),
     )
   } by {

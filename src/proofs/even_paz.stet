@@ -17,6 +17,14 @@ spec fn is_mark(valuation: Valuation, ground: Span, n: Int, at: Cm) -> Bool {
     and is_enough(valuation, at, ground.to_cm, far, ground, n)
 }
 
+proof fn earlier_is_due_too(valuation: Valuation, ground: Span, n: Size, earlier: Cm, later: Cm) {
+  require earlier <= later < ground.to_cm
+  claim if is_half_due(valuation, ground, n, later) { is_half_due(valuation, ground, n, earlier) }
+
+  worth_is_bounded(valuation, earlier, later)
+  worth_is_bounded(valuation, earlier + 1, later + 1)
+}
+
 // Rounding a mark costs a half less than a centimeter. And a mark only has to be moved if the whole
 // ground is worth so few of the best centimeter that the allowance covers the share.
 proof fn rounding_is_allowed_for(valuation: Valuation, ground: Span, n: Size, at: Cm) {
@@ -26,10 +34,8 @@ proof fn rounding_is_allowed_for(valuation: Valuation, ground: Span, n: Size, at
   spec whole = valuation.worth(from, to)
 
   require 2 <= n <= ground.length(), from <= at <= to
-  require at == from
-    or n * (valuation.worth(from, at - 1) + valuation.worth(from, at)) <= 2 * near * whole
-  require at == to
-    or n * (valuation.worth(from, at) + valuation.worth(from, at + 1)) > 2 * near * whole
+  require at == from or is_half_due(valuation, ground, n, at - 1)
+  require at == to or not is_half_due(valuation, ground, n, at)
 
   claim is_mark(valuation, ground, n, at.clamp(from + near, to - n / 2))
 

@@ -47,15 +47,23 @@ proof fn usable_part_is_kept(border: Border, span: Span, position: Cm) {
   if position > 0 { usable_part_is_kept(border, span, position - 1) }
 }
 
+// `moved` is the same bids with the unusable parts taken out.
+proof fn units_agree(border: Border, bids: [Bid], moved: [Bid]) {
+  require bids.size == moved.size
+  require every i in 0..bids.size { moved[i].span.length() == usable_count(border, bids[i].span) }
+  claim valuation.product_of_lengths(moved) == units_per_point(border, bids)
+
+  if bids.size > 0 {
+    units_agree(border, bids[..bids.size - 1], moved[..bids.size - 1])
+  }
+}
+
 proof fn worth_before_is_true(border: Border, opinion: Opinion, point: Int, position: Cm) {
-  require opinion.fits(border), point > 0
-  require every bid in opinion.bids { point % max(usable_count(border, bid.span), 1) == 0 }
+  require opinion.fits(border), point == opinion.on_usable_ground(border).point()
 
   spec own = opinion.on_usable_ground(border)
   spec at = border.usable_before(position)
-  claim 0
-    <= worth(border, opinion.bids, point, 0, position) * 1_000_000 - own.worth(0, at) * point
-    < point
+  claim worth(border, opinion.bids, point, 0, position) == own.worth_before(at)
 
   sum_by_bids(border, opinion.bids, point, position)
   prove every bid in opinion.bids {
@@ -66,7 +74,6 @@ proof fn worth_before_is_true(border: Border, opinion: Opinion, point: Int, posi
   }
 
   sums_agree(border, opinion.bids, own.bids, point, position, at)
-  valuation.rounds_down(own, point, at)
 }
 
 // `moved` is the same bids with the unusable parts taken out, which moves `position` to `at`.
@@ -79,7 +86,7 @@ proof fn sums_agree(border: Border, bids: [Bid], moved: [Bid], point: Int, posit
   }
 
   claim bids.sum(bid => rate(border, bid, point) * usable_part(border, bid.span, position))
-    == moved.sum(bid => bid.points * (point / bid.span.length()) * bid.span.part_before(at))
+    == moved.sum(bid => bid.rate(point) * bid.span.part_before(at))
 
   if bids.size > 0 {
     sums_agree(border, bids[..bids.size - 1], moved[..bids.size - 1], point, position, at)
@@ -106,10 +113,4 @@ proof fn allowance_for_bid(border: Border, bid: Bid, point: Int, best: Int, n: I
   if (best - 1) * count < bid.points * 1_000_000 {
     prove n * (told - 3) * point < 2 * (n - 1) * (best - 1) * point
   }
-}
-
-// An equal share by a worth that's less than one unit too high is less than one unit short.
-proof fn nearly_equal_share(n: Int, told: Int, allowance: Int, total: Int, exact: Int, point: Int) {
-  require n >= 1, point > 0, n * (told + allowance) >= total, told * point - exact < point
-  claim n * (exact + (allowance + 1) * point) > total * point
 }

@@ -1,57 +1,67 @@
 part of valuation
 
-proof fn one_step_of_bid(bid: Bid, cm: Cm) {
-  require cm < border.max_length
-  claim 0 <= bid.worth_before(cm + 1) - bid.worth_before(cm) <= bid.worth_per_cm()
-  claim if not bid.span.covers(cm) { bid.worth_before(cm + 1) == bid.worth_before(cm) }
+proof fn leaves_no_remainder(bids: [Bid]) {
+  claim every bid in bids { product_of_lengths(bids) % bid.span.length() == 0 }
+
+  if bids.size > 0 { leaves_no_remainder(bids[..bids.size - 1]) }
 }
 
 // Bids don't overlap, so a centimeter gets its worth from one of them at most.
-proof fn one_step(bids: [Bid], cm: Cm, best: Int) {
-  require cm < border.max_length, best >= 0
-  require every bid in bids { bid.worth_per_cm() <= best }
+proof fn one_step(bids: [Bid], point: Int, cm: Cm, best: Int) {
+  require cm < max_length, point > 0, best >= 0
+  require every bid in bids { bid.rate(point) <= best }
   require every later in 0..bids.size {
     every earlier in 0..later { bids[earlier].span.to_cm <= bids[later].span.from_cm }
   }
 
-  spec step = bids.sum(bid => bid.worth_before(cm + 1)) - bids.sum(bid => bid.worth_before(cm))
+  spec step = bids.sum(bid => bid.rate(point) * bid.span.part_before(cm + 1))
+    - bids.sum(bid => bid.rate(point) * bid.span.part_before(cm))
   claim 0 <= step <= best
   claim if not bids.any(bid => bid.span.covers(cm)) { step == 0 }
 
+  if bids.size > 0 { one_step(bids[..bids.size - 1], point, cm, best) }
+}
+
+proof fn passed_bids_count_in_full(bids: [Bid], point: Int, position: Cm) {
+  require every bid in bids {
+    bid.span.to_cm <= position and point % bid.span.length() == 0
+  }
+
+  claim bids.sum(bid => bid.rate(point) * bid.span.part_before(position))
+    == bids.sum(bid => bid.points) * point
+
   if bids.size > 0 {
-    one_step(bids[..bids.size - 1], cm, best)
-    one_step_of_bid(bids[bids.size - 1], cm)
+    passed_bids_count_in_full(bids[..bids.size - 1], point, position)
   }
 }
 
-proof fn bid_rounds_down(bid: Bid, point: Int, to: Cm) {
-  require point > 0, point % bid.span.length() == 0
+// The bids before this one count in full, and those after it not at all.
+proof fn cuts_one_bid(valuation: Valuation, position: Cm, i: Int) {
+  spec bids = valuation.bids
 
-  spec exact = bid.points * (point / bid.span.length()) * bid.span.part_before(to)
-  spec lost = exact * millionths - bid.worth_before(to) * point
-  claim 0 <= lost < point
-  claim if not bid.span.covers(to) { lost == 0 }
+  require 0 <= i < bids.size, position < bids[i].span.to_cm
+  require every j in 0..i { bids[j].span.to_cm <= position }
 
-  spec left_over =
-    bid.points * millionths * bid.span.part_before(to) - bid.worth_before(to) * bid.span.length()
-  prove 0 <= left_over < bid.span.length()
-  prove lost == left_over * (point / bid.span.length())
+  spec length = bids[i].span.length()
+  claim valuation.worth_before(position) * length
+    == (
+      bids[..i].sum(bid => bid.points) * length
+        + bids[i].points * bids[i].span.part_before(position)
+    ) * valuation.point()
+
+  spec point = valuation.point()
+  leaves_no_remainder(bids)
+  passed_bids_count_in_full(bids[..i], point, position)
+  prove every bid in bids[i + 1..] { bid.rate(point) * bid.span.part_before(position) == 0 }
+  prove valuation.worth_before(position)
+    == bids[..i].sum(bid => bid.points) * point
+      + bids[i].rate(point) * bids[i].span.part_before(position)
+  prove bids[i].rate(point) * length == bids[i].points * point
 }
 
-// Only a bid that `to` cuts in two is rounded, and it can only cut one.
-proof fn bids_round_down(bids: [Bid], point: Int, to: Cm) {
-  require point > 0, every bid in bids { point % bid.span.length() == 0 }
-  require every later in 0..bids.size {
-    every earlier in 0..later { bids[earlier].span.to_cm <= bids[later].span.from_cm }
-  }
+proof fn rate_rounds_up(bid: Bid, point: Int, best: Int) {
+  require point > 0, point % bid.span.length() == 0, bid.millionths_per_cm() <= best
+  claim best * point >= bid.rate(point) * millionths
 
-  spec exact = bids.sum(bid => bid.points * (point / bid.span.length()) * bid.span.part_before(to))
-  spec lost = exact * millionths - bids.sum(bid => bid.worth_before(to)) * point
-  claim 0 <= lost < point
-  claim if not bids.any(bid => bid.span.covers(to)) { lost == 0 }
-
-  if bids.size > 0 {
-    bids_round_down(bids[..bids.size - 1], point, to)
-    bid_rounds_down(bids[bids.size - 1], point, to)
-  }
+  mul_monotonic(bid.points * millionths, best * bid.span.length(), point / bid.span.length())
 }
