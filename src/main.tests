@@ -1454,3 +1454,21 @@ test "widening may move a stretch to other ground that's worth exactly its floor
     ]) == "ann 0-4 (4), bo 4-8 (4), cy 8-12 (4), di 12-18 (6)"
   })
 }
+
+// Asks to delete the client's account, with this JSON body.
+fn delete_me(client: TestClient, body: Str) -> Reply { client.call("DELETE", "/me", body) }
+
+test "a wrong or missing password deletes nothing, even just after signing up" {
+  with_server(() => {
+    (ann, bo, bed) = ready_bed()
+    shown = ann.get(bed).body
+    for body in [`{"password":"not his password"}`, `{}`, ""] {
+      expect delete_me(bo, body).status() == 403
+    }
+
+    wait(1m)
+    expect bo.get(bed).body == shown and bo.get("{bed}/points").body == all_of_it
+    expect delete_me(bo, `{"password":"bo password"}`).status() == 204
+    expect bo.get(bed).status() == 401
+  })
+}
