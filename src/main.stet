@@ -28,6 +28,10 @@ claim never uses private_rows.Private.read_for_index
 claim never uses access.own_opinion except [points.show, points.show_share]
 claim never uses access.close except [beds.close]
 
+// No other route removes an account, and no session is so new that it can skip the password.
+claim never uses members.remove_account except [accounts.leave]
+claim before members.delete_account(_, _, _, _, password_grace) { password_grace == 0s }
+
 fn add_routes(edit router: http.Router<Text>) {
   accounts.add_routes(edit router)
   beds.add_routes(edit router)
