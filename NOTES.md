@@ -63,6 +63,7 @@ The owner has settled these.
 17. Tidying never leaves my stretch narrower than the lesser of `plantable_cm` and what I'd have had
     with no `snap_cm`.
 18. If I multiply all of my points by the same number, nobody's stretch changes.
+19. My account is never deleted without my password.
 
 ## Other rules
 

@@ -69,6 +69,9 @@ body gets 400.
 A name means whoever has that account at the closing, and a deleted account's name is free for anyone
 to take. So if the invitation may have got out, replace it before you look over the list.
 
+Deleting an account always takes its `password`, however new the session is. A wrong or missing one gets
+403, and deletes nothing.
+
 A refusal is JSON with an `error` code and a `message`. A write may carry an `idempotency-key` header,
 which makes it safe to retry. A bed can have 1,000,000 cm, 100 unusable parts and 200 households, and
 one account can have a part in 200 beds. Closed beds still count toward that 200.
@@ -236,6 +239,10 @@ saved stretches follow these two rules is only tested.
 - The steward's closing of an open bed isn't refused, if it has households and all their points, and
   any names that were sent are exactly theirs. Everyone on it who still has an account gets a stretch.
 
+**Of the accounts** (src/main.stet): no route but `DELETE /me` removes one, and it has the server library
+ask for the password however new the session is. That the library then refuses a wrong one is only
+tested.
+
 **Of the sealed points** (src/main.stet and src/privacy.stet):
 
 - Saved points are only opened to show a household its own points or share, and to close their bed.
@@ -247,8 +254,8 @@ saved stretches follow these two rules is only tested.
 
 - They take the server library's sign-in, store and JSON on trust. Except where it says so above, they
   don't rule out a panic.
-- Each route has a handler, which passes the request to a function and sends its answer. The last two
-  lists are proved of those functions. That a handler passes on the right request, and sends the answer
+- Each route has a handler, which passes the request to a function and sends its answer. The lists on
+  today's routes and the sealed points are proved of those functions. That a handler passes on the right request, and sends the answer
   and nothing more, is fully proved only for GET points and GET share. The other handlers are tested.
 - They say nothing of how long a reply takes, or of the log.
 - Whoever runs the server can read its files, which aren't encrypted, and deleted points can stay in

@@ -15,13 +15,19 @@ with scenarios
 
 fn with_server(scenario: fn()) { scenarios.run(main, scenario) }
 
+// Everyone has the same one, so that a request that's replayed as someone else can still work.
+const password = "a-long-password"
+
 fn sign_up(name: Str) -> TestClient {
-  as_user(name).with_login(anonymous().post("/join", "name={name}&password={name}+password", :form))
+  as_user(name).with_login(anonymous().post("/join", "name={name}&password={password}", :form))
 }
 
 fn log_in(name: Str) -> TestClient {
-  as_user(name)
-    .with_login(anonymous().post("/login", "name={name}&password={name}+password", :form))
+  as_user(name).with_login(anonymous().post("/login", "name={name}&password={password}", :form))
+}
+
+fn delete_account(client: TestClient) -> Reply {
+  client.call("DELETE", "/me", "password={password}", :form)
 }
 
 // Twelve meters, with a stump in the middle.
@@ -279,7 +285,7 @@ test "deleting an account ends its part in open beds, and moves nobody's stretch
     stretches = close(ann, closed).json_at("stretches")
     share = sam.get("{closed}/share").body
 
-    expect ann.delete("/me").status() == 204
+    expect delete_account(ann).status() == 204
     wait(1m)
     expect sam.get(joined).json_at("households") == "[]" and sam.get(stewarded).status() == 404
 
@@ -299,7 +305,7 @@ test "a household that has just deleted its account gets no stretch" {
     hand_in(sam, bed, anywhere)
     if has_points { hand_in(ann, bed, anywhere) }
     closed = simulate(only: [], () => {
-      expect ann.delete("/me").status() == 204
+      expect delete_account(ann).status() == 204
       close(sam, bed)
     })
 
@@ -312,7 +318,7 @@ test "the invitation of a steward who has just deleted its account lets nobody i
     (sam, ann) = (sign_up("sam"), sign_up("ann"))
     invitation = sam.get("{mark_out(sam, [])}/invitation").body
     joined = simulate(only: [], () => {
-      expect sam.delete("/me").status() == 204
+      expect delete_account(sam).status() == 204
       ann.post("/households", invitation)
     })
 
@@ -327,7 +333,7 @@ test "whatever fails, a deleted account's points and open beds go too" {
     hand_in(ann, joined, sunny_end)
     hand_in(sam, stewarded, faucet)
     reply = simulate(() => {
-      deleted = ann.delete("/me")
+      deleted = delete_account(ann)
       wait(1s)
       deleted
     })
@@ -448,7 +454,7 @@ test "a household that has just deleted its account can't be named, and needn't 
   with_server(() => {
     (ann, bo, bed) = ready_bed()
     closed = simulate(only: [], () => {
-      expect bo.delete("/me").status() == 204
+      expect delete_account(bo).status() == 204
       if is_named_first {
         expect_conflict(close_for(ann, bed, ["ann", "bo"]), "households_changed")
       }
@@ -530,7 +536,7 @@ test "once the invitation is replaced, taking a deleted household's name wins no
     leaked = ann.get("{bed}/invitation").body
     expect replace_invitation(ann, bed).status() == 200
     refused = simulate(only: [], () => {
-      expect bo.delete("/me").status() == 204
+      expect delete_account(bo).status() == 204
       expect sign_up("bo").post("/households", leaked).status() == 404
       close_for(ann, bed, ["ann", "bo"])
     })
@@ -651,6 +657,7 @@ fn set_up_customer(name: Str) -> Customer {
     }
   }
 
+  expect delete_account(mover).status() == 204
   Customer {
     people: [steward, household],
     leavers: [(spare, spare.new_request("POST", "/logout", ""))],
@@ -987,7 +994,7 @@ fn make_move(move: Move, people: [TestClient], invitation: Str, bed: Str) {
       _ = people[Int(person)].put("{bed}/points", anywhere)
     }
     :leaves(person) => _ = people[Int(person)].delete("{bed}/households/{person.name}")
-    :deletes_account(person) => _ = people[Int(person)].delete("/me")
+    :deletes_account(person) => _ = delete_account(people[Int(person)])
   }
 }
 
@@ -1455,20 +1462,37 @@ test "widening may move a stretch to other ground that's worth exactly its floor
   })
 }
 
-// Asks to delete the client's account, with this JSON body.
-fn delete_me(client: TestClient, body: Str) -> Reply { client.call("DELETE", "/me", body) }
-
 test "a wrong or missing password deletes nothing, even just after signing up" {
   with_server(() => {
     (ann, bo, bed) = ready_bed()
     shown = ann.get(bed).body
     for body in [`{"password":"not his password"}`, `{}`, ""] {
-      expect delete_me(bo, body).status() == 403
+      expect bo.call("DELETE", "/me", body).status() == 403
     }
 
     wait(1m)
     expect bo.get(bed).body == shown and bo.get("{bed}/points").body == all_of_it
-    expect delete_me(bo, `{"password":"bo password"}`).status() == 204
+    expect delete_account(bo).status() == 204
     expect bo.get(bed).status() == 401
+  })
+}
+
+test "nothing but its own password deletes an account, however new or old the session is" {
+  age = each(0s, 9m, 11m)
+  body = each(
+    "",
+    `{"password":""}`,
+    `{"password":null}`,
+    `{"password":"anns-own-password"}`,
+    `{"password":"A-LONG-PASSWORD"}`,
+    `{"passwd":"a-long-password"}`,
+  )
+  with_server(() => {
+    expect anonymous().post("/join", "name=ann&password=anns-own-password", :form).status() == 200
+    _ = sign_up("bo")
+    bo = log_in("bo")
+    wait(age)
+    expect bo.call("DELETE", "/me", body).status() == 403
+    expect bo.get("/beds").status() == 200
   })
 }
