@@ -1496,3 +1496,25 @@ test "nothing but its own password deletes an account, however new or old the se
     expect bo.get("/beds").status() == 200
   })
 }
+
+// Ann, Bo and Gus have all handed in points. Returns them and the bed's path.
+fn bed_with_gus() -> (List<TestClient>, Text) {
+  open_bed(plain_lawn, [("ann", 0, 1200), ("bo", 0, 1200), ("gus", 0, 1200)])
+}
+
+const all_three = `{"households":["ann","bo","gus"]}`
+
+fn expect_names_go_in_the_body(reply: Reply) {
+  expect reply.status() == 400 and reply.text_at("message").contains("names go in the body")
+}
+
+test "names in the query close nothing, and nor does asking for a preview" {
+  with_server(() => {
+    (households, bed) = bed_with_gus()
+    ann = households[0]
+    expect_names_go_in_the_body(ann.post("{bed}/close?households=ann&households=bo", ""))
+    expect_names_go_in_the_body(ann.post("{bed}/close?preview=1", all_three))
+    expect ann.get(bed).json_at("stretches") == "null"
+    expect ann.post("{bed}/close", all_three).int_at("stretches.size") == 3
+  })
+}
