@@ -219,6 +219,11 @@ fn close(
   body: http.Body,
   sent: http.Later<Closing>,
 ) -> Response {
+  // Nothing that was sent in a query is ever ignored. A bare `?` has nothing in it.
+  claim before close_bed(_, _, _, _, _) {
+    every at in 0..request.target().size - 1 { request.target()[at] != '?' }
+  }
+
   // Unless no body was sent, the bed is closed by the names in it.
   claim before close_bed(_, _, _, asked, checked) {
     asked == id

@@ -1518,3 +1518,26 @@ test "names in the query close nothing, and nor does asking for a preview" {
     expect ann.post("{bed}/close", all_three).int_at("stretches.size") == 3
   })
 }
+
+test "any query is refused where a bad body is, whatever the body and whoever sends it" {
+  with_server(() => {
+    (households, bed) = bed_with_gus()
+    (ann, bo, eve) = (households[0], households[1], sign_up("eve"))
+    for is_closed in [false, true] {
+      shown = ann.get(bed).body
+      for query in [
+        "households=ann,bo,gus", "households[]=ann", "households=", "ann", "=", "?", "%zz",
+      ] {
+        expect anonymous().post("{bed}/close?{query}", "").status() == 401
+        for body in ["", `{}`, all_three, "not json"] {
+          for client in [ann, bo, eve] {
+            expect_names_go_in_the_body(client.post("{bed}/close?{query}", body))
+          }
+        }
+      }
+
+      expect ann.get(bed).body == shown
+      expect ann.post("{bed}/close?", "").status() == if is_closed { 409 } else { 200 }
+    }
+  })
+}
