@@ -69,9 +69,9 @@ The owner has settled these.
 
 - Whoever has a bed's invitation may join it, so the steward should name the households when
   closing. One account is one household, and the steward only gets a stretch by joining too.
-- A closing is refused for the first of these: a bad body (400, which includes a `null` list and a
-  body of only spaces), a stranger, `not_steward`, `closed`, `households_changed`, `no_households` and
-  `points_missing`.
+- A closing is refused for the first of these: a query or a bad body (400, which includes a `null` list
+  and a body of only spaces), a stranger, `not_steward`, `closed`, `households_changed`, `no_households`
+  and `points_missing`. A `?` with nothing after it isn't a query.
 - A name with no account, or a deleted one, is refused just like a name that isn't on the bed. The
   names have no effect on the cuts. Spaces around a name are ignored, and no account's name has any.
 - When the steward removes a household, the bed gets a new invitation and the old one stops working.

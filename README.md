@@ -64,7 +64,8 @@ The last reply is:
 A closing that names its `households` only goes through if exactly those would get the stretches.
 Otherwise it gets 409 `households_changed`, and the bed stays open. Order, repeats and case don't
 matter. With no body, or with `{}`, the bed closes with whoever is on it at that moment. Any other
-body gets 400.
+body gets 400. So does a closing with any query parameter, whatever its body, since the names go in the
+body.
 
 A name means whoever has that account at the closing, and a deleted account's name is free for anyone
 to take. So if the invitation may have got out, replace it before you look over the list.
@@ -236,6 +237,7 @@ saved stretches follow these two rules is only tested.
   and takes it off other open beds.
 - If a closing that names households goes through, each of them gets a stretch and nobody else does.
   Finding a name's account is only tested.
+- No bed is closed by a request that has a query.
 - The steward's closing of an open bed isn't refused, if it has households and all their points, and
   any names that were sent are exactly theirs. Everyone on it who still has an account gets a stretch.
 
@@ -274,8 +276,9 @@ tested.
 - The whole server agrees with a plain model of one bed, as people join, leave, hand in points,
   replace the invitation and close it. It gives others the same replies for generated pairs of sheets
   that lead to the same cuts.
-- A closing's names are matched to accounts in either case, a mistyped body gets 400, and the refusals
-  come in their order. Named closings are tried against generated comings and goings, and in races.
+- A closing's names are matched to accounts in either case, a mistyped body or a query gets 400, and the
+  refusals come in their order. Named closings are tried against generated comings and goings, and in
+  races.
 - A replaced invitation never works again, since each replacement is random. That's tried after a
   restart, and with a join that races the replacement.
 - The job that follows an account's deletion does run, even after a crash.

@@ -234,6 +234,10 @@ fn close(
       }
   }
 
+  if request.target().cut('?').1 is some(query) and not query.is_empty() {
+    fail error.bad_request("A closing takes no query. The households' names go in the body.")
+  }
+
   named = if body.bytes.is_empty() { none } else { sent.read().households }
   database.write(request, caller, (state, tx) => {
     http.json_of(200, close_bed(edit state, tx.members, access.writer_for(tx), id, named))
