@@ -70,6 +70,11 @@ body.
 A name means whoever has that account at the closing, and a deleted account's name is free for anyone
 to take. So if the invitation may have got out, replace it before you look over the list.
 
+The equal share is for each account, and the service can't tell who is behind one. A neighbor who joins
+with five accounts gets five shares, and that neighbor may be the steward. A name can also look just like
+another, as "bо" with a Cyrillic "о" does. So the neighbors have to check the bed's list of households
+among themselves before the closing.
+
 Deleting an account always takes its `password`, however new the session is. A wrong or missing one gets
 403, and deletes nothing.
 
