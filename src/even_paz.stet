@@ -124,8 +124,6 @@ fn mark(valuation: Valuation, ground: Span, n: Size) -> Cm {
   } by {
     if cm < from_cm + length {
       earlier_is_due_too(valuation, ground, n, cm, from_cm + length - 1)
-    } else {
-      earlier_is_due_too(valuation, ground, n, from_cm + length, cm)
     }
   }
 
@@ -153,16 +151,11 @@ fn is_due(valuation: Valuation, ground: Span, n: Size, cm: Cm) -> Bool {
   due = start.times(2 * (n - near)).plus(end.times(2 * near))
   middle = left.times(n).plus(right.times(n))
   proof {
-    spec (point, at_start, at_end) = (
-      valuation.point(),
-      valuation.worth_before(ground.from_cm),
-      valuation.worth_before(ground.to_cm),
-    )
-    spec (at_left, at_right) = (valuation.worth_before(cm), valuation.worth_before(cm + 1))
-    fraction.units_add_up(start, at_start, 2 * (n - near), end, at_end, 2 * near, point)
-    fraction.units_add_up(left, at_left, n, right, at_right, n, point)
-    fraction.needs_its_units(middle, n * at_left + n * at_right, point)
-    fraction.units_compare(due, 2 * (n - near) * at_start + 2 * near * at_end, middle, point)
+    spec due_units = 2 * (n - near) * valuation.worth_before(ground.from_cm)
+      + 2 * near * valuation.worth_before(ground.to_cm)
+    spec middle_units = n * valuation.worth_before(cm) + n * valuation.worth_before(cm + 1)
+    fraction.needs_its_units(middle, middle_units, valuation.point())
+    fraction.units_compare(due, due_units, middle, valuation.point())
   }
 
   due.is_at_least(middle)

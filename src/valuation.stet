@@ -80,9 +80,6 @@ pub fn Valuation.points_before(self, position: Cm) -> Fraction {
 
   var passed = 0
   for i, bid in @bids {
-    invariant passed == @bids[..i].sum(each => each.points) and 0 <= passed <= i * 1_000_000
-    invariant every j in 0..i { @bids[j].span.to_cm <= position }
-
     if position < bid.span.to_cm {
       proof cuts_one_bid(self, position, i)
       return Fraction {
@@ -108,18 +105,14 @@ pub fn Valuation.points_in(self, from: Cm, to: Cm) -> ExactWorth {
   claim never panics
   claim result.comes_to(@worth(from, to), @point())
 
-  (start, end) = (@points_before(from), @points_before(to))
-  proof fraction.units_add_up(end, @worth_before(to), 1, start, @worth_before(from), -1, @point())
-  end.minus(start)
+  @points_before(to).minus(@points_before(from))
 }
 
 pub fn Valuation.is_worth(self, from: Cm, to: Cm, least: ExactWorth) -> Bool {
   claim never panics
   claim result == (@worth(from, to) >= least.units_needed(@point()))
 
-  points = @points_in(from, to)
-  proof fraction.units_compare(points, @worth(from, to), least, @point())
-  points.is_at_least(least)
+  @points_in(from, to).is_at_least(least)
 }
 
 // This is rounded down.

@@ -93,7 +93,6 @@ proof fn floor_keeps_promise(border: Border, opinion: Opinion, now: Span, was: S
   valuation.best_rounds_up(own)
   spec before = opinion.exact_worth(border, on_bed(border, was))
   prove n * before >= total * point - 2 * (n - 1) * own.best_cm()
-  floor_is_fair(n, worth, before, total * point, own.best_cm())
   allowance_covers(
     n,
     worth,
@@ -104,12 +103,6 @@ proof fn floor_keeps_promise(border: Border, opinion: Opinion, now: Span, was: S
     told.rounding_allowance.units,
   )
   figures_keep_promise(n, worth, total, point, told.worth.units, told.rounding_allowance.units)
-}
-
-proof fn floor_is_fair(n: Int, worth: Int, before: Int, whole: Int, best: Int) {
-  require n >= 1, best >= 0, n * before >= whole - 2 * (n - 1) * best
-  require n * worth >= whole or worth >= before
-  claim n * worth >= whole - 2 * (n - 1) * best
 }
 
 // The allowance is worked out from `told_best`, which is the best centimeter rounded up.

@@ -62,6 +62,4 @@ proof fn cuts_one_bid(valuation: Valuation, position: Cm, i: Int) {
 proof fn rate_rounds_up(bid: Bid, point: Int, best: Int) {
   require point > 0, point % bid.span.length() == 0, bid.millionths_per_cm() <= best
   claim best * point >= bid.rate(point) * millionths
-
-  mul_monotonic(bid.points * millionths, best * bid.span.length(), point / bid.span.length())
 }
