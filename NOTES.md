@@ -71,7 +71,8 @@ The owner has settled these.
   closing. One account is one household, and the steward only gets a stretch by joining too.
 - A closing is refused for the first of these: a query or a bad body (400, which includes a `null` list
   and a body of only spaces), a stranger, `not_steward`, `closed`, `households_changed`, `no_households`
-  and `points_missing`. A `?` with nothing after it isn't a query.
+  and `points_missing`. A `?` with nothing after it isn't a query. A body over 64 KiB gets 413 before
+  any of these, as on every route.
 - A name with no account, or a deleted one, is refused just like a name that isn't on the bed. The
   names have no effect on the cuts. Spaces around a name are ignored, and no account's name has any.
 - When the steward removes a household, the bed gets a new invitation and the old one stops working.
@@ -79,6 +80,8 @@ The owner has settled these.
   replacement may show an invitation that has since been replaced, and a retried join may show 200
   without putting anyone back on the bed.
 - A household that leaves an open bed, or is removed from it, loses the points that it handed in.
+- `DELETE /me` gets 415 for a body that's neither a JSON object nor a form. After five wrong passwords,
+  further tries are slowed down and may get 429. Neither deletes anything.
 - Deleting an account deletes its points and the open beds that it stewards, and takes it off other
   open beds. A closed bed keeps its cuts, shows `null` for the name, and is deleted along with the
   last of its households' accounts.
