@@ -246,9 +246,9 @@ saved stretches follow these two rules is only tested.
 - The steward's closing of an open bed isn't refused, if it has households and all their points, and
   any names that were sent are exactly theirs. Everyone on it who still has an account gets a stretch.
 
-**Of the accounts** (src/main.stet): no route but `DELETE /me` removes one, and it has the server library
-ask for the password however new the session is. That the library then refuses a wrong one is only
-tested.
+**Of the accounts** (src/main.stet): no route but `DELETE /me` removes one, and the server library is
+never told to let a new session skip the password. That a wrong or missing password is then refused is
+only tested.
 
 **Of the sealed points** (src/main.stet and src/privacy.stet):
 
@@ -262,8 +262,9 @@ tested.
 - They take the server library's sign-in, store and JSON on trust. Except where it says so above, they
   don't rule out a panic.
 - Each route has a handler, which passes the request to a function and sends its answer. The lists on
-  today's routes and the sealed points are proved of those functions. That a handler passes on the right request, and sends the answer
-  and nothing more, is fully proved only for GET points and GET share. The other handlers are tested.
+  today's routes and the sealed points are proved of those functions. That a handler passes on the
+  right request, and sends the answer and nothing more, is fully proved only for GET points and GET
+  share. The other handlers are tested.
 - They say nothing of how long a reply takes, or of the log.
 - Whoever runs the server can read its files, which aren't encrypted, and deleted points can stay in
   them for a day.
