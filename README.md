@@ -80,7 +80,8 @@ Deleting an account always takes its `password`, however new the session is. A w
 
 A refusal is JSON with an `error` code and a `message`. A write may carry an `idempotency-key` header,
 which makes it safe to retry. A bed can have 1,000,000 cm, 100 unusable parts and 200 households, and
-one account can have a part in 200 beds. Closed beds still count toward that 200.
+one account can have a part in 200 beds. Closed beds still count toward that 200, and can't be left or
+deleted, so a steward who has closed 200 beds needs a new account.
 
 ## Points, cuts and the allowance
 
@@ -93,11 +94,14 @@ point.
 
 At closing, the group is split in two, with the odd household in the first half. Each household's
 points put a mark, to the nearest centimeter, where the first half would have its part of the worth.
-The bed is cut between the two middle marks, and each half goes on in the same way with its own side.
+The bed is cut halfway between the two middle marks, so that both halves share the ground that neither
+needs. Each half then goes on in the same way with its own side.
 
 With n households, the `equal_share` is an nth of a household's points. Its `rounding_allowance` is
-2(n − 1)/n times the worth of its most valuable centimeter. If the points are piled on a few
-centimeters, that can be more than the equal share, and the stretch may then be worth nothing.
+2(n − 1)/n times the worth of its most valuable centimeter, so never more than two such centimeters.
+If a household has 1/(2n − 2) of its points or more on one centimeter, the allowance covers its whole
+equal share, and its stretch may be worth nothing. Among ten households, that's anyone who wants only
+18 cm.
 
 The cuts give something away. With two households, each can work out the middle of the other's points
 from the cut. A steward can bring that about by removing the rest, even after they've handed in their
