@@ -9,29 +9,16 @@ import server/scenarios {
 import server/two_worlds
 import ./model
 import ./opinion { Worth }
+import ./scenes/garden {
+  all_of_it, anywhere, close, close_for, delete_account, expect_conflict, faucet, hand_in, join,
+  lawn, log_in, mark_out, password, plain_lawn, replace_invitation, sheet_of, ShownStretch, sign_up,
+  sunny_end, worth,
+}
 import ./valuation { Points }
 
 with scenarios
 
 fn with_server(scenario: fn()) { scenarios.run(main, scenario) }
-
-// Everyone has the same one, so that a request that's replayed as someone else can still work.
-const password = "a-long-password"
-
-fn sign_up(name: Str) -> TestClient {
-  as_user(name).with_login(anonymous().post("/join", "name={name}&password={password}", :form))
-}
-
-fn log_in(name: Str) -> TestClient {
-  as_user(name).with_login(anonymous().post("/login", "name={name}&password={password}", :form))
-}
-
-fn delete_account(client: TestClient) -> Reply {
-  client.call("DELETE", "/me", "password={password}", :form)
-}
-
-// Twelve meters, with a stump in the middle.
-const lawn = `{"title":"Lawn","length_cm":1200,"unusable":[{"from_cm":500,"to_cm":600}]}`
 
 test "a steward marks out a bed" {
   with_server(() => {
@@ -59,17 +46,6 @@ test "a bed that can't exist is refused" {
       expect sam.post("/beds", lawn.replace(right, wrong)).status() == 400
     }
   })
-}
-
-fn join(household: TestClient, steward: TestClient, bed: Str) -> Reply {
-  household.post("/households", steward.get("{bed}/invitation").body)
-}
-
-// Has the steward mark out a bed that these households then join, and returns its path.
-fn mark_out(steward: TestClient, households: [TestClient], plan: Str = lawn) -> Text {
-  bed = "/beds/{steward.post("/beds", plan).text_at("id")}"
-  for household in households { expect join(household, steward, bed).status() == 200 }
-  bed
 }
 
 test "only the steward and the households see a bed" {
@@ -118,15 +94,6 @@ test "when two households race for the last usable centimeter, one gets it" {
   })
 }
 
-const sunny_end = `{"parts":[{"from_cm":0,"to_cm":300,"points":100}]}`
-
-const faucet =
-  `{"parts":[{"from_cm":0,"to_cm":1000,"points":30},{"from_cm":1000,"to_cm":1200,"points":70}]}`
-
-fn hand_in(household: TestClient, bed: Str, sheet: Str) {
-  expect household.put("{bed}/points", sheet).status() == 204
-}
-
 test "a household hands in its points, and may change its mind" {
   with_server(() => {
     (sam, ann) = (sign_up("sam"), sign_up("ann"))
@@ -165,18 +132,6 @@ test "points that don't fit the bed are refused, and the earlier ones stand" {
     expect sam.put("{bed}/points", `{"parts":[]}`).status() == 400
     expect sam.get("{bed}/points").body == sunny_end
   })
-}
-
-const anywhere = `{"parts":[{"from_cm":0,"to_cm":1200,"points":11}]}`
-
-fn close(steward: TestClient, bed: Str) -> Reply { steward.post("{bed}/close", "") }
-
-data ShownStretch is Json {
-  household: Text,
-  from_cm: Int,
-  to_cm: Int,
-  usable_cm: Int,
-  narrow: Bool,
 }
 
 // The stretches of twelve meters that all went to one household.
@@ -347,9 +302,6 @@ test "whatever fails, a deleted account's points and open beds go too" {
   })
 }
 
-const plain_lawn = `{"title":"Lawn","length_cm":1200,"unusable":[]}`
-const all_of_it = `{"parts":[{"from_cm":0,"to_cm":1200,"points":100}]}`
-
 const halves = `[{"household":"ann","from_cm":0,"to_cm":600,"usable_cm":600,"narrow":false},`
   + `{"household":"bo","from_cm":600,"to_cm":1200,"usable_cm":600,"narrow":false}]`
 
@@ -359,14 +311,6 @@ fn ready_bed() -> (TestClient, TestClient, Text) {
   bed = mark_out(ann, [ann, bo], plain_lawn)
   for household in [ann, bo] { hand_in(household, bed, all_of_it) }
   (ann, bo, bed)
-}
-
-fn close_for(steward: TestClient, bed: Str, names: List<Text>) -> Reply {
-  steward.post("{bed}/close", json.object().put("households", names).finish())
-}
-
-fn expect_conflict(reply: Reply, code: Str) {
-  expect reply.status() == 409 and reply.text_at("error") == code
 }
 
 test "an intruder who rejoins just before the closing gets no stretch" {
@@ -491,10 +435,6 @@ test "a mistyped closing closes nothing, whatever type it's sent as" {
     expect ann.get(bed).json_at("stretches") == "null"
     expect ann.post("{bed}/close", `{}`, body_type).json_at("stretches") == halves
   })
-}
-
-fn replace_invitation(steward: TestClient, bed: Str) -> Reply {
-  steward.post("{bed}/invitation", "")
 }
 
 test "a replaced invitation lets nobody in, even after a restart, and the points stay" {
@@ -1096,12 +1036,6 @@ test "when three households race for two plantable stretches, two get in" {
   })
 }
 
-// A sheet with the same points on each of these parts.
-fn sheet_of(points: Int, spans: [(Int, Int)]) -> Text {
-  parts = spans.map(((from_cm, to_cm)) => model.Part { from_cm, to_cm, points })
-  json.object().put("parts", parts).finish()
-}
-
 // Has these households join in order, each with 100 points on one part. The first is the steward.
 // Returns them and the bed's path.
 fn open_bed(plan: Str, wishes: [(Str, Int, Int)]) -> (List<TestClient>, Text) {
@@ -1144,8 +1078,6 @@ fn layout(viewer: TestClient, bed: Str) -> Text {
     })
     .join(", ")
 }
-
-fn worth(household: TestClient, bed: Str) -> Text { household.get("{bed}/share").json_at("worth") }
 
 test "a cut moves until a stretch is plantable, or its neighbor is down to an equal share" {
   (plan, expected, bos_worth) = each(
