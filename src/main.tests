@@ -11,8 +11,8 @@ import ./model
 import ./opinion { Worth }
 import ./scenes/garden {
   all_of_it, anywhere, close, close_for, delete_account, expect_conflict, faucet, hand_in, join,
-  lawn, log_in, mark_out, password, plain_lawn, replace_invitation, sheet_of, ShownStretch, sign_up,
-  sunny_end, worth,
+  lawn, log_in, mark_out, password, plain_lawn, Plan, replace_invitation, send_plan, sheet_of,
+  ShownStretch, sign_up, span, sunny_end, ten_meters, wants, worth,
 }
 import ./valuation { Points }
 
@@ -22,29 +22,42 @@ fn with_server(scenario: fn()) { scenarios.run(main, scenario) }
 
 test "a steward marks out a bed" {
   with_server(() => {
-    expect anonymous().post("/beds", lawn).status() == 401
-    bed = sign_up("sam").post("/beds", lawn)
+    expect send_plan(anonymous(), lawn).status() == 401
+    bed = send_plan(sign_up("sam"), lawn)
     expect bed.status() == 201
     expect bed.int_at("length_cm") == 1200 and bed.int_at("usable_cm") == 1100
     expect bed.json_at("unusable") == `[{"from_cm":500,"to_cm":600}]`
   })
 }
 
+// The plan's JSON, with any JSON at all in one field.
+fn with_field(plan: Plan, name: Str, value: Str) -> Text {
+  var fields = json.decode<Map<Text, json.RawJson>>(json.encode(plan))
+  fields[name] = json.decode<json.RawJson>(value)
+  json.encode(fields)
+}
+
 test "a bed that can't exist is refused" {
   with_server(() => {
     sam = sign_up("sam")
-    for (right, wrong, code) in [
-      ("1200", "599", "past_the_end"),
-      (`}]`, `},{"from_cm":599,"to_cm":700}]`, "overlapping"),
-      (`500,"to_cm":600`, `0,"to_cm":1200`, "nothing_usable"),
+    for (wrong, code) in [
+      (Plan { ..lawn, length_cm: 599 }, "past_the_end"),
+      (Plan { ..lawn, unusable: [span(500, 600), span(599, 700)] }, "overlapping"),
+      (Plan { ..lawn, unusable: [span(0, 1200)] }, "nothing_usable"),
     ] {
-      refused = sam.post("/beds", lawn.replace(right, wrong))
+      refused = send_plan(sam, wrong)
       expect refused.status() == 400 and refused.text_at("error") == code
     }
 
-    for (right, wrong) in [("1200", "1000001"), ("1200", "1200.5"), ("500", "-1"), ("500", "600")] {
-      expect sam.post("/beds", lawn.replace(right, wrong)).status() == 400
+    for wrong in [
+      Plan { ..lawn, length_cm: 1_000_001 },
+      Plan { ..lawn, unusable: [span(-1, 600)] },
+      Plan { ..lawn, unusable: [span(600, 600)] },
+    ] {
+      expect send_plan(sam, wrong).status() == 400
     }
+
+    expect sam.post("/beds", with_field(lawn, "length_cm", "1200.5")).status() == 400
   })
 }
 
@@ -67,9 +80,7 @@ test "only the steward and the households see a bed" {
 test "beds are listed once each, newest first, in pages" {
   with_server(() => {
     sam = sign_up("sam")
-    for title in ["North", "East", "South"] {
-      _ = mark_out(sam, [sam], lawn.replace("Lawn", title))
-    }
+    for title in ["North", "East", "South"] { _ = mark_out(sam, [sam], Plan { ..lawn, title }) }
 
     first = sam.get("/beds?limit=2")
     expect first.text_at("beds.0.title") == "South" and first.text_at("beds.1.title") == "East"
@@ -88,7 +99,7 @@ test "a household that joins twice is listed once" {
 test "when two households race for the last usable centimeter, one gets it" {
   with_server(() => {
     (sam, rivals) = (sign_up("sam"), [sign_up("ann"), sign_up("bo")])
-    bed = mark_out(sam, [], `{"title":"Pot","length_cm":9,"unusable":[{"from_cm":0,"to_cm":8}]}`)
+    bed = mark_out(sam, [], Plan { title: "Pot", length_cm: 9, unusable: [span(0, 8)] })
     statuses = simulate(only: [], () => tasks.map_index(2, i => join(rivals[i], sam, bed).status()))
     expect statuses.sorted() == [200, 409]
   })
@@ -117,19 +128,19 @@ test "points that don't fit the bed are refused, and the earlier ones stand" {
     bed = mark_out(sam, [sam])
     hand_in(sam, bed, sunny_end)
     for (wrong, code) in [
-      (faucet.replace("1200", "1201"), "past_the_end"),
-      (faucet.replace(`"to_cm":1000`, `"to_cm":1001`), "overlapping"),
-      (sunny_end.replace(`0,"to_cm":300`, `500,"to_cm":600`), "nothing_usable"),
+      (sheet_of([(0, 1000, 30), (1000, 1201, 70)]), "past_the_end"),
+      (sheet_of([(0, 1001, 30), (1000, 1200, 70)]), "overlapping"),
+      (wants(500, 600), "nothing_usable"),
     ] {
       refused = sam.put("{bed}/points", wrong)
       expect refused.status() == 400 and refused.text_at("error") == code
     }
 
-    for (right, wrong) in [("100", "0"), ("100", "-5"), ("100", "1000001"), ("300", "0")] {
-      expect sam.put("{bed}/points", sunny_end.replace(right, wrong)).status() == 400
+    for wrong in [(0, 300, 0), (0, 300, -5), (0, 300, 1_000_001), (0, 0, 100)] {
+      expect sam.put("{bed}/points", sheet_of([wrong])).status() == 400
     }
 
-    expect sam.put("{bed}/points", `{"parts":[]}`).status() == 400
+    expect sam.put("{bed}/points", sheet_of([])).status() == 400
     expect sam.get("{bed}/points").body == sunny_end
   })
 }
@@ -587,7 +598,7 @@ fn set_up_customer(name: Str) -> Customer {
   (steward, spare, household) = (sign_up(name), log_in(name), sign_up("{name}-household"))
   mover = sign_up("{name}-mover")
   for is_closed in [true, false] {
-    bed = mark_out(steward, [steward, household], lawn.replace("Lawn", name))
+    bed = mark_out(steward, [steward, household], Plan { ..lawn, title: name })
     hand_in(steward, bed, sunny_end)
     hand_in(household, bed, faucet)
     expect join(mover, steward, bed).status() == 200
@@ -616,18 +627,12 @@ test "no sequence of requests breaks a rule, panics or gets a 500" (seed: reques
   request_search.run(with_server, seed, set_up_customer)
 }
 
-// JSON for this many parts of one centimeter each, with a centimeter between them.
-fn many_parts(count: Size, more_fields: Str = "") -> Text {
-  parts = List.filled_by(count, i => "\{\"from_cm\":{2 * i},\"to_cm\":{2 * i + 1}{more_fields}}")
-  "[{parts.join(",")}]"
-}
-
 test "a bed takes 100 unusable parts, and no more" {
   with_server(() => {
     sam = sign_up("sam")
-    stump = `[{"from_cm":500,"to_cm":600}]`
-    expect sam.post("/beds", lawn.replace(stump, many_parts(100))).int_at("usable_cm") == 1100
-    expect sam.post("/beds", lawn.replace(stump, many_parts(101))).status() == 400
+    stumps = List.filled_by(101, i => span(2 * i, 2 * i + 1))
+    expect send_plan(sam, Plan { ..lawn, unusable: copy stumps[..100] }).int_at("usable_cm") == 1100
+    expect send_plan(sam, Plan { ..lawn, unusable: stumps }).status() == 400
     expect sam.get("/beds").int_at("beds.size") == 1
   })
 }
@@ -636,9 +641,10 @@ test "a sheet takes 100 parts, and no more" {
   with_server(() => {
     sam = sign_up("sam")
     bed = mark_out(sam, [sam])
-    longest = "\{\"parts\":{many_parts(100, `,"points":1000000`)}}"
+    longest = sheet_of(List.filled_by(100, i => (2 * i, 2 * i + 1, 1_000_000)))
+    too_long = sheet_of(List.filled_by(101, i => (2 * i, 2 * i + 1, 1)))
     hand_in(sam, bed, longest)
-    expect sam.put("{bed}/points", "\{\"parts\":{many_parts(101, `,"points":1`)}}").status() == 400
+    expect sam.put("{bed}/points", too_long).status() == 400
     expect sam.get("{bed}/points").body == longest
   })
 }
@@ -664,7 +670,7 @@ test "a member with 200 beds can't mark out or join another" {
     (sam, ann) = (sign_up("sam"), sign_up("ann"))
     others_bed = mark_out(ann, [])
     own_beds = List.filled_by(200, _ => mark_out(sam, []))
-    expect sam.post("/beds", lawn).status() == 409
+    expect send_plan(sam, lawn).status() == 409
     expect join(sam, ann, others_bed).status() == 409
     expect join(sam, sam, own_beds[0]).status() == 200
 
@@ -674,7 +680,7 @@ test "a member with 200 beds can't mark out or join another" {
 }
 
 // A bed so small that generated sheets often tie, or lead to the same cuts.
-const pot = `{"title":"Pot","length_cm":9,"unusable":[{"from_cm":3,"to_cm":5}]}`
+const pot = Plan { title: "Pot", length_cm: 9, unusable: [span(3, 5)] }
 const pot_usable: List<Int> = [0, 1, 2, 5, 6, 7, 8]
 
 // These leave room for two households or more.
@@ -694,7 +700,9 @@ fn Taste.parts(self) -> List<model.Part> {
   ]
 }
 
-fn Taste.sheet(self) -> Text { json.object().put("parts", @parts()).finish() }
+fn Taste.sheet(self) -> Text {
+  sheet_of(@parts().map(part => (part.from_cm, part.to_cm, part.points)))
+}
 
 fn cuts_for(tastes: [(Str, Taste)], plantable_cm: Int, snap_cm: Int) -> List<ShownStretch> {
   households = tastes.map(((name, taste)) => model.Household { name, parts: taste.parts() })
@@ -720,7 +728,7 @@ test "whatever two sheets Ann might hand in, the others can only tell them apart
     with_server,
     worlds => {
       (sam, ann) = (sign_up("sam"), sign_up("ann"))
-      bed = mark_out(sam, [sam, ann], with_snap(with_plantable(pot, "{plantable_cm}"), "{snap_cm}"))
+      bed = mark_out(sam, [sam, ann], Plan { ..pot, plantable_cm, snap_cm })
       _ = worlds.secretly_either(
         owner: ann,
         outsiders: [sam],
@@ -893,7 +901,7 @@ test "the server agrees with a plain bed, before and after closing" (
   set_time_limit(5m)
   with_server(() => {
     clients = Person.all.map(person => sign_up(person.name))
-    bed = mark_out(clients[0], [], with_snap(with_plantable(pot, "{plantable_cm}"), "{snap_cm}"))
+    bed = mark_out(clients[0], [], Plan { ..pot, plantable_cm, snap_cm })
     closing =
       [Action.join(:ann), :join(:bo)] + Person.all.map(person => Action.hand_in(person, last))
     var plain = PlainBed { plantable_cm, snap_cm }
@@ -990,23 +998,17 @@ test "whatever fails or races with a closing, only the households that it names 
   })
 }
 
-fn with_plantable(plan: Str, value: Str) -> Text {
-  "{plan.trim_suffix("}")},\"plantable_cm\":{value}}"
-}
-
-const ten_meters = `{"title":"Lawn","length_cm":1000,"unusable":[{"from_cm":400,"to_cm":500}]}`
-
 test "plantable_cm is a whole number from 1 to the usable centimeters, and 1 if it's left out" {
   with_server(() => {
     sam = sign_up("sam")
     for wrong in ["0", "901", "60.5", `"wide"`, `"60"`, "-1", "null", "true", "1000001"] {
-      expect sam.post("/beds", with_plantable(ten_meters, wrong)).status() == 400
+      expect sam.post("/beds", with_field(ten_meters, "plantable_cm", wrong)).status() == 400
     }
 
     expect sam.get("/beds").int_at("beds.size") == 0
-    expect sam.post("/beds", ten_meters).int_at("plantable_cm") == 1
+    expect send_plan(sam, ten_meters).int_at("plantable_cm") == 1
     for plantable_cm in [1, 900] {
-      created = sam.post("/beds", with_plantable(ten_meters, "{plantable_cm}"))
+      created = send_plan(sam, Plan { ..ten_meters, plantable_cm })
       expect created.status() == 201 and created.int_at("plantable_cm") == plantable_cm
       expect sam.get("/beds/{created.text_at("id")}").body == created.body
     }
@@ -1016,13 +1018,13 @@ test "plantable_cm is a whole number from 1 to the usable centimeters, and 1 if 
 test "a bed takes only as many households as could each have plantable_cm" {
   with_server(() => {
     (ann, bo, cy) = (sign_up("ann"), sign_up("bo"), sign_up("cy"))
-    bed = mark_out(ann, [ann, bo, ann], with_plantable(ten_meters, "301"))
+    bed = mark_out(ann, [ann, bo, ann], Plan { ..ten_meters, plantable_cm: 301 })
     expect_conflict(join(cy, ann, bed), "full")
     expect bo.delete("{bed}/households/bo").status() == 204
     joined = join(cy, ann, bed)
     expect joined.status() == 200 and joined.int_at("plantable_cm") == 301
 
-    exact_fit = mark_out(ann, [ann, bo, cy], with_plantable(ten_meters, "300"))
+    exact_fit = mark_out(ann, [ann, bo, cy], Plan { ..ten_meters, plantable_cm: 300 })
     expect ann.get(exact_fit).int_at("households.size") == 3
   })
 }
@@ -1030,7 +1032,7 @@ test "a bed takes only as many households as could each have plantable_cm" {
 test "when three households race for two plantable stretches, two get in" {
   with_server(() => {
     (sam, rivals) = (sign_up("sam"), [sign_up("ann"), sign_up("bo"), sign_up("cy")])
-    bed = mark_out(sam, [], with_plantable(ten_meters, "301"))
+    bed = mark_out(sam, [], Plan { ..ten_meters, plantable_cm: 301 })
     statuses = simulate(only: [], () => tasks.map_index(3, i => join(rivals[i], sam, bed).status()))
     expect statuses.sorted() == [200, 200, 409]
   })
@@ -1038,17 +1040,15 @@ test "when three households race for two plantable stretches, two get in" {
 
 // Has these households join in order, each with 100 points on one part. The first is the steward.
 // Returns them and the bed's path.
-fn open_bed(plan: Str, wishes: [(Str, Int, Int)]) -> (List<TestClient>, Text) {
+fn open_bed(plan: Plan, wishes: [(Str, Int, Int)]) -> (List<TestClient>, Text) {
   households = wishes.map(wish => sign_up(wish.0))
   bed = mark_out(households[0], households, plan)
-  for i, (_, from_cm, to_cm) in wishes {
-    hand_in(households[i], bed, sheet_of(100, [(from_cm, to_cm)]))
-  }
+  for i, (_, from_cm, to_cm) in wishes { hand_in(households[i], bed, wants(from_cm, to_cm)) }
 
   (households, bed)
 }
 
-fn closed_bed(plan: Str, wishes: [(Str, Int, Int)]) -> (List<TestClient>, Text) {
+fn closed_bed(plan: Plan, wishes: [(Str, Int, Int)]) -> (List<TestClient>, Text) {
   (households, bed) = open_bed(plan, wishes)
   closed = close(households[0], bed)
   expect closed.status() == 200 and closed.body == households[0].get(bed).body
@@ -1058,7 +1058,7 @@ fn closed_bed(plan: Str, wishes: [(Str, Int, Int)]) -> (List<TestClient>, Text) 
 test "a narrow stretch is shown as such, and isn't widened at the cost of a household that's short" {
   with_server(() => {
     (households, bed) =
-      closed_bed(with_plantable(plain_lawn, "60"), [("ann", 0, 61), ("bo", 0, 61)])
+      closed_bed(Plan { ..plain_lawn, plantable_cm: 60 }, [("ann", 0, 61), ("bo", 0, 61)])
     expect households[1].get(bed).json_at("stretches")
       == `[{"household":"ann","from_cm":0,"to_cm":31,"usable_cm":31,"narrow":true},`
         + `{"household":"bo","from_cm":31,"to_cm":1200,"usable_cm":1169,"narrow":false}]`
@@ -1082,9 +1082,13 @@ fn layout(viewer: TestClient, bed: Str) -> Text {
 test "a cut moves until a stretch is plantable, or its neighbor is down to an equal share" {
   (plan, expected, bos_worth) = each(
     (plain_lawn, "ann 0-60 (60), bo 60-1200 (1140)", "70.000000"),
-    (with_plantable(plain_lawn, "60"), "ann 0-60 (60), bo 60-1200 (1140)", "70.000000"),
-    (with_plantable(plain_lawn, "80"), "ann 0-80 (80), bo 80-1200 (1120)", "60.000000"),
-    (with_plantable(plain_lawn, "150"), "ann 0-100 (100, narrow), bo 100-1200 (1100)", "50.000000"),
+    (Plan { ..plain_lawn, plantable_cm: 60 }, "ann 0-60 (60), bo 60-1200 (1140)", "70.000000"),
+    (Plan { ..plain_lawn, plantable_cm: 80 }, "ann 0-80 (80), bo 80-1200 (1120)", "60.000000"),
+    (
+      Plan { ..plain_lawn, plantable_cm: 150 },
+      "ann 0-100 (100, narrow), bo 100-1200 (1100)",
+      "50.000000",
+    ),
   )
   with_server(() => {
     (households, bed) = closed_bed(plan, [("ann", 0, 40), ("bo", 0, 200)])
@@ -1098,7 +1102,7 @@ test "width is counted in usable centimeters, and an unusable part on a moved cu
     (65, "ann 0-65 (65), bo 65-1200 (1085)", "67.500000"),
   )
   with_server(() => {
-    plan = with_plantable(lawn.replace("500", "65").replace("600", "115"), "{plantable_cm}")
+    plan = Plan { ..lawn, unusable: [span(65, 115)], plantable_cm }
     (households, bed) = closed_bed(plan, [("ann", 0, 40), ("bo", 0, 250)])
     expect layout(households[0], bed) == expected and worth(households[1], bed) == bos_worth
   })
@@ -1107,7 +1111,7 @@ test "width is counted in usable centimeters, and an unusable part on a moved cu
 test "widening one stretch may push the next one along" {
   with_server(() => {
     wishes = [("ann", 0, 30), ("bo", 0, 150), ("cy", 0, 300)]
-    (households, bed) = closed_bed(with_plantable(plain_lawn, "100"), wishes)
+    (households, bed) = closed_bed(Plan { ..plain_lawn, plantable_cm: 100 }, wishes)
     expect layout(households[0], bed) == "ann 0-100 (100), bo 100-200 (100), cy 200-1200 (1000)"
     expect households.map(each => worth(each, bed)) == ["100.000000", "33.333334", "33.333334"]
   })
@@ -1116,7 +1120,7 @@ test "widening one stretch may push the next one along" {
 test "a stretch that has to stay narrow doesn't keep the others from widening" {
   with_server(() => {
     wishes = [("ann", 0, 40), ("bo", 0, 40), ("cy", 1160, 1200), ("di", 1000, 1200)]
-    (households, bed) = closed_bed(with_plantable(plain_lawn, "80"), wishes)
+    (households, bed) = closed_bed(Plan { ..plain_lawn, plantable_cm: 80 }, wishes)
     expect layout(households[0], bed)
       == "ann 0-30 (30, narrow), bo 30-560 (530), di 560-1120 (560), cy 1120-1200 (80)"
     expect worth(households[1], bed) == "25.000000"
@@ -1132,7 +1136,7 @@ test "those who want one spot share the width that there is, and keep it after a
       ("di", 600, 725),
       ("ed", 0, 300),
     ]
-    (households, bed) = closed_bed(with_plantable(plain_lawn, "60"), wishes)
+    (households, bed) = closed_bed(Plan { ..plain_lawn, plantable_cm: 60 }, wishes)
     expect layout(households[0], bed)
       == "ed 0-387 (387), ann 387-625 (238), bo 625-663 (38, narrow), cy 663-700 (37, narrow), "
         + "di 700-1200 (500)"
@@ -1144,19 +1148,17 @@ test "those who want one spot share the width that there is, and keep it after a
   })
 }
 
-fn with_snap(plan: Str, value: Str) -> Text { "{plan.trim_suffix("}")},\"snap_cm\":{value}}" }
-
 test "snap_cm is a whole number from 0 to 100, and 0 if it's left out" {
   with_server(() => {
     sam = sign_up("sam")
     for wrong in ["-1", "101", "2.5", "null", `"near"`, `"30"`, "true"] {
-      expect sam.post("/beds", with_snap(lawn, wrong)).status() == 400
+      expect sam.post("/beds", with_field(lawn, "snap_cm", wrong)).status() == 400
     }
 
     expect sam.get("/beds").int_at("beds.size") == 0
-    expect sam.post("/beds", lawn).int_at("snap_cm") == 0
+    expect send_plan(sam, lawn).int_at("snap_cm") == 0
     for snap_cm in [0, 100] {
-      created = sam.post("/beds", with_snap(lawn, "{snap_cm}"))
+      created = send_plan(sam, Plan { ..lawn, snap_cm })
       expect created.status() == 201 and created.int_at("snap_cm") == snap_cm
       bed = "/beds/{created.text_at("id")}"
       expect sam.get(bed).body == created.body
@@ -1170,8 +1172,8 @@ test "snap_cm is a whole number from 0 to 100, and 0 if it's left out" {
 test "a cut moves back to an unusable part that's at most snap_cm away" {
   (plan, expected) = each(
     (lawn, "ann 0-625 (525), bo 625-1200 (575)"),
-    (with_snap(lawn, "24"), "ann 0-625 (525), bo 625-1200 (575)"),
-    (with_snap(lawn, "25"), "ann 0-500 (500), bo 500-1200 (600)"),
+    (Plan { ..lawn, snap_cm: 24 }, "ann 0-625 (525), bo 625-1200 (575)"),
+    (Plan { ..lawn, snap_cm: 25 }, "ann 0-500 (500), bo 500-1200 (600)"),
   )
   with_server(() => {
     (households, bed) = closed_bed(plan, [("ann", 0, 400), ("bo", 700, 1200)])
@@ -1183,26 +1185,19 @@ test "a cut moves on to an unusable part, which goes to the later stretch" {
   (snap_cm, expected) =
     each((0, "ann 0-480 (480), bo 480-1200 (620)"), (30, "ann 0-500 (500), bo 500-1200 (600)"))
   with_server(() => {
-    (households, bed) =
-      closed_bed(with_snap(lawn, "{snap_cm}"), [("ann", 0, 400), ("bo", 700, 1020)])
+    (households, bed) = closed_bed(Plan { ..lawn, snap_cm }, [("ann", 0, 400), ("bo", 700, 1020)])
     expect layout(households[0], bed) == expected
   })
 }
 
 test "tidying may cost a household some worth, and its share is that of the final stretch" {
   (plan, cut, anns_worth) =
-    each((lawn, 625, "84.000000"), (with_snap(lawn, "30"), 500, "80.000000"))
+    each((lawn, 625, "84.000000"), (Plan { ..lawn, snap_cm: 30 }, 500, "80.000000"))
   with_server(() => {
     (households, bed) = closed_bed(plan, [("ann", 0, 725), ("bo", 700, 976)])
     expect households[0].get("{bed}/share").int_at("to_cm") == cut
     expect households.map(each => worth(each, bed)) == [anns_worth, "100.000000"]
   })
-}
-
-// Twelve meters with these unusable parts.
-fn lawn_with(unusable: [(Int, Int)], snap_cm: Int) -> Text {
-  parts = unusable.map(((from_cm, to_cm)) => "\{\"from_cm\":{from_cm},\"to_cm\":{to_cm}}")
-  with_snap(plain_lawn.replace("[]", "[{parts.join(",")}]"), "{snap_cm}")
 }
 
 // Where each stretch but the first starts.
@@ -1215,17 +1210,18 @@ test "a cut goes to the nearest unusable part, or the earlier of two, and stays 
   (bos_start, untidied, tidied) = each((840, 570, 500), (844, 572, 590), (880, 590, 590))
   (snap_cm, cut) = each((0, untidied), (100, tidied))
   with_server(() => {
-    plan = lawn_with([(500, 550), (590, 640)], snap_cm)
+    plan = Plan { ..lawn, unusable: [span(500, 550), span(590, 640)], snap_cm }
     (households, bed) = closed_bed(plan, [("ann", 0, 400), ("bo", bos_start, bos_start + 200)])
     expect cuts_of(households[0], bed) == [cut]
   })
 }
 
 test "a cut is widened first, and tidied from there" {
+  stumped = Plan { ..lawn, unusable: [span(130, 150)] }
   (plan, cut, bos_worth) = each(
-    (lawn_with([(130, 150)], 20), 105, "72.368422"),
-    (with_plantable(lawn_with([(130, 150)], 0), "120"), 120, "68.421053"),
-    (with_plantable(lawn_with([(130, 150)], 20), "120"), 130, "65.789474"),
+    (Plan { ..stumped, snap_cm: 20 }, 105, "72.368422"),
+    (Plan { ..stumped, plantable_cm: 120, snap_cm: 0 }, 120, "68.421053"),
+    (Plan { ..stumped, plantable_cm: 120, snap_cm: 20 }, 130, "65.789474"),
   )
   with_server(() => {
     (households, bed) = closed_bed(plan, [("ann", 0, 40), ("bo", 0, 400)])
@@ -1238,7 +1234,8 @@ test "each cut is tidied, whether the server restarts before the closing or afte
   restarts_first = each(true, false)
   with_server(() => {
     wishes = [("ann", 0, 200), ("bo", 450, 650), ("cy", 1000, 1200)]
-    (households, bed) = open_bed(lawn_with([(310, 370), (800, 860)], snap_cm), wishes)
+    (households, bed) =
+      open_bed(Plan { ..lawn, unusable: [span(310, 370), span(800, 860)], snap_cm }, wishes)
     if restarts_first {
       power_loss()
       start([])
@@ -1255,9 +1252,12 @@ test "each cut is tidied, whether the server restarts before the closing or afte
 
 // In the rest of these an unusable part is near enough, but a promise may keep the cut from it.
 test "a cut stays if moving it would take either household below an equal share" {
-  (part, cut) = each(((500, 600), 650), ((600, 700), 550))
+  (part, cut) = each((span(500, 600), 650), (span(600, 700), 550))
   with_server(() => {
-    (households, bed) = closed_bed(lawn_with([part], 100), [("ann", 0, 1200), ("bo", 0, 1200)])
+    (households, bed) = closed_bed(Plan { ..lawn, unusable: [part], snap_cm: 100 }, [
+      ("ann", 0, 1200),
+      ("bo", 0, 1200),
+    ])
     expect cuts_of(households[0], bed) == [cut]
     expect households.map(each => worth(each, bed)) == ["50.000000", "50.000000"]
   })
@@ -1267,7 +1267,7 @@ test "a cut stays if moving it would take either household below an equal share"
 test "tidying may take a household down to its equal share, but doesn't spend the allowance" {
   (stump, cut, anns_worth) = each((100, 100, "50.000000"), (99, 200, "75.000000"))
   with_server(() => {
-    plan = lawn_with([(stump, stump + 50)], 100)
+    plan = Plan { ..lawn, unusable: [span(stump, stump + 50)], snap_cm: 100 }
     (households, bed) = closed_bed(plan, [("ann", 0, 250), ("bo", 200, 300)])
     expect cuts_of(households[0], bed) == [cut] and worth(households[0], bed) == anns_worth
   })
@@ -1275,10 +1275,11 @@ test "tidying may take a household down to its equal share, but doesn't spend th
 
 // All three want the first usable centimeter, so Bo and Cy have no worth to lose.
 test "a cut stays if moving it would leave a stretch with no usable ground" {
-  (part, wish, cuts) = each(((0, 10), 10, [11, 12]), ((2, 10), 0, [1, 2]), ((12, 1200), 0, [1, 2]))
+  (part, wish, cuts) =
+    each((span(0, 10), 10, [11, 12]), (span(2, 10), 0, [1, 2]), (span(12, 1200), 0, [1, 2]))
   with_server(() => {
     wishes = [("ann", wish, wish + 1), ("bo", wish, wish + 1), ("cy", wish, wish + 1)]
-    (households, bed) = closed_bed(lawn_with([part], 100), wishes)
+    (households, bed) = closed_bed(Plan { ..lawn, unusable: [part], snap_cm: 100 }, wishes)
     expect cuts_of(households[0], bed) == cuts
   })
 }
@@ -1286,7 +1287,7 @@ test "a cut stays if moving it would leave a stretch with no usable ground" {
 test "where everyone can have plantable_cm, tidying makes nobody narrow" {
   (plantable_cm, cut) = each((500, 500), (501, 625), (540, 640))
   with_server(() => {
-    plan = with_plantable(with_snap(lawn, "100"), "{plantable_cm}")
+    plan = Plan { ..lawn, plantable_cm, snap_cm: 100 }
     (households, bed) = closed_bed(plan, [("ann", 0, 400), ("bo", 700, 1200)])
     expect cuts_of(households[0], bed) == [cut]
   })
@@ -1295,7 +1296,7 @@ test "where everyone can have plantable_cm, tidying makes nobody narrow" {
 test "a narrow stretch keeps its scrap beyond an unusable part" {
   snap_cm = each(0, 10)
   with_server(() => {
-    plan = with_plantable(lawn_with([(90, 100)], snap_cm), "150")
+    plan = Plan { ..lawn, unusable: [span(90, 100)], plantable_cm: 150, snap_cm }
     (households, bed) = closed_bed(plan, [("ann", 0, 40), ("bo", 0, 210)])
     expect layout(households[0], bed) == "ann 0-110 (100, narrow), bo 110-1200 (1090)"
   })
@@ -1306,7 +1307,8 @@ test "of two moves that a household can't both afford, the earlier is made" {
   (snap_cm, cuts) = each((0, [357, 857]), (100, [410, 857]))
   with_server(() => {
     wishes = [("ann", 0, 600), ("bo", 0, 1200), ("cy", 300, 1200)]
-    (households, bed) = closed_bed(lawn_with([(410, 420), (790, 800)], snap_cm), wishes)
+    (households, bed) =
+      closed_bed(Plan { ..lawn, unusable: [span(410, 420), span(790, 800)], snap_cm }, wishes)
     expect cuts_of(households[0], bed) == cuts
   })
 }
@@ -1315,7 +1317,8 @@ test "tidying doesn't make a stretch narrow because another has to be" {
   snap_cm = each(0, 100)
   with_server(() => {
     wishes = [("ann", 0, 10), ("bo", 30, 330), ("cy", 1170, 1200), ("di", 1170, 1200)]
-    (households, bed) = closed_bed(with_plantable(lawn_with([(10, 30)], snap_cm), "100"), wishes)
+    (households, bed) =
+      closed_bed(Plan { ..lawn, unusable: [span(10, 30)], plantable_cm: 100, snap_cm }, wishes)
     expect layout(households[0], bed)
       == "ann 0-120 (100), bo 120-682 (562), cy 682-1178 (496), di 1178-1200 (22, narrow)"
   })
@@ -1324,17 +1327,19 @@ test "tidying doesn't make a stretch narrow because another has to be" {
 test "tidying doesn't make a narrow stretch narrower" {
   with_server(() => {
     wishes = [("ann", 20, 40), ("bo", 40, 60), ("cy", 80, 90)]
-    (households, bed) = closed_bed(with_plantable(lawn_with([(50, 60)], 30), "100"), wishes)
+    (households, bed) =
+      closed_bed(Plan { ..lawn, unusable: [span(50, 60)], plantable_cm: 100, snap_cm: 30 }, wishes)
     expect layout(households[0], bed)
       == "ann 0-38 (38, narrow), bo 38-86 (38, narrow), cy 86-1200 (1114)"
   })
 }
 
 test "where someone has to be narrow, a cut is still tidied if that leaves its neighbors wide" {
-  (part, cuts) = each(((1140, 1150), [30, 557, 1110]), ((570, 600), [30, 570, 1120]))
+  (part, cuts) = each((span(1140, 1150), [30, 557, 1110]), (span(570, 600), [30, 570, 1120]))
   with_server(() => {
     wishes = [("ann", 0, 40), ("bo", 0, 40), ("cy", 1160, 1200), ("di", 1000, 1200)]
-    (households, bed) = closed_bed(with_plantable(lawn_with([part], 30), "80"), wishes)
+    (households, bed) =
+      closed_bed(Plan { ..lawn, unusable: [part], plantable_cm: 80, snap_cm: 30 }, wishes)
     expect cuts_of(households[0], bed) == cuts
     expect households.map(each => each.get("{bed}/share").json_at("narrow"))
       == ["true", "false", "false", "false"]
@@ -1342,7 +1347,7 @@ test "where someone has to be narrow, a cut is still tidied if that leaves its n
 }
 
 // Has these households join in order, and hand in their sheets. The first then closes the bed.
-fn layout_for(plan: Str, sheets: [(Str, Text)]) -> Text {
+fn layout_for(plan: Plan, sheets: [(Str, Text)]) -> Text {
   households = sheets.map(sheet => sign_up(sheet.0))
   bed = mark_out(households[0], households, plan)
   for i, (_, sheet) in sheets { hand_in(households[i], bed, sheet) }
@@ -1350,19 +1355,19 @@ fn layout_for(plan: Str, sheets: [(Str, Text)]) -> Text {
   layout(households[0], bed)
 }
 
-const long_lawn = `{"title":"Lawn","length_cm":1800}`
+const long_lawn = Plan { length_cm: 1800 }
 
 // Di and Ed share 900 to 1,500, and exactly half of Ed's worth there lies before 1,100 to 1,300.
 test "a mark goes to the far end of worthless ground, whatever the size of the points" {
   eds_points = each(1, 30, 50)
   with_server(() => {
     expect layout_for(long_lawn, [
-      ("ann", sheet_of(100, [(0, 1200)])),
-      ("bo", sheet_of(100, [(0, 1200)])),
-      ("cy", sheet_of(100, [(0, 1200)])),
-      ("di", sheet_of(100, [(600, 1800)])),
-      ("ed", sheet_of(eds_points, [(800, 1100), (1300, 1600)])),
-      ("flo", sheet_of(100, [(900, 1800)])),
+      ("ann", wants(0, 1200)),
+      ("bo", wants(0, 1200)),
+      ("cy", wants(0, 1200)),
+      ("di", wants(600, 1800)),
+      ("ed", sheet_of([(800, 1100, eds_points), (1300, 1600, eds_points)])),
+      ("flo", wants(900, 1800)),
     ]).contains("di 900-1250 (350), ed 1250-1500 (250)")
   })
 }
@@ -1372,12 +1377,12 @@ test "a mark on half a centimeter is rounded up, whatever the size of the points
   eds_points = each(100, 900)
   with_server(() => {
     expect layout_for(long_lawn, [
-      ("ann", sheet_of(100, [(0, 1800)])),
-      ("bo", sheet_of(100, [(600, 1800)])),
-      ("cy", sheet_of(100, [(0, 1800)])),
-      ("di", sheet_of(50, [(0, 300), (600, 1200)])),
-      ("ed", sheet_of(eds_points, [(900, 1800)])),
-      ("flo", sheet_of(50, [(0, 1200), (1500, 1800)])),
+      ("ann", wants(0, 1800)),
+      ("bo", wants(600, 1800)),
+      ("cy", wants(0, 1800)),
+      ("di", sheet_of([(0, 300, 50), (600, 1200, 50)])),
+      ("ed", sheet_of([(900, 1800, eds_points)])),
+      ("flo", sheet_of([(0, 1200, 50), (1500, 1800, 50)])),
     ]).contains("bo 1050-1335 (285), ed 1335-1619 (284)")
   })
 }
@@ -1385,11 +1390,11 @@ test "a mark on half a centimeter is rounded up, whatever the size of the points
 // The first cuts are at 5, 9 and 12, so Bo's floor is what any four centimeters are worth to him.
 test "widening may move a stretch to other ground that's worth exactly its floor" {
   with_server(() => {
-    expect layout_for(`{"title":"Pot","length_cm":18,"plantable_cm":4}`, [
-      ("ann", sheet_of(100, [(0, 14)])),
-      ("bo", sheet_of(100, [(0, 18)])),
-      ("cy", sheet_of(100, [(3, 15)])),
-      ("di", sheet_of(100, [(6, 8), (9, 15)])),
+    expect layout_for(Plan { title: "Pot", length_cm: 18, plantable_cm: 4 }, [
+      ("ann", wants(0, 14)),
+      ("bo", wants(0, 18)),
+      ("cy", wants(3, 15)),
+      ("di", sheet_of([(6, 8, 100), (9, 15, 100)])),
     ]) == "ann 0-4 (4), bo 4-8 (4), cy 8-12 (4), di 12-18 (6)"
   })
 }

@@ -19,28 +19,47 @@ pub fn delete_account(client: TestClient) -> Reply {
   client.call("DELETE", "/me", "password={password}", :form)
 }
 
-// Twelve meters, with a stump in the middle.
-pub const lawn = `{"title":"Lawn","length_cm":1200,"unusable":[{"from_cm":500,"to_cm":600}]}`
+// Unlike the service's own types, these can hold what it has to refuse.
+pub data Span is Json { from_cm: Int, to_cm: Int }
 
-pub const plain_lawn = `{"title":"Lawn","length_cm":1200,"unusable":[]}`
-
-// A sheet with the same points on each of these parts.
-pub fn sheet_of(points: Int, spans: [(Int, Int)]) -> Text {
-  parts = spans.map(((from_cm, to_cm)) => model.Part { from_cm, to_cm, points })
-  json.object().put("parts", parts).finish()
+// What a steward sends to mark out a bed. A field that's none is left out.
+pub data Plan is Json {
+  title: Text = "Lawn",
+  length_cm: Int,
+  unusable: List<Span>? = none,
+  plantable_cm: Int? = none,
+  snap_cm: Int? = none,
 }
 
-pub const sunny_end = `{"parts":[{"from_cm":0,"to_cm":300,"points":100}]}`
+pub fn span(from_cm: Int, to_cm: Int) -> Span { Span { from_cm, to_cm } }
 
-pub const faucet =
-  `{"parts":[{"from_cm":0,"to_cm":1000,"points":30},{"from_cm":1000,"to_cm":1200,"points":70}]}`
+// Twelve meters, with and without a stump in the middle.
+pub const lawn = Plan { length_cm: 1200, unusable: [span(500, 600)] }
+pub const plain_lawn = Plan { length_cm: 1200, unusable: [] }
 
-pub const all_of_it = `{"parts":[{"from_cm":0,"to_cm":1200,"points":100}]}`
-pub const anywhere = `{"parts":[{"from_cm":0,"to_cm":1200,"points":11}]}`
+pub const ten_meters = Plan { length_cm: 1000, unusable: [span(400, 500)] }
+
+// The JSON that a household hands in. Each part is its start, its end and its points.
+pub fn sheet_of(parts: [(Int, Int, Int)]) -> Text {
+  listed = parts.map(((from_cm, to_cm, points)) => model.Part { from_cm, to_cm, points })
+  json.object().put("parts", listed).finish()
+}
+
+// A sheet with 100 points on one part.
+pub fn wants(from_cm: Int, to_cm: Int) -> Text { sheet_of([(from_cm, to_cm, 100)]) }
+
+pub const sunny_end = wants(0, 300)
+pub const all_of_it = wants(0, 1200)
+pub const anywhere = sheet_of([(0, 1200, 11)])
+pub const faucet = sheet_of([(0, 1000, 30), (1000, 1200, 70)])
+
+pub fn send_plan(steward: TestClient, plan: Plan) -> Reply {
+  steward.post("/beds", json.encode(plan))
+}
 
 // Has the steward mark out a bed that these households then join, and returns its path.
-pub fn mark_out(steward: TestClient, households: [TestClient], plan: Str = lawn) -> Text {
-  bed = "/beds/{steward.post("/beds", plan).text_at("id")}"
+pub fn mark_out(steward: TestClient, households: [TestClient], plan: Plan = lawn) -> Text {
+  bed = "/beds/{send_plan(steward, plan).text_at("id")}"
   for household in households { expect join(household, steward, bed).status() == 200 }
   bed
 }
