@@ -10,9 +10,10 @@ import server/two_worlds
 import ./model
 import ./opinion { Worth }
 import ./scenes/garden {
-  all_of_it, anywhere, close, close_for, delete_account, expect_conflict, faucet, hand_in, join,
-  lawn, log_in, mark_out, password, plain_lawn, Plan, replace_invitation, send_plan, sheet_of,
-  ShownStretch, sign_up, span, sunny_end, ten_meters, wants, worth,
+  all_of_it, ann_and_bo, anywhere, close, close_for, delete_account, divide, expect_conflict,
+  faucet, hand_in, join, lawn, log_in, mark_out, password, plain_lawn, Plan, ready_bed,
+  replace_invitation, send_plan, sheet_of, ShownStretch, sign_up, span, sunny_end, ten_meters,
+  wants, worth,
 }
 import ./valuation { Points }
 
@@ -195,7 +196,7 @@ test "only the steward can close a bed, with everyone's points, and just once" {
       sam.delete("{bed}/households/ann"),
       sam.delete(bed),
     ] {
-      expect late.status() == 409 and late.text_at("error") == "closed"
+      expect_conflict(late, "closed")
     }
 
     power_loss()
@@ -316,17 +317,9 @@ test "whatever fails, a deleted account's points and open beds go too" {
 const halves = `[{"household":"ann","from_cm":0,"to_cm":600,"usable_cm":600,"narrow":false},`
   + `{"household":"bo","from_cm":600,"to_cm":1200,"usable_cm":600,"narrow":false}]`
 
-// Ann stewards a bed for herself and Bo, and both want all of it. Returns them and its path.
-fn ready_bed() -> (TestClient, TestClient, Text) {
-  (ann, bo) = (sign_up("ann"), sign_up("bo"))
-  bed = mark_out(ann, [ann, bo], plain_lawn)
-  for household in [ann, bo] { hand_in(household, bed, all_of_it) }
-  (ann, bo, bed)
-}
-
 test "an intruder who rejoins just before the closing gets no stretch" {
   with_server(() => {
-    (ann, _, bed) = ready_bed()
+    ([ann, _], bed) = ready_bed(plain_lawn, ann_and_bo)
     (eve, invitation) = (sign_up("eve"), ann.get("{bed}/invitation").body)
     expect eve.post("/households", invitation).status() == 200
     expect eve.delete("{bed}/households/eve").status() == 204
@@ -347,7 +340,7 @@ test "an intruder who rejoins just before the closing gets no stretch" {
 
 test "order, repeats and case don't matter in the names, and a closed bed is refused first" {
   with_server(() => {
-    (ann, _, bed) = ready_bed()
+    ([ann, _], bed) = ready_bed(plain_lawn, ann_and_bo)
     closed = close_for(ann, bed, ["BO", "ann", "bo"])
     expect closed.status() == 200 and closed.json_at("stretches") == halves
     expect_conflict(close_for(ann, bed, ["ann"]), "closed")
@@ -366,7 +359,7 @@ test "any name that can sign up can be named, in either case and with spaces aro
 
 test "any other names are refused alike, and leave the bed as it was" {
   with_server(() => {
-    (ann, bo, bed) = ready_bed()
+    ([ann, bo], bed) = ready_bed(plain_lawn, ann_and_bo)
     (eve, shown) = (sign_up("eve"), ann.get(bed).body)
     refused = close_for(ann, bed, ["ann"])
     expect_conflict(refused, "households_changed")
@@ -393,7 +386,7 @@ test "any other names are refused alike, and leave the bed as it was" {
 
 test "the names are checked before whether there are households, and have points" {
   with_server(() => {
-    (ann, _, bed) = ready_bed()
+    ([ann, _], bed) = ready_bed(plain_lawn, ann_and_bo)
     expect join(sign_up("cy"), ann, bed).status() == 200
     expect_conflict(close_for(ann, bed, ["ann", "bo"]), "households_changed")
     expect_conflict(close_for(ann, bed, ["ann", "bo", "cy"]), "points_missing")
@@ -407,7 +400,7 @@ test "the names are checked before whether there are households, and have points
 test "a household that has just deleted its account can't be named, and needn't be" {
   is_named_first = each(true, false)
   with_server(() => {
-    (ann, bo, bed) = ready_bed()
+    ([ann, bo], bed) = ready_bed(plain_lawn, ann_and_bo)
     closed = simulate(only: [], () => {
       expect delete_account(bo).status() == 204
       if is_named_first {
@@ -424,7 +417,7 @@ test "a household that has just deleted its account can't be named, and needn't 
 test "a mistyped closing closes nothing, whatever type it's sent as" {
   body_type = each(scenarios.BodyType.json, :form, :text)
   with_server(() => {
-    (ann, _, bed) = ready_bed()
+    ([ann, _], bed) = ready_bed(plain_lawn, ann_and_bo)
     for mistyped in [
       `{"household":["ann","bo"]}`,
       `{"households":"ann"}`,
@@ -450,7 +443,7 @@ test "a mistyped closing closes nothing, whatever type it's sent as" {
 
 test "a replaced invitation lets nobody in, even after a restart, and the points stay" {
   with_server(() => {
-    (ann, bo, bed) = ready_bed()
+    ([ann, bo], bed) = ready_bed(plain_lawn, ann_and_bo)
     (eve, cy, first) = (sign_up("eve"), sign_up("cy"), ann.get("{bed}/invitation").body)
     expect eve.post("/households", first).status() == 200
     expect eve.delete("{bed}/households/eve").status() == 204
@@ -468,7 +461,7 @@ test "a replaced invitation lets nobody in, even after a restart, and the points
 
 test "only the steward can replace the invitation, and only while the bed is open" {
   with_server(() => {
-    (ann, bo, bed) = ready_bed()
+    ([ann, bo], bed) = ready_bed(plain_lawn, ann_and_bo)
     (cy, first) = (sign_up("cy"), ann.get("{bed}/invitation").body)
     by_household = replace_invitation(bo, bed)
     expect by_household.status() == 403 and by_household.text_at("error") == "not_steward"
@@ -483,7 +476,7 @@ test "only the steward can replace the invitation, and only while the bed is ope
 
 test "once the invitation is replaced, taking a deleted household's name wins no stretch" {
   with_server(() => {
-    (ann, bo, bed) = ready_bed()
+    ([ann, bo], bed) = ready_bed(plain_lawn, ann_and_bo)
     leaked = ann.get("{bed}/invitation").body
     expect replace_invitation(ann, bed).status() == 200
     refused = simulate(only: [], () => {
@@ -498,7 +491,7 @@ test "once the invitation is replaced, taking a deleted household's name wins no
 
 test "a retry doesn't replace the invitation again, or let its sender back in" {
   with_server(() => {
-    (ann, _, bed) = ready_bed()
+    ([ann, _], bed) = ready_bed(plain_lawn, ann_and_bo)
     (eve, first) = (sign_up("eve"), ann.get("{bed}/invitation").body)
     (ann_once, eve_once) =
       (ann.with_header("idempotency-key", "once"), eve.with_header("idempotency-key", "once"))
@@ -515,7 +508,7 @@ test "a retry doesn't replace the invitation again, or let its sender back in" {
 
 test "whatever fails or races, nobody joins by an invitation once it has been replaced" {
   with_server(() => {
-    (ann, _, bed) = ready_bed()
+    ([ann, _], bed) = ready_bed(plain_lawn, ann_and_bo)
     (eve, first) = (sign_up("eve"), ann.get("{bed}/invitation").body)
     (joined, (replaced, shown)) = simulate(
       () => tasks.all(
@@ -654,8 +647,7 @@ test "a bed takes 200 households, and the next one has to wait for a place" {
   with_server(() => {
     (sam, late) = (sign_up("sam"), sign_up("late"))
     bed = mark_out(sam, List.filled_by(199, i => sign_up("household-{i}")) + [sam])
-    refused = join(late, sam, bed)
-    expect refused.status() == 409 and refused.text_at("error") == "full"
+    expect_conflict(join(late, sam, bed), "full")
     expect late.get(bed).status() == 404
 
     // Someone who already has a place isn't turned away.
@@ -979,7 +971,7 @@ test "whoever comes or goes after the steward's last look, only those that it sa
 
 test "whatever fails or races with a closing, only the households that it names get ground" {
   with_server(() => {
-    (ann, bo, bed) = ready_bed()
+    ([ann, bo], bed) = ready_bed(plain_lawn, ann_and_bo)
     (eve, invitation) = (sign_up("eve"), ann.get("{bed}/invitation").body)
     replies = simulate(() => tasks.map_index(3, i => match i {
       0 => {
@@ -1038,45 +1030,19 @@ test "when three households race for two plantable stretches, two get in" {
   })
 }
 
-// Has these households join in order, each with 100 points on one part. The first is the steward.
-// Returns them and the bed's path.
-fn open_bed(plan: Plan, wishes: [(Str, Int, Int)]) -> (List<TestClient>, Text) {
-  households = wishes.map(wish => sign_up(wish.0))
-  bed = mark_out(households[0], households, plan)
-  for i, (_, from_cm, to_cm) in wishes { hand_in(households[i], bed, wants(from_cm, to_cm)) }
-
-  (households, bed)
-}
-
-fn closed_bed(plan: Plan, wishes: [(Str, Int, Int)]) -> (List<TestClient>, Text) {
-  (households, bed) = open_bed(plan, wishes)
-  closed = close(households[0], bed)
-  expect closed.status() == 200 and closed.body == households[0].get(bed).body
-  (households, bed)
-}
-
 test "a narrow stretch is shown as such, and isn't widened at the cost of a household that's short" {
   with_server(() => {
-    (households, bed) =
-      closed_bed(Plan { ..plain_lawn, plantable_cm: 60 }, [("ann", 0, 61), ("bo", 0, 61)])
-    expect households[1].get(bed).json_at("stretches")
+    plan = Plan { ..plain_lawn, plantable_cm: 60 }
+    ([ann, bo], bed) = ready_bed(plan, [("ann", wants(0, 61)), ("bo", wants(0, 61))])
+    _ = divide(ann, bed)
+    expect bo.get(bed).json_at("stretches")
       == `[{"household":"ann","from_cm":0,"to_cm":31,"usable_cm":31,"narrow":true},`
         + `{"household":"bo","from_cm":31,"to_cm":1200,"usable_cm":1169,"narrow":false}]`
 
-    shares = households.map(each => each.get("{bed}/share"))
+    shares = [ann, bo].map(each => each.get("{bed}/share"))
     expect shares.map(share => share.json_at("narrow")) == ["true", "false"]
     expect shares[1].json_at("worth") == "49.180328"
   })
-}
-
-// Each stretch's household, ends and width, and whether it's narrow.
-fn layout(viewer: TestClient, bed: Str) -> Text {
-  json.decode<List<ShownStretch>>(viewer.get(bed).json_at("stretches"))
-    .map(each => {
-      narrow = if each.narrow { ", narrow" } else { "" }
-      "{each.household} {each.from_cm}-{each.to_cm} ({each.usable_cm}{narrow})"
-    })
-    .join(", ")
 }
 
 test "a cut moves until a stretch is plantable, or its neighbor is down to an equal share" {
@@ -1091,8 +1057,8 @@ test "a cut moves until a stretch is plantable, or its neighbor is down to an eq
     ),
   )
   with_server(() => {
-    (households, bed) = closed_bed(plan, [("ann", 0, 40), ("bo", 0, 200)])
-    expect layout(households[0], bed) == expected and worth(households[1], bed) == bos_worth
+    ([ann, bo], bed) = ready_bed(plan, [("ann", wants(0, 40)), ("bo", wants(0, 200))])
+    expect divide(ann, bed).text() == expected and worth(bo, bed) == bos_worth
   })
 }
 
@@ -1103,41 +1069,50 @@ test "width is counted in usable centimeters, and an unusable part on a moved cu
   )
   with_server(() => {
     plan = Plan { ..lawn, unusable: [span(65, 115)], plantable_cm }
-    (households, bed) = closed_bed(plan, [("ann", 0, 40), ("bo", 0, 250)])
-    expect layout(households[0], bed) == expected and worth(households[1], bed) == bos_worth
+    ([ann, bo], bed) = ready_bed(plan, [("ann", wants(0, 40)), ("bo", wants(0, 250))])
+    expect divide(ann, bed).text() == expected and worth(bo, bed) == bos_worth
   })
 }
 
 test "widening one stretch may push the next one along" {
   with_server(() => {
-    wishes = [("ann", 0, 30), ("bo", 0, 150), ("cy", 0, 300)]
-    (households, bed) = closed_bed(Plan { ..plain_lawn, plantable_cm: 100 }, wishes)
-    expect layout(households[0], bed) == "ann 0-100 (100), bo 100-200 (100), cy 200-1200 (1000)"
+    sheets = [("ann", wants(0, 30)), ("bo", wants(0, 150)), ("cy", wants(0, 300))]
+    plan = Plan { ..plain_lawn, plantable_cm: 100 }
+    (households, bed) = ready_bed(plan, sheets)
+    expect divide(households[0], bed).text()
+      == "ann 0-100 (100), bo 100-200 (100), cy 200-1200 (1000)"
     expect households.map(each => worth(each, bed)) == ["100.000000", "33.333334", "33.333334"]
   })
 }
 
 test "a stretch that has to stay narrow doesn't keep the others from widening" {
   with_server(() => {
-    wishes = [("ann", 0, 40), ("bo", 0, 40), ("cy", 1160, 1200), ("di", 1000, 1200)]
-    (households, bed) = closed_bed(Plan { ..plain_lawn, plantable_cm: 80 }, wishes)
-    expect layout(households[0], bed)
+    sheets = [
+      ("ann", wants(0, 40)),
+      ("bo", wants(0, 40)),
+      ("cy", wants(1160, 1200)),
+      ("di", wants(1000, 1200)),
+    ]
+    plan = Plan { ..plain_lawn, plantable_cm: 80 }
+    ([ann, bo, _, _], bed) = ready_bed(plan, sheets)
+    expect divide(ann, bed).text()
       == "ann 0-30 (30, narrow), bo 30-560 (530), di 560-1120 (560), cy 1120-1200 (80)"
-    expect worth(households[1], bed) == "25.000000"
+    expect worth(bo, bed) == "25.000000"
   })
 }
 
 test "those who want one spot share the width that there is, and keep it after a restart" {
   with_server(() => {
-    wishes = [
-      ("ann", 600, 725),
-      ("bo", 600, 725),
-      ("cy", 600, 725),
-      ("di", 600, 725),
-      ("ed", 0, 300),
+    sheets = [
+      ("ann", wants(600, 725)),
+      ("bo", wants(600, 725)),
+      ("cy", wants(600, 725)),
+      ("di", wants(600, 725)),
+      ("ed", wants(0, 300)),
     ]
-    (households, bed) = closed_bed(Plan { ..plain_lawn, plantable_cm: 60 }, wishes)
-    expect layout(households[0], bed)
+    plan = Plan { ..plain_lawn, plantable_cm: 60 }
+    (households, bed) = ready_bed(plan, sheets)
+    expect divide(households[0], bed).text()
       == "ed 0-387 (387), ann 387-625 (238), bo 625-663 (38, narrow), cy 663-700 (37, narrow), "
         + "di 700-1200 (500)"
 
@@ -1176,8 +1151,8 @@ test "a cut moves back to an unusable part that's at most snap_cm away" {
     (Plan { ..lawn, snap_cm: 25 }, "ann 0-500 (500), bo 500-1200 (600)"),
   )
   with_server(() => {
-    (households, bed) = closed_bed(plan, [("ann", 0, 400), ("bo", 700, 1200)])
-    expect layout(households[0], bed) == expected
+    ([ann, _], bed) = ready_bed(plan, [("ann", wants(0, 400)), ("bo", wants(700, 1200))])
+    expect divide(ann, bed).text() == expected
   })
 }
 
@@ -1185,8 +1160,9 @@ test "a cut moves on to an unusable part, which goes to the later stretch" {
   (snap_cm, expected) =
     each((0, "ann 0-480 (480), bo 480-1200 (620)"), (30, "ann 0-500 (500), bo 500-1200 (600)"))
   with_server(() => {
-    (households, bed) = closed_bed(Plan { ..lawn, snap_cm }, [("ann", 0, 400), ("bo", 700, 1020)])
-    expect layout(households[0], bed) == expected
+    plan = Plan { ..lawn, snap_cm }
+    ([ann, _], bed) = ready_bed(plan, [("ann", wants(0, 400)), ("bo", wants(700, 1020))])
+    expect divide(ann, bed).text() == expected
   })
 }
 
@@ -1194,16 +1170,11 @@ test "tidying may cost a household some worth, and its share is that of the fina
   (plan, cut, anns_worth) =
     each((lawn, 625, "84.000000"), (Plan { ..lawn, snap_cm: 30 }, 500, "80.000000"))
   with_server(() => {
-    (households, bed) = closed_bed(plan, [("ann", 0, 725), ("bo", 700, 976)])
-    expect households[0].get("{bed}/share").int_at("to_cm") == cut
-    expect households.map(each => worth(each, bed)) == [anns_worth, "100.000000"]
+    ([ann, bo], bed) = ready_bed(plan, [("ann", wants(0, 725)), ("bo", wants(700, 976))])
+    expect divide(ann, bed).cuts() == [cut]
+    expect ann.get("{bed}/share").int_at("to_cm") == cut
+    expect [ann, bo].map(each => worth(each, bed)) == [anns_worth, "100.000000"]
   })
-}
-
-// Where each stretch but the first starts.
-fn cuts_of(viewer: TestClient, bed: Str) -> List<Int> {
-  json.decode<List<ShownStretch>>(viewer.get(bed).json_at("stretches"))[1..]
-    .map(each => each.from_cm)
 }
 
 test "a cut goes to the nearest unusable part, or the earlier of two, and stays if it's at one" {
@@ -1211,8 +1182,9 @@ test "a cut goes to the nearest unusable part, or the earlier of two, and stays 
   (snap_cm, cut) = each((0, untidied), (100, tidied))
   with_server(() => {
     plan = Plan { ..lawn, unusable: [span(500, 550), span(590, 640)], snap_cm }
-    (households, bed) = closed_bed(plan, [("ann", 0, 400), ("bo", bos_start, bos_start + 200)])
-    expect cuts_of(households[0], bed) == [cut]
+    ([ann, _], bed) =
+      ready_bed(plan, [("ann", wants(0, 400)), ("bo", wants(bos_start, bos_start + 200))])
+    expect divide(ann, bed).cuts() == [cut]
   })
 }
 
@@ -1224,8 +1196,8 @@ test "a cut is widened first, and tidied from there" {
     (Plan { ..stumped, plantable_cm: 120, snap_cm: 20 }, 130, "65.789474"),
   )
   with_server(() => {
-    (households, bed) = closed_bed(plan, [("ann", 0, 40), ("bo", 0, 400)])
-    expect cuts_of(households[0], bed) == [cut] and worth(households[1], bed) == bos_worth
+    ([ann, bo], bed) = ready_bed(plan, [("ann", wants(0, 40)), ("bo", wants(0, 400))])
+    expect divide(ann, bed).cuts() == [cut] and worth(bo, bed) == bos_worth
   })
 }
 
@@ -1233,20 +1205,20 @@ test "each cut is tidied, whether the server restarts before the closing or afte
   (snap_cm, cuts) = each((0, [295, 888]), (30, [310, 800]))
   restarts_first = each(true, false)
   with_server(() => {
-    wishes = [("ann", 0, 200), ("bo", 450, 650), ("cy", 1000, 1200)]
-    (households, bed) =
-      open_bed(Plan { ..lawn, unusable: [span(310, 370), span(800, 860)], snap_cm }, wishes)
+    sheets = [("ann", wants(0, 200)), ("bo", wants(450, 650)), ("cy", wants(1000, 1200))]
+    plan = Plan { ..lawn, unusable: [span(310, 370), span(800, 860)], snap_cm }
+    ([ann, ..], bed) = ready_bed(plan, sheets)
     if restarts_first {
       power_loss()
       start([])
     }
 
-    closed = close(households[0], bed)
-    expect cuts_of(households[0], bed) == cuts
+    expect divide(ann, bed).cuts() == cuts
+    closed = ann.get(bed)
 
     power_loss()
     start([])
-    expect households[0].get(bed).body == closed.body
+    expect ann.get(bed).body == closed.body
   })
 }
 
@@ -1254,12 +1226,9 @@ test "each cut is tidied, whether the server restarts before the closing or afte
 test "a cut stays if moving it would take either household below an equal share" {
   (part, cut) = each((span(500, 600), 650), (span(600, 700), 550))
   with_server(() => {
-    (households, bed) = closed_bed(Plan { ..lawn, unusable: [part], snap_cm: 100 }, [
-      ("ann", 0, 1200),
-      ("bo", 0, 1200),
-    ])
-    expect cuts_of(households[0], bed) == [cut]
-    expect households.map(each => worth(each, bed)) == ["50.000000", "50.000000"]
+    ([ann, bo], bed) = ready_bed(Plan { ..lawn, unusable: [part], snap_cm: 100 }, ann_and_bo)
+    expect divide(ann, bed).cuts() == [cut]
+    expect [ann, bo].map(each => worth(each, bed)) == ["50.000000", "50.000000"]
   })
 }
 
@@ -1268,8 +1237,8 @@ test "tidying may take a household down to its equal share, but doesn't spend th
   (stump, cut, anns_worth) = each((100, 100, "50.000000"), (99, 200, "75.000000"))
   with_server(() => {
     plan = Plan { ..lawn, unusable: [span(stump, stump + 50)], snap_cm: 100 }
-    (households, bed) = closed_bed(plan, [("ann", 0, 250), ("bo", 200, 300)])
-    expect cuts_of(households[0], bed) == [cut] and worth(households[0], bed) == anns_worth
+    ([ann, _], bed) = ready_bed(plan, [("ann", wants(0, 250)), ("bo", wants(200, 300))])
+    expect divide(ann, bed).cuts() == [cut] and worth(ann, bed) == anns_worth
   })
 }
 
@@ -1278,9 +1247,11 @@ test "a cut stays if moving it would leave a stretch with no usable ground" {
   (part, wish, cuts) =
     each((span(0, 10), 10, [11, 12]), (span(2, 10), 0, [1, 2]), (span(12, 1200), 0, [1, 2]))
   with_server(() => {
-    wishes = [("ann", wish, wish + 1), ("bo", wish, wish + 1), ("cy", wish, wish + 1)]
-    (households, bed) = closed_bed(Plan { ..lawn, unusable: [part], snap_cm: 100 }, wishes)
-    expect cuts_of(households[0], bed) == cuts
+    first_cm = wants(wish, wish + 1)
+    sheets = [("ann", first_cm), ("bo", first_cm), ("cy", first_cm)]
+    plan = Plan { ..lawn, unusable: [part], snap_cm: 100 }
+    ([ann, ..], bed) = ready_bed(plan, sheets)
+    expect divide(ann, bed).cuts() == cuts
   })
 }
 
@@ -1288,8 +1259,8 @@ test "where everyone can have plantable_cm, tidying makes nobody narrow" {
   (plantable_cm, cut) = each((500, 500), (501, 625), (540, 640))
   with_server(() => {
     plan = Plan { ..lawn, plantable_cm, snap_cm: 100 }
-    (households, bed) = closed_bed(plan, [("ann", 0, 400), ("bo", 700, 1200)])
-    expect cuts_of(households[0], bed) == [cut]
+    ([ann, _], bed) = ready_bed(plan, [("ann", wants(0, 400)), ("bo", wants(700, 1200))])
+    expect divide(ann, bed).cuts() == [cut]
   })
 }
 
@@ -1297,8 +1268,8 @@ test "a narrow stretch keeps its scrap beyond an unusable part" {
   snap_cm = each(0, 10)
   with_server(() => {
     plan = Plan { ..lawn, unusable: [span(90, 100)], plantable_cm: 150, snap_cm }
-    (households, bed) = closed_bed(plan, [("ann", 0, 40), ("bo", 0, 210)])
-    expect layout(households[0], bed) == "ann 0-110 (100, narrow), bo 110-1200 (1090)"
+    ([ann, _], bed) = ready_bed(plan, [("ann", wants(0, 40)), ("bo", wants(0, 210))])
+    expect divide(ann, bed).text() == "ann 0-110 (100, narrow), bo 110-1200 (1090)"
   })
 }
 
@@ -1306,30 +1277,35 @@ test "a narrow stretch keeps its scrap beyond an unusable part" {
 test "of two moves that a household can't both afford, the earlier is made" {
   (snap_cm, cuts) = each((0, [357, 857]), (100, [410, 857]))
   with_server(() => {
-    wishes = [("ann", 0, 600), ("bo", 0, 1200), ("cy", 300, 1200)]
-    (households, bed) =
-      closed_bed(Plan { ..lawn, unusable: [span(410, 420), span(790, 800)], snap_cm }, wishes)
-    expect cuts_of(households[0], bed) == cuts
+    sheets = [("ann", wants(0, 600)), ("bo", wants(0, 1200)), ("cy", wants(300, 1200))]
+    plan = Plan { ..lawn, unusable: [span(410, 420), span(790, 800)], snap_cm }
+    ([ann, ..], bed) = ready_bed(plan, sheets)
+    expect divide(ann, bed).cuts() == cuts
   })
 }
 
 test "tidying doesn't make a stretch narrow because another has to be" {
   snap_cm = each(0, 100)
   with_server(() => {
-    wishes = [("ann", 0, 10), ("bo", 30, 330), ("cy", 1170, 1200), ("di", 1170, 1200)]
-    (households, bed) =
-      closed_bed(Plan { ..lawn, unusable: [span(10, 30)], plantable_cm: 100, snap_cm }, wishes)
-    expect layout(households[0], bed)
+    sheets = [
+      ("ann", wants(0, 10)),
+      ("bo", wants(30, 330)),
+      ("cy", wants(1170, 1200)),
+      ("di", wants(1170, 1200)),
+    ]
+    plan = Plan { ..lawn, unusable: [span(10, 30)], plantable_cm: 100, snap_cm }
+    ([ann, ..], bed) = ready_bed(plan, sheets)
+    expect divide(ann, bed).text()
       == "ann 0-120 (100), bo 120-682 (562), cy 682-1178 (496), di 1178-1200 (22, narrow)"
   })
 }
 
 test "tidying doesn't make a narrow stretch narrower" {
   with_server(() => {
-    wishes = [("ann", 20, 40), ("bo", 40, 60), ("cy", 80, 90)]
-    (households, bed) =
-      closed_bed(Plan { ..lawn, unusable: [span(50, 60)], plantable_cm: 100, snap_cm: 30 }, wishes)
-    expect layout(households[0], bed)
+    sheets = [("ann", wants(20, 40)), ("bo", wants(40, 60)), ("cy", wants(80, 90))]
+    plan = Plan { ..lawn, unusable: [span(50, 60)], plantable_cm: 100, snap_cm: 30 }
+    ([ann, ..], bed) = ready_bed(plan, sheets)
+    expect divide(ann, bed).text()
       == "ann 0-38 (38, narrow), bo 38-86 (38, narrow), cy 86-1200 (1114)"
   })
 }
@@ -1337,22 +1313,18 @@ test "tidying doesn't make a narrow stretch narrower" {
 test "where someone has to be narrow, a cut is still tidied if that leaves its neighbors wide" {
   (part, cuts) = each((span(1140, 1150), [30, 557, 1110]), (span(570, 600), [30, 570, 1120]))
   with_server(() => {
-    wishes = [("ann", 0, 40), ("bo", 0, 40), ("cy", 1160, 1200), ("di", 1000, 1200)]
-    (households, bed) =
-      closed_bed(Plan { ..lawn, unusable: [part], plantable_cm: 80, snap_cm: 30 }, wishes)
-    expect cuts_of(households[0], bed) == cuts
+    sheets = [
+      ("ann", wants(0, 40)),
+      ("bo", wants(0, 40)),
+      ("cy", wants(1160, 1200)),
+      ("di", wants(1000, 1200)),
+    ]
+    plan = Plan { ..lawn, unusable: [part], plantable_cm: 80, snap_cm: 30 }
+    (households, bed) = ready_bed(plan, sheets)
+    expect divide(households[0], bed).cuts() == cuts
     expect households.map(each => each.get("{bed}/share").json_at("narrow"))
       == ["true", "false", "false", "false"]
   })
-}
-
-// Has these households join in order, and hand in their sheets. The first then closes the bed.
-fn layout_for(plan: Plan, sheets: [(Str, Text)]) -> Text {
-  households = sheets.map(sheet => sign_up(sheet.0))
-  bed = mark_out(households[0], households, plan)
-  for i, (_, sheet) in sheets { hand_in(households[i], bed, sheet) }
-  expect close(households[0], bed).status() == 200
-  layout(households[0], bed)
 }
 
 const long_lawn = Plan { length_cm: 1800 }
@@ -1361,14 +1333,15 @@ const long_lawn = Plan { length_cm: 1800 }
 test "a mark goes to the far end of worthless ground, whatever the size of the points" {
   eds_points = each(1, 30, 50)
   with_server(() => {
-    expect layout_for(long_lawn, [
+    ([ann, ..], bed) = ready_bed(long_lawn, [
       ("ann", wants(0, 1200)),
       ("bo", wants(0, 1200)),
       ("cy", wants(0, 1200)),
       ("di", wants(600, 1800)),
       ("ed", sheet_of([(800, 1100, eds_points), (1300, 1600, eds_points)])),
       ("flo", wants(900, 1800)),
-    ]).contains("di 900-1250 (350), ed 1250-1500 (250)")
+    ])
+    expect divide(ann, bed).text().contains("di 900-1250 (350), ed 1250-1500 (250)")
   })
 }
 
@@ -1376,32 +1349,34 @@ test "a mark goes to the far end of worthless ground, whatever the size of the p
 test "a mark on half a centimeter is rounded up, whatever the size of the points" {
   eds_points = each(100, 900)
   with_server(() => {
-    expect layout_for(long_lawn, [
+    ([ann, ..], bed) = ready_bed(long_lawn, [
       ("ann", wants(0, 1800)),
       ("bo", wants(600, 1800)),
       ("cy", wants(0, 1800)),
       ("di", sheet_of([(0, 300, 50), (600, 1200, 50)])),
       ("ed", sheet_of([(900, 1800, eds_points)])),
       ("flo", sheet_of([(0, 1200, 50), (1500, 1800, 50)])),
-    ]).contains("bo 1050-1335 (285), ed 1335-1619 (284)")
+    ])
+    expect divide(ann, bed).text().contains("bo 1050-1335 (285), ed 1335-1619 (284)")
   })
 }
 
 // The first cuts are at 5, 9 and 12, so Bo's floor is what any four centimeters are worth to him.
 test "widening may move a stretch to other ground that's worth exactly its floor" {
   with_server(() => {
-    expect layout_for(Plan { title: "Pot", length_cm: 18, plantable_cm: 4 }, [
+    ([ann, ..], bed) = ready_bed(Plan { title: "Pot", length_cm: 18, plantable_cm: 4 }, [
       ("ann", wants(0, 14)),
       ("bo", wants(0, 18)),
       ("cy", wants(3, 15)),
       ("di", sheet_of([(6, 8, 100), (9, 15, 100)])),
-    ]) == "ann 0-4 (4), bo 4-8 (4), cy 8-12 (4), di 12-18 (6)"
+    ])
+    expect divide(ann, bed).text() == "ann 0-4 (4), bo 4-8 (4), cy 8-12 (4), di 12-18 (6)"
   })
 }
 
 test "a wrong or missing password deletes nothing, even just after signing up" {
   with_server(() => {
-    (ann, bo, bed) = ready_bed()
+    ([ann, bo], bed) = ready_bed(plain_lawn, ann_and_bo)
     shown = ann.get(bed).body
     for body in [`{"password":"not his password"}`, `{}`, ""] {
       expect bo.call("DELETE", "/me", body).status() == 403
@@ -1434,11 +1409,7 @@ test "nothing but its own password deletes an account, however new or old the se
   })
 }
 
-// Ann, Bo and Gus have all handed in points. Returns them and the bed's path.
-fn bed_with_gus() -> (List<TestClient>, Text) {
-  open_bed(plain_lawn, [("ann", 0, 1200), ("bo", 0, 1200), ("gus", 0, 1200)])
-}
-
+const ann_bo_and_gus = [("ann", all_of_it), ("bo", all_of_it), ("gus", all_of_it)]
 const all_three = `{"households":["ann","bo","gus"]}`
 
 fn expect_names_go_in_the_body(reply: Reply) {
@@ -1447,8 +1418,7 @@ fn expect_names_go_in_the_body(reply: Reply) {
 
 test "names in the query close nothing, and nor does asking for a preview" {
   with_server(() => {
-    (households, bed) = bed_with_gus()
-    ann = households[0]
+    ([ann, ..], bed) = ready_bed(plain_lawn, ann_bo_and_gus)
     expect_names_go_in_the_body(ann.post("{bed}/close?households=ann&households=bo", ""))
     expect_names_go_in_the_body(ann.post("{bed}/close?preview=1", all_three))
     expect ann.get(bed).json_at("stretches") == "null"
@@ -1458,8 +1428,8 @@ test "names in the query close nothing, and nor does asking for a preview" {
 
 test "any query is refused where a bad body is, whatever the body and whoever sends it" {
   with_server(() => {
-    (households, bed) = bed_with_gus()
-    (ann, bo, eve) = (households[0], households[1], sign_up("eve"))
+    ([ann, bo, _], bed) = ready_bed(plain_lawn, ann_bo_and_gus)
+    eve = sign_up("eve")
     for is_closed in [false, true] {
       shown = ann.get(bed).body
       for query in [

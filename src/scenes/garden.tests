@@ -1,5 +1,6 @@
 // What the scenes in this folder share. Each scene runs the real server on a simulated network,
 // disk and clock.
+import arrays
 import json { Json }
 import server/scenarios { Reply, TestClient, anonymous, as_user }
 import ../model
@@ -76,6 +77,17 @@ pub fn hand_in(household: TestClient, bed: Str, sheet: Str) {
   expect household.put("{bed}/points", sheet).status() == 204
 }
 
+// Has these households sign up, join in order and hand in their sheets. The first is the steward.
+// Returns them and the bed's path.
+pub fn ready_bed<n>(plan: Plan, sheets: [(Str, Text); n]) -> ([TestClient; n], Text) {
+  households = arrays.map(sheets, sheet => sign_up(sheet.0))
+  bed = mark_out(households[0], households, plan)
+  for i, (_, sheet) in sheets { hand_in(households[i], bed, sheet) }
+  (households, bed)
+}
+
+pub const ann_and_bo = [("ann", all_of_it), ("bo", all_of_it)]
+
 pub fn close(steward: TestClient, bed: Str) -> Reply { steward.post("{bed}/close", "") }
 
 pub fn close_for(steward: TestClient, bed: Str, names: List<Text>) -> Reply {
@@ -93,6 +105,28 @@ pub data ShownStretch is Json {
   usable_cm: Int,
   narrow: Bool,
 }
+
+pub data Layout { stretches: List<ShownStretch> }
+
+// Closes a bed that's ready, and returns the stretches that it's then shown with.
+pub fn divide(steward: TestClient, bed: Str) -> Layout {
+  closed = close(steward, bed)
+  expect closed.status() == 200 and closed.body == steward.get(bed).body
+  Layout { stretches: json.decode<List<ShownStretch>>(closed.json_at("stretches")) }
+}
+
+// Each stretch's household, ends and width, and whether it's narrow.
+pub fn Layout.text(self) -> Text {
+  @stretches
+    .map(each => {
+      narrow = if each.narrow { ", narrow" } else { "" }
+      "{each.household} {each.from_cm}-{each.to_cm} ({each.usable_cm}{narrow})"
+    })
+    .join(", ")
+}
+
+// Where each stretch but the first starts.
+pub fn Layout.cuts(self) -> List<Int> { @stretches[1..].map(each => each.from_cm) }
 
 pub fn worth(household: TestClient, bed: Str) -> Text {
   household.get("{bed}/share").json_at("worth")
