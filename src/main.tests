@@ -1,25 +1,22 @@
 // These tests run the real server on a simulated network, disk and clock.
-import json { Json }
+import json
 import tasks
 import server/access_test { Customer }
 import server/request_search
-import server/scenarios {
-  Reply, TestClient, anonymous, as_user, power_loss, start, stored_rows, wait,
-}
+import server/scenarios { anonymous, power_loss, Reply, start, stored_rows, TestClient, wait }
 import server/two_worlds
 import ./model
 import ./opinion { Worth }
-import ./scenes/garden {
-  all_of_it, ann_and_bo, anywhere, close, close_for, delete_account, divide, expect_conflict,
-  faucet, hand_in, join, lawn, log_in, mark_out, password, plain_lawn, Plan, ready_bed,
-  replace_invitation, send_plan, sheet_of, ShownStretch, sign_up, span, sunny_end, ten_meters,
-  wants, worth,
-}
 import ./valuation { Points }
+import ./scenes/garden {
+  all_of_it, ann_and_bo, anywhere, close, close_for, delete_account, expect_conflict, faucet,
+  hand_in, join, lawn, log_in, mark_out, plain_lawn, Plan, ready_bed, replace_invitation, send_plan,
+  sheet_of, ShownStretch, sign_up, span, sunny_end, ten_meters, wants,
+}
 
 with scenarios
 
-fn with_server(scenario: fn()) { scenarios.run(main, scenario) }
+pub fn with_server(scenario: fn()) { scenarios.run(main, scenario) }
 
 test "a steward marks out a bed" {
   with_server(() => {
@@ -1030,99 +1027,6 @@ test "when three households race for two plantable stretches, two get in" {
   })
 }
 
-test "a narrow stretch is shown as such, and isn't widened at the cost of a household that's short" {
-  with_server(() => {
-    plan = Plan { ..plain_lawn, plantable_cm: 60 }
-    ([ann, bo], bed) = ready_bed(plan, [("ann", wants(0, 61)), ("bo", wants(0, 61))])
-    _ = divide(ann, bed)
-    expect bo.get(bed).json_at("stretches")
-      == `[{"household":"ann","from_cm":0,"to_cm":31,"usable_cm":31,"narrow":true},`
-        + `{"household":"bo","from_cm":31,"to_cm":1200,"usable_cm":1169,"narrow":false}]`
-
-    shares = [ann, bo].map(each => each.get("{bed}/share"))
-    expect shares.map(share => share.json_at("narrow")) == ["true", "false"]
-    expect shares[1].json_at("worth") == "49.180328"
-  })
-}
-
-test "a cut moves until a stretch is plantable, or its neighbor is down to an equal share" {
-  (plan, expected, bos_worth) = each(
-    (plain_lawn, "ann 0-60 (60), bo 60-1200 (1140)", "70.000000"),
-    (Plan { ..plain_lawn, plantable_cm: 60 }, "ann 0-60 (60), bo 60-1200 (1140)", "70.000000"),
-    (Plan { ..plain_lawn, plantable_cm: 80 }, "ann 0-80 (80), bo 80-1200 (1120)", "60.000000"),
-    (
-      Plan { ..plain_lawn, plantable_cm: 150 },
-      "ann 0-100 (100, narrow), bo 100-1200 (1100)",
-      "50.000000",
-    ),
-  )
-  with_server(() => {
-    ([ann, bo], bed) = ready_bed(plan, [("ann", wants(0, 40)), ("bo", wants(0, 200))])
-    expect divide(ann, bed).text() == expected and worth(bo, bed) == bos_worth
-  })
-}
-
-test "width is counted in usable centimeters, and an unusable part on a moved cut goes to the later stretch" {
-  (plantable_cm, expected, bos_worth) = each(
-    (80, "ann 0-130 (80), bo 130-1200 (1070)", "60.000000"),
-    (65, "ann 0-65 (65), bo 65-1200 (1085)", "67.500000"),
-  )
-  with_server(() => {
-    plan = Plan { ..lawn, unusable: [span(65, 115)], plantable_cm }
-    ([ann, bo], bed) = ready_bed(plan, [("ann", wants(0, 40)), ("bo", wants(0, 250))])
-    expect divide(ann, bed).text() == expected and worth(bo, bed) == bos_worth
-  })
-}
-
-test "widening one stretch may push the next one along" {
-  with_server(() => {
-    sheets = [("ann", wants(0, 30)), ("bo", wants(0, 150)), ("cy", wants(0, 300))]
-    plan = Plan { ..plain_lawn, plantable_cm: 100 }
-    (households, bed) = ready_bed(plan, sheets)
-    expect divide(households[0], bed).text()
-      == "ann 0-100 (100), bo 100-200 (100), cy 200-1200 (1000)"
-    expect households.map(each => worth(each, bed)) == ["100.000000", "33.333334", "33.333334"]
-  })
-}
-
-test "a stretch that has to stay narrow doesn't keep the others from widening" {
-  with_server(() => {
-    sheets = [
-      ("ann", wants(0, 40)),
-      ("bo", wants(0, 40)),
-      ("cy", wants(1160, 1200)),
-      ("di", wants(1000, 1200)),
-    ]
-    plan = Plan { ..plain_lawn, plantable_cm: 80 }
-    ([ann, bo, _, _], bed) = ready_bed(plan, sheets)
-    expect divide(ann, bed).text()
-      == "ann 0-30 (30, narrow), bo 30-560 (530), di 560-1120 (560), cy 1120-1200 (80)"
-    expect worth(bo, bed) == "25.000000"
-  })
-}
-
-test "those who want one spot share the width that there is, and keep it after a restart" {
-  with_server(() => {
-    sheets = [
-      ("ann", wants(600, 725)),
-      ("bo", wants(600, 725)),
-      ("cy", wants(600, 725)),
-      ("di", wants(600, 725)),
-      ("ed", wants(0, 300)),
-    ]
-    plan = Plan { ..plain_lawn, plantable_cm: 60 }
-    (households, bed) = ready_bed(plan, sheets)
-    expect divide(households[0], bed).text()
-      == "ed 0-387 (387), ann 387-625 (238), bo 625-663 (38, narrow), cy 663-700 (37, narrow), "
-        + "di 700-1200 (500)"
-
-    shown = households.map(each => (each.get(bed).body, each.get("{bed}/share").body))
-    power_loss()
-    start([])
-    expect households.map(each => (each.get(bed).body, each.get("{bed}/share").body)) == shown
-  })
-}
-
 test "snap_cm is a whole number from 0 to 100, and 0 if it's left out" {
   with_server(() => {
     sam = sign_up("sam")
@@ -1141,236 +1045,6 @@ test "snap_cm is a whole number from 0 to 100, and 0 if it's left out" {
       hand_in(sam, bed, anywhere)
       expect close(sam, bed).int_at("snap_cm") == snap_cm
     }
-  })
-}
-
-test "a cut moves back to an unusable part that's at most snap_cm away" {
-  (plan, expected) = each(
-    (lawn, "ann 0-625 (525), bo 625-1200 (575)"),
-    (Plan { ..lawn, snap_cm: 24 }, "ann 0-625 (525), bo 625-1200 (575)"),
-    (Plan { ..lawn, snap_cm: 25 }, "ann 0-500 (500), bo 500-1200 (600)"),
-  )
-  with_server(() => {
-    ([ann, _], bed) = ready_bed(plan, [("ann", wants(0, 400)), ("bo", wants(700, 1200))])
-    expect divide(ann, bed).text() == expected
-  })
-}
-
-test "a cut moves on to an unusable part, which goes to the later stretch" {
-  (snap_cm, expected) =
-    each((0, "ann 0-480 (480), bo 480-1200 (620)"), (30, "ann 0-500 (500), bo 500-1200 (600)"))
-  with_server(() => {
-    plan = Plan { ..lawn, snap_cm }
-    ([ann, _], bed) = ready_bed(plan, [("ann", wants(0, 400)), ("bo", wants(700, 1020))])
-    expect divide(ann, bed).text() == expected
-  })
-}
-
-test "tidying may cost a household some worth, and its share is that of the final stretch" {
-  (plan, cut, anns_worth) =
-    each((lawn, 625, "84.000000"), (Plan { ..lawn, snap_cm: 30 }, 500, "80.000000"))
-  with_server(() => {
-    ([ann, bo], bed) = ready_bed(plan, [("ann", wants(0, 725)), ("bo", wants(700, 976))])
-    expect divide(ann, bed).cuts() == [cut]
-    expect ann.get("{bed}/share").int_at("to_cm") == cut
-    expect [ann, bo].map(each => worth(each, bed)) == [anns_worth, "100.000000"]
-  })
-}
-
-test "a cut goes to the nearest unusable part, or the earlier of two, and stays if it's at one" {
-  (bos_start, untidied, tidied) = each((840, 570, 500), (844, 572, 590), (880, 590, 590))
-  (snap_cm, cut) = each((0, untidied), (100, tidied))
-  with_server(() => {
-    plan = Plan { ..lawn, unusable: [span(500, 550), span(590, 640)], snap_cm }
-    ([ann, _], bed) =
-      ready_bed(plan, [("ann", wants(0, 400)), ("bo", wants(bos_start, bos_start + 200))])
-    expect divide(ann, bed).cuts() == [cut]
-  })
-}
-
-test "a cut is widened first, and tidied from there" {
-  stumped = Plan { ..lawn, unusable: [span(130, 150)] }
-  (plan, cut, bos_worth) = each(
-    (Plan { ..stumped, snap_cm: 20 }, 105, "72.368422"),
-    (Plan { ..stumped, plantable_cm: 120, snap_cm: 0 }, 120, "68.421053"),
-    (Plan { ..stumped, plantable_cm: 120, snap_cm: 20 }, 130, "65.789474"),
-  )
-  with_server(() => {
-    ([ann, bo], bed) = ready_bed(plan, [("ann", wants(0, 40)), ("bo", wants(0, 400))])
-    expect divide(ann, bed).cuts() == [cut] and worth(bo, bed) == bos_worth
-  })
-}
-
-test "each cut is tidied, whether the server restarts before the closing or after it" {
-  (snap_cm, cuts) = each((0, [295, 888]), (30, [310, 800]))
-  restarts_first = each(true, false)
-  with_server(() => {
-    sheets = [("ann", wants(0, 200)), ("bo", wants(450, 650)), ("cy", wants(1000, 1200))]
-    plan = Plan { ..lawn, unusable: [span(310, 370), span(800, 860)], snap_cm }
-    ([ann, ..], bed) = ready_bed(plan, sheets)
-    if restarts_first {
-      power_loss()
-      start([])
-    }
-
-    expect divide(ann, bed).cuts() == cuts
-    closed = ann.get(bed)
-
-    power_loss()
-    start([])
-    expect ann.get(bed).body == closed.body
-  })
-}
-
-// In the rest of these an unusable part is near enough, but a promise may keep the cut from it.
-test "a cut stays if moving it would take either household below an equal share" {
-  (part, cut) = each((span(500, 600), 650), (span(600, 700), 550))
-  with_server(() => {
-    ([ann, bo], bed) = ready_bed(Plan { ..lawn, unusable: [part], snap_cm: 100 }, ann_and_bo)
-    expect divide(ann, bed).cuts() == [cut]
-    expect [ann, bo].map(each => worth(each, bed)) == ["50.000000", "50.000000"]
-  })
-}
-
-// Ann's allowance is 0.5, and so would cover that last centimeter.
-test "tidying may take a household down to its equal share, but doesn't spend the allowance" {
-  (stump, cut, anns_worth) = each((100, 100, "50.000000"), (99, 200, "75.000000"))
-  with_server(() => {
-    plan = Plan { ..lawn, unusable: [span(stump, stump + 50)], snap_cm: 100 }
-    ([ann, _], bed) = ready_bed(plan, [("ann", wants(0, 250)), ("bo", wants(200, 300))])
-    expect divide(ann, bed).cuts() == [cut] and worth(ann, bed) == anns_worth
-  })
-}
-
-// All three want the first usable centimeter, so Bo and Cy have no worth to lose.
-test "a cut stays if moving it would leave a stretch with no usable ground" {
-  (part, wish, cuts) =
-    each((span(0, 10), 10, [11, 12]), (span(2, 10), 0, [1, 2]), (span(12, 1200), 0, [1, 2]))
-  with_server(() => {
-    first_cm = wants(wish, wish + 1)
-    sheets = [("ann", first_cm), ("bo", first_cm), ("cy", first_cm)]
-    plan = Plan { ..lawn, unusable: [part], snap_cm: 100 }
-    ([ann, ..], bed) = ready_bed(plan, sheets)
-    expect divide(ann, bed).cuts() == cuts
-  })
-}
-
-test "where everyone can have plantable_cm, tidying makes nobody narrow" {
-  (plantable_cm, cut) = each((500, 500), (501, 625), (540, 640))
-  with_server(() => {
-    plan = Plan { ..lawn, plantable_cm, snap_cm: 100 }
-    ([ann, _], bed) = ready_bed(plan, [("ann", wants(0, 400)), ("bo", wants(700, 1200))])
-    expect divide(ann, bed).cuts() == [cut]
-  })
-}
-
-test "a narrow stretch keeps its scrap beyond an unusable part" {
-  snap_cm = each(0, 10)
-  with_server(() => {
-    plan = Plan { ..lawn, unusable: [span(90, 100)], plantable_cm: 150, snap_cm }
-    ([ann, _], bed) = ready_bed(plan, [("ann", wants(0, 40)), ("bo", wants(0, 210))])
-    expect divide(ann, bed).text() == "ann 0-110 (100, narrow), bo 110-1200 (1090)"
-  })
-}
-
-// Bo can spare 86 usable centimeters. The moves would cost him 53 and 57.
-test "of two moves that a household can't both afford, the earlier is made" {
-  (snap_cm, cuts) = each((0, [357, 857]), (100, [410, 857]))
-  with_server(() => {
-    sheets = [("ann", wants(0, 600)), ("bo", wants(0, 1200)), ("cy", wants(300, 1200))]
-    plan = Plan { ..lawn, unusable: [span(410, 420), span(790, 800)], snap_cm }
-    ([ann, ..], bed) = ready_bed(plan, sheets)
-    expect divide(ann, bed).cuts() == cuts
-  })
-}
-
-test "tidying doesn't make a stretch narrow because another has to be" {
-  snap_cm = each(0, 100)
-  with_server(() => {
-    sheets = [
-      ("ann", wants(0, 10)),
-      ("bo", wants(30, 330)),
-      ("cy", wants(1170, 1200)),
-      ("di", wants(1170, 1200)),
-    ]
-    plan = Plan { ..lawn, unusable: [span(10, 30)], plantable_cm: 100, snap_cm }
-    ([ann, ..], bed) = ready_bed(plan, sheets)
-    expect divide(ann, bed).text()
-      == "ann 0-120 (100), bo 120-682 (562), cy 682-1178 (496), di 1178-1200 (22, narrow)"
-  })
-}
-
-test "tidying doesn't make a narrow stretch narrower" {
-  with_server(() => {
-    sheets = [("ann", wants(20, 40)), ("bo", wants(40, 60)), ("cy", wants(80, 90))]
-    plan = Plan { ..lawn, unusable: [span(50, 60)], plantable_cm: 100, snap_cm: 30 }
-    ([ann, ..], bed) = ready_bed(plan, sheets)
-    expect divide(ann, bed).text()
-      == "ann 0-38 (38, narrow), bo 38-86 (38, narrow), cy 86-1200 (1114)"
-  })
-}
-
-test "where someone has to be narrow, a cut is still tidied if that leaves its neighbors wide" {
-  (part, cuts) = each((span(1140, 1150), [30, 557, 1110]), (span(570, 600), [30, 570, 1120]))
-  with_server(() => {
-    sheets = [
-      ("ann", wants(0, 40)),
-      ("bo", wants(0, 40)),
-      ("cy", wants(1160, 1200)),
-      ("di", wants(1000, 1200)),
-    ]
-    plan = Plan { ..lawn, unusable: [part], plantable_cm: 80, snap_cm: 30 }
-    (households, bed) = ready_bed(plan, sheets)
-    expect divide(households[0], bed).cuts() == cuts
-    expect households.map(each => each.get("{bed}/share").json_at("narrow"))
-      == ["true", "false", "false", "false"]
-  })
-}
-
-const long_lawn = Plan { length_cm: 1800 }
-
-// Di and Ed share 900 to 1,500, and exactly half of Ed's worth there lies before 1,100 to 1,300.
-test "a mark goes to the far end of worthless ground, whatever the size of the points" {
-  eds_points = each(1, 30, 50)
-  with_server(() => {
-    ([ann, ..], bed) = ready_bed(long_lawn, [
-      ("ann", wants(0, 1200)),
-      ("bo", wants(0, 1200)),
-      ("cy", wants(0, 1200)),
-      ("di", wants(600, 1800)),
-      ("ed", sheet_of([(800, 1100, eds_points), (1300, 1600, eds_points)])),
-      ("flo", wants(900, 1800)),
-    ])
-    expect divide(ann, bed).text().contains("di 900-1250 (350), ed 1250-1500 (250)")
-  })
-}
-
-// Bo's and Ed's marks both fall on 1,334.5.
-test "a mark on half a centimeter is rounded up, whatever the size of the points" {
-  eds_points = each(100, 900)
-  with_server(() => {
-    ([ann, ..], bed) = ready_bed(long_lawn, [
-      ("ann", wants(0, 1800)),
-      ("bo", wants(600, 1800)),
-      ("cy", wants(0, 1800)),
-      ("di", sheet_of([(0, 300, 50), (600, 1200, 50)])),
-      ("ed", sheet_of([(900, 1800, eds_points)])),
-      ("flo", sheet_of([(0, 1200, 50), (1500, 1800, 50)])),
-    ])
-    expect divide(ann, bed).text().contains("bo 1050-1335 (285), ed 1335-1619 (284)")
-  })
-}
-
-// The first cuts are at 5, 9 and 12, so Bo's floor is what any four centimeters are worth to him.
-test "widening may move a stretch to other ground that's worth exactly its floor" {
-  with_server(() => {
-    ([ann, ..], bed) = ready_bed(Plan { title: "Pot", length_cm: 18, plantable_cm: 4 }, [
-      ("ann", wants(0, 14)),
-      ("bo", wants(0, 18)),
-      ("cy", wants(3, 15)),
-      ("di", sheet_of([(6, 8, 100), (9, 15, 100)])),
-    ])
-    expect divide(ann, bed).text() == "ann 0-4 (4), bo 4-8 (4), cy 8-12 (4), di 12-18 (6)"
   })
 }
 
