@@ -9,9 +9,10 @@ import ./model
 import ./opinion { Worth }
 import ./valuation { Points }
 import ./scenes/garden {
-  all_of_it, ann_and_bo, anywhere, close, close_for, delete_account, expect_conflict, faucet,
-  hand_in, join, lawn, log_in, mark_out, plain_lawn, Plan, ready_bed, replace_invitation, send_plan,
-  sheet_of, ShownStretch, sign_up, span, sunny_end, ten_meters, wants,
+  all_for, all_of_it, ann_and_bo, anywhere, close, close_for, delete_account, expect_conflict,
+  faucet, hand_in, join, lawn, log_in, mark_out, Person, plain_lawn, Plan, ready_bed,
+  replace_invitation, send_plan, sheet_of, ShownStretch, sign_up, span, sunny_end, ten_meters,
+  wants,
 }
 
 with scenarios
@@ -143,65 +144,6 @@ test "points that don't fit the bed are refused, and the earlier ones stand" {
   })
 }
 
-// The stretches of twelve meters that all went to one household.
-fn all_for(household: Str, usable_cm: Int) -> Text {
-  json.encode([ShownStretch { household, from_cm: 0, to_cm: 1200, usable_cm, narrow: false }])
-}
-
-// In usable centimeters the first marks are at 200, 733 and 1005, so the cut is at 869. Then Ann
-// and Cy mark 150 and 435, and the cut is at 292.
-test "closing gives everyone their measurements, and each household its own worth" {
-  with_server(() => {
-    (sam, ann, bo, cy) = (sign_up("sam"), sign_up("ann"), sign_up("bo"), sign_up("cy"))
-    bed = mark_out(sam, [ann, bo, cy])
-    for (household, sheet) in [(ann, sunny_end), (bo, faucet), (cy, anywhere)] {
-      hand_in(household, bed, sheet)
-    }
-
-    expect ann.get(bed).json_at("stretches") == "null"
-    expect ann.get("{bed}/share").text_at("error") == "open"
-    stretches = `[{"household":"ann","from_cm":0,"to_cm":292,"usable_cm":292,"narrow":false},`
-      + `{"household":"cy","from_cm":292,"to_cm":969,"usable_cm":577,"narrow":false},`
-      + `{"household":"bo","from_cm":969,"to_cm":1200,"usable_cm":231,"narrow":false}]`
-    expect close(sam, bed).json_at("stretches") == stretches
-    expect bo.get(bed).json_at("stretches") == stretches
-    expect cy.get("{bed}/share").body
-      == `{"from_cm":292,"to_cm":969,"length_cm":677,"usable_cm":577,"narrow":false,`
-        + `"total_points":11,"worth":5.770000,"equal_share":3.666666,"rounding_allowance":0.013334}`
-    expect ann.get("{bed}/share").json_at("worth") == "97.333333"
-    expect bo.get("{bed}/share").json_at("worth") == "71.033334"
-    expect sam.get("{bed}/share").status() == 403
-  })
-}
-
-test "only the steward can close a bed, with everyone's points, and just once" {
-  with_server(() => {
-    (sam, ann, bo) = (sign_up("sam"), sign_up("ann"), sign_up("bo"))
-    expect close(sam, mark_out(sam, [])).text_at("error") == "no_households"
-    bed = mark_out(sam, [sam, ann])
-    hand_in(sam, bed, sunny_end)
-    expect close(sam, bed).text_at("error") == "points_missing"
-    hand_in(ann, bed, faucet)
-    expect close(ann, bed).status() == 403 and close(bo, bed).status() == 404
-
-    closed = close(sam, bed)
-    for late in [
-      close(sam, bed),
-      ann.put("{bed}/points", anywhere),
-      join(bo, sam, bed),
-      ann.delete("{bed}/households/ann"),
-      sam.delete("{bed}/households/ann"),
-      sam.delete(bed),
-    ] {
-      expect_conflict(late, "closed")
-    }
-
-    power_loss()
-    start([])
-    expect ann.get(bed).body == closed.body and ann.get("{bed}/points").body == faucet
-  })
-}
-
 test "a household that leaves takes its points with it" {
   name = each("ann", "ann@example.com")
   with_server(() => {
@@ -311,133 +253,6 @@ test "whatever fails, a deleted account's points and open beds go too" {
   })
 }
 
-const halves = `[{"household":"ann","from_cm":0,"to_cm":600,"usable_cm":600,"narrow":false},`
-  + `{"household":"bo","from_cm":600,"to_cm":1200,"usable_cm":600,"narrow":false}]`
-
-test "an intruder who rejoins just before the closing gets no stretch" {
-  with_server(() => {
-    ([ann, _], bed) = ready_bed(plain_lawn, ann_and_bo)
-    (eve, invitation) = (sign_up("eve"), ann.get("{bed}/invitation").body)
-    expect eve.post("/households", invitation).status() == 200
-    expect eve.delete("{bed}/households/eve").status() == 204
-    expect eve.post("/households", invitation).status() == 200
-    hand_in(eve, bed, all_of_it)
-
-    expect_conflict(close_for(ann, bed, ["ann", "bo"]), "households_changed")
-    expect ann.get(bed).json_at("stretches") == "null"
-    expect ann.get(bed).json_at("households")
-      == `[{"name":"ann","has_points":true},{"name":"bo","has_points":true},`
-        + `{"name":"eve","has_points":true}]`
-
-    expect ann.delete("{bed}/households/eve").status() == 204
-    closed = close_for(ann, bed, ["ann", "bo"])
-    expect closed.status() == 200 and closed.json_at("stretches") == halves
-  })
-}
-
-test "order, repeats and case don't matter in the names, and a closed bed is refused first" {
-  with_server(() => {
-    ([ann, _], bed) = ready_bed(plain_lawn, ann_and_bo)
-    closed = close_for(ann, bed, ["BO", "ann", "bo"])
-    expect closed.status() == 200 and closed.json_at("stretches") == halves
-    expect_conflict(close_for(ann, bed, ["ann"]), "closed")
-  })
-}
-
-test "any name that can sign up can be named, in either case and with spaces around it" {
-  (name, typed) = each(("ann@example.com", "ANN@Example.com"), ("zoë", "ZOË"), ("ann", " ann "))
-  with_server(() => {
-    (sam, ann) = (sign_up("sam"), sign_up(name))
-    bed = mark_out(sam, [ann])
-    hand_in(ann, bed, anywhere)
-    expect close_for(sam, bed, [typed]).text_at("stretches.0.household") == name
-  })
-}
-
-test "any other names are refused alike, and leave the bed as it was" {
-  with_server(() => {
-    ([ann, bo], bed) = ready_bed(plain_lawn, ann_and_bo)
-    (eve, shown) = (sign_up("eve"), ann.get(bed).body)
-    refused = close_for(ann, bed, ["ann"])
-    expect_conflict(refused, "households_changed")
-    wrong_lists: List<List<Text>> = [
-      [],
-      ["ann", "ann"],
-      ["ann", "eve"],
-      ["ann", "bo", "eve"],
-      ["ann", "bo", "nobody"],
-      ["ann", "bo", ""],
-      ["ann", "bo", "o".repeat(60_000)],
-    ]
-    for names in wrong_lists {
-      reply = close_for(ann, bed, names)
-      expect reply.status() == 409 and reply.body == refused.body
-    }
-
-    by_household = close_for(bo, bed, ["ann"])
-    expect by_household.status() == 403 and by_household.text_at("error") == "not_steward"
-    expect close_for(eve, bed, ["ann"]).status() == 404
-    expect ann.get(bed).body == shown and bo.get("{bed}/points").body == all_of_it
-  })
-}
-
-test "the names are checked before whether there are households, and have points" {
-  with_server(() => {
-    ([ann, _], bed) = ready_bed(plain_lawn, ann_and_bo)
-    expect join(sign_up("cy"), ann, bed).status() == 200
-    expect_conflict(close_for(ann, bed, ["ann", "bo"]), "households_changed")
-    expect_conflict(close_for(ann, bed, ["ann", "bo", "cy"]), "points_missing")
-
-    empty_bed = mark_out(ann, [])
-    expect_conflict(close_for(ann, empty_bed, ["ann"]), "households_changed")
-    expect_conflict(close_for(ann, empty_bed, []), "no_households")
-  })
-}
-
-test "a household that has just deleted its account can't be named, and needn't be" {
-  is_named_first = each(true, false)
-  with_server(() => {
-    ([ann, bo], bed) = ready_bed(plain_lawn, ann_and_bo)
-    closed = simulate(only: [], () => {
-      expect delete_account(bo).status() == 204
-      if is_named_first {
-        expect_conflict(close_for(ann, bed, ["ann", "bo"]), "households_changed")
-      }
-
-      close_for(ann, bed, ["ann"])
-    })
-
-    expect closed.json_at("stretches") == all_for("ann", 1200)
-  })
-}
-
-test "a mistyped closing closes nothing, whatever type it's sent as" {
-  body_type = each(scenarios.BodyType.json, :form, :text)
-  with_server(() => {
-    ([ann, _], bed) = ready_bed(plain_lawn, ann_and_bo)
-    for mistyped in [
-      `{"household":["ann","bo"]}`,
-      `{"households":"ann"}`,
-      "not json",
-      `{"households":null}`,
-      `{"households":["ann","bo",null]}`,
-      `{"households":["ann"],"households":["ann","bo"]}`,
-      `{"households":["ann","bo"],"more":1}`,
-      `{"households":["ann","bo"]`,
-      `["ann","bo"]`,
-      "households=ann",
-      "[]",
-      "null",
-      " ",
-    ] {
-      expect ann.post("{bed}/close", mistyped, body_type).status() == 400
-    }
-
-    expect ann.get(bed).json_at("stretches") == "null"
-    expect ann.post("{bed}/close", `{}`, body_type).json_at("stretches") == halves
-  })
-}
-
 test "a replaced invitation lets nobody in, even after a restart, and the points stay" {
   with_server(() => {
     ([ann, bo], bed) = ready_bed(plain_lawn, ann_and_bo)
@@ -521,29 +336,6 @@ test "whatever fails or races, nobody joins by an invitation once it has been re
 
       // The list that Ann saw just afterward is final.
       if shown.end is :status(200) { expect ann.get(bed).body == shown.body }
-    }
-  })
-}
-
-// This runs many times, with crashes, power losses, disk faults and other orders of the requests.
-test "whatever fails or races, the cuts are made from the points that were saved" {
-  with_server(() => {
-    (sam, ann) = (sign_up("sam"), sign_up("ann"))
-    bed = mark_out(sam, [sam, ann])
-    hand_in(sam, bed, anywhere)
-    hand_in(ann, bed, sunny_end)
-    replies = simulate(() => tasks.map_index(3, i => {
-      if i == 0 { ann.put("{bed}/points", faucet) } else { close(sam, bed) }
-    }))
-
-    closings = replies[1..] + [close(sam, bed)]
-    expect closings.count(reply => reply.end is :status(200)) <= 1
-    has_changed = ann.get("{bed}/points").body == faucet
-    if replies[0].end is :status(204) { expect has_changed }
-    if replies[0].end is :status(409) { expect not has_changed }
-    expect ann.get("{bed}/share").int_at("from_cm") == if has_changed { 853 } else { 0 }
-    for reply in closings {
-      if reply.end is :status(200) { expect reply.body == sam.get(bed).body }
     }
   })
 }
@@ -737,8 +529,6 @@ test "whatever two sheets Ann might hand in, the others can only tell them apart
   )
 }
 
-// Sam is the steward.
-type Person = sam | ann | bo | cy
 type People = List<Person> where it.size <= 6
 
 type Action =
@@ -751,7 +541,7 @@ type Action =
 
 type Actions = List<Action> where it.size <= 12
 
-// The households are in the order that they joined.
+// Sam is the steward. The households are in the order that they joined.
 type PlainBed {
   plantable_cm: PotWidth,
   snap_cm: PotSnap,
@@ -915,78 +705,6 @@ test "the server agrees with a plain bed, before and after closing" (
   })
 }
 
-// The names in one of the lists that a bed is shown with, in alphabetical order.
-fn names_in(shown: Reply, list: Str, field: Str) -> List<Text> {
-  List.filled_by(shown.int_at("{list}.size"), i => shown.text_at("{list}.{i}.{field}")).sorted()
-}
-
-type Move = joins(Person) | leaves(Person) | deletes_account(Person)
-type Moves = List<Move> where it.size <= 6
-
-// Whoever joins also hands in points, so only the names can stop a closing.
-fn make_move(move: Move, people: [TestClient], invitation: Str, bed: Str) {
-  match move {
-    :joins(person) => {
-      _ = people[Int(person)].post("/households", invitation)
-      _ = people[Int(person)].put("{bed}/points", anywhere)
-    }
-    :leaves(person) => _ = people[Int(person)].delete("{bed}/households/{person.name}")
-    :deletes_account(person) => _ = delete_account(people[Int(person)])
-  }
-}
-
-test "whoever comes or goes after the steward's last look, only those that it saw get ground" (
-  earlier: Moves,
-  meanwhile: Moves,
-) {
-  set_time_limit(5m)
-  with_server(() => {
-    (steward, people) = (sign_up("steward"), Person.all.map(person => sign_up(person.name)))
-    bed = mark_out(steward, [])
-    invitation = steward.get("{bed}/invitation").body
-    for move in [Move.joins(:ann), :joins(:bo)] + earlier {
-      make_move(move, people, invitation, bed)
-    }
-
-    wait(1m)
-    seen = names_in(steward.get(bed), "households", "name")
-
-    for move in meanwhile { make_move(move, people, invitation, bed) }
-    reply = close_for(steward, bed, seen)
-    wait(1m)
-    shown = steward.get(bed)
-    if names_in(shown, "households", "name") != seen {
-      expect_conflict(reply, "households_changed")
-      expect shown.json_at("stretches") == "null"
-    } else if seen.is_empty() {
-      expect_conflict(reply, "no_households")
-    } else {
-      expect reply.status() == 200 and names_in(shown, "stretches", "household") == seen
-    }
-  })
-}
-
-test "whatever fails or races with a closing, only the households that it names get ground" {
-  with_server(() => {
-    ([ann, bo], bed) = ready_bed(plain_lawn, ann_and_bo)
-    (eve, invitation) = (sign_up("eve"), ann.get("{bed}/invitation").body)
-    replies = simulate(() => tasks.map_index(3, i => match i {
-      0 => {
-        _ = eve.post("/households", invitation)
-        eve.put("{bed}/points", all_of_it)
-      }
-      1 => bo.delete("{bed}/households/bo")
-      else => close_for(ann, bed, ["ann", "bo"])
-    }))
-
-    stretches = ann.get(bed).json_at("stretches")
-    expect stretches == "null" or stretches == halves
-    if replies[2].end is :status(200) { expect stretches == halves }
-    if replies[2].end is :status(409) { expect_conflict(replies[2], "households_changed") }
-    if replies[..2].any(reply => reply.end is :status(204)) { expect stretches == "null" }
-  })
-}
-
 test "plantable_cm is a whole number from 1 to the usable centimeters, and 1 if it's left out" {
   with_server(() => {
     sam = sign_up("sam")
@@ -1080,45 +798,5 @@ test "nothing but its own password deletes an account, however new or old the se
     wait(age)
     expect bo.call("DELETE", "/me", body).status() == 403
     expect bo.get("/beds").status() == 200
-  })
-}
-
-const ann_bo_and_gus = [("ann", all_of_it), ("bo", all_of_it), ("gus", all_of_it)]
-const all_three = `{"households":["ann","bo","gus"]}`
-
-fn expect_names_go_in_the_body(reply: Reply) {
-  expect reply.status() == 400 and reply.text_at("message").contains("names go in the body")
-}
-
-test "names in the query close nothing, and nor does asking for a preview" {
-  with_server(() => {
-    ([ann, ..], bed) = ready_bed(plain_lawn, ann_bo_and_gus)
-    expect_names_go_in_the_body(ann.post("{bed}/close?households=ann&households=bo", ""))
-    expect_names_go_in_the_body(ann.post("{bed}/close?preview=1", all_three))
-    expect ann.get(bed).json_at("stretches") == "null"
-    expect ann.post("{bed}/close", all_three).int_at("stretches.size") == 3
-  })
-}
-
-test "any query is refused where a bad body is, whatever the body and whoever sends it" {
-  with_server(() => {
-    ([ann, bo, _], bed) = ready_bed(plain_lawn, ann_bo_and_gus)
-    eve = sign_up("eve")
-    for is_closed in [false, true] {
-      shown = ann.get(bed).body
-      for query in [
-        "households=ann,bo,gus", "households[]=ann", "households=", "ann", "=", "?", "%zz",
-      ] {
-        expect anonymous().post("{bed}/close?{query}", "").status() == 401
-        for body in ["", `{}`, all_three, "not json"] {
-          for client in [ann, bo, eve] {
-            expect_names_go_in_the_body(client.post("{bed}/close?{query}", body))
-          }
-        }
-      }
-
-      expect ann.get(bed).body == shown
-      expect ann.post("{bed}/close?", "").status() == if is_closed { 409 } else { 200 }
-    }
   })
 }

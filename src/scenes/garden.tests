@@ -5,6 +5,9 @@ import json { Json }
 import server/scenarios { Reply, TestClient, anonymous, as_user }
 import ../model
 
+// Those who take part in generated scenes.
+pub type Person = sam | ann | bo | cy
+
 // Everyone has the same one, so that a request that's replayed as someone else can still work.
 pub const password = "a-long-password"
 
@@ -105,6 +108,15 @@ pub data ShownStretch is Json {
   usable_cm: Int,
   narrow: Bool,
 }
+
+// The stretches of twelve meters that all went to one household.
+pub fn all_for(household: Str, usable_cm: Int) -> Text {
+  json.encode([ShownStretch { household, from_cm: 0, to_cm: 1200, usable_cm, narrow: false }])
+}
+
+// The stretches that `ann_and_bo` get of the plain lawn.
+pub const halves = `[{"household":"ann","from_cm":0,"to_cm":600,"usable_cm":600,"narrow":false},`
+  + `{"household":"bo","from_cm":600,"to_cm":1200,"usable_cm":600,"narrow":false}]`
 
 pub data Layout { stretches: List<ShownStretch> }
 
