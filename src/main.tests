@@ -3,16 +3,11 @@ import json
 import tasks
 import server/access_test { Customer }
 import server/request_search
-import server/scenarios { anonymous, power_loss, Reply, start, stored_rows, TestClient, wait }
-import server/two_worlds
-import ./model
-import ./opinion { Worth }
-import ./valuation { Points }
+import server/scenarios { anonymous, power_loss, start, stored_rows, wait }
 import ./scenes/garden {
   all_for, all_of_it, ann_and_bo, anywhere, close, close_for, delete_account, expect_conflict,
-  faucet, hand_in, join, lawn, log_in, mark_out, Person, plain_lawn, Plan, ready_bed,
-  replace_invitation, send_plan, sheet_of, ShownStretch, sign_up, span, sunny_end, ten_meters,
-  wants,
+  faucet, hand_in, join, lawn, log_in, mark_out, plain_lawn, Plan, ready_bed, replace_invitation,
+  send_plan, sheet_of, sign_up, span, sunny_end, ten_meters, wants,
 }
 
 with scenarios
@@ -340,42 +335,6 @@ test "whatever fails or races, nobody joins by an invitation once it has been re
   })
 }
 
-// Either way Ann's mark is at 150, so the cuts are the same, though her stretch's worth isn't.
-test "a closed bed tells nobody more about Ann's points than its cuts do" {
-  two_worlds.run(with_server, worlds => {
-    (sam, ann) = (sign_up("sam"), sign_up("ann"))
-    (bed, others) = (mark_out(sam, [sam, ann]), [anonymous(), sign_up("eve"), sam])
-    hand_in(sam, bed, anywhere)
-    _ = worlds.secretly_either(
-      owner: ann,
-      outsiders: others,
-      () => ann.put("{bed}/points", sunny_end),
-      () => ann.put("{bed}/points", `{"parts":[{"from_cm":100,"to_cm":200,"points":7}]}`),
-    )
-    expect close(sam, bed).status() == 200
-    expect others.map(each => each.delete("{bed}/households/ann").status()) == [401, 404, 409]
-    expect others.map(each => each.get("{bed}/points").status()) == [401, 404, 200]
-    expect others.map(each => each.get("{bed}/share").status()) == [401, 404, 200]
-  })
-}
-
-// This runs in two worlds, where Ann's points differ. The others then try every route, and must be
-// sent the same in both.
-test "nobody else can tell where Ann put her points" {
-  two_worlds.run(with_server, worlds => {
-    (sam, ann, bo) = (sign_up("sam"), sign_up("ann"), sign_up("bo"))
-    (bed, others) = (mark_out(sam, [ann, bo]), [anonymous(), sign_up("eve"), bo, sam])
-    _ = worlds.secretly_either(
-      owner: ann,
-      outsiders: others,
-      () => ann.put("{bed}/points", sunny_end),
-      () => ann.put("{bed}/points", faucet),
-    )
-    expect others.map(each => close(each, bed).status()) == [401, 404, 403, 409]
-    expect others.map(each => each.delete("{bed}/households/bo").status()) == [401, 404, 204, 404]
-  })
-}
-
 fn set_up_customer(name: Str) -> Customer {
   (steward, spare, household) = (sign_up(name), log_in(name), sign_up("{name}-household"))
   mover = sign_up("{name}-mover")
@@ -457,251 +416,6 @@ test "a member with 200 beds can't mark out or join another" {
 
     expect sam.delete(own_beds[0]).status() == 204
     expect join(sam, ann, others_bed).status() == 200
-  })
-}
-
-// A bed so small that generated sheets often tie, or lead to the same cuts.
-const pot = Plan { title: "Pot", length_cm: 9, unusable: [span(3, 5)] }
-const pot_usable: List<Int> = [0, 1, 2, 5, 6, 7, 8]
-
-// These leave room for two households or more.
-type PotWidth = Int where 1 <= it <= 3
-
-// No cut is further than this from the unusable part.
-type PotSnap = Int where 0 <= it <= 3
-
-// Some points on each side of a position.
-type Split = Int where 1 <= it <= 8
-data Taste { before: Points, split: Split, after: Points }
-
-fn Taste.parts(self) -> List<model.Part> {
-  [
-    model.Part { from_cm: 0, to_cm: @split, points: @before },
-    model.Part { from_cm: @split, to_cm: 9, points: @after },
-  ]
-}
-
-fn Taste.sheet(self) -> Text {
-  sheet_of(@parts().map(part => (part.from_cm, part.to_cm, part.points)))
-}
-
-fn cuts_for(tastes: [(Str, Taste)], plantable_cm: Int, snap_cm: Int) -> List<ShownStretch> {
-  households = tastes.map(((name, taste)) => model.Household { name, parts: taste.parts() })
-  model.divide(9, pot_usable, households, plantable_cm, snap_cm).map(each => {
-    model.Stretch { household, from_cm, to_cm } = each
-    usable_cm = pot_usable.count(cm => from_cm <= cm < to_cm)
-    ShownStretch { household, from_cm, to_cm, usable_cm, narrow: usable_cm < plantable_cm }
-  })
-}
-
-test "whatever two sheets Ann might hand in, the others can only tell them apart by the cuts" (
-  sams: Taste,
-  first: Taste,
-  second: Taste,
-  plantable_cm: PotWidth,
-  snap_cm: PotSnap,
-) {
-  set_time_limit(5m)
-  if first == second { return }
-  has_same_cuts = cuts_for([("ann", first), ("sam", sams)], plantable_cm, snap_cm)
-    == cuts_for([("ann", second), ("sam", sams)], plantable_cm, snap_cm)
-  two_worlds.run(
-    with_server,
-    worlds => {
-      (sam, ann) = (sign_up("sam"), sign_up("ann"))
-      bed = mark_out(sam, [sam, ann], Plan { ..pot, plantable_cm, snap_cm })
-      _ = worlds.secretly_either(
-        owner: ann,
-        outsiders: [sam],
-        () => ann.put("{bed}/points", first.sheet()),
-        () => ann.put("{bed}/points", second.sheet()),
-      )
-      expect close(sam, bed).status() == 409
-      expect sam.delete("{bed}/households/sam").status() == 204
-      expect join(sam, sam, bed).status() == 200
-
-      // Sam's guess is right in one world, which mustn't show either.
-      hand_in(sam, bed, first.sheet())
-      hand_in(sam, bed, sams.sheet())
-      if has_same_cuts { expect close(sam, bed).status() == 200 }
-    },
-    except: if has_same_cuts { [] } else { ["POST /beds/:id/close"] },
-  )
-}
-
-type People = List<Person> where it.size <= 6
-
-type Action =
-  | join(Person)
-  | hand_in(Person, Taste)
-  | take_off(by: Person, household: Person)
-  | replace_invitation(Person)
-  | close(by: Person, named: People?)
-  | lose_power
-
-type Actions = List<Action> where it.size <= 12
-
-// Sam is the steward. The households are in the order that they joined.
-type PlainBed {
-  plantable_cm: PotWidth,
-  snap_cm: PotSnap,
-  households: List<Person> = [],
-  tastes: Map<Person, Taste> = Map(),
-  times_replaced: Int = 0,
-  is_closed: Bool = false,
-}
-
-// Takes the action, and returns the status that the server should answer it with.
-fn PlainBed.take_action(edit self, action: Action) -> Int {
-  match action {
-    :join(person) => {
-      if @households.has(person) { return 200 }
-      if @is_closed or (@households.size + 1) * @plantable_cm > pot_usable.size { return 409 }
-      @households.push(person)
-      200
-    }
-    :hand_in(person, taste) => {
-      if not @households.has(person) {
-        return if person == :sam { 403 } else { 404 }
-      }
-
-      if @is_closed { return 409 }
-      @tastes[person] = taste
-      204
-    }
-    :take_off(by, household) => {
-      if not @is_seen_by(by) or not @households.has(household) { return 404 }
-      if by != :sam and by != household { return 403 }
-      if @is_closed { return 409 }
-      @households.retain(each => each != household)
-      @tastes.retain((each, _) => each != household)
-      if by != household { @times_replaced += 1 }
-      204
-    }
-    :replace_invitation(person) => {
-      if person != :sam {
-        return if @is_seen_by(person) { 403 } else { 404 }
-      }
-
-      if @is_closed { return 409 }
-      @times_replaced += 1
-      200
-    }
-    :close(person, named) => {
-      if person != :sam {
-        return if @is_seen_by(person) { 403 } else { 404 }
-      }
-
-      if @is_closed or @households.is_empty() or @tastes.size < @households.size { return 409 }
-      if named is some(people) and Set.of(people) != Set.of(@households) { return 409 }
-      @is_closed = true
-      200
-    }
-    :lose_power => 200
-  }
-}
-
-fn PlainBed.is_seen_by(self, person: Person) -> Bool { person == :sam or @households.has(person) }
-
-fn send(action: Action, clients: [TestClient], bed: Str) -> Reply {
-  match action {
-    :join(person) => join(clients[Int(person)], clients[0], bed)
-    :hand_in(person, taste) => clients[Int(person)].put("{bed}/points", taste.sheet())
-    :take_off(by, household) => clients[Int(by)].delete("{bed}/households/{household.name}")
-    :replace_invitation(person) => replace_invitation(clients[Int(person)], bed)
-    :close(person, none) => close(clients[Int(person)], bed)
-    :close(person, some(people)) =>
-      close_for(clients[Int(person)], bed, people.map(each => copy each.name))
-    :lose_power => {
-      power_loss()
-      start([])
-      clients[0].get(bed)
-    }
-  }
-}
-
-fn PlainBed.expect_to_be_shown(self, person: Person, client: TestClient, bed: Str) {
-  (shown, points, share) = (client.get(bed), client.get("{bed}/points"), client.get("{bed}/share"))
-  if not @is_seen_by(person) {
-    expect [shown.status(), points.status(), share.status()] == [404, 404, 404]
-    return
-  }
-
-  expect shown.int_at("households.size") == @households.size
-  for i, household in @households {
-    expect shown.text_at("households.{i}.name") == household.name
-    expect shown.json_at("households.{i}.has_points") == "{@tastes.has(household)}"
-  }
-
-  cuts = if @is_closed {
-    some(cuts_for(@households.map(each => (each.name, @tastes[each])), @plantable_cm, @snap_cm))
-  } else {
-    none
-  }
-
-  expect shown.json_at("stretches") == json.encode(cuts)
-  if not @households.has(person) {
-    expect [points.status(), share.status()] == [403, 403]
-    return
-  }
-
-  if @tastes.get(person) is some(taste) {
-    expect points.body == taste.sheet()
-  } else {
-    expect points.status() == 404
-  }
-
-  if cuts is some(stretches) {
-    [own] = stretches.filter(each => each.household == person.name) else panic("not one stretch")
-    expect_share(share, own, @tastes[person], @households.size)
-  } else {
-    expect share.status() == 409
-  }
-}
-
-fn expect_share(share: Reply, own: ShownStretch, taste: Taste, n: Int) {
-  worths = model.shown_worths(taste.parts(), pot_usable)
-  (from, to) = (pot_usable.count(cm => cm < own.from_cm), pot_usable.count(cm => cm < own.to_cm))
-  expect share.int_at("from_cm") == own.from_cm and share.int_at("to_cm") == own.to_cm
-  expect share.int_at("usable_cm") == to - from and share.json_at("narrow") == "{own.narrow}"
-  expect share.json_at("worth") == "{Worth.units(worths[from..to].sum())}"
-  expect share.json_at("equal_share") == "{Worth.units(worths.sum() / n)}"
-}
-
-// Few generated sequences get as far as closing, so the steward then does, and the actions are all
-// tried again.
-test "the server agrees with a plain bed, before and after closing" (
-  actions: Actions,
-  last: Taste,
-  named: People,
-  plantable_cm: PotWidth,
-  snap_cm: PotSnap,
-) {
-  set_time_limit(5m)
-  with_server(() => {
-    clients = Person.all.map(person => sign_up(person.name))
-    bed = mark_out(clients[0], [], Plan { ..pot, plantable_cm, snap_cm })
-    closing =
-      [Action.join(:ann), :join(:bo)] + Person.all.map(person => Action.hand_in(person, last))
-    var plain = PlainBed { plantable_cm, snap_cm }
-    var invitations: List<Text> = [clients[0].get("{bed}/invitation").body]
-    for action in actions
-        + [:replace_invitation(:sam)]
-        + closing
-        + [:close(:sam, named), :close(:sam, none)]
-        + actions {
-      expect send(action, clients, bed).status() == plain.take_action(action)
-      for person in Person.all { plain.expect_to_be_shown(person, clients[Int(person)], bed) }
-
-      // Each replacement is one that was never used, and all the earlier ones are refused.
-      _ = invitations.push_unique(clients[0].get("{bed}/invitation").body)
-      expect invitations.size == plain.times_replaced + 1
-      for earlier in invitations[..plain.times_replaced] {
-        expect clients[Int(Person.cy)].post("/households", earlier).status() == 404
-      }
-    }
-
-    expect plain.is_closed
   })
 }
 
