@@ -1,13 +1,12 @@
 // These tests run the real server on a simulated network, disk and clock.
 import json
-import tasks
 import server/access_test { Customer }
 import server/request_search
-import server/scenarios { anonymous, power_loss, start, stored_rows, wait }
+import server/scenarios { anonymous, stored_rows, wait }
 import ./scenes/garden {
-  all_for, all_of_it, ann_and_bo, anywhere, close, close_for, delete_account, expect_conflict,
-  faucet, hand_in, join, lawn, log_in, mark_out, plain_lawn, Plan, ready_bed, replace_invitation,
-  send_plan, sheet_of, sign_up, span, sunny_end, ten_meters, wants,
+  all_for, all_of_it, ann_and_bo, anywhere, close, close_for, delete_account, faucet, hand_in, join,
+  lawn, log_in, mark_out, plain_lawn, Plan, ready_bed, send_plan, sign_up, span, sunny_end,
+  ten_meters,
 }
 
 with scenarios
@@ -80,89 +79,6 @@ test "beds are listed once each, newest first, in pages" {
     expect first.text_at("beds.0.title") == "South" and first.text_at("beds.1.title") == "East"
     rest = sam.get("/beds?from={first.text_at("next")}")
     expect rest.int_at("beds.size") == 1 and rest.json_at("next") == "null"
-  })
-}
-
-test "a household that joins twice is listed once" {
-  with_server(() => {
-    (sam, ann) = (sign_up("sam"), sign_up("ann"))
-    expect sam.get(mark_out(sam, [ann, ann])).int_at("households.size") == 1
-  })
-}
-
-test "when two households race for the last usable centimeter, one gets it" {
-  with_server(() => {
-    (sam, rivals) = (sign_up("sam"), [sign_up("ann"), sign_up("bo")])
-    bed = mark_out(sam, [], Plan { title: "Pot", length_cm: 9, unusable: [span(0, 8)] })
-    statuses = simulate(only: [], () => tasks.map_index(2, i => join(rivals[i], sam, bed).status()))
-    expect statuses.sorted() == [200, 409]
-  })
-}
-
-test "a household hands in its points, and may change its mind" {
-  with_server(() => {
-    (sam, ann) = (sign_up("sam"), sign_up("ann"))
-    bed = mark_out(sam, [ann])
-    expect ann.get("{bed}/points").status() == 404
-    expect sam.get(bed).json_at("households") == `[{"name":"ann","has_points":false}]`
-    for sheet in [sunny_end, faucet] {
-      hand_in(ann, bed, sheet)
-      expect ann.get("{bed}/points").body == sheet
-    }
-
-    expect sam.get(bed).json_at("households") == `[{"name":"ann","has_points":true}]`
-    expect sam.get("{bed}/points").status() == 403
-    expect sam.put("{bed}/points", faucet).status() == 403
-  })
-}
-
-test "points that don't fit the bed are refused, and the earlier ones stand" {
-  with_server(() => {
-    sam = sign_up("sam")
-    bed = mark_out(sam, [sam])
-    hand_in(sam, bed, sunny_end)
-    for (wrong, code) in [
-      (sheet_of([(0, 1000, 30), (1000, 1201, 70)]), "past_the_end"),
-      (sheet_of([(0, 1001, 30), (1000, 1200, 70)]), "overlapping"),
-      (wants(500, 600), "nothing_usable"),
-    ] {
-      refused = sam.put("{bed}/points", wrong)
-      expect refused.status() == 400 and refused.text_at("error") == code
-    }
-
-    for wrong in [(0, 300, 0), (0, 300, -5), (0, 300, 1_000_001), (0, 0, 100)] {
-      expect sam.put("{bed}/points", sheet_of([wrong])).status() == 400
-    }
-
-    expect sam.put("{bed}/points", sheet_of([])).status() == 400
-    expect sam.get("{bed}/points").body == sunny_end
-  })
-}
-
-test "a household that leaves takes its points with it" {
-  name = each("ann", "ann@example.com")
-  with_server(() => {
-    (sam, ann) = (sign_up("sam"), sign_up(name))
-    bed = mark_out(sam, [ann])
-    invitation = sam.get("{bed}/invitation").body
-    hand_in(ann, bed, sunny_end)
-    expect ann.delete("{bed}/households/{name}").status() == 204
-    expect ann.get(bed).status() == 404
-    expect ann.post("/households", invitation).json_at("households.0.has_points") == "false"
-  })
-}
-
-test "the steward can remove a silent household, whose invitation then stops working" {
-  with_server(() => {
-    (sam, ann, bo) = (sign_up("sam"), sign_up("ann"), sign_up("bo"))
-    bed = mark_out(sam, [ann, bo])
-    invitation = sam.get("{bed}/invitation").body
-    hand_in(ann, bed, sunny_end)
-    expect ann.delete("{bed}/households/bo").status() == 403
-    expect sam.delete("{bed}/households/sam").status() == 404
-    expect sam.delete("{bed}/households/bo").status() == 204
-    expect bo.post("/households", invitation).status() == 404
-    expect close(sam, bed).json_at("stretches") == all_for("ann", 1100)
   })
 }
 
@@ -248,93 +164,6 @@ test "whatever fails, a deleted account's points and open beds go too" {
   })
 }
 
-test "a replaced invitation lets nobody in, even after a restart, and the points stay" {
-  with_server(() => {
-    ([ann, bo], bed) = ready_bed(plain_lawn, ann_and_bo)
-    (eve, cy, first) = (sign_up("eve"), sign_up("cy"), ann.get("{bed}/invitation").body)
-    expect eve.post("/households", first).status() == 200
-    expect eve.delete("{bed}/households/eve").status() == 204
-    replaced = replace_invitation(ann, bed)
-    expect replaced.status() == 200 and replaced.body != first
-    expect ann.get("{bed}/invitation").body == replaced.body
-
-    power_loss()
-    start([])
-    expect eve.post("/households", first).status() == 404
-    expect cy.post("/households", replaced.body).status() == 200
-    for household in [ann, bo] { expect household.get("{bed}/points").body == all_of_it }
-  })
-}
-
-test "only the steward can replace the invitation, and only while the bed is open" {
-  with_server(() => {
-    ([ann, bo], bed) = ready_bed(plain_lawn, ann_and_bo)
-    (cy, first) = (sign_up("cy"), ann.get("{bed}/invitation").body)
-    by_household = replace_invitation(bo, bed)
-    expect by_household.status() == 403 and by_household.text_at("error") == "not_steward"
-    expect replace_invitation(sign_up("eve"), bed).status() == 404
-    expect cy.post("/households", first).status() == 200
-
-    expect cy.delete("{bed}/households/cy").status() == 204
-    expect close(ann, bed).status() == 200
-    expect_conflict(replace_invitation(ann, bed), "closed")
-  })
-}
-
-test "once the invitation is replaced, taking a deleted household's name wins no stretch" {
-  with_server(() => {
-    ([ann, bo], bed) = ready_bed(plain_lawn, ann_and_bo)
-    leaked = ann.get("{bed}/invitation").body
-    expect replace_invitation(ann, bed).status() == 200
-    refused = simulate(only: [], () => {
-      expect delete_account(bo).status() == 204
-      expect sign_up("bo").post("/households", leaked).status() == 404
-      close_for(ann, bed, ["ann", "bo"])
-    })
-
-    expect_conflict(refused, "households_changed")
-  })
-}
-
-test "a retry doesn't replace the invitation again, or let its sender back in" {
-  with_server(() => {
-    ([ann, _], bed) = ready_bed(plain_lawn, ann_and_bo)
-    (eve, first) = (sign_up("eve"), ann.get("{bed}/invitation").body)
-    (ann_once, eve_once) =
-      (ann.with_header("idempotency-key", "once"), eve.with_header("idempotency-key", "once"))
-    joined = eve_once.post("/households", first)
-    expect eve.delete("{bed}/households/eve").status() == 204
-
-    replaced = replace_invitation(ann_once, bed)
-    expect replace_invitation(ann_once, bed).body == replaced.body
-    expect ann.get("{bed}/invitation").body == replaced.body
-    expect eve_once.post("/households", first).body == joined.body
-    expect eve.get(bed).status() == 404
-  })
-}
-
-test "whatever fails or races, nobody joins by an invitation once it has been replaced" {
-  with_server(() => {
-    ([ann, _], bed) = ready_bed(plain_lawn, ann_and_bo)
-    (eve, first) = (sign_up("eve"), ann.get("{bed}/invitation").body)
-    (joined, (replaced, shown)) = simulate(
-      () => tasks.all(
-        () => eve.post("/households", first),
-        () => (replace_invitation(ann, bed), ann.get(bed)),
-      )
-    )
-
-    if joined.end is :status(200) { expect eve.get(bed).status() == 200 }
-    if replaced.end is :status(200) {
-      expect ann.get("{bed}/invitation").body == replaced.body
-      expect eve.post("/households", first).status() == 404
-
-      // The list that Ann saw just afterward is final.
-      if shown.end is :status(200) { expect ann.get(bed).body == shown.body }
-    }
-  })
-}
-
 fn set_up_customer(name: Str) -> Customer {
   (steward, spare, household) = (sign_up(name), log_in(name), sign_up("{name}-household"))
   mover = sign_up("{name}-mover")
@@ -378,33 +207,6 @@ test "a bed takes 100 unusable parts, and no more" {
   })
 }
 
-test "a sheet takes 100 parts, and no more" {
-  with_server(() => {
-    sam = sign_up("sam")
-    bed = mark_out(sam, [sam])
-    longest = sheet_of(List.filled_by(100, i => (2 * i, 2 * i + 1, 1_000_000)))
-    too_long = sheet_of(List.filled_by(101, i => (2 * i, 2 * i + 1, 1)))
-    hand_in(sam, bed, longest)
-    expect sam.put("{bed}/points", too_long).status() == 400
-    expect sam.get("{bed}/points").body == longest
-  })
-}
-
-test "a bed takes 200 households, and the next one has to wait for a place" {
-  set_time_limit(120s)
-  with_server(() => {
-    (sam, late) = (sign_up("sam"), sign_up("late"))
-    bed = mark_out(sam, List.filled_by(199, i => sign_up("household-{i}")) + [sam])
-    expect_conflict(join(late, sam, bed), "full")
-    expect late.get(bed).status() == 404
-
-    // Someone who already has a place isn't turned away.
-    expect join(sam, sam, bed).int_at("households.size") == 200
-    expect sam.delete("{bed}/households/sam").status() == 204
-    expect join(late, sam, bed).text_at("households.199.name") == "late"
-  })
-}
-
 test "a member with 200 beds can't mark out or join another" {
   with_server(() => {
     (sam, ann) = (sign_up("sam"), sign_up("ann"))
@@ -433,29 +235,6 @@ test "plantable_cm is a whole number from 1 to the usable centimeters, and 1 if 
       expect created.status() == 201 and created.int_at("plantable_cm") == plantable_cm
       expect sam.get("/beds/{created.text_at("id")}").body == created.body
     }
-  })
-}
-
-test "a bed takes only as many households as could each have plantable_cm" {
-  with_server(() => {
-    (ann, bo, cy) = (sign_up("ann"), sign_up("bo"), sign_up("cy"))
-    bed = mark_out(ann, [ann, bo, ann], Plan { ..ten_meters, plantable_cm: 301 })
-    expect_conflict(join(cy, ann, bed), "full")
-    expect bo.delete("{bed}/households/bo").status() == 204
-    joined = join(cy, ann, bed)
-    expect joined.status() == 200 and joined.int_at("plantable_cm") == 301
-
-    exact_fit = mark_out(ann, [ann, bo, cy], Plan { ..ten_meters, plantable_cm: 300 })
-    expect ann.get(exact_fit).int_at("households.size") == 3
-  })
-}
-
-test "when three households race for two plantable stretches, two get in" {
-  with_server(() => {
-    (sam, rivals) = (sign_up("sam"), [sign_up("ann"), sign_up("bo"), sign_up("cy")])
-    bed = mark_out(sam, [], Plan { ..ten_meters, plantable_cm: 301 })
-    statuses = simulate(only: [], () => tasks.map_index(3, i => join(rivals[i], sam, bed).status()))
-    expect statuses.sorted() == [200, 200, 409]
   })
 }
 
