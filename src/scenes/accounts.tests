@@ -2,11 +2,19 @@
 import server/scenarios { anonymous, stored_rows, wait }
 import ../main { with_server }
 import ./garden {
-  all_for, all_of_it, ann_and_bo, anywhere, close, delete_account, faucet, hand_in, log_in,
+  all_for, all_of_it, ann_and_bo, anywhere, close, delete_account, faucet, halves, hand_in, log_in,
   mark_out, plain_lawn, ready_bed, sign_up, sunny_end,
 }
 
 with scenarios
+
+test "logging out ends that session, and no other" {
+  with_server(() => {
+    (first, second) = (sign_up("ann"), log_in("ann"))
+    expect second.post("/logout", "").status() == 204
+    expect second.get("/beds").status() == 401 and first.get("/beds").status() == 200
+  })
+}
 
 test "a wrong or missing password deletes nothing, even just after signing up" {
   with_server(() => {
@@ -43,6 +51,15 @@ test "nothing but its own password deletes an account, however new or old the se
   })
 }
 
+test "a body that can't hold a password deletes nothing" {
+  with_server(() => {
+    bo = sign_up("bo")
+    expect bo.call("DELETE", "/me", "[]").status() == 415
+    expect bo.call("DELETE", "/me", "hello", :text).status() == 403
+    expect bo.get("/beds").status() == 200
+  })
+}
+
 test "deleting an account ends its part in open beds, and moves nobody's stretch" {
   with_server(() => {
     (sam, ann) = (sign_up("sam"), sign_up("ann"))
@@ -60,6 +77,23 @@ test "deleting an account ends its part in open beds, and moves nobody's stretch
     expect sign_up("ann").get(closed).status() == 404
     expect sam.get(closed).json_at("stretches") == stretches.replace(`"ann"`, "null")
     expect sam.get("{closed}/share").body == share
+  })
+}
+
+test "a closed bed goes with its last household's account, though its steward is still there" {
+  with_server(() => {
+    (sam, ann, bo) = (sign_up("sam"), sign_up("ann"), sign_up("bo"))
+    bed = mark_out(sam, [ann, bo], plain_lawn)
+    for household in [ann, bo] { hand_in(household, bed, all_of_it) }
+    expect close(sam, bed).json_at("stretches") == halves
+
+    expect delete_account(ann).status() == 204
+    wait(1m)
+    expect sam.get(bed).json_at("stretches") == halves.replace(`"ann"`, "null")
+
+    expect delete_account(bo).status() == 204
+    wait(1m)
+    expect sam.get(bed).status() == 404 and sam.get("/beds").json_at("beds") == "[]"
   })
 }
 

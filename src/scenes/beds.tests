@@ -3,8 +3,8 @@ import json
 import server/scenarios { anonymous }
 import ../main { with_server }
 import ./garden {
-  anywhere, close, hand_in, join, lawn, mark_out, Plan, send_plan, sign_up, span, sunny_end,
-  ten_meters,
+  all_of_it, anywhere, close, hand_in, join, lawn, mark_out, Plan, ready_bed, send_plan, sign_up,
+  span, sunny_end, ten_meters,
 }
 
 with scenarios
@@ -47,6 +47,17 @@ test "a bed that can't exist is refused" {
     }
 
     expect sam.post("/beds", with_field(lawn, "length_cm", "1200.5")).status() == 400
+  })
+}
+
+test "a title has 1 to 200 characters, however many bytes they take" {
+  with_server(() => {
+    (sam, longest) = (sign_up("sam"), "é".repeat(200))
+    created = send_plan(sam, Plan { ..lawn, title: longest })
+    expect created.status() == 201 and created.text_at("title") == longest
+    for title in ["é".repeat(201), ""] {
+      expect send_plan(sam, Plan { ..lawn, title }).status() == 400
+    }
   })
 }
 
@@ -126,6 +137,24 @@ test "beds are listed once each, newest first, in pages" {
   })
 }
 
+test "a page has 50 beds, or a limit from 1 to 200, and says which are open" {
+  with_server(() => {
+    ([sam], oldest) = ready_bed(lawn, [("sam", all_of_it)])
+    expect close(sam, oldest).status() == 200
+    for _ in 0..50 { _ = mark_out(sam, []) }
+
+    first = sam.get("/beds")
+    expect first.int_at("beds.size") == 50
+    for i in 0..50 { expect first.json_at("beds.{i}.is_open") == "true" }
+    rest = sam.get("/beds?from={first.text_at("next")}")
+    expect rest.int_at("beds.size") == 1 and "/beds/{rest.text_at("beds.0.id")}" == oldest
+    expect rest.json_at("beds.0.is_open") == "false" and rest.json_at("next") == "null"
+
+    expect sam.get("/beds?limit=200").int_at("beds.size") == 51
+    for limit in [0, 201] { expect sam.get("/beds?limit={limit}").status() == 400 }
+  })
+}
+
 test "only the steward can delete a bed" {
   with_server(() => {
     (sam, ann) = (sign_up("sam"), sign_up("ann"))
@@ -148,5 +177,19 @@ test "a member with 200 beds can't mark out or join another" {
 
     expect sam.delete(own_beds[0]).status() == 204
     expect join(sam, ann, others_bed).status() == 200
+  })
+}
+
+test "closed beds count toward a member's 200" {
+  set_time_limit(120s)
+  with_server(() => {
+    sam = sign_up("sam")
+    for _ in 0..200 {
+      bed = mark_out(sam, [sam])
+      hand_in(sam, bed, all_of_it)
+      expect close(sam, bed).status() == 200
+    }
+
+    expect send_plan(sam, lawn).status() == 409
   })
 }

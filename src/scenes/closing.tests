@@ -3,8 +3,8 @@ import tasks
 import server/scenarios { anonymous, power_loss, Reply, start }
 import ../main { with_server }
 import ./garden {
-  all_of_it, ann_and_bo, anywhere, close, expect_conflict, faucet, halves, hand_in, join, mark_out,
-  plain_lawn, ready_bed, sign_up, sunny_end,
+  all_of_it, ann_and_bo, anywhere, close, expect_conflict, faucet, halves, hand_in, join, lawn,
+  mark_out, plain_lawn, ready_bed, sheet_of, sign_up, sunny_end,
 }
 
 with scenarios
@@ -150,5 +150,14 @@ test "any query is refused where a bad body is, whatever the body and whoever se
       expect ann.get(bed).body == shown
       expect ann.post("{bed}/close?", "").status() == if is_closed { 409 } else { 200 }
     }
+  })
+}
+
+test "a body that's too large is refused before a query is, and closes nothing" {
+  with_server(() => {
+    ([ann], bed) = ready_bed(lawn, [("ann", sheet_of([(1000, 1200, 20), (0, 400, 80)]))])
+    expect ann.post("{bed}/close?preview=1", `{}`.pad_end(70_000)).status() == 413
+    expect ann.get(bed).json_at("stretches") == "null"
+    expect close(ann, bed).status() == 200
   })
 }

@@ -1,7 +1,7 @@
 // Where the marks and the first cuts fall.
 import server/scenarios
 import ../main { with_server }
-import ./garden { divide, Plan, ready_bed, sheet_of, wants }
+import ./garden { all_of_it, divide, plain_lawn, Plan, ready_bed, sheet_of, wants, worth }
 
 with scenarios
 
@@ -36,5 +36,25 @@ test "a mark on half a centimeter is rounded up, whatever the size of the points
       ("flo", sheet_of([(0, 1200, 50), (1500, 1800, 50)])),
     ])
     expect divide(ann, bed).text().contains("bo 1050-1335 (285), ed 1335-1619 (284)")
+  })
+}
+
+// Ann's mark is rounded up to Bo's, at 600.
+test "where marks tie, whoever joined first gets the earlier stretch, even if the other is left no worth" {
+  is_bo_first = each(true, false)
+  with_server(() => {
+    anns = ("ann", wants(599, 600))
+    bos = ("bo", all_of_it)
+    if is_bo_first {
+      ([bo, ann], bed) = ready_bed(plain_lawn, [bos, anns])
+      expect divide(bo, bed).text() == "bo 0-600 (600), ann 600-1200 (600)"
+      share = ann.get("{bed}/share")
+      expect share.json_at("worth") == "0.000000" and share.json_at("equal_share") == "50.000000"
+      expect share.json_at("rounding_allowance") == "100.000000"
+    } else {
+      ([ann, _], bed) = ready_bed(plain_lawn, [anns, bos])
+      expect divide(ann, bed).text() == "ann 0-600 (600), bo 600-1200 (600)"
+      expect worth(ann, bed) == "100.000000"
+    }
   })
 }

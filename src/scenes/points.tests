@@ -1,7 +1,7 @@
 // Handing in points.
 import server/scenarios
 import ../main { with_server }
-import ./garden { faucet, hand_in, mark_out, sheet_of, sign_up, sunny_end, wants }
+import ./garden { faucet, hand_in, lawn, mark_out, ready_bed, sheet_of, sign_up, sunny_end, wants }
 
 with scenarios
 
@@ -19,6 +19,13 @@ test "a household hands in its points, and may change its mind" {
     expect sam.get(bed).json_at("households") == `[{"name":"ann","has_points":true}]`
     expect sam.get("{bed}/points").status() == 403
     expect sam.put("{bed}/points", faucet).status() == 403
+  })
+}
+
+test "a sheet's parts may come in any order, and are shown in order along the bed" {
+  with_server(() => {
+    ([ann], bed) = ready_bed(lawn, [("ann", sheet_of([(1000, 1200, 20), (0, 400, 80)]))])
+    expect ann.get("{bed}/points").body == sheet_of([(0, 400, 80), (1000, 1200, 20)])
   })
 }
 
