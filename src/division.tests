@@ -8,6 +8,42 @@ fn wants(household: Str, from_cm: Cm, to_cm: Cm) -> Entry {
   Entry { household, opinion: Opinion { bids: [Bid { span: span(from_cm, to_cm), points: 100 }] } }
 }
 
+fn bed_of(is_usable: [Bool]) -> Border {
+  stumps = List.filled_by(is_usable.size, cm => cm).filter(cm => not is_usable[cm])
+  border.measure(is_usable.size, stumps.map(cm => span(cm, cm + 1)))
+}
+
+// Each household is named by its place in the list.
+fn entries_of(bed: Border, sheets: [List<Bid>]) -> List<Entry> {
+  List.filled_by(sheets.size, i => {
+    Entry { household: "{i}", opinion: opinion.spread(bed, sheets[i]) }
+  })
+}
+
+// Which centimeters are usable. Two stumps may fall on the same one.
+fn random_ground(edit rng: random.Rng, length: Int, stumps: Int) -> List<Bool> {
+  var is_usable = List.filled(length, true)
+  for _ in 0..stumps { is_usable[rng.below(length)] = false }
+  is_usable
+}
+
+// Up to `most` parts, with gaps between some of them.
+fn random_bids(edit rng: random.Rng, is_usable: [Bool], most: Int) -> List<Bid> {
+  step = is_usable.size.ceil_div(1 + rng.below(most))
+  most_points = if rng.below(2) == 0 { 2 } else { 1_000_000 }
+  var bids = List<Bid>(), at = 0
+  while at < is_usable.size and bids.size < most {
+    to = min(at + 1 + rng.below(2 * step), is_usable.size)
+    if rng.below(3) > 0 and is_usable[at..to].has(true) {
+      bids.push(Bid { span: span(at, to), points: 1 + rng.below(most_points) })
+    }
+
+    at = to
+  }
+
+  if bids.is_empty() { [Bid { span: span(0, is_usable.size), points: 1 }] } else { bids }
+}
+
 fn measurements(border: Border, entries: [Entry]) -> Text {
   divide(border, entries, 1, 0)
     .map(each => "{each.household} {each.span.from_cm}-{each.span.to_cm}")
@@ -79,11 +115,8 @@ test "the promises hold in exact fractions, and what's told is true to a million
   is_usable = List.filled_by(length, cm => not stumps.has(cm))
   n = min(households.size, is_usable.count(it => it))
   if n == 0 { return }
-  bed = border.measure(length, Set.of(stumps).filter(cm => cm < length).map(cm => span(cm, cm + 1)))
-  entries = List.filled_by(n, i => {
-    Entry { household: "{i}", opinion: opinion.spread(bed, bids_from(households[i], is_usable)) }
-  })
-
+  bed = bed_of(is_usable)
+  entries = entries_of(bed, households[..n].map(wishes => bids_from(wishes, is_usable)))
   stretches = divide(bed, entries, each(1, plantable_cm), each(0, snap_cm))
   for cm in 0..length {
     expect stretches.count(each => each.span.from_cm <= cm < each.span.to_cm) == 1
@@ -113,18 +146,6 @@ test "the promises hold in exact fractions, and what's told is true to a million
   }
 }
 
-fn bed_of(is_usable: [Bool]) -> Border {
-  stumps = List.filled_by(is_usable.size, cm => cm).filter(cm => not is_usable[cm])
-  border.measure(is_usable.size, stumps.map(cm => span(cm, cm + 1)))
-}
-
-// Each household is named by its place in the list.
-fn entries_of(bed: Border, sheets: [List<Bid>]) -> List<Entry> {
-  List.filled_by(sheets.size, i => {
-    Entry { household: "{i}", opinion: opinion.spread(bed, sheets[i]) }
-  })
-}
-
 fn expect_the_models_cuts(
   is_usable: [Bool],
   sheets: [List<Bid>],
@@ -152,6 +173,23 @@ fn expect_the_models_cuts(
   )
 }
 
+// Tries every way for two or three households to choose among the sheets.
+fn expect_the_models_cuts_for_small_groups(
+  is_usable: [Bool],
+  sheets: [List<Bid>],
+  plantable_cm: Width = 1,
+  snap_cm: Snap = 0,
+) {
+  for ann in sheets {
+    for bo in sheets {
+      expect_the_models_cuts(is_usable, [ann, bo], plantable_cm, snap_cm)
+      for cy in sheets {
+        expect_the_models_cuts(is_usable, [ann, bo, cy], plantable_cm, snap_cm)
+      }
+    }
+  }
+}
+
 // Every sheet that has one point on one part.
 fn single_wishes(is_usable: [Bool]) -> List<List<Bid>> {
   var sheets = List<List<Bid>>()
@@ -169,29 +207,7 @@ test "the cuts are the model's, wherever three households put one point on five 
   stump = each(0..=5)  // 5 is off the bed.
   is_usable = List.filled_by(5, cm => cm != stump)
   sheets = single_wishes(is_usable)
-  for ann in sheets {
-    for bo in sheets {
-      expect_the_models_cuts(is_usable, [ann, bo])
-      for cy in sheets { expect_the_models_cuts(is_usable, [ann, bo, cy]) }
-    }
-  }
-}
-
-// Up to `most` parts, with gaps between some of them.
-fn random_bids(edit rng: random.Rng, is_usable: [Bool], most: Int) -> List<Bid> {
-  step = is_usable.size.ceil_div(1 + rng.below(most))
-  most_points = if rng.below(2) == 0 { 2 } else { 1_000_000 }
-  var bids = List<Bid>(), at = 0
-  while at < is_usable.size and bids.size < most {
-    to = min(at + 1 + rng.below(2 * step), is_usable.size)
-    if rng.below(3) > 0 and is_usable[at..to].has(true) {
-      bids.push(Bid { span: span(at, to), points: 1 + rng.below(most_points) })
-    }
-
-    at = to
-  }
-
-  if bids.is_empty() { [Bid { span: span(0, is_usable.size), points: 1 }] } else { bids }
+  expect_the_models_cuts_for_small_groups(is_usable, sheets)
 }
 
 test "the cuts are the model's, on crowded beds and long ones" (seed: u64) {
@@ -203,8 +219,8 @@ test "the cuts are the model's, on crowded beds and long ones" (seed: u64) {
     (3000, 6, 20),
   ] {
     length = 1 + rng.below(most_cm)
-    var is_usable = List.filled(length, true)
-    for _ in 0..rng.below(min(length, 12)) { is_usable[rng.below(length)] = false }
+    stumps = rng.below(min(length, 12))
+    is_usable = random_ground(edit rng, length, stumps)
     var sheets = List<List<Bid>>()
     for _ in 0..=rng.below(min(most_households, is_usable.count(it => it))) {
       // Households that agree have marks that tie.
@@ -221,22 +237,15 @@ test "the widened cuts are the best of all layouts, wherever three households wa
   (stump, plantable_cm) = each((7, 2), (3, 2), (7, 3))  // 7 is off the bed.
   is_usable = List.filled_by(7, cm => cm != stump)
   sheets = single_wishes(is_usable)
-  for ann in sheets {
-    for bo in sheets {
-      expect_the_models_cuts(is_usable, [ann, bo], plantable_cm)
-      for cy in sheets {
-        expect_the_models_cuts(is_usable, [ann, bo, cy], plantable_cm)
-      }
-    }
-  }
+  expect_the_models_cuts_for_small_groups(is_usable, sheets, plantable_cm)
 }
 
 test "the widened cuts are the best of all layouts, on generated beds" (seed: u64) {
   var rng = random.new(seed)
   for (most_cm, n) in [(10, 1), (200, 2), (45, 3), (24, 4), (18, 5), (15, 6)] {
     length = most_cm - rng.below(most_cm / 4)
-    var is_usable = List.filled(length, true)
-    for _ in 0..rng.below(4) { is_usable[rng.below(length)] = false }
+    stumps = rng.below(4)
+    is_usable = random_ground(edit rng, length, stumps)
 
     // Wishes for one small spot are what lead to narrow stretches.
     sheets = List.filled_by(n, _ => {
@@ -269,21 +278,13 @@ test "the tidied cuts are the model's, wherever three households want part of ei
   // A part that starts or ends with unusable ground is worth the same as one without it.
   sheets = single_wishes(is_usable)
     .filter(bids => is_usable[bids[0].span.from_cm] and is_usable[bids[0].span.to_cm - 1])
-  for ann in sheets {
-    for bo in sheets {
-      expect_the_models_cuts(is_usable, [ann, bo], plantable_cm, snap_cm)
-      for cy in sheets {
-        expect_the_models_cuts(is_usable, [ann, bo, cy], plantable_cm, snap_cm)
-      }
-    }
-  }
+  expect_the_models_cuts_for_small_groups(is_usable, sheets, plantable_cm, snap_cm)
 }
 
 test "a snap_cm costs nobody any width up to plantable_cm" (seed: u64) {
   var rng = random.new(seed)
   (length, n) = (40 + rng.below(160), 2 + rng.below(7))
-  var is_usable = List.filled(length, true)
-  for _ in 0..10 { is_usable[rng.below(length)] = false }
+  is_usable = random_ground(edit rng, length, stumps: 10)
   bed = bed_of(is_usable)
   entries = entries_of(bed, List.filled_by(n, _ => random_bids(edit rng, is_usable, 6)))
   plantable_cm = 1 + rng.below(bed.usable_cm() / n)
@@ -298,8 +299,8 @@ test "a snap_cm costs nobody any width up to plantable_cm" (seed: u64) {
 test "nobody's stretch changes when a household multiplies all of its points" (seed: u64) {
   var rng = random.new(seed)
   (length, n) = (12 + rng.below(24), 2 + rng.below(5))
-  var is_usable = List.filled(length, true)
-  for _ in 0..rng.below(4) { is_usable[rng.below(length)] = false }
+  stumps = rng.below(4)
+  is_usable = random_ground(edit rng, length, stumps)
   bed = bed_of(is_usable)
   sheets = List.filled_by(n, _ => {
     random_bids(edit rng, is_usable, 3).map(bid => Bid { ..bid, points: 1 + rng.below(2) })
