@@ -1,11 +1,9 @@
 // Starts the built server on files that earlier builds saved. Each set holds two beds of 1,200 cm
 // that are alike, and Ann has closed the older one. This can't be a scene, since a scene's password
 // hashes aren't real.
-import exec
 import io
 import json { Json }
-import settings
-import web
+import ./built_server
 
 // Ann wants 0 to 40, and Bo 0 to 200.
 const before_plantable = embed "before-plantable/"
@@ -14,7 +12,6 @@ const before_plantable = embed "before-plantable/"
 // `snap_cm` but 0 would move it.
 const before_snap = embed "before-snap/"
 
-data Joined is Json { token: Text }
 data Summary is Json { id: Text }
 data Beds is Json { beds: List<Summary> }
 data Stretch is Json { household: Text, from_cm: Int, to_cm: Int, usable_cm: Int, narrow: Bool }
@@ -22,22 +19,8 @@ data Bed is Json { plantable_cm: Int, snap_cm: Int, stretches: List<Stretch>? }
 
 // `expected` is how both beds should look once they're closed.
 fn check_beds(folder: Setting, expected: Bed) {
-  program = settings.program("PROGRAM") else panic("PROGRAM isn't set")
-  options = exec.Start {
-    output: :pipe,
-    error: :inherit,
-    settings: [exec.EnvVar { name: "DATA", value: folder }],
-    overrides: exec.any_environment(),
-  }
-
-  :started(server) = exec.start(program, options) else panic("the server didn't start")
-  if Exec.stream(server, :output)?.next() is none { panic("the server didn't start") }
-
-  url = settings.url("URL") else panic("URL isn't set")
-  var ann = web.Client { site: web.site(url) }
-  token = ann.post_json<Joined>("/login", `{"name":"ann","password":"ann password"}`).token
-  ann.auth = web.bearer_from_secret(token, url)
-
+  server = built_server.start(folder)
+  ann = built_server.log_in("ann", "ann password")
   [open, closed] = ann.get_json<Beds>("/beds").beds else panic("a bed was lost")
   if ann.get_json<Bed>("/beds/{closed.id}") != expected { panic("the closed bed has changed") }
   if ann.get_json<Bed>("/beds/{open.id}") != Bed { ..expected, stretches: none } {
@@ -48,7 +31,7 @@ fn check_beds(folder: Setting, expected: Bed) {
     panic("the open bed didn't close as it would have")
   }
 
-  if exec.stop(server, :term, 10s) is not :exited(0) { panic("the server didn't stop cleanly") }
+  built_server.stop(server)
 }
 
 fn main() {

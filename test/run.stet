@@ -1,10 +1,10 @@
 // Divides the largest bed that the limits allow on the built server, with real sockets and files.
-// It runs in an empty folder, with the program's path in PROGRAM and its address in URL.
 import exec
 import json { Json }
-import settings
 import web
+import ./built_server
 
+const password = "a long password"
 const length_cm = 1_000_000
 const households = 200
 const longest_name = 64
@@ -15,8 +15,6 @@ const most_plantable_cm = (length_cm - parts * stump_cm) / households
 const most_snap_cm = 100
 
 type Worth = Decimal(6)
-data Login is Json { name: Text, password: Text }
-data Joined is Json { token: Text }
 data Span is Json { from_cm: Int, to_cm: Int }
 
 data NewBed is Json {
@@ -39,24 +37,6 @@ data Share is Json {
   worth: Worth,
   equal_share: Worth,
   rounding_allowance: Worth,
-}
-
-// Starts the server, and waits until it says that it's ready.
-fn start() -> exec.Child {
-  program = settings.program("PROGRAM") else panic("PROGRAM isn't set")
-  options = exec.Start { output: :pipe, error: :inherit, overrides: exec.any_environment() }
-  :started(server) = exec.start(program, options) else panic("the server didn't start")
-  if Exec.stream(server, :output)?.next() is none { panic("the server didn't start") }
-  server
-}
-
-fn sign_up(name: Str) -> web.Client {
-  url = settings.url("URL") else panic("URL isn't set")
-  var client = web.Client { site: web.site(url) }
-  login = Login { name, password: "a long password" }
-  client.auth =
-    web.bearer_from_secret(client.post_json<Joined>("/join", json.encode(login)).token, url)
-  client
 }
 
 // Every household wants all of the bed, each in its own way, with nearly the most points allowed.
@@ -125,10 +105,10 @@ fn checked_share(client: web.Client, bed: Bed) -> Share {
 }
 
 fn main() {
-  var server = start()
-  steward = sign_up("steward")
+  var server = built_server.start("data")
+  steward = built_server.sign_up("steward", password)
   names = List.filled_by(households, i => "household-{i}-".pad_end(longest_name, 'x'))
-  clients = names.map(name => sign_up(name))
+  clients = names.map(name => built_server.sign_up(name, password))
   unwidened = divide(steward, names, clients, 1)
   widened = divide(steward, names, clients, most_plantable_cm)
   if widened.stretches == unwidened.stretches { panic("no cut moved") }
@@ -138,7 +118,7 @@ fn main() {
 
   // The cuts and the points are really on the disk.
   _ = exec.stop(server, :kill, 0s)
-  server = start()
+  server = built_server.start("data")
   moved_beds = [widened, tidied, both]
   for client in clients {
     before = checked_share(client, unwidened)
@@ -148,5 +128,5 @@ fn main() {
     }
   }
 
-  if exec.stop(server, :term, 10s) is not :exited(0) { panic("the server didn't stop cleanly") }
+  built_server.stop(server)
 }
