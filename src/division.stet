@@ -63,9 +63,9 @@ spec fn is_within_allowance(border: Border, opinion: Opinion, stretch: Span, n: 
   require opinion.fits(border), 1 <= n <= border.usable_cm()
 
   allowance = opinion.appraise(border, stretch, n).rounding_allowance.units
-  point = opinion.on_usable_ground(border).point()
-  n * (opinion.exact_worth(border, stretch) * millionths + allowance * point)
-    >= opinion.total_points() * millionths * point
+  per_point = opinion.on_usable_ground(border).grains_per_point()
+  n * (opinion.grains_in(border, stretch) * millionths + allowance * per_point)
+    >= opinion.total_points() * millionths * per_point
 }
 
 // The stretches run from end to end, with the households in the order of `unmoved`. Each one's
@@ -91,9 +91,9 @@ spec fn keeps_floor(border: Border, opinion: Opinion, now: Span, was: Span, n: S
   require 1 <= n <= border.usable_cm()
 
   if not opinion.fits(border) { return false }
-  worth = opinion.exact_worth(border, now)
-  n * worth >= opinion.total_points() * opinion.on_usable_ground(border).point()
-    or worth >= opinion.exact_worth(border, was)
+  worth = opinion.grains_in(border, now)
+  n * worth >= opinion.total_points() * opinion.on_usable_ground(border).grains_per_point()
+    or worth >= opinion.grains_in(border, was)
 }
 
 spec fn are_wide(stretches: [Stretch], border: Border, plantable_cm: Width) -> Bool {

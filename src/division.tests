@@ -99,7 +99,7 @@ fn exact_worths(bids: [Bid], is_usable: [Bool]) -> List<i128> {
   worths
 }
 
-fn is_within_a_millionth(told: opinion.Worth, exact: i128) -> Bool {
+fn is_within_a_millionth(told: opinion.RoundedPoints, exact: i128) -> Bool {
   -common_denominator
     < i128(told.units) * common_denominator - exact * 1_000_000
     < common_denominator

@@ -3,7 +3,7 @@
 // the ground before the cut, the others share the rest, and each half does the same again.
 import ./border { Cm, Span }
 import ./fraction
-import ./valuation { Valuation, worth_is_bounded }
+import ./valuation { Valuation, grains_are_bounded }
 
 part proofs/even_paz
 
@@ -20,8 +20,9 @@ pub spec fn tile(pieces: [Piece], ground: Span) -> Bool {
 
 // The piece is worth an nth of the ground, less at most 2(n - 1)/n of the best centimeter.
 pub spec fn is_fair(valuation: Valuation, piece: Span, ground: Span, n: Int) -> Bool {
-  n * valuation.worth(piece.from_cm, piece.to_cm)
-    >= valuation.worth(ground.from_cm, ground.to_cm) - 2 * (n - 1) * valuation.best_cm()
+  n * valuation.grains_in(piece.from_cm, piece.to_cm)
+    >= valuation.grains_in(ground.from_cm, ground.to_cm)
+      - 2 * (n - 1) * valuation.grains_in_best_cm()
 }
 
 // Divides the ground among the households in `group`. The pieces are in their order along it.
@@ -136,8 +137,8 @@ spec fn is_half_due(valuation: Valuation, ground: Span, n: Int, cm: Cm) -> Bool 
 
   require cm < ground.to_cm
 
-  n * (valuation.worth(ground.from_cm, cm) + valuation.worth(ground.from_cm, cm + 1))
-    <= 2 * (n - n / 2) * valuation.worth(ground.from_cm, ground.to_cm)
+  n * (valuation.grains_in(ground.from_cm, cm) + valuation.grains_in(ground.from_cm, cm + 1))
+    <= 2 * (n - n / 2) * valuation.grains_in(ground.from_cm, ground.to_cm)
 }
 
 fn is_due(valuation: Valuation, ground: Span, n: Size, cm: Cm) -> Bool {
@@ -151,11 +152,11 @@ fn is_due(valuation: Valuation, ground: Span, n: Size, cm: Cm) -> Bool {
   due = start.times(2 * (n - near)).plus(end.times(2 * near))
   middle = left.times(n).plus(right.times(n))
   proof {
-    spec due_units = 2 * (n - near) * valuation.worth_before(ground.from_cm)
-      + 2 * near * valuation.worth_before(ground.to_cm)
-    spec middle_units = n * valuation.worth_before(cm) + n * valuation.worth_before(cm + 1)
-    fraction.needs_its_units(middle, middle_units, valuation.point())
-    fraction.units_compare(due, due_units, middle, valuation.point())
+    spec due_units = 2 * (n - near) * valuation.grains_before(ground.from_cm)
+      + 2 * near * valuation.grains_before(ground.to_cm)
+    spec middle_units = n * valuation.grains_before(cm) + n * valuation.grains_before(cm + 1)
+    fraction.needs_its_units(middle, middle_units, valuation.grains_per_point())
+    fraction.units_compare(due, due_units, middle, valuation.grains_per_point())
   }
 
   due.is_at_least(middle)

@@ -12,72 +12,72 @@ spec fn usable_count(border: Border, span: Span) -> Int {
   range_list(span.from_cm, span.to_cm).count(cm => border.is_usable(cm))
 }
 
-// Claims have no fractions, so exact worth is counted in a unit that's small enough to spread every
-// bid without a remainder. This is how many of those make a point.
-spec fn units_per_point(border: Border, bids: [Bid]) -> Int {
+// Claims have no fractions, so exact worth is counted in grains, which are small enough to spread
+// every bid without a remainder. Below, `per_point` is always this number.
+spec fn grains_per_point(border: Border, bids: [Bid]) -> Int {
   claim result > 0
 
   last = bids.last() else return 1
-  units_per_point(border, bids[..bids.size - 1]) * max(usable_count(border, last.span), 1)
+  grains_per_point(border, bids[..bids.size - 1]) * max(usable_count(border, last.span), 1)
 }
 
 // What a bid puts on each of its usable centimeters.
-spec fn rate(border: Border, bid: Bid, point: Int) -> Int {
-  bid.points * (point / max(usable_count(border, bid.span), 1))
+spec fn grains_per_cm(border: Border, bid: Bid, per_point: Int) -> Int {
+  bid.points * (per_point / max(usable_count(border, bid.span), 1))
 }
 
 // All other ground is worth nothing.
-spec fn worth_of_cm(border: Border, bids: [Bid], point: Int, cm: Int) -> Int {
+spec fn grains_on_cm(border: Border, bids: [Bid], per_point: Int, cm: Int) -> Int {
   bids.sum(bid => if bid.span.covers(cm) and border.is_usable(cm) {
-    rate(border, bid, point)
+    grains_per_cm(border, bid, per_point)
   } else {
     0
   })
 }
 
-spec fn worth(border: Border, bids: [Bid], point: Int, from: Int, to: Int) -> Int {
-  range_list(from, to).sum(cm => worth_of_cm(border, bids, point, cm))
+spec fn grains_in(border: Border, bids: [Bid], per_point: Int, from: Int, to: Int) -> Int {
+  range_list(from, to).sum(cm => grains_on_cm(border, bids, per_point, cm))
 }
 
-// The marks, the floors and the promise all go by `exact_worth`, and it's just that.
-pub proof fn exact_worth_is_true(border: Border, opinion: Opinion, stretch: Span) {
+// The marks, the floors and the promise all go by `Opinion.grains_in`, and it's just that.
+pub proof fn grains_are_true(border: Border, opinion: Opinion, stretch: Span) {
   require opinion.fits(border)
 
-  spec point = units_per_point(border, opinion.bids)
-  claim opinion.on_usable_ground(border).point() == point
-  claim opinion.exact_worth(border, stretch)
-    == worth(border, opinion.bids, point, stretch.from_cm, stretch.to_cm)
+  spec per_point = grains_per_point(border, opinion.bids)
+  claim opinion.on_usable_ground(border).grains_per_point() == per_point
+  claim opinion.grains_in(border, stretch)
+    == grains_in(border, opinion.bids, per_point, stretch.from_cm, stretch.to_cm)
 
   units_agree(border, opinion.bids, opinion.on_usable_ground(border).bids)
-  worth_before_is_true(border, opinion, point, stretch.from_cm)
-  worth_before_is_true(border, opinion, point, stretch.to_cm)
+  grains_before_are_true(border, opinion, per_point, stretch.from_cm)
+  grains_before_are_true(border, opinion, per_point, stretch.to_cm)
 }
 
 // The worth that a household is told is less than a millionth of a point from the exact one.
-pub proof fn worth_is_true(border: Border, opinion: Opinion, stretch: Span, n: Size) {
+pub proof fn shown_worth_is_true(border: Border, opinion: Opinion, stretch: Span, n: Size) {
   require opinion.fits(border), 1 <= n <= border.usable_cm()
 
-  spec point = units_per_point(border, opinion.bids)
-  spec exact = worth(border, opinion.bids, point, stretch.from_cm, stretch.to_cm)
-  claim -point
-    < opinion.appraise(border, stretch, n).worth.units * point - exact * 1_000_000
-    < point
+  spec per_point = grains_per_point(border, opinion.bids)
+  spec exact = grains_in(border, opinion.bids, per_point, stretch.from_cm, stretch.to_cm)
+  claim -per_point
+    < opinion.appraise(border, stretch, n).worth.units * per_point - exact * 1_000_000
+    < per_point
 
-  exact_worth_is_true(border, opinion, stretch)
+  grains_are_true(border, opinion, stretch)
 }
 
 // Its allowance is 2(n - 1)/n of the best centimeter, rounded up by less than three millionths.
 pub proof fn allowance_is_true(border: Border, opinion: Opinion, stretch: Span, n: Size) {
   require opinion.fits(border), 1 <= n <= border.usable_cm()
 
-  spec point = units_per_point(border, opinion.bids)
+  spec per_point = grains_per_point(border, opinion.bids)
   spec told = opinion.appraise(border, stretch, n).rounding_allowance.units
   claim every bid in opinion.bids {
-    n * told * point >= 2 * (n - 1) * rate(border, bid, point) * 1_000_000
+    n * told * per_point >= 2 * (n - 1) * grains_per_cm(border, bid, per_point) * 1_000_000
   }
 
   claim any bid in opinion.bids {
-    n * (told - 3) * point < 2 * (n - 1) * rate(border, bid, point) * 1_000_000
+    n * (told - 3) * per_point < 2 * (n - 1) * grains_per_cm(border, bid, per_point) * 1_000_000
   }
 
   spec own = opinion.on_usable_ground(border)
@@ -89,13 +89,14 @@ pub proof fn allowance_is_true(border: Border, opinion: Opinion, stretch: Span, 
   }
 
   prove every i, bid in opinion.bids {
-    n * told * point >= 2 * (n - 1) * rate(border, bid, point) * 1_000_000
+    n * told * per_point >= 2 * (n - 1) * grains_per_cm(border, bid, per_point) * 1_000_000
       and ((own.millionths_in_best_cm() - 1) * own.bids[i].span.length()
           >= own.bids[i].points * 1_000_000
-        or n * (told - 3) * point < 2 * (n - 1) * rate(border, bid, point) * 1_000_000)
+        or n * (told - 3) * per_point
+          < 2 * (n - 1) * grains_per_cm(border, bid, per_point) * 1_000_000)
   } by {
     prove own.millionths_in_best_cm() * own.bids[i].span.length() >= own.bids[i].points * 1_000_000
-    allowance_for_bid(border, bid, point, own.millionths_in_best_cm(), n, told)
+    allowance_for_bid(border, bid, per_point, own.millionths_in_best_cm(), n, told)
   }
 }
 
@@ -105,11 +106,11 @@ pub proof fn promise_is_true(border: Border, opinion: Opinion, stretch: Span, n:
   require opinion.fits(border), 1 <= n <= border.usable_cm()
   require division.keeps_promise(border, opinion, stretch, n)
 
-  spec point = units_per_point(border, opinion.bids)
-  spec exact = worth(border, opinion.bids, point, stretch.from_cm, stretch.to_cm)
+  spec per_point = grains_per_point(border, opinion.bids)
+  spec exact = grains_in(border, opinion.bids, per_point, stretch.from_cm, stretch.to_cm)
   spec allowance = opinion.appraise(border, stretch, n).rounding_allowance.units
-  claim n * (exact * 1_000_000 + allowance * point)
-    >= opinion.bids.sum(bid => bid.points) * 1_000_000 * point
+  claim n * (exact * 1_000_000 + allowance * per_point)
+    >= opinion.bids.sum(bid => bid.points) * 1_000_000 * per_point
 
-  exact_worth_is_true(border, opinion, stretch)
+  grains_are_true(border, opinion, stretch)
 }

@@ -37,7 +37,7 @@ pub fn Opinion.total_points(self) -> Int { @bids.sum(bid => bid.points) }
 pub fn Opinion.on_usable_ground(self, border: Border) -> Valuation {
   require @fits(border)
   claim result.total_points() == @total_points()
-  claim result.worth(0, border.usable_cm()) == @total_points() * result.point()
+  claim result.grains_in(0, border.usable_cm()) == @total_points() * result.grains_per_point()
 
   bids = @bids.map(bid => Bid { span: border.usable_span(bid.span), points: bid.points })
   own = Valuation { bids }
@@ -45,23 +45,23 @@ pub fn Opinion.on_usable_ground(self, border: Border) -> Valuation {
   own
 }
 
-// What a stretch of the real bed is worth with no rounding, in the units of `Valuation.point`.
-pub spec fn Opinion.exact_worth(self, border: Border, stretch: Span) -> Int {
+// What a stretch of the real bed is worth with no rounding.
+pub spec fn Opinion.grains_in(self, border: Border, stretch: Span) -> Int {
   require @fits(border)
 
   @on_usable_ground(border)
-    .worth(border.usable_before(stretch.from_cm), border.usable_before(stretch.to_cm))
+    .grains_in(border.usable_before(stretch.from_cm), border.usable_before(stretch.to_cm))
 }
 
-// A number of points, to the millionth.
-pub type Worth = Decimal(6)
+// A number of points as it's shown. Its `units` are millionths of a point.
+pub type RoundedPoints = Decimal(6)
 
 // How a stretch compares with an equal share, by one household's points.
 pub data Appraisal is Json {
   total_points: Int,
-  worth: Worth,
-  equal_share: Worth,
-  rounding_allowance: Worth,
+  worth: RoundedPoints,
+  equal_share: RoundedPoints,
+  rounding_allowance: RoundedPoints,
 }
 
 pub fn Opinion.appraise(self, border: Border, stretch: Span, households: Size) -> Appraisal {
@@ -76,9 +76,9 @@ pub fn Opinion.appraise(self, border: Border, stretch: Span, households: Size) -
     own.millionths_in(border.usable_before(stretch.from_cm), border.usable_before(stretch.to_cm))
   Appraisal {
     total_points: @total_points(),
-    worth: Worth.units(worth),
-    equal_share: Worth.units(@total_points() * millionths / households),
-    rounding_allowance: Worth.units(
+    worth: RoundedPoints.units(worth),
+    equal_share: RoundedPoints.units(@total_points() * millionths / households),
+    rounding_allowance: RoundedPoints.units(
       (2 * (households - 1) * own.millionths_in_best_cm()).ceil_div(households)
     ),
   }

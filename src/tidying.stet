@@ -6,7 +6,7 @@ import ./widening { Need }
 
 spec fn keep_floors(needs: [Need], pieces: [Piece]) -> Bool {
   needs.size == pieces.size and every i, piece in pieces {
-    needs[i].valuation.worth(piece.span.from_cm, piece.span.to_cm) >= needs[i].least()
+    needs[i].valuation.grains_in(piece.span.from_cm, piece.span.to_cm) >= needs[i].floor_grains()
   }
 }
 

@@ -25,9 +25,9 @@ pub fn are_in_order(bids: [Bid]) -> Bool {
 // Ground that no bid covers is worth nothing.
 pub data Valuation { bids: List<Bid> } where bids.size <= max_bids and are_in_order(bids)
 
-// Claims count worth in whole units, and this is how many of those make a point. They're small
-// enough to spread every bid without a remainder.
-pub spec fn Valuation.point(self) -> Int { product_of_lengths(@bids) }
+// Claims count worth in whole grains, which are small enough to spread every bid without a
+// remainder.
+pub spec fn Valuation.grains_per_point(self) -> Int { product_of_lengths(@bids) }
 
 pub spec fn product_of_lengths(bids: [Bid]) -> Int {
   claim result > 0
@@ -37,33 +37,37 @@ pub spec fn product_of_lengths(bids: [Bid]) -> Int {
 }
 
 // What the bid puts on each of its centimeters.
-pub spec fn Bid.rate(self, point: Int) -> Int { @points * (point / @span.length()) }
-
-pub spec fn Valuation.worth_before(self, position: Cm) -> Int {
-  opaque
-  @bids.sum(bid => bid.rate(@point()) * bid.span.part_before(position))
+pub spec fn Bid.grains_per_cm(self, per_point: Int) -> Int {
+  @points * (per_point / @span.length())
 }
 
-pub spec fn Valuation.worth(self, from: Cm, to: Cm) -> Int {
-  @worth_before(to) - @worth_before(from)
+pub spec fn Valuation.grains_before(self, position: Cm) -> Int {
+  opaque
+  @bids.sum(bid => bid.grains_per_cm(@grains_per_point()) * bid.span.part_before(position))
+}
+
+pub spec fn Valuation.grains_in(self, from: Cm, to: Cm) -> Int {
+  @grains_before(to) - @grains_before(from)
 }
 
 // The worth of the most valuable centimeter.
-pub spec fn Valuation.best_cm(self) -> Int { best_rate(@bids, @point()) }
+pub spec fn Valuation.grains_in_best_cm(self) -> Int {
+  most_grains_per_cm(@bids, @grains_per_point())
+}
 
-spec fn best_rate(bids: [Bid], point: Int) -> Int {
-  claim result >= 0 and every bid in bids { bid.rate(point) <= result }
-  claim result == 0 or any bid in bids { bid.rate(point) == result }
+spec fn most_grains_per_cm(bids: [Bid], per_point: Int) -> Int {
+  claim result >= 0 and every bid in bids { bid.grains_per_cm(per_point) <= result }
+  claim result == 0 or any bid in bids { bid.grains_per_cm(per_point) == result }
 
   last = bids.last() else return 0
-  max(best_rate(bids[..bids.size - 1], point), last.rate(point))
+  max(most_grains_per_cm(bids[..bids.size - 1], per_point), last.grains_per_cm(per_point))
 }
 
 // The least worth that's an nth of all the points.
-pub spec fn Valuation.equal_share(self, n: Int) -> Int {
+pub spec fn Valuation.grains_in_equal_share(self, n: Int) -> Int {
   require n > 0
 
-  (@total_points() * @point()).ceil_div(n)
+  (@total_points() * @grains_per_point()).ceil_div(n)
 }
 
 pub fn Valuation.total_points(self) -> Int {
@@ -75,7 +79,7 @@ pub fn Valuation.total_points(self) -> Int {
 // A position can only cut one bid in two, which keeps the denominator small.
 pub fn Valuation.points_before(self, position: Cm) -> Fraction {
   claim never panics
-  claim result.comes_to(@worth_before(position), @point())
+  claim result.comes_to(@grains_before(position), @grains_per_point())
   claim 0 <= result.numerator <= max_total * result.denominator and result.denominator <= max_length
 
   var passed = 0
@@ -96,21 +100,26 @@ pub fn Valuation.points_before(self, position: Cm) -> Fraction {
 }
 
 // A number of points, in terms so small that comparing two of them can't overflow.
-pub type ExactWorth = Fraction
-  where -max_numerator <= it.numerator <= max_numerator and it.denominator <= 1 << 56
+pub type ExactPoints = Fraction
+  where -max_numerator <= it.numerator <= max_numerator and it.denominator <= max_denominator
 
+// `points_in` subtracts two fractions, and each has a bid's length as its denominator.
 const max_numerator: i128 = i128(max_total) * max_length * max_length
 
-pub fn Valuation.points_in(self, from: Cm, to: Cm) -> ExactWorth {
+// An equal share's denominator is a number of households, and this is the largest `Size`. Since
+// `max_numerator` is under 2^67, their product fits in an i128.
+const max_denominator: i128 = 1 << 56
+
+pub fn Valuation.points_in(self, from: Cm, to: Cm) -> ExactPoints {
   claim never panics
-  claim result.comes_to(@worth(from, to), @point())
+  claim result.comes_to(@grains_in(from, to), @grains_per_point())
 
   @points_before(to).minus(@points_before(from))
 }
 
-pub fn Valuation.is_worth(self, from: Cm, to: Cm, least: ExactWorth) -> Bool {
+pub fn Valuation.holds_points(self, from: Cm, to: Cm, least: ExactPoints) -> Bool {
   claim never panics
-  claim result == (@worth(from, to) >= least.units_needed(@point()))
+  claim result == (@grains_in(from, to) >= least.units_needed(@grains_per_point()))
 
   @points_in(from, to).is_at_least(least)
 }
@@ -119,7 +128,9 @@ pub fn Valuation.is_worth(self, from: Cm, to: Cm, least: ExactWorth) -> Bool {
 fn Valuation.millionths_before(self, position: Cm) -> Int {
   claim never panics
   claim 0 <= result <= max_total * millionths
-  claim 0 <= @worth_before(position) * millionths - result * @point() < @point()
+  claim 0
+    <= @grains_before(position) * millionths - result * @grains_per_point()
+    < @grains_per_point()
 
   points = @points_before(position)
   Int(points.numerator * millionths / points.denominator)
@@ -127,7 +138,9 @@ fn Valuation.millionths_before(self, position: Cm) -> Int {
 
 // Each end is rounded by itself, so the figures for neighboring ground add up.
 pub fn Valuation.millionths_in(self, from: Cm, to: Cm) -> Int {
-  claim -@point() < result * @point() - @worth(from, to) * millionths < @point()
+  claim -@grains_per_point()
+    < result * @grains_per_point() - @grains_in(from, to) * millionths
+    < @grains_per_point()
 
   @millionths_before(to) - @millionths_before(from)
 }
@@ -143,25 +156,26 @@ pub fn Valuation.millionths_in_best_cm(self) -> Int {
 }
 
 // No ground is worth less than nothing, or more than if all of it were like the best centimeter.
-pub proof fn worth_is_bounded(valuation: Valuation, from: Cm, to: Cm) {
+pub proof fn grains_are_bounded(valuation: Valuation, from: Cm, to: Cm) {
   require from <= to
-  claim 0 <= valuation.worth(from, to) <= (to - from) * valuation.best_cm()
+  claim 0 <= valuation.grains_in(from, to) <= (to - from) * valuation.grains_in_best_cm()
   decreases to
 
   if from < to {
-    worth_is_bounded(valuation, from, to - 1)
-    one_step(valuation.bids, valuation.point(), to - 1, valuation.best_cm())
+    grains_are_bounded(valuation, from, to - 1)
+    one_step(valuation.bids, valuation.grains_per_point(), to - 1, valuation.grains_in_best_cm())
   }
 }
 
 // Ground that holds every bid is worth them all.
 pub proof fn all_is_worth_every_point(valuation: Valuation, end: Cm) {
   require every bid in valuation.bids { bid.span.to_cm <= end }
-  claim valuation.worth_before(0) == 0
-  claim valuation.worth_before(end) == valuation.bids.sum(bid => bid.points) * valuation.point()
+  claim valuation.grains_before(0) == 0
+  claim valuation.grains_before(end)
+    == valuation.bids.sum(bid => bid.points) * valuation.grains_per_point()
 
   leaves_no_remainder(valuation.bids)
-  passed_bids_count_in_full(valuation.bids, valuation.point(), end)
+  passed_bids_count_in_full(valuation.bids, valuation.grains_per_point(), end)
 }
 
 // The best centimeter is rounded up, by less than a millionth.
@@ -171,12 +185,13 @@ pub proof fn best_rounds_up(valuation: Valuation) {
   spec best = valuation.millionths_in_best_cm()
   claim every bid in valuation.bids { best * bid.span.length() >= bid.points * millionths }
   claim any bid in valuation.bids { (best - 1) * bid.span.length() < bid.points * millionths }
-  claim best * valuation.point() >= valuation.best_cm() * millionths
+  claim best * valuation.grains_per_point() >= valuation.grains_in_best_cm() * millionths
 
   leaves_no_remainder(valuation.bids)
   prove every bid in valuation.bids {
-    best * valuation.point() >= bid.rate(valuation.point()) * millionths
+    best * valuation.grains_per_point()
+      >= bid.grains_per_cm(valuation.grains_per_point()) * millionths
   } by {
-    rate_rounds_up(bid, valuation.point(), best)
+    rate_rounds_up(bid, valuation.grains_per_point(), best)
   }
 }

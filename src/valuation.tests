@@ -18,9 +18,9 @@ test "thirds of a point still add up to the point" {
 
 test "each third of a point is worth exactly that, though it's shown rounded" {
   (valuation, cm) = (Valuation { bids: [bid(0, 3, 1)] }, each(0..3))
-  expect valuation.is_worth(cm, cm + 1, Fraction { numerator: 1, denominator: 3 })
+  expect valuation.holds_points(cm, cm + 1, Fraction { numerator: 1, denominator: 3 })
   a_hair_more = Fraction { numerator: 1_000_000_000_001, denominator: 3_000_000_000_000 }
-  expect not valuation.is_worth(cm, cm + 1, a_hair_more)
+  expect not valuation.holds_points(cm, cm + 1, a_hair_more)
 }
 
 test "the most points on the longest span don't overflow" {

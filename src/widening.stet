@@ -3,7 +3,7 @@
 import ./border { Cm, Span, Width }
 import ./even_paz { Piece }
 import ./fraction { Fraction }
-import ./valuation { ExactWorth, Valuation, worth_is_bounded }
+import ./valuation { ExactPoints, Valuation, grains_are_bounded }
 
 part proofs/widening
 
@@ -16,10 +16,11 @@ pub spec fn is_fair(layout: [Piece], valuations: [Valuation], pieces: [Piece], l
     and every i, piece in pieces {
       piece.household < valuations.size
         and layout[i].household == piece.household
-        and valuations[piece.household].worth(layout[i].span.from_cm, layout[i].span.to_cm) >= min(
-          valuations[piece.household].equal_share(pieces.size),
-          valuations[piece.household].worth(piece.span.from_cm, piece.span.to_cm),
-        )
+        and valuations[piece.household].grains_in(layout[i].span.from_cm, layout[i].span.to_cm)
+          >= min(
+            valuations[piece.household].grains_in_equal_share(pieces.size),
+            valuations[piece.household].grains_in(piece.span.from_cm, piece.span.to_cm),
+          )
     }
 }
 
@@ -71,11 +72,12 @@ fn cuts_of(pieces: [Piece]) -> List<Cm> {
   [Cm(0)] + pieces.map(piece => piece.span.to_cm)
 }
 
-// `floor` is the least that a household's piece may be worth to it.
-pub data Need { valuation: Valuation, floor: ExactWorth }
+// The floor is the least that a household's piece may be worth to it.
+pub data Need { valuation: Valuation, floor_points: ExactPoints }
 
-// The floor, in the units of the valuation's `worth`.
-pub spec fn Need.least(self) -> Int { @floor.units_needed(@valuation.point()) }
+pub spec fn Need.floor_grains(self) -> Int {
+  @floor_points.units_needed(@valuation.grains_per_point())
+}
 
 // `pieces` are as they were before any cut moved.
 pub fn needs_of(valuations: [Valuation], pieces: [Piece]) -> List<Need> {
@@ -85,22 +87,27 @@ pub fn needs_of(valuations: [Valuation], pieces: [Piece]) -> List<Need> {
 fn need_of(valuation: Valuation, was: Span, n: Size) -> Need {
   require n > 0
   claim result.valuation == valuation
-  claim result.least() == min(valuation.equal_share(n), valuation.worth(was.from_cm, was.to_cm))
+  claim result.floor_grains()
+    == min(valuation.grains_in_equal_share(n), valuation.grains_in(was.from_cm, was.to_cm))
 
   equal_share = Fraction { numerator: valuation.total_points(), denominator: n }
-  if valuation.is_worth(was.from_cm, was.to_cm, equal_share) {
-    return Need { valuation, floor: equal_share }
+  if valuation.holds_points(was.from_cm, was.to_cm, equal_share) {
+    return Need { valuation, floor_points: equal_share }
   }
 
-  floor = valuation.points_in(was.from_cm, was.to_cm)
-  proof fraction.needs_its_units(floor, valuation.worth(was.from_cm, was.to_cm), valuation.point())
-  Need { valuation, floor }
+  floor_points = valuation.points_in(was.from_cm, was.to_cm)
+  proof fraction.needs_its_units(
+    floor_points,
+    valuation.grains_in(was.from_cm, was.to_cm),
+    valuation.grains_per_point(),
+  )
+  Need { valuation, floor_points }
 }
 
 pub fn Need.is_met(self, from: Cm, to: Cm, width: Width) -> Bool {
-  claim result == (to - from >= width and @valuation.worth(from, to) >= @least())
+  claim result == (to - from >= width and @valuation.grains_in(from, to) >= @floor_grains())
 
-  to - from >= width and @valuation.is_worth(from, to, @floor)
+  to - from >= width and @valuation.holds_points(from, to, @floor_points)
 }
 
 // Returns none if not even all the ground before `to` would do.
@@ -144,7 +151,8 @@ spec fn Row.is_fair(self, cuts: [Cm]) -> Bool {
     and cuts[0] == 0
     and cuts[@needs.size] == @length
     and every i in 0..@needs.size {
-      cuts[i] < cuts[i + 1] and @needs[i].valuation.worth(cuts[i], cuts[i + 1]) >= @needs[i].least()
+      cuts[i] < cuts[i + 1]
+        and @needs[i].valuation.grains_in(cuts[i], cuts[i + 1]) >= @needs[i].floor_grains()
     }
 }
 

@@ -14,7 +14,7 @@ const stump_cm = 7
 const most_plantable_cm = (length_cm - parts * stump_cm) / households
 const most_snap_cm = 100
 
-type Worth = Decimal(6)
+type RoundedPoints = Decimal(6)
 data Span is Json { from_cm: Int, to_cm: Int }
 
 data NewBed is Json {
@@ -34,9 +34,9 @@ data Closing is Json { households: List<Text> }
 data Share is Json {
   from_cm: Int,
   to_cm: Int,
-  worth: Worth,
-  equal_share: Worth,
-  rounding_allowance: Worth,
+  worth: RoundedPoints,
+  equal_share: RoundedPoints,
+  rounding_allowance: RoundedPoints,
 }
 
 // Every household wants all of the bed, each in its own way, with nearly the most points allowed.

@@ -73,8 +73,8 @@ proof fn floors_agree(border: Border, opinion: Opinion, now: Span, was: Span, n:
 
   spec own = opinion.on_usable_ground(border)
   claim keeps_floor(border, opinion, now, on_bed(border, was), n)
-    == (own.worth(border.usable_before(now.from_cm), border.usable_before(now.to_cm))
-      >= min(own.equal_share(n), own.worth(was.from_cm, was.to_cm)))
+    == (own.grains_in(border.usable_before(now.from_cm), border.usable_before(now.to_cm))
+      >= min(own.grains_in_equal_share(n), own.grains_in(was.from_cm, was.to_cm)))
 }
 
 proof fn floor_keeps_promise(border: Border, opinion: Opinion, now: Span, was: Span, n: Size) {
@@ -88,21 +88,21 @@ proof fn floor_keeps_promise(border: Border, opinion: Opinion, now: Span, was: S
   claim keeps_promise(border, opinion, now, n)
 
   spec told = opinion.appraise(border, now, n)
-  spec worth = opinion.exact_worth(border, now)
-  spec (total, point) = (opinion.total_points(), own.point())
+  spec worth = opinion.grains_in(border, now)
+  spec (total, per_point) = (opinion.total_points(), own.grains_per_point())
   valuation.best_rounds_up(own)
-  spec before = opinion.exact_worth(border, on_bed(border, was))
-  prove n * before >= total * point - 2 * (n - 1) * own.best_cm()
+  spec before = opinion.grains_in(border, on_bed(border, was))
+  prove n * before >= total * per_point - 2 * (n - 1) * own.grains_in_best_cm()
   allowance_covers(
     n,
     worth,
     total,
-    point,
-    own.best_cm(),
+    per_point,
+    own.grains_in_best_cm(),
     own.millionths_in_best_cm(),
     told.rounding_allowance.units,
   )
-  figures_keep_promise(n, worth, total, point, told.worth.units, told.rounding_allowance.units)
+  figures_keep_promise(n, worth, total, per_point, told.worth.units, told.rounding_allowance.units)
 }
 
 // The allowance is worked out from `told_best`, which is the best centimeter rounded up.
@@ -110,14 +110,14 @@ proof fn allowance_covers(
   n: Int,
   worth: Int,
   total: Int,
-  point: Int,
+  per_point: Int,
   best: Int,
   told_best: Int,
   allowance: Int,
 ) {
-  require n >= 1, point > 0, n * worth >= total * point - 2 * (n - 1) * best
-  require told_best * point >= best * millionths, n * allowance >= 2 * (n - 1) * told_best
-  claim n * (worth * millionths + allowance * point) >= total * millionths * point
+  require n >= 1, per_point > 0, n * worth >= total * per_point - 2 * (n - 1) * best
+  require told_best * per_point >= best * millionths, n * allowance >= 2 * (n - 1) * told_best
+  claim n * (worth * millionths + allowance * per_point) >= total * millionths * per_point
 }
 
 // The worth that's told is less than a millionth too low, and the equal share is rounded down.
@@ -125,12 +125,12 @@ proof fn figures_keep_promise(
   n: Int,
   worth: Int,
   total: Int,
-  point: Int,
+  per_point: Int,
   told: Int,
   allowance: Int,
 ) {
-  require n >= 1, point > 0, total >= 0, worth * millionths < (told + 1) * point
-  require n * (worth * millionths + allowance * point) >= total * millionths * point
+  require n >= 1, per_point > 0, total >= 0, worth * millionths < (told + 1) * per_point
+  require n * (worth * millionths + allowance * per_point) >= total * millionths * per_point
   claim told + allowance >= total * millionths / n
 }
 
@@ -207,9 +207,9 @@ proof fn rival_on_usable_ground(
   spec pieces =
     List.filled_by(rival.size, i => Piece { ..unmoved[i], span: border.usable_span(rival[i].span) })
   prove every i, piece in unmoved {
-    valuations[piece.household].worth(pieces[i].span.from_cm, pieces[i].span.to_cm) >= min(
-      valuations[piece.household].equal_share(unmoved.size),
-      valuations[piece.household].worth(piece.span.from_cm, piece.span.to_cm),
+    valuations[piece.household].grains_in(pieces[i].span.from_cm, pieces[i].span.to_cm) >= min(
+      valuations[piece.household].grains_in_equal_share(unmoved.size),
+      valuations[piece.household].grains_in(piece.span.from_cm, piece.span.to_cm),
     )
   } by {
     floors_agree(border, entries[piece.household].opinion, rival[i].span, piece.span, entries.size)

@@ -4,9 +4,9 @@ part of even_paz
 // among them, this household's piece is fair as a piece of the whole ground too. Any part is enough
 // if the allowance covers the household's whole share.
 spec fn is_enough(valuation: Valuation, from: Cm, to: Cm, m: Int, ground: Span, n: Int) -> Bool {
-  whole = valuation.worth(ground.from_cm, ground.to_cm)
-  whole <= 2 * (n - 1) * valuation.best_cm()
-    or n * valuation.worth(from, to) >= m * whole - 2 * (n - m) * valuation.best_cm()
+  whole = valuation.grains_in(ground.from_cm, ground.to_cm)
+  whole <= 2 * (n - 1) * valuation.grains_in_best_cm()
+    or n * valuation.grains_in(from, to) >= m * whole - 2 * (n - m) * valuation.grains_in_best_cm()
 }
 
 // A cut at `at` leaves room for both halves, and would do for this household in either of them.
@@ -21,8 +21,8 @@ proof fn earlier_is_due_too(valuation: Valuation, ground: Span, n: Size, earlier
   require earlier <= later < ground.to_cm
   claim if is_half_due(valuation, ground, n, later) { is_half_due(valuation, ground, n, earlier) }
 
-  worth_is_bounded(valuation, earlier, later)
-  worth_is_bounded(valuation, earlier + 1, later + 1)
+  grains_are_bounded(valuation, earlier, later)
+  grains_are_bounded(valuation, earlier + 1, later + 1)
 }
 
 // Rounding a mark costs a half less than a centimeter. And a mark only has to be moved if the whole
@@ -31,7 +31,7 @@ proof fn rounding_is_allowed_for(valuation: Valuation, ground: Span, n: Size, at
   spec from = ground.from_cm
   spec to = ground.to_cm
   spec near = n - n / 2
-  spec whole = valuation.worth(from, to)
+  spec whole = valuation.grains_in(from, to)
 
   require 2 <= n <= ground.length(), from <= at <= to
   require at == from or is_half_due(valuation, ground, n, at - 1)
@@ -39,20 +39,20 @@ proof fn rounding_is_allowed_for(valuation: Valuation, ground: Span, n: Size, at
 
   claim is_mark(valuation, ground, n, at.clamp(from + near, to - n / 2))
 
-  spec best = valuation.best_cm()
-  if at > from { worth_is_bounded(valuation, at - 1, at) }
-  if at < to { worth_is_bounded(valuation, at, at + 1) }
+  spec best = valuation.grains_in_best_cm()
+  if at > from { grains_are_bounded(valuation, at - 1, at) }
+  if at < to { grains_are_bounded(valuation, at, at + 1) }
   if at < from + near {
     // The near half's worth lies within as many centimeters as it has households.
-    worth_is_bounded(valuation, from, at + 1)
-    is_worth_little(whole, n, valuation.worth(from, at + 1), near, best)
+    grains_are_bounded(valuation, from, at + 1)
+    is_worth_little(whole, n, valuation.grains_in(from, at + 1), near, best)
   } else if at > to - n / 2 {
     // The same, for the far half.
-    worth_is_bounded(valuation, at - 1, to)
-    is_worth_little(whole, n, valuation.worth(at - 1, to), n / 2, best)
+    grains_are_bounded(valuation, at - 1, to)
+    is_worth_little(whole, n, valuation.grains_in(at - 1, to), n / 2, best)
   } else {
-    prove 2 * n * valuation.worth(from, at) >= 2 * near * whole - n * best
-    prove 2 * n * valuation.worth(from, at) <= 2 * near * whole + n * best
+    prove 2 * n * valuation.grains_in(from, at) >= 2 * near * whole - n * best
+    prove 2 * n * valuation.grains_in(from, at) <= 2 * near * whole + n * best
   }
 }
 
@@ -80,7 +80,7 @@ proof fn cut_suits_mark(valuation: Valuation, ground: Span, n: Size, at: Cm, cut
 
   claim if at >= cut { is_enough(valuation, cut, ground.to_cm, n / 2, ground, n) }
 
-  worth_is_bounded(valuation, min(at, cut), max(at, cut))
+  grains_are_bounded(valuation, min(at, cut), max(at, cut))
 }
 
 proof fn cut_suits_marks(valuations: [Valuation], marks: [Mark], ground: Span, cut: Cm) {
@@ -107,12 +107,12 @@ proof fn stays_fair(valuation: Valuation, piece: Span, half: Span, m: Int, groun
   require is_fair(valuation, piece, half, m)
   claim is_fair(valuation, piece, ground, n)
 
-  worth_is_bounded(valuation, piece.from_cm, piece.to_cm)
-  spec whole = valuation.worth(ground.from_cm, ground.to_cm)
-  spec best = valuation.best_cm()
+  grains_are_bounded(valuation, piece.from_cm, piece.to_cm)
+  spec whole = valuation.grains_in(ground.from_cm, ground.to_cm)
+  spec best = valuation.grains_in_best_cm()
   if whole > 2 * (n - 1) * best {
-    spec part = valuation.worth(half.from_cm, half.to_cm)
-    shares_multiply(whole, n, part, m, valuation.worth(piece.from_cm, piece.to_cm), best)
+    spec part = valuation.grains_in(half.from_cm, half.to_cm)
+    shares_multiply(whole, n, part, m, valuation.grains_in(piece.from_cm, piece.to_cm), best)
   }
 }
 

@@ -6,8 +6,8 @@ proof fn more_will_do(need: Need, from: Cm, to: Cm, width: Width, earlier: Cm, l
     need.is_met(earlier, later, width)
   }
 
-  if earlier <= from { worth_is_bounded(need.valuation, earlier, from) }
-  if to <= later { worth_is_bounded(need.valuation, to, later) }
+  if earlier <= from { grains_are_bounded(need.valuation, earlier, from) }
+  if to <= later { grains_are_bounded(need.valuation, to, later) }
 }
 
 // The piece couldn't end any sooner, without losing its floor or some of the width that counts.

@@ -3,7 +3,7 @@ import json
 import server/scenarios { power_loss, Reply, start, TestClient }
 import ../main { with_server }
 import ../model
-import ../opinion { Worth }
+import ../opinion { RoundedPoints }
 import ./garden {
   close, close_for, hand_in, join, mark_out, Person, Plan, replace_invitation, ShownStretch,
   sign_up,
@@ -147,8 +147,8 @@ fn expect_share(share: Reply, own: ShownStretch, taste: Taste, n: Int) {
   (from, to) = (pot_usable.count(cm => cm < own.from_cm), pot_usable.count(cm => cm < own.to_cm))
   expect share.int_at("from_cm") == own.from_cm and share.int_at("to_cm") == own.to_cm
   expect share.int_at("usable_cm") == to - from and share.json_at("narrow") == "{own.narrow}"
-  expect share.json_at("worth") == "{Worth.units(worths[from..to].sum())}"
-  expect share.json_at("equal_share") == "{Worth.units(worths.sum() / n)}"
+  expect share.json_at("worth") == "{RoundedPoints.units(worths[from..to].sum())}"
+  expect share.json_at("equal_share") == "{RoundedPoints.units(worths.sum() / n)}"
 }
 
 // Few generated sequences get as far as closing, so the steward then does, and the actions are all
