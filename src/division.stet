@@ -4,7 +4,7 @@ import ./border { Border, Cm, comes_back_to_unusable_ground, Snap, Span, Width }
 import ./even_paz { Piece }
 import ./opinion { Opinion }
 import ./tidying
-import ./valuation { millionths, Valuation }
+import ./valuation { millionths_per_point, Valuation }
 import ./widening
 
 part proofs/division
@@ -64,8 +64,8 @@ spec fn is_within_allowance(border: Border, opinion: Opinion, stretch: Span, n: 
 
   allowance = opinion.appraise(border, stretch, n).rounding_allowance.units
   per_point = opinion.on_usable_ground(border).grains_per_point()
-  n * (opinion.grains_in(border, stretch) * millionths + allowance * per_point)
-    >= opinion.total_points() * millionths * per_point
+  n * (opinion.grains_in(border, stretch) * millionths_per_point + allowance * per_point)
+    >= opinion.total_points() * millionths_per_point * per_point
 }
 
 // The stretches run from end to end, with the households in the order of `unmoved`. Each one's

@@ -2,7 +2,7 @@
 // stretch.
 import json { Json }
 import ./border { apart_means_in_order, are_apart, Border, Span }
-import ./valuation { Bid, max_bids, millionths, Valuation }
+import ./valuation { Bid, max_bids, millionths_per_point, Valuation }
 
 pub data Opinion { bids: List<Bid> }
   where 1 <= bids.size <= max_bids and valuation.are_in_order(bids)
@@ -68,7 +68,7 @@ pub fn Opinion.appraise(self, border: Border, stretch: Span, households: Size) -
   require @fits(border), 1 <= households <= border.usable_cm()
   claim never panics
   claim result.total_points == @total_points()
-  claim result.equal_share.units == @total_points() * millionths / households
+  claim result.equal_share.units == @total_points() * millionths_per_point / households
   claim result.rounding_allowance.units <= 2 * @on_usable_ground(border).millionths_in_best_cm()
 
   own = @on_usable_ground(border)
@@ -77,7 +77,7 @@ pub fn Opinion.appraise(self, border: Border, stretch: Span, households: Size) -
   Appraisal {
     total_points: @total_points(),
     worth: RoundedPoints.units(worth),
-    equal_share: RoundedPoints.units(@total_points() * millionths / households),
+    equal_share: RoundedPoints.units(@total_points() * millionths_per_point / households),
     rounding_allowance: RoundedPoints.units(
       (2 * (households - 1) * own.millionths_in_best_cm()).ceil_div(households)
     ),

@@ -116,8 +116,10 @@ proof fn allowance_covers(
   allowance: Int,
 ) {
   require n >= 1, per_point > 0, n * worth >= total * per_point - 2 * (n - 1) * best
-  require told_best * per_point >= best * millionths, n * allowance >= 2 * (n - 1) * told_best
-  claim n * (worth * millionths + allowance * per_point) >= total * millionths * per_point
+  require told_best * per_point >= best * millionths_per_point,
+    n * allowance >= 2 * (n - 1) * told_best
+  claim n * (worth * millionths_per_point + allowance * per_point)
+    >= total * millionths_per_point * per_point
 }
 
 // The worth that's told is less than a millionth too low, and the equal share is rounded down.
@@ -129,9 +131,10 @@ proof fn figures_keep_promise(
   told: Int,
   allowance: Int,
 ) {
-  require n >= 1, per_point > 0, total >= 0, worth * millionths < (told + 1) * per_point
-  require n * (worth * millionths + allowance * per_point) >= total * millionths * per_point
-  claim told + allowance >= total * millionths / n
+  require n >= 1, per_point > 0, total >= 0, worth * millionths_per_point < (told + 1) * per_point
+  require n * (worth * millionths_per_point + allowance * per_point)
+    >= total * millionths_per_point * per_point
+  claim told + allowance >= total * millionths_per_point / n
 }
 
 proof fn fair_on_the_bed(

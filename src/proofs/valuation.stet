@@ -64,5 +64,5 @@ proof fn cuts_one_bid(valuation: Valuation, position: Cm, i: Int) {
 
 proof fn rate_rounds_up(bid: Bid, per_point: Int, best: Int) {
   require per_point > 0, per_point % bid.span.length() == 0, bid.millionths_per_cm() <= best
-  claim best * per_point >= bid.grains_per_cm(per_point) * millionths
+  claim best * per_point >= bid.grains_per_cm(per_point) * millionths_per_point
 }
