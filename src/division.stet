@@ -70,7 +70,12 @@ spec fn is_within_allowance(border: Border, opinion: Opinion, stretch: Span, n: 
 
 // The stretches run from end to end, with the households in the order of `unmoved`. Each one's
 // exact worth is at least its equal share, or its worth in `unmoved` if that's less.
-spec fn is_fair(stretches: [Stretch], border: Border, entries: [Entry], unmoved: [Piece]) -> Bool {
+spec fn keeps_floors(
+  stretches: [Stretch],
+  border: Border,
+  entries: [Entry],
+  unmoved: [Piece],
+) -> Bool {
   require 1 <= entries.size <= border.usable_cm()
 
   line_up(stretches, border) and stretches.size == unmoved.size and every i, piece in unmoved {
@@ -133,11 +138,11 @@ pub fn divide(
 
   // Moving the cuts takes nobody below an equal share, or lower if they were below it already.
   spec first = cut(on_usable_ground(border, entries), border.usable_cm())
-  claim is_fair(result, border, entries, first)
+  claim keeps_floors(result, border, entries, first)
 
   // Nobody's stretch is narrow, if there's any fair way to avoid it.
   claim every rival: List<Stretch> {
-    if is_fair(rival, border, entries, first) and are_wide(rival, border, plantable_cm) {
+    if keeps_floors(rival, border, entries, first) and are_wide(rival, border, plantable_cm) {
       are_wide(result, border, plantable_cm)
     }
   }
@@ -178,13 +183,13 @@ pub fn divide(
   stretches = lay_out(border, entries, pieces)
 
   proof owners_are_kept(entries, unmoved, stretches)
-  proof fair_on_the_bed(border, entries, valuations, unmoved, pieces, stretches)
+  proof floors_hold_on_the_bed(border, entries, valuations, unmoved, pieces, stretches)
   prove every rival: List<Stretch> {
-    if is_fair(rival, border, entries, unmoved) and are_wide(rival, border, plantable_cm) {
+    if keeps_floors(rival, border, entries, unmoved) and are_wide(rival, border, plantable_cm) {
       widening.are_wide(pieces, plantable_cm)
     }
   } by {
-    if is_fair(rival, border, entries, unmoved) and are_wide(rival, border, plantable_cm) {
+    if keeps_floors(rival, border, entries, unmoved) and are_wide(rival, border, plantable_cm) {
       rival_on_usable_ground(border, entries, valuations, unmoved, rival, plantable_cm)
     }
   }
@@ -226,7 +231,12 @@ fn cut(valuations: [Valuation], usable_cm: Cm) -> List<Piece> {
   claim every piece in result {
     piece.household < valuations.size
       and piece.span.to_cm <= usable_cm
-      and even_paz.is_fair(valuations[piece.household], piece.span, ground, valuations.size)
+      and even_paz.is_within_allowance(
+        valuations[piece.household],
+        piece.span,
+        ground,
+        valuations.size,
+      )
   }
 
   everyone = List.filled_by(valuations.size, index => Size(index))
@@ -242,8 +252,8 @@ fn tidy(
   plantable_cm: Width,
   snap_cm: Snap,
 ) -> List<Piece> {
-  proved require widening.is_fair(widened, valuations, unmoved, border.usable_cm())
-  claim widening.is_fair(result, valuations, unmoved, border.usable_cm())
+  proved require widening.keeps_floors(widened, valuations, unmoved, border.usable_cm())
+  claim widening.keeps_floors(result, valuations, unmoved, border.usable_cm())
   claim every i, piece in widened {
     result[i].span.length() >= min(plantable_cm, piece.span.length())
   }

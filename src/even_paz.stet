@@ -19,7 +19,7 @@ pub spec fn tile(pieces: [Piece], ground: Span) -> Bool {
 }
 
 // The piece is worth an nth of the ground, less at most 2(n - 1)/n of the best centimeter.
-pub spec fn is_fair(valuation: Valuation, piece: Span, ground: Span, n: Int) -> Bool {
+pub spec fn is_within_allowance(valuation: Valuation, piece: Span, ground: Span, n: Int) -> Bool {
   n * valuation.grains_in(piece.from_cm, piece.to_cm)
     >= valuation.grains_in(ground.from_cm, ground.to_cm)
       - 2 * (n - 1) * valuation.grains_in_best_cm()
@@ -35,7 +35,7 @@ pub fn divide(valuations: [Valuation], group: [Size], ground: Span) -> List<Piec
     piece.household < valuations.size
       and ground.from_cm <= piece.span.from_cm
       and piece.span.to_cm <= ground.to_cm
-      and is_fair(valuations[piece.household], piece.span, ground, group.size)
+      and is_within_allowance(valuations[piece.household], piece.span, ground, group.size)
   }
 
   decreases group.size
@@ -45,8 +45,10 @@ pub fn divide(valuations: [Valuation], group: [Size], ground: Span) -> List<Piec
   (near, far) = (Span { ..ground, to_cm: halves.cut }, Span { ..ground, from_cm: halves.cut })
   near_pieces = divide(valuations, halves.near, near)
   far_pieces = divide(valuations, halves.far, far)
-  proof all_stay_fair(valuations, near_pieces, near, halves.near.size, ground, group.size)
-  proof all_stay_fair(valuations, far_pieces, far, halves.far.size, ground, group.size)
+  proof all_stay_within_allowance(
+    valuations, near_pieces, near, halves.near.size, ground, group.size,
+  )
+  proof all_stay_within_allowance(valuations, far_pieces, far, halves.far.size, ground, group.size)
   near_pieces + far_pieces
 }
 
@@ -97,7 +99,8 @@ fn halve(valuations: [Valuation], group: [Size], ground: Span) -> Halves {
   marks.sort_by_int(each => each.at)
   middle = near_size(group.size)
 
-  // Any cut between the two middle marks is fair. Halfway shares out what neither half needs.
+  // Any cut between the two middle marks is within everyone's allowance. Halfway shares out what
+  // neither half needs.
   cut = (marks[middle - 1].at + marks[middle].at) / 2
   households = marks.map(each => each.household)
   proof cut_suits_marks(valuations, marks, ground, cut)

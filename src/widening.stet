@@ -9,7 +9,12 @@ part proofs/widening
 
 // The layout runs from end to end with the households in the order of `pieces`. Each has an equal
 // share, or what it had in `pieces` if that's less.
-pub spec fn is_fair(layout: [Piece], valuations: [Valuation], pieces: [Piece], length: Cm) -> Bool {
+pub spec fn keeps_floors(
+  layout: [Piece],
+  valuations: [Valuation],
+  pieces: [Piece],
+  length: Cm,
+) -> Bool {
   length > 0
     and even_paz.tile(layout, Span { from_cm: 0, to_cm: length })
     and layout.size == pieces.size
@@ -37,10 +42,10 @@ pub fn widen(
   proved require length > 0 and even_paz.tile(pieces, Span { from_cm: 0, to_cm: length })
   proved require every piece in pieces { piece.household < valuations.size }
   claim never panics
-  claim is_fair(result, valuations, pieces, length)
+  claim keeps_floors(result, valuations, pieces, length)
   claim if are_wide(pieces, plantable_cm) { result == pieces }
   claim every rival: List<Piece> {
-    if is_fair(rival, valuations, pieces, length) and are_wide(rival, plantable_cm) {
+    if keeps_floors(rival, valuations, pieces, length) and are_wide(rival, plantable_cm) {
       are_wide(result, plantable_cm)
     }
   }
@@ -50,12 +55,12 @@ pub fn widen(
   row = Row { needs: needs_of(valuations, pieces), length }
   moved = row.best_cuts(cuts, plantable_cm)
   prove every rival: List<Piece> {
-    if is_fair(rival, valuations, pieces, length) and are_wide(rival, plantable_cm) {
-      row.is_fair_and_wide(moved, plantable_cm)
+    if keeps_floors(rival, valuations, pieces, length) and are_wide(rival, plantable_cm) {
+      row.keeps_floors_and_width(moved, plantable_cm)
     }
   } by {
-    if is_fair(rival, valuations, pieces, length) and are_wide(rival, plantable_cm) {
-      prove row.is_fair_and_wide(cuts_of(rival), plantable_cm)
+    if keeps_floors(rival, valuations, pieces, length) and are_wide(rival, plantable_cm) {
+      prove row.keeps_floors_and_width(cuts_of(rival), plantable_cm)
     }
   }
 
@@ -146,7 +151,7 @@ fn Need.earliest_end(self, from: Cm, latest: Cm, width: Width) -> Cm {
 data Row { needs: List<Need>, length: Cm }
 
 // The cuts run from end to end, and leave every household some ground and its floor.
-spec fn Row.is_fair(self, cuts: [Cm]) -> Bool {
+spec fn Row.keeps_floors(self, cuts: [Cm]) -> Bool {
   cuts.size == @needs.size + 1
     and cuts[0] == 0
     and cuts[@needs.size] == @length
@@ -156,14 +161,14 @@ spec fn Row.is_fair(self, cuts: [Cm]) -> Bool {
     }
 }
 
-spec fn Row.is_fair_with(self, cuts: [Cm], widths: [Width]) -> Bool {
-  @is_fair(cuts)
+spec fn Row.keeps_floors_with(self, cuts: [Cm], widths: [Width]) -> Bool {
+  @keeps_floors(cuts)
     and widths.size == @needs.size
     and every i in 0..@needs.size { cuts[i + 1] - cuts[i] >= widths[i] }
 }
 
-spec fn Row.is_fair_and_wide(self, cuts: [Cm], width: Int) -> Bool {
-  @is_fair(cuts) and every i in 0..@needs.size { cuts[i + 1] - cuts[i] >= width }
+spec fn Row.keeps_floors_and_width(self, cuts: [Cm], width: Int) -> Bool {
+  @keeps_floors(cuts) and every i in 0..@needs.size { cuts[i + 1] - cuts[i] >= width }
 }
 
 // A piece's width, up to `plantable_cm`.
@@ -181,22 +186,22 @@ spec fn keeps_widths(rival: [Cm], cuts: [Cm], n: Int, plantable_cm: Width) -> Bo
 }
 
 fn Row.best_cuts(self, cuts: [Cm], plantable_cm: Width) -> List<Cm> {
-  proved require @is_fair(cuts) and @needs.size > 0
-  claim @is_fair(result)
+  proved require @keeps_floors(cuts) and @needs.size > 0
+  claim @keeps_floors(result)
 
   // No fair layout's narrowest piece is wider, up to `plantable_cm`.
   claim every rival: List<Cm> {
     every width in 1..=plantable_cm {
-      if @is_fair_and_wide(rival, width) { @is_fair_and_wide(result, width) }
+      if @keeps_floors_and_width(rival, width) { @keeps_floors_and_width(result, width) }
     }
   }
 
   // None that keeps the narrowest piece, and those before this one, makes this one wider.
   claim every rival: List<Cm> {
     every i in 0..@needs.size {
-      if @is_fair(rival)
+      if @keeps_floors(rival)
           and (every width in 1..=plantable_cm {
-            if @is_fair_and_wide(result, width) { @is_fair_and_wide(rival, width) }
+            if @keeps_floors_and_width(result, width) { @keeps_floors_and_width(rival, width) }
           })
           and keeps_widths(rival, result, i, plantable_cm) {
         counted_width(rival, i, plantable_cm) <= counted_width(result, i, plantable_cm)
@@ -208,7 +213,7 @@ fn Row.best_cuts(self, cuts: [Cm], plantable_cm: Width) -> List<Cm> {
   // was.
   claim every rival: List<Cm> {
     every i in 1..=@needs.size {
-      if @is_fair(rival)
+      if @keeps_floors(rival)
           and keeps_widths(rival, result, @needs.size, plantable_cm)
           and rival[i - 1] == result[i - 1] {
         (rival[i] - cuts[i]).abs() >= (result[i] - cuts[i]).abs()
@@ -232,7 +237,7 @@ fn Row.latest_cuts(self, widths: [Width]) -> List<Cm>? {
   }
 
   claim every rival: List<Cm> {
-    if @is_fair_with(rival, widths) {
+    if @keeps_floors_with(rival, widths) {
       result is some(latest) and every i in 0..=@needs.size { rival[i] <= latest[i] }
     }
   }
@@ -240,15 +245,15 @@ fn Row.latest_cuts(self, widths: [Width]) -> List<Cm>? {
   var latest = List.filled(@needs.size + 1, @length)
   for i in reverse 0..@needs.size {
     invariant every rival: List<Cm> {
-      if @is_fair_with(rival, widths) {
+      if @keeps_floors_with(rival, widths) {
         every j in i..=@needs.size { rival[j] <= latest[j] }
       }
     }
 
     prove every rival: List<Cm> {
-      if @is_fair_with(rival, widths) { @needs[i].is_met(rival[i], latest[i + 1], widths[i]) }
+      if @keeps_floors_with(rival, widths) { @needs[i].is_met(rival[i], latest[i + 1], widths[i]) }
     } by {
-      if @is_fair_with(rival, widths) {
+      if @keeps_floors_with(rival, widths) {
         more_will_do(@needs[i], rival[i], rival[i + 1], widths[i], rival[i], latest[i + 1])
       }
     }
@@ -261,10 +266,10 @@ fn Row.latest_cuts(self, widths: [Width]) -> List<Cm>? {
 
 // How wide the narrowest piece can be, up to `plantable_cm`.
 fn Row.best_narrowest(self, plantable_cm: Width) -> Width {
-  proved require any cuts: List<Cm> { @is_fair_and_wide(cuts, 1) }
+  proved require any cuts: List<Cm> { @keeps_floors_and_width(cuts, 1) }
   claim result <= plantable_cm and @latest_cuts(List.filled(@needs.size, result)) is not none
   claim every rival: List<Cm> {
-    result == plantable_cm or not @is_fair_and_wide(rival, result + 1)
+    result == plantable_cm or not @keeps_floors_and_width(rival, result + 1)
   }
 
   plantable_cm.partition_point(width => {
@@ -278,10 +283,11 @@ fn Row.best_narrowest(self, plantable_cm: Width) -> Width {
 fn Row.widest_cuts(self, narrowest: Width, plantable_cm: Width) -> List<Cm> {
   proved require @needs.size > 0 and narrowest <= plantable_cm
   proved require @latest_cuts(List.filled(@needs.size, narrowest)) is not none
-  claim @is_fair_and_wide(result, narrowest)
+  claim @keeps_floors_and_width(result, narrowest)
   claim every rival: List<Cm> {
     every i in 0..@needs.size {
-      if @is_fair_and_wide(rival, narrowest) and keeps_widths(rival, result, i, plantable_cm) {
+      if @keeps_floors_and_width(rival, narrowest)
+          and keeps_widths(rival, result, i, plantable_cm) {
         counted_width(rival, i, plantable_cm) <= counted_width(result, i, plantable_cm)
       }
     }
@@ -308,7 +314,7 @@ fn Row.widest_cuts(self, narrowest: Width, plantable_cm: Width) -> List<Cm> {
   cuts.push(@length)
   prove every rival: List<Cm> {
     every i in 0..@needs.size {
-      if @is_fair(rival) and keeps_widths(rival, cuts, i, plantable_cm) { rival[i] >= cuts[i] }
+      if @keeps_floors(rival) and keeps_widths(rival, cuts, i, plantable_cm) { rival[i] >= cuts[i] }
     }
   } by {
     no_rival_is_earlier(self, cuts, rival, plantable_cm, i)
@@ -319,12 +325,12 @@ fn Row.widest_cuts(self, narrowest: Width, plantable_cm: Width) -> List<Cm> {
 
 // Puts each cut in turn as near to where it was as the floors and the widths allow.
 fn Row.nearest_cuts(self, were: [Cm], widths: [Width]) -> List<Cm> {
-  proved require @is_fair(were) and @needs.size > 0
-  proved require any cuts: List<Cm> { @is_fair_with(cuts, widths) }
-  claim @is_fair_with(result, widths)
+  proved require @keeps_floors(were) and @needs.size > 0
+  proved require any cuts: List<Cm> { @keeps_floors_with(cuts, widths) }
+  claim @keeps_floors_with(result, widths)
   claim every rival: List<Cm> {
     every i in 1..=@needs.size {
-      if @is_fair_with(rival, widths) and rival[i - 1] == result[i - 1] {
+      if @keeps_floors_with(rival, widths) and rival[i - 1] == result[i - 1] {
         (rival[i] - were[i]).abs() >= (result[i] - were[i]).abs()
       }
     }

@@ -82,7 +82,7 @@ proof fn floor_keeps_promise(border: Border, opinion: Opinion, now: Span, was: S
 
   spec own = opinion.on_usable_ground(border)
 
-  require even_paz.is_fair(own, was, Span { from_cm: 0, to_cm: border.usable_cm() }, n)
+  require even_paz.is_within_allowance(own, was, Span { from_cm: 0, to_cm: border.usable_cm() }, n)
   require border.usable_in(now) > 0, keeps_floor(border, opinion, now, on_bed(border, was), n)
 
   claim keeps_promise(border, opinion, now, n)
@@ -137,7 +137,7 @@ proof fn figures_keep_promise(
   claim told + allowance >= total * millionths_per_point / n
 }
 
-proof fn fair_on_the_bed(
+proof fn floors_hold_on_the_bed(
   border: Border,
   entries: [Entry],
   valuations: [Valuation],
@@ -147,11 +147,11 @@ proof fn fair_on_the_bed(
 ) {
   require 1 <= entries.size <= border.usable_cm(), unmoved.size == entries.size
   require are_valuations_of(valuations, border, entries), lie_on(stretches, border, entries, pieces)
-  require widening.is_fair(pieces, valuations, unmoved, border.usable_cm())
+  require widening.keeps_floors(pieces, valuations, unmoved, border.usable_cm())
   require every piece in unmoved {
     piece.household < entries.size
       and piece.span.to_cm <= border.usable_cm()
-      and even_paz.is_fair(
+      and even_paz.is_within_allowance(
         valuations[piece.household],
         piece.span,
         Span { from_cm: 0, to_cm: border.usable_cm() },
@@ -159,7 +159,7 @@ proof fn fair_on_the_bed(
       )
   }
 
-  claim is_fair(stretches, border, entries, unmoved)
+  claim keeps_floors(stretches, border, entries, unmoved)
   claim every i, piece in unmoved {
     keeps_promise(border, entries[piece.household].opinion, stretches[i].span, entries.size)
   }
@@ -201,9 +201,9 @@ proof fn rival_on_usable_ground(
 ) {
   require 1 <= entries.size <= border.usable_cm(), unmoved.size == entries.size
   require are_valuations_of(valuations, border, entries)
-  require is_fair(rival, border, entries, unmoved), are_wide(rival, border, plantable_cm)
+  require keeps_floors(rival, border, entries, unmoved), are_wide(rival, border, plantable_cm)
   claim any pieces: List<Piece> {
-    widening.is_fair(pieces, valuations, unmoved, border.usable_cm())
+    widening.keeps_floors(pieces, valuations, unmoved, border.usable_cm())
       and widening.are_wide(pieces, plantable_cm)
   }
 
@@ -218,7 +218,7 @@ proof fn rival_on_usable_ground(
     floors_agree(border, entries[piece.household].opinion, rival[i].span, piece.span, entries.size)
   }
 
-  prove widening.is_fair(pieces, valuations, unmoved, border.usable_cm())
+  prove widening.keeps_floors(pieces, valuations, unmoved, border.usable_cm())
     and widening.are_wide(pieces, plantable_cm)
 }
 

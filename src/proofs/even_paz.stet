@@ -1,8 +1,8 @@
 part of even_paz
 
-// The part from `from` to `to` is enough for m of the ground's n households: if it's divided fairly
-// among them, this household's piece is fair as a piece of the whole ground too. Any part is enough
-// if the allowance covers the household's whole share.
+// The part from `from` to `to` is enough for m of the ground's n households: a piece that's within
+// the allowance as their share of it is within the allowance for the whole ground too. Any part is
+// enough if the allowance covers the household's whole share.
 spec fn is_enough(valuation: Valuation, from: Cm, to: Cm, m: Int, ground: Span, n: Int) -> Bool {
   whole = valuation.grains_in(ground.from_cm, ground.to_cm)
   whole <= 2 * (n - 1) * valuation.grains_in_best_cm()
@@ -62,7 +62,7 @@ proof fn is_worth_little(whole: Int, n: Int, part: Int, m: Int, best: Int) {
   claim whole <= 2 * (n - 1) * best
 }
 
-// If a part is enough for m of n, a fair piece of the part is a fair piece of the whole.
+// If a part is enough for m of n, a piece within its allowance is within that of the whole.
 proof fn shares_multiply(whole: Int, n: Int, part: Int, m: Int, piece: Int, best: Int) {
   require 1 <= m <= n
   require n * part >= m * whole - 2 * (n - m) * best, m * piece >= part - 2 * (m - 1) * best
@@ -101,11 +101,18 @@ proof fn cut_suits_marks(valuations: [Valuation], marks: [Mark], ground: Span, c
   }
 }
 
-proof fn stays_fair(valuation: Valuation, piece: Span, half: Span, m: Int, ground: Span, n: Int) {
+proof fn stays_within_allowance(
+  valuation: Valuation,
+  piece: Span,
+  half: Span,
+  m: Int,
+  ground: Span,
+  n: Int,
+) {
   require 1 <= m <= n
   require is_enough(valuation, half.from_cm, half.to_cm, m, ground, n)
-  require is_fair(valuation, piece, half, m)
-  claim is_fair(valuation, piece, ground, n)
+  require is_within_allowance(valuation, piece, half, m)
+  claim is_within_allowance(valuation, piece, ground, n)
 
   grains_are_bounded(valuation, piece.from_cm, piece.to_cm)
   spec whole = valuation.grains_in(ground.from_cm, ground.to_cm)
@@ -116,7 +123,7 @@ proof fn stays_fair(valuation: Valuation, piece: Span, half: Span, m: Int, groun
   }
 }
 
-proof fn all_stay_fair(
+proof fn all_stay_within_allowance(
   valuations: [Valuation],
   pieces: [Piece],
   half: Span,
@@ -128,10 +135,12 @@ proof fn all_stay_fair(
   require every piece in pieces {
     piece.household < valuations.size
       and is_enough(valuations[piece.household], half.from_cm, half.to_cm, m, ground, n)
-      and is_fair(valuations[piece.household], piece.span, half, m)
+      and is_within_allowance(valuations[piece.household], piece.span, half, m)
   }
 
-  claim every piece in pieces { is_fair(valuations[piece.household], piece.span, ground, n) } by {
-    stays_fair(valuations[piece.household], piece.span, half, m, ground, n)
+  claim every piece in pieces {
+    is_within_allowance(valuations[piece.household], piece.span, ground, n)
+  } by {
+    stays_within_allowance(valuations[piece.household], piece.span, half, m, ground, n)
   }
 }

@@ -22,10 +22,13 @@ proof fn no_rival_is_earlier(row: Row, cuts: [Cm], rival: [Cm], plantable_cm: Wi
     ends_at_once(row.needs[j], cuts[j], cuts[j + 1], plantable_cm)
   }
 
-  claim if row.is_fair(rival) and keeps_widths(rival, cuts, i, plantable_cm) { rival[i] >= cuts[i] }
+  claim if row.keeps_floors(rival) and keeps_widths(rival, cuts, i, plantable_cm) {
+    rival[i] >= cuts[i]
+  }
+
   decreases i
 
-  if i > 0 and row.is_fair(rival) and keeps_widths(rival, cuts, i, plantable_cm) {
+  if i > 0 and row.keeps_floors(rival) and keeps_widths(rival, cuts, i, plantable_cm) {
     no_rival_is_earlier(row, cuts, rival, plantable_cm, i - 1)
     spec width = counted_width(cuts, i - 1, plantable_cm)
     more_will_do(row.needs[i - 1], rival[i - 1], rival[i], width, cuts[i - 1], cuts[i] - 1)
