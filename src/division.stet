@@ -2,6 +2,7 @@
 // ground around it. One that falls exactly on a cut goes to the later stretch.
 import ./border { Border, Cm, comes_back_to_unusable_ground, Snap, Span, Width }
 import ./even_paz { Piece }
+import ./floor
 import ./opinion { Opinion }
 import ./tidying
 import ./valuation { millionths_per_point, Valuation }
@@ -266,9 +267,9 @@ fn tidy(
         and any part in border.unusable { border.usable_before(part.from_cm) == now })
   }
 
-  needs = widening.needs_of(valuations, unmoved)
+  floors = floor.floors_of(valuations, unmoved)
   unusable = border.unusable.map(part => border.usable_before(part.from_cm))
-  tidying.tidy(needs, widened, unusable, plantable_cm, snap_cm)
+  tidying.tidy(floors, widened, unusable, plantable_cm, snap_cm)
 }
 
 fn lay_out(border: Border, entries: [Entry], pieces: [Piece]) -> List<Stretch> {

@@ -2,11 +2,11 @@
 // widening, this is all on the usable ground, where each unusable part has shrunk to a position.
 import ./border { Cm, Snap, Span, Width }
 import ./even_paz { Piece }
-import ./widening { Need }
+import ./floor { Floor }
 
-spec fn keep_floors(needs: [Need], pieces: [Piece]) -> Bool {
-  needs.size == pieces.size and every i, piece in pieces {
-    needs[i].valuation.grains_in(piece.span.from_cm, piece.span.to_cm) >= needs[i].floor_grains()
+spec fn keep_floors(floors: [Floor], pieces: [Piece]) -> Bool {
+  floors.size == pieces.size and every i, piece in pieces {
+    floors[i].valuation.grains_in(piece.span.from_cm, piece.span.to_cm) >= floors[i].grains()
   }
 }
 
@@ -14,37 +14,37 @@ spec fn keep_floors(needs: [Need], pieces: [Piece]) -> Bool {
 // is still where it was. Otherwise it hasn't moved.
 spec fn is_tidied(
   now: [Piece],
-  needs: [Need],
+  floors: [Floor],
   were: [Piece],
   i: Int,
   target: Cm?,
   plantable_cm: Width,
 ) -> Bool {
-  require 1 <= i < now.size, needs.size == now.size, were.size == now.size
+  require 1 <= i < now.size, floors.size == now.size, were.size == now.size
 
   if target is some(cut)
-      and needs[i - 1].is_met(
+      and floors[i - 1].is_met(
         now[i - 1].span.from_cm,
         cut,
         min(plantable_cm, were[i - 1].span.length()),
       )
-      and needs[i].is_met(cut, were[i].span.to_cm, min(plantable_cm, were[i].span.length())) {
+      and floors[i].is_met(cut, were[i].span.to_cm, min(plantable_cm, were[i].span.length())) {
     now[i].span.from_cm == cut
   } else {
     now[i].span.from_cm == were[i].span.from_cm
   }
 }
 
-// `needs[i]` is that of `pieces[i]`, and `unusable` has the parts' positions. A cut stays where it
+// `floors[i]` is that of `pieces[i]`, and `unusable` has the parts' positions. A cut stays where it
 // is if moving it would undo a promise to the household on either side.
 pub fn tidy(
-  needs: [Need],
+  floors: [Floor],
   pieces: [Piece],
   unusable: [Cm],
   plantable_cm: Width,
   snap_cm: Snap,
 ) -> List<Piece> {
-  proved require pieces.size > 0 and keep_floors(needs, pieces)
+  proved require pieces.size > 0 and keep_floors(floors, pieces)
   claim never panics
   claim result.size == pieces.size
   claim every ground: Span {
@@ -54,7 +54,7 @@ pub fn tidy(
   claim every i, piece in pieces { result[i].household == piece.household }
 
   // Nobody loses their floor, or any of their width up to `plantable_cm`.
-  claim keep_floors(needs, result)
+  claim keep_floors(floors, result)
   claim every i, piece in pieces {
     result[i].span.length() >= min(plantable_cm, piece.span.length())
   }
@@ -69,7 +69,7 @@ pub fn tidy(
   claim every i in 1..pieces.size {
     is_tidied(
       result,
-      needs,
+      floors,
       pieces,
       i,
       nearest_within(unusable, pieces[i].span.from_cm, snap_cm),
@@ -84,7 +84,7 @@ pub fn tidy(
     invariant every j in 1..i {
       is_tidied(
         tidied,
-        needs,
+        floors,
         pieces,
         j,
         nearest_within(unusable, pieces[j].span.from_cm, snap_cm),
@@ -94,7 +94,7 @@ pub fn tidy(
 
     (from, to) = (tidied[i - 1].span.from_cm, tidied[i].span.to_cm)
     cut = nearest_within(unusable, pieces[i].span.from_cm, snap_cm) else continue
-    if needs[i - 1].is_met(from, cut, widths[i - 1]) and needs[i].is_met(cut, to, widths[i]) {
+    if floors[i - 1].is_met(from, cut, widths[i - 1]) and floors[i].is_met(cut, to, widths[i]) {
       tidied[i - 1].span.to_cm = cut
       tidied[i].span.from_cm = cut
     }

@@ -2,8 +2,8 @@
 // keep their order. Like the cutting, this is all on the usable ground.
 import ./border { Cm, Span, Width }
 import ./even_paz { Piece }
-import ./fraction { Fraction }
-import ./valuation { ExactPoints, Valuation, grains_are_bounded }
+import ./floor { Floor, floors_of, more_will_do }
+import ./valuation { Valuation }
 
 part proofs/widening
 
@@ -52,7 +52,7 @@ pub fn widen(
 
   if pieces.all(piece => piece.span.length() >= plantable_cm) { return copy pieces }
   cuts = cuts_of(pieces)
-  row = Row { needs: needs_of(valuations, pieces), length }
+  row = Row { floors: floors_of(valuations, pieces), length }
   moved = row.best_cuts(cuts, plantable_cm)
   prove every rival: List<Piece> {
     if keeps_floors(rival, valuations, pieces, length) and are_wide(rival, plantable_cm) {
@@ -77,98 +77,29 @@ fn cuts_of(pieces: [Piece]) -> List<Cm> {
   [Cm(0)] + pieces.map(piece => piece.span.to_cm)
 }
 
-// The floor is the least that a household's piece may be worth to it.
-pub data Need { valuation: Valuation, floor_points: ExactPoints }
-
-pub spec fn Need.floor_grains(self) -> Int {
-  @floor_points.units_needed(@valuation.grains_per_point())
-}
-
-// `pieces` are as they were before any cut moved.
-pub fn needs_of(valuations: [Valuation], pieces: [Piece]) -> List<Need> {
-  pieces.map(piece => need_of(valuations[piece.household], piece.span, pieces.size))
-}
-
-fn need_of(valuation: Valuation, was: Span, n: Size) -> Need {
-  require n > 0
-  claim result.valuation == valuation
-  claim result.floor_grains()
-    == min(valuation.grains_in_equal_share(n), valuation.grains_in(was.from_cm, was.to_cm))
-
-  equal_share = Fraction { numerator: valuation.total_points(), denominator: n }
-  if valuation.holds_points(was.from_cm, was.to_cm, equal_share) {
-    return Need { valuation, floor_points: equal_share }
-  }
-
-  floor_points = valuation.points_in(was.from_cm, was.to_cm)
-  proof fraction.needs_its_units(
-    floor_points,
-    valuation.grains_in(was.from_cm, was.to_cm),
-    valuation.grains_per_point(),
-  )
-  Need { valuation, floor_points }
-}
-
-pub fn Need.is_met(self, from: Cm, to: Cm, width: Width) -> Bool {
-  claim result == (to - from >= width and @valuation.grains_in(from, to) >= @floor_grains())
-
-  to - from >= width and @valuation.holds_points(from, to, @floor_points)
-}
-
-// Returns none if not even all the ground before `to` would do.
-fn Need.latest_start(self, to: Cm, width: Width) -> Cm? {
-  claim if result is some(latest) { @is_met(latest, to, width) }
-  claim every from: Cm {
-    @is_met(from, to, width) == (result is some(latest) and from <= latest)
-  }
-
-  starts = to.partition_point(from => @is_met(from, to, width))
-  prove every from: Cm { @is_met(from, to, width) == (from < starts) } by {
-    more_will_do(self, from, to, width, starts, to)
-    if starts > 0 { more_will_do(self, starts - 1, to, width, from, to) }
-  }
-
-  Cm.of(starts - 1)
-}
-
-// `latest` is an end that would do.
-fn Need.earliest_end(self, from: Cm, latest: Cm, width: Width) -> Cm {
-  proved require @is_met(from, latest, width)
-  claim result <= latest and @is_met(from, result, width)
-  claim every to: Cm { @is_met(from, to, width) == (to >= result) }
-
-  earliest = latest.partition_point(to => not @is_met(from, to, width))
-  prove every to: Cm { @is_met(from, to, width) == (to >= earliest) } by {
-    more_will_do(self, from, earliest, width, from, to)
-    if earliest > 0 { more_will_do(self, from, to, width, from, earliest - 1) }
-  }
-
-  earliest
-}
-
 // The households in their order along the ground. A layout is a list of cuts that includes both
-// ends of the ground, so the piece of `needs[i]` runs from `cuts[i]` to `cuts[i + 1]`.
-data Row { needs: List<Need>, length: Cm }
+// ends of the ground, so the piece of `floors[i]` runs from `cuts[i]` to `cuts[i + 1]`.
+data Row { floors: List<Floor>, length: Cm }
 
 // The cuts run from end to end, and leave every household some ground and its floor.
 spec fn Row.keeps_floors(self, cuts: [Cm]) -> Bool {
-  cuts.size == @needs.size + 1
+  cuts.size == @floors.size + 1
     and cuts[0] == 0
-    and cuts[@needs.size] == @length
-    and every i in 0..@needs.size {
+    and cuts[@floors.size] == @length
+    and every i in 0..@floors.size {
       cuts[i] < cuts[i + 1]
-        and @needs[i].valuation.grains_in(cuts[i], cuts[i + 1]) >= @needs[i].floor_grains()
+        and @floors[i].valuation.grains_in(cuts[i], cuts[i + 1]) >= @floors[i].grains()
     }
 }
 
 spec fn Row.keeps_floors_with(self, cuts: [Cm], widths: [Width]) -> Bool {
   @keeps_floors(cuts)
-    and widths.size == @needs.size
-    and every i in 0..@needs.size { cuts[i + 1] - cuts[i] >= widths[i] }
+    and widths.size == @floors.size
+    and every i in 0..@floors.size { cuts[i + 1] - cuts[i] >= widths[i] }
 }
 
 spec fn Row.keeps_floors_and_width(self, cuts: [Cm], width: Int) -> Bool {
-  @keeps_floors(cuts) and every i in 0..@needs.size { cuts[i + 1] - cuts[i] >= width }
+  @keeps_floors(cuts) and every i in 0..@floors.size { cuts[i + 1] - cuts[i] >= width }
 }
 
 // A piece's width, up to `plantable_cm`.
@@ -186,7 +117,7 @@ spec fn keeps_widths(rival: [Cm], cuts: [Cm], n: Int, plantable_cm: Width) -> Bo
 }
 
 fn Row.best_cuts(self, cuts: [Cm], plantable_cm: Width) -> List<Cm> {
-  proved require @keeps_floors(cuts) and @needs.size > 0
+  proved require @keeps_floors(cuts) and @floors.size > 0
   claim @keeps_floors(result)
 
   // No fair layout's narrowest piece is wider, up to `plantable_cm`.
@@ -198,7 +129,7 @@ fn Row.best_cuts(self, cuts: [Cm], plantable_cm: Width) -> List<Cm> {
 
   // None that keeps the narrowest piece, and those before this one, makes this one wider.
   claim every rival: List<Cm> {
-    every i in 0..@needs.size {
+    every i in 0..@floors.size {
       if @keeps_floors(rival)
           and (every width in 1..=plantable_cm {
             if @keeps_floors_and_width(result, width) { @keeps_floors_and_width(rival, width) }
@@ -212,9 +143,9 @@ fn Row.best_cuts(self, cuts: [Cm], plantable_cm: Width) -> List<Cm> {
   // None that keeps all the widths, and the cut before this one, has this one nearer to where it
   // was.
   claim every rival: List<Cm> {
-    every i in 1..=@needs.size {
+    every i in 1..=@floors.size {
       if @keeps_floors(rival)
-          and keeps_widths(rival, result, @needs.size, plantable_cm)
+          and keeps_widths(rival, result, @floors.size, plantable_cm)
           and rival[i - 1] == result[i - 1] {
         (rival[i] - cuts[i]).abs() >= (result[i] - cuts[i]).abs()
       }
@@ -222,43 +153,43 @@ fn Row.best_cuts(self, cuts: [Cm], plantable_cm: Width) -> List<Cm> {
   }
 
   widest = @widest_cuts(@best_narrowest(plantable_cm), plantable_cm)
-  widths = List.filled_by(@needs.size, i => Width(min(widest[i + 1] - widest[i], plantable_cm)))
+  widths = List.filled_by(@floors.size, i => Width(min(widest[i + 1] - widest[i], plantable_cm)))
   @nearest_cuts(cuts, widths)
 }
 
 // How late each cut can be, if every piece after it is to be fair and have its width. Returns none
 // if the pieces don't all fit.
 fn Row.latest_cuts(self, widths: [Width]) -> List<Cm>? {
-  proved require widths.size == @needs.size
+  proved require widths.size == @floors.size
   claim if result is some(latest) {
-    latest.size == @needs.size + 1
-      and latest[@needs.size] == @length
-      and every i in 0..@needs.size { @needs[i].is_met(latest[i], latest[i + 1], widths[i]) }
+    latest.size == @floors.size + 1
+      and latest[@floors.size] == @length
+      and every i in 0..@floors.size { @floors[i].is_met(latest[i], latest[i + 1], widths[i]) }
   }
 
   claim every rival: List<Cm> {
     if @keeps_floors_with(rival, widths) {
-      result is some(latest) and every i in 0..=@needs.size { rival[i] <= latest[i] }
+      result is some(latest) and every i in 0..=@floors.size { rival[i] <= latest[i] }
     }
   }
 
-  var latest = List.filled(@needs.size + 1, @length)
-  for i in reverse 0..@needs.size {
+  var latest = List.filled(@floors.size + 1, @length)
+  for i in reverse 0..@floors.size {
     invariant every rival: List<Cm> {
       if @keeps_floors_with(rival, widths) {
-        every j in i..=@needs.size { rival[j] <= latest[j] }
+        every j in i..=@floors.size { rival[j] <= latest[j] }
       }
     }
 
     prove every rival: List<Cm> {
-      if @keeps_floors_with(rival, widths) { @needs[i].is_met(rival[i], latest[i + 1], widths[i]) }
+      if @keeps_floors_with(rival, widths) { @floors[i].is_met(rival[i], latest[i + 1], widths[i]) }
     } by {
       if @keeps_floors_with(rival, widths) {
-        more_will_do(@needs[i], rival[i], rival[i + 1], widths[i], rival[i], latest[i + 1])
+        more_will_do(@floors[i], rival[i], rival[i + 1], widths[i], rival[i], latest[i + 1])
       }
     }
 
-    latest[i] = try @needs[i].latest_start(latest[i + 1], widths[i])
+    latest[i] = try @floors[i].latest_start(latest[i + 1], widths[i])
   }
 
   latest
@@ -267,13 +198,13 @@ fn Row.latest_cuts(self, widths: [Width]) -> List<Cm>? {
 // How wide the narrowest piece can be, up to `plantable_cm`.
 fn Row.best_narrowest(self, plantable_cm: Width) -> Width {
   proved require any cuts: List<Cm> { @keeps_floors_and_width(cuts, 1) }
-  claim result <= plantable_cm and @latest_cuts(List.filled(@needs.size, result)) is not none
+  claim result <= plantable_cm and @latest_cuts(List.filled(@floors.size, result)) is not none
   claim every rival: List<Cm> {
     result == plantable_cm or not @keeps_floors_and_width(rival, result + 1)
   }
 
   plantable_cm.partition_point(width => {
-    @latest_cuts(List.filled(@needs.size, Width(width + 1))) is not none
+    @latest_cuts(List.filled(@floors.size, Width(width + 1))) is not none
   })
 }
 
@@ -281,11 +212,11 @@ fn Row.best_narrowest(self, plantable_cm: Width) -> Width {
 // `narrowest`. Each takes no more than that and its floor call for, which leaves the most for the
 // next.
 fn Row.widest_cuts(self, narrowest: Width, plantable_cm: Width) -> List<Cm> {
-  proved require @needs.size > 0 and narrowest <= plantable_cm
-  proved require @latest_cuts(List.filled(@needs.size, narrowest)) is not none
+  proved require @floors.size > 0 and narrowest <= plantable_cm
+  proved require @latest_cuts(List.filled(@floors.size, narrowest)) is not none
   claim @keeps_floors_and_width(result, narrowest)
   claim every rival: List<Cm> {
-    every i in 0..@needs.size {
+    every i in 0..@floors.size {
       if @keeps_floors_and_width(rival, narrowest)
           and keeps_widths(rival, result, i, plantable_cm) {
         counted_width(rival, i, plantable_cm) <= counted_width(result, i, plantable_cm)
@@ -294,26 +225,26 @@ fn Row.widest_cuts(self, narrowest: Width, plantable_cm: Width) -> List<Cm> {
   }
 
   latest =
-    @latest_cuts(List.filled(@needs.size, narrowest)) else panic("every piece can be that wide")
+    @latest_cuts(List.filled(@floors.size, narrowest)) else panic("every piece can be that wide")
   var cuts: List<Cm> = [0]
-  for i in 0..@needs.size - 1 {
+  for i in 0..@floors.size - 1 {
     invariant cuts.size == i + 1 and cuts[0] == 0 and cuts[i] <= latest[i]
-    invariant every j in 0..i { @needs[j].is_met(cuts[j], cuts[j + 1], narrowest) }
+    invariant every j in 0..i { @floors[j].is_met(cuts[j], cuts[j + 1], narrowest) }
     invariant every j in 0..i {
       counted_width(cuts, j, plantable_cm) == min(latest[j + 1] - cuts[j], plantable_cm)
-        and ends_at_once(@needs[j], cuts[j], cuts[j + 1], plantable_cm)
+        and ends_at_once(@floors[j], cuts[j], cuts[j + 1], plantable_cm)
     }
 
-    proof more_will_do(@needs[i], latest[i], latest[i + 1], narrowest, cuts[i], latest[i + 1])
+    proof more_will_do(@floors[i], latest[i], latest[i + 1], narrowest, cuts[i], latest[i + 1])
     width = min(latest[i + 1] - cuts[i], plantable_cm)
-    cuts.push(@needs[i].earliest_end(cuts[i], latest[i + 1], width))
+    cuts.push(@floors[i].earliest_end(cuts[i], latest[i + 1], width))
   }
 
-  spec last = @needs.size - 1
-  proof more_will_do(@needs[last], latest[last], @length, narrowest, cuts[last], @length)
+  spec last = @floors.size - 1
+  proof more_will_do(@floors[last], latest[last], @length, narrowest, cuts[last], @length)
   cuts.push(@length)
   prove every rival: List<Cm> {
-    every i in 0..@needs.size {
+    every i in 0..@floors.size {
       if @keeps_floors(rival) and keeps_widths(rival, cuts, i, plantable_cm) { rival[i] >= cuts[i] }
     }
   } by {
@@ -325,11 +256,11 @@ fn Row.widest_cuts(self, narrowest: Width, plantable_cm: Width) -> List<Cm> {
 
 // Puts each cut in turn as near to where it was as the floors and the widths allow.
 fn Row.nearest_cuts(self, were: [Cm], widths: [Width]) -> List<Cm> {
-  proved require @keeps_floors(were) and @needs.size > 0
+  proved require @keeps_floors(were) and @floors.size > 0
   proved require any cuts: List<Cm> { @keeps_floors_with(cuts, widths) }
   claim @keeps_floors_with(result, widths)
   claim every rival: List<Cm> {
-    every i in 1..=@needs.size {
+    every i in 1..=@floors.size {
       if @keeps_floors_with(rival, widths) and rival[i - 1] == result[i - 1] {
         (rival[i] - were[i]).abs() >= (result[i] - were[i]).abs()
       }
@@ -338,20 +269,20 @@ fn Row.nearest_cuts(self, were: [Cm], widths: [Width]) -> List<Cm> {
 
   latest = @latest_cuts(widths) else panic("the widths are those of a fair layout")
   var cuts: List<Cm> = [0]
-  for i, need in @needs {
+  for i, floor in @floors {
     invariant cuts.size == i + 1 and cuts[0] == 0 and cuts[i] <= latest[i]
-    invariant i < @needs.size or cuts[i] == @length
-    invariant every j in 0..i { @needs[j].is_met(cuts[j], cuts[j + 1], widths[j]) }
+    invariant i < @floors.size or cuts[i] == @length
+    invariant every j in 0..i { @floors[j].is_met(cuts[j], cuts[j + 1], widths[j]) }
     invariant every j in 0..i {
       every to in 0..=latest[j + 1] {
-        if @needs[j].is_met(cuts[j], to, widths[j]) {
+        if @floors[j].is_met(cuts[j], to, widths[j]) {
           (to - were[j + 1]).abs() >= (cuts[j + 1] - were[j + 1]).abs()
         }
       }
     }
 
-    proof more_will_do(need, latest[i], latest[i + 1], widths[i], cuts[i], latest[i + 1])
-    earliest = need.earliest_end(cuts[i], latest[i + 1], widths[i])
+    proof more_will_do(floor, latest[i], latest[i + 1], widths[i], cuts[i], latest[i + 1])
+    earliest = floor.earliest_end(cuts[i], latest[i + 1], widths[i])
     cuts.push(were[i + 1].clamp(earliest, latest[i + 1]))
   }
 
