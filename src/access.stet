@@ -6,7 +6,8 @@ import server/http
 import server/members { Members }
 import server/private_rows { Reader }
 import server/saved_state { Tx }
-import ./division { Entry }
+import ./cutting { Entry }
+import ./division
 import ./opinion { Opinion }
 import ./state { Bed, State }
 

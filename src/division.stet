@@ -1,16 +1,15 @@
 // Divides a real bed. Only its usable ground is cut, and each unusable part then goes with the
 // ground around it. One that falls exactly on a cut goes to the later stretch.
 import ./border { Border, Cm, comes_back_to_unusable_ground, Snap, Span, Width }
+import ./cutting { cut, Cutting, Entry, is_cut_for }
 import ./even_paz { Piece }
-import ./floor
 import ./opinion { Opinion }
-import ./tidying
-import ./valuation { millionths_per_point, Valuation }
-import ./widening
+import ./tidying { promised_width, tidy }
+import ./valuation { millionths_per_point }
+import ./widening { widen }
 
 part proofs/division
 
-pub data Entry { household: Text, opinion: Opinion }
 pub data Stretch { household: Text, span: Span }
 
 // No centimeter goes to two households or to nobody, and no ground outside the bed goes to anyone.
@@ -113,7 +112,7 @@ spec fn is_same_or_snapped(border: Border, now: Cm, was: Cm, snap_cm: Snap) -> B
       and (border.usable_before(now) - border.usable_before(was)).abs() <= snap_cm)
 }
 
-// The stretches are in their order along the bed. Ties go to the entry that's listed first.
+// The stretches are in their order along the bed.
 pub fn divide(
   border: Border,
   entries: [Entry],
@@ -138,7 +137,7 @@ pub fn divide(
   }
 
   // Moving the cuts takes nobody below an equal share, or lower if they were below it already.
-  spec first = cut(on_usable_ground(border, entries), border.usable_cm())
+  spec first = cut(border, entries).pieces
   claim keeps_floors(result, border, entries, first)
 
   // Nobody's stretch is narrow, if there's any fair way to avoid it.
@@ -156,8 +155,7 @@ pub fn divide(
 
   // Tidying only moves a cut to unusable ground, and by at most `snap_cm`. With none, the cuts are
   // where widening left them.
-  spec untidied =
-    widening.widen(on_usable_ground(border, entries), first, border.usable_cm(), plantable_cm)
+  spec untidied = widen(cut(border, entries), plantable_cm)
   claim every i, piece in untidied {
     piece.span.to_cm <= border.usable_cm()
       and is_same_or_snapped(
@@ -174,102 +172,20 @@ pub fn divide(
 
   // A `snap_cm` never makes anyone's stretch narrow, or a narrow one narrower.
   claim every i, piece in untidied {
-    border.usable_in(result[i].span) >= min(plantable_cm, piece.span.length())
+    border.usable_in(result[i].span) >= promised_width(piece, plantable_cm)
   }
 
-  valuations = on_usable_ground(border, entries)
-  unmoved = cut(valuations, border.usable_cm())
-  widened = widening.widen(valuations, unmoved, border.usable_cm(), plantable_cm)
-  pieces = tidy(border, valuations, unmoved, widened, plantable_cm, snap_cm)
-  stretches = lay_out(border, entries, pieces)
+  unmoved = cut(border, entries)
+  widened = widen(unmoved, plantable_cm)
+  tidied = tidy(border, unmoved, widened, plantable_cm, snap_cm)
+  stretches = lay_out(border, entries, tidied)
 
-  proof owners_are_kept(entries, unmoved, stretches)
-  proof floors_hold_on_the_bed(border, entries, valuations, unmoved, pieces, stretches)
-  prove every rival: List<Stretch> {
-    if keeps_floors(rival, border, entries, unmoved) and are_wide(rival, border, plantable_cm) {
-      widening.are_wide(pieces, plantable_cm)
-    }
-  } by {
-    if keeps_floors(rival, border, entries, unmoved) and are_wide(rival, border, plantable_cm) {
-      rival_on_usable_ground(border, entries, valuations, unmoved, rival, plantable_cm)
-    }
-  }
-
-  prove every i, piece in widened {
-    piece.span.to_cm <= border.usable_cm()
-      and is_same_or_snapped(
-        border,
-        stretches[i].span.from_cm,
-        on_bed(border, piece.span).from_cm,
-        snap_cm,
-      )
-  } by {
-    ends_in_order(widened, i, widened.size - 1)
-    snapped_on_the_bed(border, pieces[i].span, piece.span, snap_cm)
-  }
-
+  proof owners_are_kept(entries, unmoved.pieces, stretches)
+  proof floors_hold_on_the_bed(border, entries, unmoved, tidied, stretches)
+  proof rivals_on_usable_ground(border, entries, unmoved, plantable_cm)
+  proof snaps_hold_on_the_bed(border, entries, widened, tidied, stretches, snap_cm)
   proof lined_up_stretches_cover(stretches, border)
   stretches
-}
-
-fn on_usable_ground(border: Border, entries: [Entry]) -> List<Valuation> {
-  require entries.all(entry => entry.opinion.fits(border))
-  claim are_valuations_of(result, border, entries)
-
-  entries.map(entry => entry.opinion.on_usable_ground(border))
-}
-
-// The pieces of the usable ground, before any cut is moved.
-fn cut(valuations: [Valuation], usable_cm: Cm) -> List<Piece> {
-  require 1 <= valuations.size <= usable_cm
-
-  spec ground = Span { from_cm: 0, to_cm: usable_cm }
-  claim even_paz.tile(result, ground)
-  claim is_permutation(
-    result.map(piece => piece.household),
-    List.filled_by(valuations.size, index => Size(index)),
-  )
-  claim every piece in result {
-    piece.household < valuations.size
-      and piece.span.to_cm <= usable_cm
-      and even_paz.is_within_allowance(
-        valuations[piece.household],
-        piece.span,
-        ground,
-        valuations.size,
-      )
-  }
-
-  everyone = List.filled_by(valuations.size, index => Size(index))
-  even_paz.divide(valuations, everyone, Span { from_cm: 0, to_cm: usable_cm })
-}
-
-// The floors are still those of `unmoved`.
-fn tidy(
-  border: Border,
-  valuations: [Valuation],
-  unmoved: [Piece],
-  widened: [Piece],
-  plantable_cm: Width,
-  snap_cm: Snap,
-) -> List<Piece> {
-  proved require widening.keeps_floors(widened, valuations, unmoved, border.usable_cm())
-  claim widening.keeps_floors(result, valuations, unmoved, border.usable_cm())
-  claim every i, piece in widened {
-    result[i].span.length() >= min(plantable_cm, piece.span.length())
-  }
-
-  claim if snap_cm == 0 { result == widened }
-  claim every i, piece in widened {
-    (was, now) = (piece.span.from_cm, result[i].span.from_cm)
-    now == was
-      or ((now - was).abs() <= snap_cm
-        and any part in border.unusable { border.usable_before(part.from_cm) == now })
-  }
-
-  floors = floor.floors_of(valuations, unmoved)
-  unusable = border.unusable.map(part => border.usable_before(part.from_cm))
-  tidying.tidy(floors, widened, unusable, plantable_cm, snap_cm)
 }
 
 fn lay_out(border: Border, entries: [Entry], pieces: [Piece]) -> List<Stretch> {

@@ -1,7 +1,6 @@
 // A household's floor is the least that its piece may be worth to it once the cuts have moved.
 // That's its equal share, or what it had before any cut moved if that's less.
 import ./border { Cm, Span, Width }
-import ./even_paz { Piece }
 import ./fraction { Fraction }
 import ./valuation { ExactPoints, grains_are_bounded, Valuation }
 
@@ -9,16 +8,23 @@ pub data Floor { valuation: Valuation, points: ExactPoints }
 
 pub spec fn Floor.grains(self) -> Int { @points.units_needed(@valuation.grains_per_point()) }
 
-// `pieces` are as they were before any cut moved.
-pub fn floors_of(valuations: [Valuation], pieces: [Piece]) -> List<Floor> {
-  pieces.map(piece => floor_of(valuations[piece.household], piece.span, pieces.size))
+// True if it's the floor of one of n households, whose piece was `was` before any cut moved.
+pub spec fn Floor.is_for(self, valuation: Valuation, was: Span, n: Int) -> Bool {
+  require n > 0
+
+  @valuation == valuation
+    and @grains()
+      == min(valuation.grains_in_equal_share(n), valuation.grains_in(was.from_cm, was.to_cm))
 }
 
-fn floor_of(valuation: Valuation, was: Span, n: Size) -> Floor {
+pub spec fn Floor.is_kept(self, from: Cm, to: Cm) -> Bool {
+  @valuation.grains_in(from, to) >= @grains()
+}
+
+pub fn Floor.new(valuation: Valuation, was: Span, n: Size) -> Floor {
   require n > 0
-  claim result.valuation == valuation
-  claim result.grains()
-    == min(valuation.grains_in_equal_share(n), valuation.grains_in(was.from_cm, was.to_cm))
+  claim never panics
+  claim result.is_for(valuation, was, n)
 
   equal_share = Fraction { numerator: valuation.total_points(), denominator: n }
   if valuation.holds_points(was.from_cm, was.to_cm, equal_share) {
@@ -36,7 +42,7 @@ fn floor_of(valuation: Valuation, was: Span, n: Size) -> Floor {
 
 // True if this piece is worth the floor, and has the width too.
 pub fn Floor.is_met(self, from: Cm, to: Cm, width: Width) -> Bool {
-  claim result == (to - from >= width and @valuation.grains_in(from, to) >= @grains())
+  claim result == (to - from >= width and @is_kept(from, to))
 
   to - from >= width and @valuation.holds_points(from, to, @points)
 }

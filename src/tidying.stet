@@ -1,13 +1,20 @@
 // Moves cuts to nearby unusable parts, so that a stump or a path can be the boundary. Like the
 // widening, this is all on the usable ground, where each unusable part has shrunk to a position.
-import ./border { Cm, Snap, Span, Width }
+import ./border { Border, Cm, Snap, Width }
+import ./cutting { Cutting, keeps_floors }
 import ./even_paz { Piece }
 import ./floor { Floor }
 
-spec fn keep_floors(floors: [Floor], pieces: [Piece]) -> Bool {
-  floors.size == pieces.size and every i, piece in pieces {
-    floors[i].valuation.grains_in(piece.span.from_cm, piece.span.to_cm) >= floors[i].grains()
-  }
+// The width that tidying has to leave a piece: what widening gave it, up to `plantable_cm`.
+pub spec fn promised_width(widened: Piece, plantable_cm: Width) -> Width {
+  min(plantable_cm, widened.span.length())
+}
+
+// The cut hasn't moved, or has gone to an unusable part that's at most `snap_cm` away.
+pub spec fn is_same_or_snapped(border: Border, now: Cm, was: Cm, snap_cm: Snap) -> Bool {
+  now == was
+    or ((now - was).abs() <= snap_cm
+      and any part in border.unusable { border.usable_before(part.from_cm) == now })
 }
 
 // The cut before piece i is at `target`, if both its neighbors can afford that while the next cut
@@ -26,81 +33,65 @@ spec fn is_tidied(
       and floors[i - 1].is_met(
         now[i - 1].span.from_cm,
         cut,
-        min(plantable_cm, were[i - 1].span.length()),
+        promised_width(were[i - 1], plantable_cm),
       )
-      and floors[i].is_met(cut, were[i].span.to_cm, min(plantable_cm, were[i].span.length())) {
+      and floors[i].is_met(cut, were[i].span.to_cm, promised_width(were[i], plantable_cm)) {
     now[i].span.from_cm == cut
   } else {
     now[i].span.from_cm == were[i].span.from_cm
   }
 }
 
-// `floors[i]` is that of `pieces[i]`, and `unusable` has the parts' positions. A cut stays where it
-// is if moving it would undo a promise to the household on either side.
+// A cut stays where it is if moving it would undo a promise to the household on either side.
 pub fn tidy(
-  floors: [Floor],
-  pieces: [Piece],
-  unusable: [Cm],
+  border: Border,
+  unmoved: Cutting,
+  widened: [Piece],
   plantable_cm: Width,
   snap_cm: Snap,
 ) -> List<Piece> {
-  proved require pieces.size > 0 and keep_floors(floors, pieces)
+  proved require keeps_floors(widened, unmoved)
   claim never panics
-  claim result.size == pieces.size
-  claim every ground: Span {
-    if even_paz.tile(pieces, ground) { even_paz.tile(result, ground) }
+  claim keeps_floors(result, unmoved)
+  claim every i, piece in widened {
+    result[i].span.length() >= promised_width(piece, plantable_cm)
   }
 
-  claim every i, piece in pieces { result[i].household == piece.household }
-
-  // Nobody loses their floor, or any of their width up to `plantable_cm`.
-  claim keep_floors(floors, result)
-  claim every i, piece in pieces {
-    result[i].span.length() >= min(plantable_cm, piece.span.length())
-  }
-
-  // A cut only moves to an unusable part, and no further than `snap_cm`.
-  claim every i, piece in pieces {
-    (was, now) = (piece.span.from_cm, result[i].span.from_cm)
-    now == was or (unusable.has(now) and (now - was).abs() <= snap_cm)
+  claim if snap_cm == 0 { result == widened }
+  claim every i, piece in widened {
+    is_same_or_snapped(border, result[i].span.from_cm, piece.span.from_cm, snap_cm)
   }
 
   // Each cut does move, unless that would break one of those promises.
-  claim every i in 1..pieces.size {
-    is_tidied(
-      result,
-      floors,
-      pieces,
-      i,
-      nearest_within(unusable, pieces[i].span.from_cm, snap_cm),
-      plantable_cm,
-    )
+  claim every i in 1..widened.size {
+    target = nearest_within(unusable_positions(border), widened[i].span.from_cm, snap_cm)
+    is_tidied(result, unmoved.floors, widened, i, target, plantable_cm)
   }
 
-  widths = pieces.map(piece => Width(min(plantable_cm, piece.span.length())))
-  var tidied = copy pieces
-  for i in 1..pieces.size {
-    invariant every j in i..pieces.size { tidied[j].span == pieces[j].span }
+  floors = unmoved.floors
+  unusable = unusable_positions(border)
+  promised = widened.map(piece => Width(min(plantable_cm, piece.span.length())))
+  var tidied = copy widened
+  for i in 1..widened.size {
+    invariant every j in i..widened.size { tidied[j].span == widened[j].span }
     invariant every j in 1..i {
-      is_tidied(
-        tidied,
-        floors,
-        pieces,
-        j,
-        nearest_within(unusable, pieces[j].span.from_cm, snap_cm),
-        plantable_cm,
-      )
+      target = nearest_within(unusable, widened[j].span.from_cm, snap_cm)
+      is_tidied(tidied, floors, widened, j, target, plantable_cm)
     }
 
     (from, to) = (tidied[i - 1].span.from_cm, tidied[i].span.to_cm)
-    cut = nearest_within(unusable, pieces[i].span.from_cm, snap_cm) else continue
-    if floors[i - 1].is_met(from, cut, widths[i - 1]) and floors[i].is_met(cut, to, widths[i]) {
+    cut = nearest_within(unusable, widened[i].span.from_cm, snap_cm) else continue
+    if floors[i - 1].is_met(from, cut, promised[i - 1]) and floors[i].is_met(cut, to, promised[i]) {
       tidied[i - 1].span.to_cm = cut
       tidied[i].span.from_cm = cut
     }
   }
 
   tidied
+}
+
+fn unusable_positions(border: Border) -> List<Cm> {
+  border.unusable.map(part => border.usable_before(part.from_cm))
 }
 
 // Of two that are equally near, it's the earlier.

@@ -1,65 +1,37 @@
 // Moves the cuts so that narrow pieces get wider, as far as is fair to everyone. The households
 // keep their order. Like the cutting, this is all on the usable ground.
 import ./border { Cm, Span, Width }
+import ./cutting { Cutting, keeps_floors }
 import ./even_paz { Piece }
-import ./floor { Floor, floors_of, more_will_do }
-import ./valuation { Valuation }
+import ./floor { Floor, more_will_do }
 
 part proofs/widening
-
-// The layout runs from end to end with the households in the order of `pieces`. Each has an equal
-// share, or what it had in `pieces` if that's less.
-pub spec fn keeps_floors(
-  layout: [Piece],
-  valuations: [Valuation],
-  pieces: [Piece],
-  length: Cm,
-) -> Bool {
-  length > 0
-    and even_paz.tile(layout, Span { from_cm: 0, to_cm: length })
-    and layout.size == pieces.size
-    and every i, piece in pieces {
-      piece.household < valuations.size
-        and layout[i].household == piece.household
-        and valuations[piece.household].grains_in(layout[i].span.from_cm, layout[i].span.to_cm)
-          >= min(
-            valuations[piece.household].grains_in_equal_share(pieces.size),
-            valuations[piece.household].grains_in(piece.span.from_cm, piece.span.to_cm),
-          )
-    }
-}
 
 pub spec fn are_wide(pieces: [Piece], width: Int) -> Bool {
   every piece in pieces { piece.span.length() >= width }
 }
 
-pub fn widen(
-  valuations: [Valuation],
-  pieces: [Piece],
-  length: Cm,
-  plantable_cm: Width,
-) -> List<Piece> {
-  proved require length > 0 and even_paz.tile(pieces, Span { from_cm: 0, to_cm: length })
-  proved require every piece in pieces { piece.household < valuations.size }
+pub fn widen(unmoved: Cutting, plantable_cm: Width) -> List<Piece> {
+  proved require keeps_floors(unmoved.pieces, unmoved)
   claim never panics
-  claim keeps_floors(result, valuations, pieces, length)
-  claim if are_wide(pieces, plantable_cm) { result == pieces }
+  claim keeps_floors(result, unmoved)
+  claim if are_wide(unmoved.pieces, plantable_cm) { result == unmoved.pieces }
   claim every rival: List<Piece> {
-    if keeps_floors(rival, valuations, pieces, length) and are_wide(rival, plantable_cm) {
+    if keeps_floors(rival, unmoved) and are_wide(rival, plantable_cm) {
       are_wide(result, plantable_cm)
     }
   }
 
+  Cutting { length, pieces, floors } = unmoved
   if pieces.all(piece => piece.span.length() >= plantable_cm) { return copy pieces }
-  cuts = cuts_of(pieces)
-  row = Row { floors: floors_of(valuations, pieces), length }
-  moved = row.best_cuts(cuts, plantable_cm)
+  row = Row { floors, length }
+  moved = row.best_cuts(cuts_of(pieces), plantable_cm)
   prove every rival: List<Piece> {
-    if keeps_floors(rival, valuations, pieces, length) and are_wide(rival, plantable_cm) {
+    if keeps_floors(rival, unmoved) and are_wide(rival, plantable_cm) {
       row.keeps_floors_and_width(moved, plantable_cm)
     }
   } by {
-    if keeps_floors(rival, valuations, pieces, length) and are_wide(rival, plantable_cm) {
+    if keeps_floors(rival, unmoved) and are_wide(rival, plantable_cm) {
       prove row.keeps_floors_and_width(cuts_of(rival), plantable_cm)
     }
   }
@@ -79,7 +51,7 @@ fn cuts_of(pieces: [Piece]) -> List<Cm> {
 
 // The households in their order along the ground. A layout is a list of cuts that includes both
 // ends of the ground, so the piece of `floors[i]` runs from `cuts[i]` to `cuts[i + 1]`.
-data Row { floors: List<Floor>, length: Cm }
+data Row { floors: [Floor], length: Cm }
 
 // The cuts run from end to end, and leave every household some ground and its floor.
 spec fn Row.keeps_floors(self, cuts: [Cm]) -> Bool {
@@ -87,8 +59,7 @@ spec fn Row.keeps_floors(self, cuts: [Cm]) -> Bool {
     and cuts[0] == 0
     and cuts[@floors.size] == @length
     and every i in 0..@floors.size {
-      cuts[i] < cuts[i + 1]
-        and @floors[i].valuation.grains_in(cuts[i], cuts[i + 1]) >= @floors[i].grains()
+      cuts[i] < cuts[i + 1] and @floors[i].is_kept(cuts[i], cuts[i + 1])
     }
 }
 

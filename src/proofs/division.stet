@@ -25,12 +25,6 @@ proof fn lined_up_stretches_cover(stretches: [Stretch], border: Border) {
   }
 }
 
-spec fn are_valuations_of(valuations: [Valuation], border: Border, entries: [Entry]) -> Bool {
-  valuations.size == entries.size and every i, entry in entries {
-    entry.opinion.fits(border) and valuations[i] == entry.opinion.on_usable_ground(border)
-  }
-}
-
 // Each stretch is where its piece lies on the real bed.
 spec fn lie_on(stretches: [Stretch], border: Border, entries: [Entry], pieces: [Piece]) -> Bool {
   stretches.size == pieces.size and every i, piece in pieces {
@@ -140,86 +134,81 @@ proof fn figures_keep_promise(
 proof fn floors_hold_on_the_bed(
   border: Border,
   entries: [Entry],
-  valuations: [Valuation],
-  unmoved: [Piece],
+  unmoved: Cutting,
   pieces: [Piece],
   stretches: [Stretch],
 ) {
-  require 1 <= entries.size <= border.usable_cm(), unmoved.size == entries.size
-  require are_valuations_of(valuations, border, entries), lie_on(stretches, border, entries, pieces)
-  require widening.keeps_floors(pieces, valuations, unmoved, border.usable_cm())
-  require every piece in unmoved {
-    piece.household < entries.size
-      and piece.span.to_cm <= border.usable_cm()
-      and even_paz.is_within_allowance(
-        valuations[piece.household],
-        piece.span,
-        Span { from_cm: 0, to_cm: border.usable_cm() },
-        entries.size,
-      )
+  spec n = entries.size
+
+  require 1 <= n <= border.usable_cm(), entries.all(entry => entry.opinion.fits(border))
+  require is_cut_for(unmoved, border, entries), cutting.keeps_floors(pieces, unmoved)
+  require lie_on(stretches, border, entries, pieces)
+
+  claim keeps_floors(stretches, border, entries, unmoved.pieces)
+  claim every i, piece in unmoved.pieces {
+    keeps_promise(border, entries[piece.household].opinion, stretches[i].span, n)
   }
 
-  claim keeps_floors(stretches, border, entries, unmoved)
-  claim every i, piece in unmoved {
-    keeps_promise(border, entries[piece.household].opinion, stretches[i].span, entries.size)
-  }
-
-  prove every i, piece in unmoved {
-    keeps_floor(
-      border,
-      entries[piece.household].opinion,
-      stretches[i].span,
-      on_bed(border, piece.span),
-      entries.size,
-    ) and keeps_promise(border, entries[piece.household].opinion, stretches[i].span, entries.size)
+  prove every i, piece in unmoved.pieces {
+    opinion = entries[piece.household].opinion
+    keeps_floor(border, opinion, stretches[i].span, on_bed(border, piece.span), n)
+      and keeps_promise(border, opinion, stretches[i].span, n)
   } by {
-    floors_agree(
-      border,
-      entries[piece.household].opinion,
-      stretches[i].span,
-      piece.span,
-      entries.size,
-    )
-    floor_keeps_promise(
-      border,
-      entries[piece.household].opinion,
-      stretches[i].span,
-      piece.span,
-      entries.size,
-    )
+    floors_agree(border, entries[piece.household].opinion, stretches[i].span, piece.span, n)
+    floor_keeps_promise(border, entries[piece.household].opinion, stretches[i].span, piece.span, n)
   }
 }
 
-// A fair and wide layout of the real bed makes one of the usable ground.
+// A wide layout of the real bed that keeps the floors makes one of the usable ground.
 proof fn rival_on_usable_ground(
   border: Border,
   entries: [Entry],
-  valuations: [Valuation],
-  unmoved: [Piece],
+  unmoved: Cutting,
   rival: List<Stretch>,
   plantable_cm: Width,
 ) {
-  require 1 <= entries.size <= border.usable_cm(), unmoved.size == entries.size
-  require are_valuations_of(valuations, border, entries)
-  require keeps_floors(rival, border, entries, unmoved), are_wide(rival, border, plantable_cm)
+  require 1 <= entries.size <= border.usable_cm(), entries.all(entry => entry.opinion.fits(border))
+  require is_cut_for(unmoved, border, entries)
+  require keeps_floors(rival, border, entries, unmoved.pieces),
+    are_wide(rival, border, plantable_cm)
   claim any pieces: List<Piece> {
-    widening.keeps_floors(pieces, valuations, unmoved, border.usable_cm())
-      and widening.are_wide(pieces, plantable_cm)
+    cutting.keeps_floors(pieces, unmoved) and widening.are_wide(pieces, plantable_cm)
   }
 
-  spec pieces =
-    List.filled_by(rival.size, i => Piece { ..unmoved[i], span: border.usable_span(rival[i].span) })
-  prove every i, piece in unmoved {
-    valuations[piece.household].grains_in(pieces[i].span.from_cm, pieces[i].span.to_cm) >= min(
-      valuations[piece.household].grains_in_equal_share(unmoved.size),
-      valuations[piece.household].grains_in(piece.span.from_cm, piece.span.to_cm),
-    )
+  spec pieces = List.filled_by(rival.size, i => {
+    Piece { ..unmoved.pieces[i], span: border.usable_span(rival[i].span) }
+  })
+
+  prove every i, piece in unmoved.pieces {
+    unmoved.floors[i].is_kept(pieces[i].span.from_cm, pieces[i].span.to_cm)
   } by {
     floors_agree(border, entries[piece.household].opinion, rival[i].span, piece.span, entries.size)
   }
 
-  prove widening.keeps_floors(pieces, valuations, unmoved, border.usable_cm())
-    and widening.are_wide(pieces, plantable_cm)
+  prove cutting.keeps_floors(pieces, unmoved) and widening.are_wide(pieces, plantable_cm)
+}
+
+proof fn rivals_on_usable_ground(
+  border: Border,
+  entries: [Entry],
+  unmoved: Cutting,
+  plantable_cm: Width,
+) {
+  require 1 <= entries.size <= border.usable_cm(), entries.all(entry => entry.opinion.fits(border))
+  require is_cut_for(unmoved, border, entries)
+  claim every rival: List<Stretch> {
+    if keeps_floors(rival, border, entries, unmoved.pieces)
+        and are_wide(rival, border, plantable_cm) {
+      any pieces: List<Piece> {
+        cutting.keeps_floors(pieces, unmoved) and widening.are_wide(pieces, plantable_cm)
+      }
+    }
+  } by {
+    if keeps_floors(rival, border, entries, unmoved.pieces)
+        and are_wide(rival, border, plantable_cm) {
+      rival_on_usable_ground(border, entries, unmoved, rival, plantable_cm)
+    }
+  }
 }
 
 proof fn ends_in_order(pieces: [Piece], earlier: Int, later: Int) {
@@ -233,9 +222,7 @@ proof fn ends_in_order(pieces: [Piece], earlier: Int, later: Int) {
 
 proof fn snapped_on_the_bed(border: Border, now: Span, was: Span, snap_cm: Snap) {
   require now.to_cm <= border.usable_cm(), was.to_cm <= border.usable_cm()
-  require now.from_cm == was.from_cm
-    or ((now.from_cm - was.from_cm).abs() <= snap_cm
-      and any part in border.unusable { border.usable_before(part.from_cm) == now.from_cm })
+  require tidying.is_same_or_snapped(border, now.from_cm, was.from_cm, snap_cm)
   claim is_same_or_snapped(
     border,
     on_bed(border, now).from_cm,
@@ -246,5 +233,34 @@ proof fn snapped_on_the_bed(border: Border, now: Span, was: Span, snap_cm: Snap)
   if border.unusable.first_where(part => border.usable_before(part.from_cm) == now.from_cm)
       is some(part) {
     comes_back_to_unusable_ground(border, part.from_cm)
+  }
+}
+
+proof fn snaps_hold_on_the_bed(
+  border: Border,
+  entries: [Entry],
+  widened: [Piece],
+  tidied: [Piece],
+  stretches: [Stretch],
+  snap_cm: Snap,
+) {
+  require border.usable_cm() > 0,
+    even_paz.tile(widened, Span { from_cm: 0, to_cm: border.usable_cm() })
+  require tidied.size == widened.size, lie_on(stretches, border, entries, tidied)
+  require every i, piece in widened {
+    tidying.is_same_or_snapped(border, tidied[i].span.from_cm, piece.span.from_cm, snap_cm)
+  }
+
+  claim every i, piece in widened {
+    piece.span.to_cm <= border.usable_cm()
+      and is_same_or_snapped(
+        border,
+        stretches[i].span.from_cm,
+        on_bed(border, piece.span).from_cm,
+        snap_cm,
+      )
+  } by {
+    ends_in_order(widened, i, widened.size - 1)
+    snapped_on_the_bed(border, tidied[i].span, piece.span, snap_cm)
   }
 }
