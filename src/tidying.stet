@@ -1,5 +1,5 @@
-// Moves cuts to nearby unusable parts, so that a stump or a path can be the boundary. Like the
-// widening, this is all on the usable ground, where each unusable part has shrunk to a position.
+// The last step of a division. It moves cuts to nearby unusable parts, so that a stump or a path
+// can be the boundary. On the usable ground, each unusable part has shrunk to a position.
 import ./border { Border, Cm, Snap, Width }
 import ./cutting { Cutting, keeps_floors }
 import ./even_paz { Piece }

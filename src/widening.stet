@@ -1,5 +1,5 @@
-// Moves the cuts so that narrow pieces get wider, as far as is fair to everyone. The households
-// keep their order. Like the cutting, this is all on the usable ground.
+// The second step of a division. It moves the cuts so that narrow pieces get wider, as far as is
+// fair, which here means that the households keep their order and nobody is under their floor.
 import ./border { Cm, Span, Width }
 import ./cutting { Cutting, keeps_floors }
 import ./even_paz { Piece }

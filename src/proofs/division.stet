@@ -188,24 +188,31 @@ proof fn rival_on_usable_ground(
   prove cutting.keeps_floors(pieces, unmoved) and widening.are_wide(pieces, plantable_cm)
 }
 
-proof fn rivals_on_usable_ground(
+proof fn widths_hold_on_the_bed(
   border: Border,
   entries: [Entry],
   unmoved: Cutting,
+  stretches: [Stretch],
   plantable_cm: Width,
 ) {
   require 1 <= entries.size <= border.usable_cm(), entries.all(entry => entry.opinion.fits(border))
-  require is_cut_for(unmoved, border, entries)
-  claim every rival: List<Stretch> {
-    if keeps_floors(rival, border, entries, unmoved.pieces)
-        and are_wide(rival, border, plantable_cm) {
-      any pieces: List<Piece> {
-        cutting.keeps_floors(pieces, unmoved) and widening.are_wide(pieces, plantable_cm)
-      }
+  require is_cut_for(unmoved, border, entries),
+    keeps_floors(stretches, border, entries, unmoved.pieces)
+  require every rival: List<Piece> {
+    if cutting.keeps_floors(rival, unmoved) and widening.are_wide(rival, plantable_cm) {
+      are_wide(stretches, border, plantable_cm)
+    }
+  }
+
+  claim keeps_widenings_promise(stretches, border, entries, unmoved.pieces, plantable_cm)
+
+  spec pieces = unmoved.pieces
+  prove every rival: List<Stretch> {
+    if keeps_floors(rival, border, entries, pieces) and are_wide(rival, border, plantable_cm) {
+      are_wide(stretches, border, plantable_cm)
     }
   } by {
-    if keeps_floors(rival, border, entries, unmoved.pieces)
-        and are_wide(rival, border, plantable_cm) {
+    if keeps_floors(rival, border, entries, pieces) and are_wide(rival, border, plantable_cm) {
       rival_on_usable_ground(border, entries, unmoved, rival, plantable_cm)
     }
   }
