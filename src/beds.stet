@@ -1,4 +1,4 @@
-// The routes for marking out beds, looking at them and closing them.
+// The routes for marking out beds, looking at them and deleting them.
 import error
 import json { Json }
 import server/http { Created, Reply, Request, Response, SignedIn }
@@ -6,15 +6,13 @@ import server/members { Members }
 import server/verbs { Verbs }
 import ./access { Viewer }
 import ./border { Cm, Mismeasured, Snap, Span, Width }
-import ./households
-import ./state { Bed, database, State, Title }
+import ./state { Bed, database, new_invitation, State, Title }
 
 pub fn add_routes(edit router: http.Router<Text>) {
   router.write("POST /beds", create)
   router.read("GET /beds", list)
   router.read("GET /beds/:id", show)
   router.write("DELETE /beds/:id", delete)
-  router.write("POST /beds/:id/close", close)
 }
 
 pub data HouseholdResponse { name: Text?, has_points: Bool }
@@ -128,7 +126,7 @@ fn create(caller: SignedIn<Text>, request: Request, new: NewBed) -> Response {
       border: measured,
       plantable_cm: new.plantable_cm,
       snap_cm: new.snap_cm,
-      invitation: households.new_invitation(),
+      invitation: new_invitation(),
     }
 
     Created(add_bed(edit state, tx.members, id, bed)).respond()
@@ -204,133 +202,4 @@ fn delete(caller: SignedIn<Text>, request: Request, id: Str) -> Response {
 pub fn delete_bed(edit state: State, viewer: Viewer, id: Str) {
   access.check_open(access.bed_as_steward(state, viewer, id))
   state.remove_bed(id)
-}
-
-// A null is refused, so that a list that went missing can't close the bed unchecked.
-data Closing { households: List<Text>? }
-Closing is Json { null_is_none = false }
-
-// The names are checked and the cuts are worked out in the same change that saves them, so no
-// household or points can slip in between.
-fn close(
-  caller: SignedIn<Text>,
-  request: Request,
-  id: Str,
-  body: http.Body,
-  sent: http.Later<Closing>,
-) -> Response {
-  // Nothing that was sent in a query is ever ignored. A bare `?` has nothing in it.
-  claim before close_bed(_, _, _, _, _) {
-    every at in 0..request.target().size - 1 { request.target()[at] != '?' }
-  }
-
-  // Unless no body was sent, the bed is closed by the names in it.
-  claim before close_bed(_, _, _, asked, checked) {
-    asked == id
-      and if body.bytes.is_empty() {
-        checked is none
-      } else {
-        any http.Later<Closing>.read(_) returned closing { checked == closing.households }
-      }
-  }
-
-  if request.target().cut('?').1 is some(query) and not query.is_empty() {
-    fail error.bad_request("A closing takes no query. The households' names go in the body.")
-  }
-
-  named = if body.bytes.is_empty() { none } else { sent.read().households }
-  database.write(request, caller, (state, tx) => {
-    http.json_of(200, close_bed(edit state, tx.members, access.writer_for(tx), id, named))
-  })
-}
-
-// True if each name is one of these households, and each of them is named.
-fn names_exactly(names: [Text], accounts: Members, members: [Text]) -> Bool {
-  claim result
-    == ((every name in names {
-      accounts.any_by_name(name) is some(member) and members.has(member.id)
-    })
-      and every member in members {
-        any name in names { accounts.any_by_name(name)?.id == member }
-      })
-
-  named = names.map(name => accounts.any_by_name(name)?.id)
-  named.all(each => each is some(member) and members.has(member))
-    and members.all(member => named.has(member))
-}
-
-pub fn close_bed(
-  edit state: State,
-  accounts: Members,
-  viewer: Viewer,
-  id: Str,
-  named: List<Text>?,
-) -> BedResponse {
-  // If households are named, every stretch goes to one of them, and each of them gets one.
-  claim if succeeds and named is some(names) {
-    state.beds.row(id) is some(closed)
-      and closed.stretches is some(stretches)
-      and (every stretch in stretches {
-        any name in names { accounts.any_by_name(name)?.id == stretch.household }
-      })
-      and every name in names {
-        any stretch in stretches { accounts.any_by_name(name)?.id == stretch.household }
-      }
-  }
-
-  // A bed that's ready does close, and everyone on it who still has an account gets a stretch.
-  claim succeeds
-    == ((old state).beds.row(id) is some(saved)
-      and saved.steward == viewer.id()
-      and saved.stretches is none
-      and saved.households.any(household => accounts.get(household) is not none)
-      and (every household in saved.households {
-        accounts.get(household) is none or (old state).opinions.row((id, household)) is not none
-      })
-      and if named is some(names) {
-        names_exactly(
-          names,
-          accounts,
-          saved.households.filter(each => accounts.get(each) is not none),
-        )
-      })
-
-  claim if succeeds {
-    (old state).beds.row(id) is some(saved)
-      and state.beds.row(id) is some(closed)
-      and closed.stretches is not none
-      and closed.households == saved.households.filter(each => accounts.get(each) is not none)
-      and result == describe(state, accounts, id, closed)
-  }
-
-  // No other bed changes, and the only points that go are those of the deleted accounts on this
-  // one.
-  claim if succeeds { state.beds.differs_only_at((old state).beds, id) }
-  claim if succeeds and (old state).beds.row(id) is some(saved) {
-    every key: (Text, Text) {
-      is_dropped = key.0 == id and saved.households.has(key.1) and accounts.get(key.1) is none
-      state.opinions.row(key) == if is_dropped { none } else { (old state).opinions.row(key) }
-    }
-  }
-
-  access.check_open(access.bed_as_steward(state, viewer, id))
-
-  // A deleted account stays on the list for a moment, and a stretch of its own would last for good.
-  state.remove_deleted_households(accounts, id)
-  remaining = access.bed(state, viewer, id).households
-  if named is some(names) and not names_exactly(names, accounts, remaining) {
-    fail error.conflict("The bed's households aren't those named.", code: "households_changed")
-  }
-
-  bed = access.close(edit state, viewer, id)
-
-  // The stretches went to the same households that the names were compared with.
-  prove bed.households == remaining
-  prove bed.stretches is some(stretches)
-    and every stretch in stretches { remaining.has(stretch.household) }
-  prove bed.stretches is some(stretches) and every member in remaining {
-    any stretch in stretches { stretch.household == member }
-  }
-
-  describe(state, accounts, id, bed)
 }

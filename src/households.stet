@@ -1,6 +1,5 @@
 // The routes that decide which households share a bed. The steward hands out an invitation, and
 // each household joins for itself, so nobody can be given a bed that they didn't ask for.
-import codec
 import error
 import json { Json }
 import sha256
@@ -9,7 +8,7 @@ import server/members { Members }
 import server/verbs { Verbs }
 import ./access { Viewer }
 import ./beds { BedResponse }
-import ./state { Bed, database, State }
+import ./state { Bed, database, new_invitation, State }
 
 pub fn add_routes(edit router: http.Router<Text>) {
   router.read("GET /beds/:id/invitation", show_invitation)
@@ -17,8 +16,6 @@ pub fn add_routes(edit router: http.Router<Text>) {
   router.write("POST /households", join)
   router.write("DELETE /beds/:id/households/:name", remove)
 }
-
-pub fn new_invitation() -> Text { codec.hex(Random.bytes(16)) }
 
 pub data Invitation is Json { invitation: Text }
 

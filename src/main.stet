@@ -13,6 +13,7 @@ import server/saved_state
 import ./access
 import ./accounts
 import ./beds
+import ./closing
 import ./exact
 import ./households
 import ./points
@@ -26,7 +27,7 @@ claim never uses private_rows.Private.read_for_index
 // Only these routes get at them, so a new one can't show them or preview the cuts. privacy.stet
 // proves that these give nothing away.
 claim never uses access.own_opinion except [points.show, points.show_share]
-claim never uses access.close except [beds.close]
+claim never uses access.close except [closing.close]
 
 // No other route removes an account, and no session is so new that it can skip the password.
 claim never uses members.remove_account except [accounts.leave]
@@ -35,6 +36,7 @@ claim before members.delete_account(_, _, _, _, password_grace) { password_grace
 fn add_routes(edit router: http.Router<Text>) {
   accounts.add_routes(edit router)
   beds.add_routes(edit router)
+  closing.add_routes(edit router)
   households.add_routes(edit router)
   points.add_routes(edit router)
   router.health("/healthz", () => true)

@@ -5,6 +5,7 @@ import server/http
 import server/members { Members }
 import ./access { Viewer }
 import ./beds { Wanted }
+import ./closing
 import ./households
 import ./points { Sheet }
 import ./state { Bed, State }
@@ -205,8 +206,8 @@ pub fn closing_tells_only_the_cuts(
     prove differ_only_in_points(one_left, other_left, household)
   }
 
-  here = outcome(() => beds.close_bed(edit one, accounts, viewer, id, named))
-  there = outcome(() => beds.close_bed(edit other, accounts, viewer, id, named))
+  here = outcome(() => closing.close_bed(edit one, accounts, viewer, id, named))
+  there = outcome(() => closing.close_bed(edit other, accounts, viewer, id, named))
   cuts_differ = here is :replied(_)
     and there is :replied(_)
     and one.beds.get(id)?.stretches != other.beds.get(id)?.stretches

@@ -1,4 +1,5 @@
 // The stored data, and the rules that every change to it has to pass.
+import codec
 import sha256
 import server/members { Members }
 import server/private_rows { Private }
@@ -55,6 +56,8 @@ fn Bed.without_deleted(self, accounts: Members) -> Bed {
 
   Bed { ..self, households: left }
 }
+
+pub fn new_invitation() -> Text { codec.hex(Random.bytes(16)) }
 
 // An invitation is found by its hash, so that a search's timing says nothing about the real ones.
 pub data BedIndexes { involved: store.Index<Text>, invitation: store.Index<[u8; 32]> }
