@@ -113,57 +113,40 @@ pub fn own_opinion(state: State, viewer: Viewer, id: Str) -> Opinion? {
 // This is the only place where anyone's points are read for someone else. All that leaves it is the
 // stretches, and it saves those itself so that no caller can use it for a preview.
 pub fn close(edit state: State, viewer: Viewer, id: Str) -> Bed {
-  // A bed that's ready does close, and closing changes nothing but its stretches.
-  claim succeeds
-    == ((old state).beds.row(id) is some(saved)
-      and saved.steward == viewer.id()
-      and saved.stretches is none
-      and saved.households.size > 0
-      and every household in saved.households {
-        (old state).opinions.row((id, household)) is not none
-      })
+  // The caller has to have refused every other closing.
+  proved require state.beds.row(id) is some(saved)
+    and saved.steward == viewer.id()
+    and saved.stretches is none
+    and saved.households.size > 0
+    and every household in saved.households { state.opinions.row((id, household)) is not none }
 
-  claim if succeeds { state.beds.row(id) == some(result) }
-  claim if succeeds {
-    (old state).beds.row(id) == some(Bed { ..result, stretches: none })
-  }
-
+  // Closing changes nothing but the bed's stretches.
+  claim state.beds.row(id) == some(result)
+  claim (old state).beds.row(id) == some(Bed { ..result, stretches: none })
   claim state.beds.differs_only_at((old state).beds, id)
     and identical(state.opinions, (old state).opinions)
-  claim if succeeds {
-    result.stretches is some(stretches)
-      and is_permutation(stretches.map(stretch => stretch.household), result.households)
-      and division.line_up(stretches, result.border)
-      and division.cover(stretches, result.border)
-      and every stretch in stretches {
-        state.sealed(id, stretch.household) is some(own)
-          and own.fits(result.border)
-          and division.keeps_promise(result.border, own, stretch.span, result.households.size)
-      }
-  }
+
+  claim result.stretches is some(stretches)
+    and is_permutation(stretches.map(stretch => stretch.household), result.households)
+    and division.line_up(stretches, result.border)
+    and division.cover(stretches, result.border)
+    and every stretch in stretches {
+      state.sealed(id, stretch.household) is some(own)
+        and own.fits(result.border)
+        and division.keeps_promise(result.border, own, stretch.span, result.households.size)
+    }
 
   // What's saved is the division by this bed's measurements, and the points that were handed in.
-  claim if succeeds {
-    any division.divide(border, entries, plantable_cm, snap_cm) returned stretches {
-      result.stretches == some(stretches)
-        and border == result.border
-        and plantable_cm == result.plantable_cm
-        and snap_cm == result.snap_cm
-        and entries.map(entry => entry.household) == result.households
-        and every entry in entries { state.sealed(id, entry.household) == some(entry.opinion) }
-    }
+  claim any division.divide(border, entries, plantable_cm, snap_cm) returned stretches {
+    result.stretches == some(stretches)
+      and border == result.border
+      and plantable_cm == result.plantable_cm
+      and snap_cm == result.snap_cm
+      and entries.map(entry => entry.household) == result.households
+      and every entry in entries { state.sealed(id, entry.household) == some(entry.opinion) }
   }
 
-  var closing = bed_as_steward(state, viewer, id)
-  check_open(closing)
-  if closing.households.is_empty() {
-    fail error.conflict("No household has joined.", code: "no_households")
-  }
-
-  if not closing.households.all(household => state.opinions.has((id, household))) {
-    fail error.conflict("Some households haven't handed in their points.", code: "points_missing")
-  }
-
+  var closing = state.beds.get(id) else panic("the caller has found the bed")
   entries = closing.households.map(household => {
     stored = state.opinions.get((id, household)) else panic("every household has points")
     opinion = stored.read(private_rows.read_as(household))

@@ -15,8 +15,8 @@ pub fn add_routes(edit router: http.Router<Text>) { router.write("POST /beds/:id
 data Closing { households: List<Text>? }
 Closing is Json { null_is_none = false }
 
-// The names are checked and the cuts are worked out in the same change that saves them, so no
-// household or points can slip in between.
+// A query is refused first, and then a bad body. `body` is only there to show whether one was sent:
+// `sent` refuses an empty one, and `Request.has_body` is true of an empty one that comes in chunks.
 fn close(
   caller: SignedIn<Text>,
   request: Request,
@@ -39,16 +39,26 @@ fn close(
       }
   }
 
-  if request.target().cut('?').1 is some(query) and not query.is_empty() {
+  if has_query(request) {
     fail error.bad_request("A closing takes no query. The households' names go in the body.")
   }
 
   named = if body.bytes.is_empty() { none } else { sent.read().households }
+
+  // The names are checked and the cuts are worked out in the same change that saves them, so no
+  // household or points can slip in between.
   database.write(request, caller, (state, tx) => {
     http.json_of(200, close_bed(edit state, tx.members, access.writer_for(tx), id, named))
   })
 }
 
+// An `http.Query` can't tell, since it ignores the names that it doesn't know.
+fn has_query(request: Request) -> Bool {
+  (_, query) = request.target().cut('?')
+  query is some(text) and not text.is_empty()
+}
+
+// Every other refusal of a closing is here, in its order.
 pub fn close_bed(
   edit state: State,
   accounts: Members,
@@ -110,6 +120,14 @@ pub fn close_bed(
   remaining = access.bed(state, viewer, id).households
   if named is some(names) and not names_exactly(names, accounts, remaining) {
     fail error.conflict("The bed's households aren't those named.", code: "households_changed")
+  }
+
+  if remaining.is_empty() {
+    fail error.conflict("No household has joined.", code: "no_households")
+  }
+
+  if not remaining.all(household => state.opinions.has((id, household))) {
+    fail error.conflict("Some households haven't handed in their points.", code: "points_missing")
   }
 
   bed = access.close(edit state, viewer, id)
