@@ -5,7 +5,7 @@ import server/http { Created, Reply, Request, Response, SignedIn }
 import server/members { Members }
 import server/verbs { Verbs }
 import ./access { Viewer }
-import ./border { Cm, Mismeasured, Snap, Span, Width }
+import ./border { Cm, Misplaced, Snap, Span, Width }
 import ./state { Bed, database, new_invitation, State, Title }
 
 pub fn add_routes(edit router: http.Router<Text>) {
@@ -140,7 +140,7 @@ pub fn add_bed(edit state: State, accounts: Members, id: Str, bed: Bed) -> BedRe
   describe(state, accounts, id, bed)
 }
 
-fn refusal(why: Mismeasured) -> error.Error {
+fn refusal(why: Misplaced) -> error.Error {
   match why {
     :past_the_end => error.bad_request("An unusable part runs past the end.", code: "past_the_end")
     :overlapping => error.bad_request("Two unusable parts overlap.", code: "overlapping")

@@ -29,6 +29,8 @@ pub spec fn Span.covers(self, cm: Int) -> Bool { @from_cm <= cm < @to_cm }
 
 // True if each span ends before any later one starts.
 pub fn are_in_order(spans: [Span]) -> Bool {
+  claim result == pairs_are_in_order(spans)
+
   every later in 0..spans.size {
     every earlier in 0..later { spans[earlier].to_cm <= spans[later].from_cm }
   }
@@ -37,7 +39,14 @@ pub fn are_in_order(spans: [Span]) -> Bool {
 pub data Border { length_cm: Cm, unusable: List<Span> }
   where are_in_order(unusable) and unusable.all(part => part.to_cm <= length_cm)
 
-pub type Mismeasured = past_the_end | overlapping | nothing_usable
+// Why a bed's unusable parts, or a household's parts, are refused.
+pub type Misplaced = past_the_end | overlapping | nothing_usable
+
+// The spans have been sorted by their starts, so any that are out of order overlap.
+pub fn check_placed(sorted: [Span], length_cm: Cm) {
+  if not sorted.all(span => span.to_cm <= length_cm) { fail Misplaced.past_the_end }
+  if not are_in_order(sorted) { fail Misplaced.overlapping }
+}
 
 spec fn times_covered(spans: [Span], cm: Int) -> Int { spans.count(span => span.covers(cm)) }
 
@@ -65,8 +74,7 @@ pub fn measure(length_cm: Cm, unusable: [Span]) -> Border {
 
   parts = unusable.sorted_by(part => part.from_cm)
   proof apart_means_in_order(parts)
-  if not parts.all(part => part.to_cm <= length_cm) { fail Mismeasured.past_the_end }
-  if not are_in_order(parts) { fail Mismeasured.overlapping }
+  check_placed(parts, length_cm)
   border = Border { length_cm, unusable: parts }
   prove every cm: Int {
     border.is_usable(cm) == not unusable.any(part => part.covers(cm))
@@ -74,7 +82,7 @@ pub fn measure(length_cm: Cm, unusable: [Span]) -> Border {
 
   proof count_range(range_list(0, length_cm), cm => border.is_usable(cm))
   prove (border.usable_cm() > 0) == any cm in 0..length_cm { border.is_usable(cm) }
-  if border.usable_cm() == 0 { fail Mismeasured.nothing_usable }
+  if border.usable_cm() == 0 { fail Misplaced.nothing_usable }
   border
 }
 

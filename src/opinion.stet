@@ -1,13 +1,13 @@
 // A household's points as it gave them, by positions along the real bed, and what they make of a
 // stretch.
 import json { Json }
-import ./border { apart_means_in_order, are_apart, Border, Span }
+import ./border {
+  apart_means_in_order, are_apart, are_in_order, Border, check_placed, Misplaced, Span,
+}
 import ./valuation { Bid, max_bids, millionths_per_point, Valuation }
 
 pub data Opinion { bids: List<Bid> }
-  where 1 <= bids.size <= max_bids and valuation.are_in_order(bids)
-
-pub type Misplaced = past_the_end | overlapping | nothing_usable
+  where 1 <= bids.size <= max_bids and are_in_order(bids.map(bid => bid.span))
 
 // The bids may be given in any order.
 pub fn spread(border: Border, bids: [Bid]) -> Opinion {
@@ -18,9 +18,9 @@ pub fn spread(border: Border, bids: [Bid]) -> Opinion {
       and are_apart(bids.map(bid => bid.span)))
 
   sorted = bids.sorted_by(bid => bid.span.from_cm)
-  proof apart_means_in_order(sorted.map(bid => bid.span))
-  if not sorted.all(bid => bid.span.to_cm <= border.length_cm) { fail Misplaced.past_the_end }
-  if not valuation.are_in_order(sorted) { fail Misplaced.overlapping }
+  spans = sorted.map(bid => bid.span)
+  proof apart_means_in_order(spans)
+  check_placed(spans, border.length_cm)
   if not sorted.all(bid => border.usable_in(bid.span) > 0) { fail Misplaced.nothing_usable }
   Opinion { bids: sorted }
 }

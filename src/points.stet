@@ -6,9 +6,9 @@ import server/http { Request, Response, SignedIn }
 import server/private_rows { Private }
 import server/verbs { Verbs }
 import ./access { Viewer }
-import ./border { Cm, Span }
+import ./border { Cm, Misplaced, Span }
 import ./division
-import ./opinion { Appraisal, Misplaced }
+import ./opinion { Appraisal }
 import ./state { database, State }
 import ./valuation { Bid, max_bids, Points }
 

@@ -2,7 +2,7 @@
 // - Points are exact fractions. They decide every cut, so that only their proportions matter.
 // - Millionths of a point are rounded, and are only shown (valuation/millionths.stet).
 // - Grains are exact whole numbers, and only claims use them (valuation/grains.stet).
-import ./border { Cm, max_length, Span }
+import ./border { are_in_order, Cm, max_length, pairs_are_in_order, Span }
 import ./fraction { Fraction }
 
 part valuation/grains, valuation/millionths, proofs/valuation
@@ -16,15 +16,9 @@ const max_total = max_bids * 1_000_000
 // Some points, spread evenly along a span.
 pub data Bid { span: Span, points: Points }
 
-// True if each bid ends before any later one starts.
-pub fn are_in_order(bids: [Bid]) -> Bool {
-  every later in 0..bids.size {
-    every earlier in 0..later { bids[earlier].span.to_cm <= bids[later].span.from_cm }
-  }
-}
-
 // Ground that no bid covers is worth nothing.
-pub data Valuation { bids: List<Bid> } where bids.size <= max_bids and are_in_order(bids)
+pub data Valuation { bids: List<Bid> }
+  where bids.size <= max_bids and are_in_order(bids.map(bid => bid.span))
 
 pub fn Valuation.total_points(self) -> Int {
   claim 0 <= result <= max_total

@@ -1,12 +1,18 @@
 part of border
 
+// The proofs' one copy of `are_in_order`. From that code alone, the prover can't tell that bids
+// stay in order when the unusable parts are taken out, and every claim on a stretch's worth needs
+// that.
+pub spec fn pairs_are_in_order(spans: [Span]) -> Bool {
+  every later in 0..spans.size {
+    every earlier in 0..later { spans[earlier].to_cm <= spans[later].from_cm }
+  }
+}
+
 // Moving on by a centimeter passes one more of the spans' centimeters, or none.
 proof fn one_step(spans: [Span], cm: Cm) {
   require cm < max_length
-  require every later in 0..spans.size {
-    every earlier in 0..later { spans[earlier].to_cm <= spans[later].from_cm }
-  }
-
+  require pairs_are_in_order(spans)
   claim spans.sum(span => span.part_before(cm + 1))
     == spans.sum(span => span.part_before(cm))
       + if spans.any(span => span.covers(cm)) { 1 } else { 0 }
@@ -30,13 +36,10 @@ pub proof fn apart_means_in_order(spans: [Span]) {
     every earlier in 0..later { spans[earlier].from_cm <= spans[later].from_cm }
   }
 
-  spec is_in_order = every later in 0..spans.size {
-    every earlier in 0..later { spans[earlier].to_cm <= spans[later].from_cm }
-  }
-
-  claim are_apart(spans) == is_in_order
+  claim are_apart(spans) == pairs_are_in_order(spans)
 
   if are_apart(spans) {
+    // This is spelled out because the lemma has to be given each pair by name.
     prove every later in 0..spans.size {
       every earlier in 0..later { spans[earlier].to_cm <= spans[later].from_cm }
     } by {

@@ -10,9 +10,7 @@ proof fn leaves_no_remainder(bids: [Bid]) {
 proof fn one_step(bids: [Bid], per_point: Int, cm: Cm, best: Int) {
   require cm < max_length, per_point > 0, best >= 0
   require every bid in bids { bid.grains_per_cm(per_point) <= best }
-  require every later in 0..bids.size {
-    every earlier in 0..later { bids[earlier].span.to_cm <= bids[later].span.from_cm }
-  }
+  require pairs_are_in_order(bids.map(bid => bid.span))
 
   spec step = bids.sum(bid => bid.grains_per_cm(per_point) * bid.span.part_before(cm + 1))
     - bids.sum(bid => bid.grains_per_cm(per_point) * bid.span.part_before(cm))
