@@ -1,42 +1,57 @@
 # Dividing the Garden Border
 
-An HTTP service that cuts a long shared flower bed into one unbroken stretch per household. A steward
-marks out the bed, each household privately spreads points along it, and closing cuts it by the
-Even-Paz method, widens the stretches that are too narrow to plant, and lets a nearby stump or path be
-the boundary. Everyone then sees the measurements, and each household alone sees what its stretch is
-worth by its own points.
+Neighbors who share a long flower bed seldom want the same parts of it. One prizes the sun, and another
+the faucet. This HTTP service gives each household one unbroken stretch of the bed, worth at least an
+equal share by that household's own opinion, apart from a stated allowance for rounding.
 
-## Running it
+A steward marks out the bed and invites the neighbors. Each household then privately spreads points
+along the bed, to say what it values. When the steward closes the bed, the service cuts it, widens the
+stretches that are too narrow to plant, and tidies the cuts so that a nearby stump or path can be the
+boundary. Everyone sees the measurements, but only a household itself sees its points and what its
+stretch is worth by them.
+
+## Dividing a bed
+
+Build the service and start it:
 
     stet build
     tmp/main
 
-It listens on 127.0.0.1:8080 and saves in data/, unless you set `HOST`, `PORT` or `DATA`. In another
-shell, Ann and Bo divide twelve meters that have a stump in the middle. Ann is also the steward.
+It listens on 127.0.0.1:8080 and saves in data/, unless you set `HOST`, `PORT` or `DATA`. Run the
+following in another shell. Ann and Bo divide twelve meters that have a stump in the middle.
 
 ```sh
 api=http://127.0.0.1:8080
 field() { sed -E "s/.*\"$1\":\"([^\"]*)\".*/\1/"; }
+
+# 1. Each neighbor signs up, and gets a token to send with every other request.
 sign_up() { curl -s $api/join --json "{\"name\":\"$1\",\"password\":\"a long password\"}" | field token; }
 ann="Authorization: Bearer $(sign_up ann)"
 bo="Authorization: Bearer $(sign_up bo)"
 
+# 2. Ann marks out the bed, which makes her its steward.
 bed=$api/beds/$(curl -s $api/beds -H "$ann" --json \
   '{"title":"Lawn","length_cm":1200,"unusable":[{"from_cm":500,"to_cm":600}],"plantable_cm":60}' |
   field id)
-invitation=$(curl -s $bed/invitation -H "$ann")
-curl -s $api/households -H "$ann" --json "$invitation"
-curl -s $api/households -H "$bo" --json "$invitation"
 
+# 3. She hands out the invitation. She wants a stretch too, so both of them join.
+invitation=$(curl -s $bed/invitation -H "$ann")
+curl -s $api/households -H "$ann" --json "$invitation"; echo
+curl -s $api/households -H "$bo" --json "$invitation"; echo
+
+# 4. Each hands in points. Ann mostly wants the first four meters, and Bo likes all of the bed.
 curl -s -X PUT $bed/points -H "$ann" --json \
   '{"parts":[{"from_cm":0,"to_cm":400,"points":80},{"from_cm":1000,"to_cm":1200,"points":20}]}'
 curl -s -X PUT $bed/points -H "$bo" --json '{"parts":[{"from_cm":0,"to_cm":1200,"points":100}]}'
 
-curl -s $bed/close -H "$ann" --json '{"households":["ann","bo"]}'
-curl -s $bed/share -H "$bo"
+# 5. Ann closes the bed for good, and names the households that she expects to be on it.
+curl -s $bed/close -H "$ann" --json '{"households":["ann","bo"]}'; echo
+
+# 6. Bo asks for his share.
+curl -s $bed/share -H "$bo"; echo
 ```
 
-The last reply is:
+The last reply says that Bo's stretch runs from 400 to 1,200 cm, and holds about 64 of his 100 points:
 
 ```json
 {"from_cm":400,"to_cm":1200,"length_cm":800,"usable_cm":700,"narrow":false,"total_points":100,"worth":63.636364,"equal_share":50.000000,"rounding_allowance":0.090910}
@@ -44,44 +59,49 @@ The last reply is:
 
 ## Routes
 
-| Route | Who | What it does |
+| Route | Who may call it | What it does |
 |-|-|-|
-| `POST /join`, `POST /login` | anyone | Takes a `name` and a `password`, and returns a `token` |
-| `POST /logout`, `DELETE /me` | signed in | Ends the session, or deletes the account (send the `password`) |
-| `POST /beds` | signed in | Marks out a bed, with the caller as its steward. May give a `plantable_cm` and a `snap_cm` |
-| `GET /beds` | signed in | Lists the caller's beds. Takes a `limit`, and the last page's `next` as `from` |
-| `GET /beds/:id` | steward, households | The bed, who has handed in points, and once it's closed the `stretches` |
-| `GET /beds/:id/invitation` | steward | The invitation to hand to the neighbors |
-| `POST /beds/:id/invitation` | steward | Replaces an open bed's invitation and returns the new one. Earlier ones then get 404 |
-| `POST /households` | whoever has the `invitation` | Joins that bed |
-| `DELETE /beds/:id/households/:name` | steward, that household | Takes a household off an open bed |
-| `PUT /beds/:id/points` | a household | Hands in or replaces its points, while the bed is open |
-| `GET /beds/:id/points` | a household | Its own points |
-| `POST /beds/:id/close` | steward | Cuts the bed for good, once every household has handed in points. May name the `households` |
-| `GET /beds/:id/share` | a household | Its stretch and that stretch's worth, once the bed is closed |
-| `DELETE /beds/:id` | steward | Deletes an open bed |
+| `POST /join`, `POST /login` | anyone | It takes a `name` and a `password`, and returns a `token`. |
+| `POST /logout` | anyone signed in | It ends that session. |
+| `DELETE /me` | anyone signed in | It deletes the account. A wrong or missing `password` gets 403, however new the session is. |
+| `POST /beds` | anyone signed in | It marks out a bed with a `title` and a `length_cm`, and any `unusable` parts, `plantable_cm` or `snap_cm`. The caller is its steward. |
+| `GET /beds` | anyone signed in | It lists a page of the caller's beds, newest first. Send a page's `next` as `from` to get the one after it. |
+| `GET /beds/:id` | the steward and households | It shows the bed, who has handed in points and, once it's closed, the `stretches`. |
+| `DELETE /beds/:id` | the steward | It deletes an open bed. |
+| `GET /beds/:id/invitation` | the steward | It shows the invitation to hand to the neighbors. |
+| `POST /beds/:id/invitation` | the steward | It replaces an open bed's invitation and returns the new one. Earlier ones then get 404. |
+| `POST /households` | anyone signed in who has the `invitation` | It adds the caller to that bed. |
+| `DELETE /beds/:id/households/:name` | the steward or that household | It takes a household off an open bed. |
+| `PUT /beds/:id/points` | a household | It hands in or replaces the household's points, while the bed is open. |
+| `GET /beds/:id/points` | a household | It shows the household's own points. |
+| `POST /beds/:id/close` | the steward | It cuts the bed for good. The body may name the `households`. |
+| `GET /beds/:id/share` | a household | It shows the household's stretch and that stretch's worth, once the bed is closed. |
+| `GET /healthz` | anyone | It answers 200 while the service is up. |
 
-A closing that names its `households` only goes through if exactly those would get the stretches.
-Otherwise it gets 409 `households_changed`, and the bed stays open. Order, repeats and case don't
-matter. With no body, or with `{}`, the bed closes with whoever is on it at that moment. Any other
-body gets 400. So does a closing with any query parameter, whatever its body, since the names go in the
-body.
+A refusal is JSON with an `error` code and a `message`. A write may carry an `idempotency-key` header,
+which makes it safe to retry.
 
-A name means whoever has that account at the closing, and a deleted account's name is free for anyone
-to take. So if the invitation may have got out, replace it before you look over the list.
+A bed's title has 1 to 200 characters. A bed can have 1,000,000 cm, 100 unusable parts and 200
+households. A page has up to 50 beds, unless you ask for a `limit` from 1 to 200. One account can have a
+part in 200 beds. Closed beds still count toward that, and can't be left or deleted, so a steward who has
+closed 200 beds needs a new account.
+
+## Before you close a bed
+
+Every household has to hand in its points first. If one never does, the steward can take it off the bed.
 
 The equal share is for each account, and the service can't tell who is behind one. A neighbor who joins
 with five accounts gets five shares, and that neighbor may be the steward. A name can also look just like
 another, as "bо" with a Cyrillic "о" does. So the neighbors have to check the bed's list of households
-among themselves before the closing.
+among themselves.
 
-Deleting an account always takes its `password`, however new the session is. A wrong or missing one gets
-403, and deletes nothing.
+A closing that names its `households` only goes through if exactly those would get the stretches.
+Otherwise it gets 409 `households_changed`, and the bed stays open. Order, repeats and case don't
+matter. With no body, or with `{}`, the bed closes with whoever is on it at that moment. Any other
+body gets 400. So does a closing with any query parameter, since the names go in the body.
 
-A refusal is JSON with an `error` code and a `message`. A write may carry an `idempotency-key` header,
-which makes it safe to retry. A bed can have 1,000,000 cm, 100 unusable parts and 200 households, and
-one account can have a part in 200 beds. Closed beds still count toward that 200, and can't be left or
-deleted, so a steward who has closed 200 beds needs a new account.
+A name means whoever has that account at the closing, and a deleted account's name is free for anyone
+to take at once. So if the invitation may have got out, replace it before you look over the list.
 
 ## Points, cuts and the allowance
 
@@ -92,10 +112,10 @@ ground is worth nothing. The cuts go by the exact worth, so multiplying all of a
 the same number changes nobody's stretch. Only the figures in a share are rounded, to a millionth of a
 point.
 
-At closing, the group is split in two, with the odd household in the first half. Each household's
-points put a mark, to the nearest centimeter, where the first half would have its part of the worth.
-The bed is cut halfway between the two middle marks, so that both halves share the ground that neither
-needs. Each half then goes on in the same way with its own side.
+Closing cuts the bed by the Even-Paz method. The group is split in two, with the odd household in the
+first half. Each household's points put a mark, to the nearest centimeter, where the first half would
+have its part of the worth. The bed is cut halfway between the two middle marks, so that both halves
+share the ground that neither needs. Each half then goes on in the same way with its own side.
 
 With n households, the `equal_share` is an nth of a household's points. Its `rounding_allowance` is
 2(n − 1)/n times the worth of its most valuable centimeter, so never more than two such centimeters.
@@ -173,132 +193,40 @@ whatever the `snap_cm`, since 500 would leave Ann less than half of her points. 
   single centimeter. The scrap counts toward its width, so that stretch needn't be shown as `narrow`.
 - A cut that stays near an unusable part hints that a neighbor couldn't spare that ground.
 
-## What's proved
+## What's proved, and what's only tested
 
-**Of the saved data, for every route, including any that's added later** (src/state.stet):
+`stet prove --thorough` proves the following, for beds of any allowed size.
 
-- A closed bed has exactly one stretch for each of its households, and each has usable ground. Every
-  centimeter of the bed is in exactly one stretch, and no stretch leaves the bed.
-- By the points that are saved for a household, its stretch's exact worth plus its allowance is at
-  least an equal share, and its share's figures say so too. If its points are piled on a few
-  centimeters, the allowance can be all of that share.
-- No route saves points for anyone but the caller, for a bed that doesn't list it, or after closing.
-  Someone else can only discard them, along with the household's place on the bed.
-- Only a household adds itself to a bed, and it's listed once. Only the steward removes someone else,
-  replaces the invitation or deletes an open bed. A bed keeps its steward, title and measurements,
-  including `plantable_cm` and `snap_cm`.
-- Only the steward closes a bed, and only with every household's points. No route changes a closed
-  bed, or deletes it while another household's points are on it.
-- No ground goes to a household whose account was deleted before the closing, and nobody joins a bed
-  whose steward's account is gone.
+- **The bed is shared out.** Each household gets one stretch, with some usable ground, and every
+  centimeter is in exactly one stretch.
+- **Everyone gets an equal share, less the allowance,** by the points that were saved for them. A share's
+  worth is true to a millionth of a point, and its allowance to three millionths.
+- **Moving the cuts takes nobody under their floor.** If some fair layout gives everyone `plantable_cm`,
+  no stretch is narrow. Tidying moves a cut only to an unusable part within `snap_cm`, and never makes a
+  stretch narrow, or a narrow one narrower.
+- **Points are sealed.** Nobody else can hand in a household's points. Apart from the stretches, nothing
+  that today's routes under /beds and /households tell anyone else depends on what those points are.
+- **A bed is private to its people.** Only its steward and households are shown it, and joining takes the
+  current invitation. Only the steward replaces that, removes another household or deletes an open bed.
+- **Closing is final.** Only the steward closes a bed, with everyone's points, and its cuts then never
+  change. If the closing names households, just those get ground. An account that was already deleted
+  gets none.
 
-These hold of every change that this version saves. What earlier versions saved isn't checked again.
+The proofs take the server library's sign-in, store and JSON on trust, and don't check what earlier
+versions saved. What's proved of replies is proved of the function behind each route. For most routes,
+it's only tested that the handler passes on the request and sends the answer. The proofs don't rule out
+every panic, or that some other reply gives away an invitation, and they say nothing of the log or of
+how long a reply takes. Whoever runs the server can read its files, which aren't encrypted, and deleted
+points can stay in them for a day.
 
-**Of the figures** (src/exact.stet), on beds of any allowed size:
+`stet test --thorough --scripts` tests the following, which aren't proved from end to end.
 
-- The exact worth in these lists is that of each part's points spread evenly over its usable
-  centimeters, with no rounding.
-- The worth that a household is told is less than a millionth of a point from that. Its allowance is
-  the one described above, rounded up by less than three millionths.
-
-**Of each mark** (src/even_paz.stet): it's at the nearest centimeter by the exact worth, unless it has
-to leave room for the households on one side. A half is rounded up, and a mark in worthless ground goes
-to its far end. How the marks then make the cuts is only tested.
-
-**Of the widening and the tidying** (src/division.stet, src/widening.stet and src/tidying.stet), on beds
-of any allowed size:
-
-- The households keep their order, and nobody's exact worth ends up under their floor.
-- If some fair layout in that order gives everyone `plantable_cm`, nobody's stretch is narrow.
-- With no `snap_cm`, tidying moves no cut. If every stretch is also wide enough, as it always is with
-  no `plantable_cm`, no cut moves at all.
-- Tidying leaves each stretch at least `plantable_cm`, or the width that it would have had with no
-  `snap_cm` if that's less.
-- Tidying moves a cut by at most `snap_cm` usable centimeters, and only to an unusable part, which goes
-  to the later stretch.
-- Widening picks the best fair layout by its three rules.
-- Tidying moves each cut to its nearest unusable part within `snap_cm`, unless one of the three reasons
-  above keeps it where it is.
-
-The last two are proved only of the steps that pick the cuts, and those steps never panic. That the
-saved stretches follow these two rules is only tested.
-
-**Of today's routes:**
-
-- A bed is saved with the length, unusable parts, `plantable_cm` and `snap_cm` that the steward sent,
-  and a household's points are saved as it sent them.
-- Unusable parts pass their check just when they lie on the bed, don't overlap and leave some usable
-  ground. A household's parts pass just when they lie on the bed, don't overlap and each have some.
-- Nobody joins a bed that would then have less than `plantable_cm` for each household.
-- Closing saves the division by the bed's own measurements and its households' saved points.
-- A stretch is shown with its usable centimeters, and as `narrow` just when they're under
-  `plantable_cm`.
-- A bed is only listed or shown to its steward and households. It's shown with the length, unusable
-  parts, `plantable_cm`, `snap_cm`, households and stretches that were saved.
-- Only the steward can ask for a bed's invitation, and joining takes the current one. That no other
-  reply gives it away isn't proved.
-- The invitation is replaced when the steward of an open bed asks for that, or removes someone else.
-  Asking changes nothing else, and returns the one that was saved. That it differs from the earlier
-  ones, so that a removed household can't walk back in, is only tested.
-- A share is the caller's own stretch, appraised by its own points and the bed's number of
-  households. A household that asks for its points is shown its own.
-- The job that follows an account's deletion removes its points and the open beds that it stewards,
-  and takes it off other open beds.
-- If a closing that names households goes through, each of them gets a stretch and nobody else does.
-  Finding a name's account is only tested.
-- No bed is closed by a request that has a query.
-- The steward's closing of an open bed isn't refused, if it has households and all their points, and
-  any names that were sent are exactly theirs. Everyone on it who still has an account gets a stretch.
-
-**Of the accounts** (src/main.stet): no route but `DELETE /me` removes one, and the server library is
-never told to let a new session skip the password. That a wrong or missing password is then refused is
-only tested.
-
-**Of the sealed points** (src/main.stet and src/privacy.stet):
-
-- Saved points are only opened to show a household its own points or share, and to close their bed.
-- No reply to anyone else from a route under /beds or /households depends on what a household's
-  points are, and that includes refusals. The one exception is the stretches that closing works out,
-  which do hint at the points. No such route copies the points anywhere.
-
-**Where the proofs stop:**
-
-- They take the server library's sign-in, store and JSON on trust. Except where it says so above, they
-  don't rule out a panic.
-- Each route has a handler, which passes the request to a function and sends its answer. The lists on
-  today's routes and the sealed points are proved of those functions. That a handler passes on the
-  right request, and sends the answer and nothing more, is fully proved only for GET points and GET
-  share. The other handlers are tested.
-- They say nothing of how long a reply takes, or of the log.
-- Whoever runs the server can read its files, which aren't encrypted, and deleted points can stay in
-  them for a day.
-
-## What's only tested, or checked as it runs
-
-- The cuts are where the method above puts them, ties and halves included. They're compared with a
-  plain model that rounds no worth (src/model.tests), on generated beds of up to 3,000 cm or 200
-  households.
-- The widened cuts are the ones that the model picks by trying every layout, on generated beds from
-  200 cm with two households to 15 cm with six.
-- The tidied cuts are the model's, on all of those beds.
-- Multiplying one household's points moves no cut, on generated beds with and without widening and
-  tidying.
-- The whole server agrees with a plain model of one bed, as people join, leave, hand in points,
-  replace the invitation and close it. It gives others the same replies for generated pairs of sheets
-  that lead to the same cuts.
-- A closing's names are matched to accounts in either case, a mistyped body or a query gets 400, and the
-  refusals come in their order. Named closings are tried against generated comings and goings, and in
-  races.
-- A replaced invitation never works again, since each replacement is random. That's tried after a
-  restart, and with a join that races the replacement.
-- The job that follows an account's deletion does run, even after a crash.
-- The limits on households, beds, unusable parts, `plantable_cm`, `snap_cm` and a sheet's parts each
-  take the last one that's allowed, and refuse the next. The quota of beds is also checked at every
-  write.
-- Strangers can't see or change a bed, and generated sequences of requests get no 500.
-- What was acknowledged survives crashes, power losses and disk faults, even if points race a closing.
-- The largest bed that the limits allow is divided by the built server within a second, with the least
-  `plantable_cm` and the most that leaves room for 200 households, each with a `snap_cm` of 0 and of
-  100, in test/run.stet.
-- Beds that were saved before there was a `plantable_cm` or a `snap_cm` keep their stretches, or close
-  as they would have, in test/old_beds.stet.
+- The saved cuts fall exactly where the rules above put them, and multiplying a household's points
+  moves none. They're compared with a plain model on generated beds, which are small ones for widening.
+- A closing's names are matched to the right accounts, and its refusals come in their order.
+- A replaced invitation never works again, and strangers who try every route can't see or change a bed.
+- A wrong or missing password deletes no account, and a deleted account's points and open beds do go.
+- The limits on beds, households, pages and points take the last value allowed, and refuse the next.
+- What was acknowledged survives crashes, power losses and disk faults, and beds that earlier versions
+  saved keep their stretches or close as they would have.
+- The largest bed that the limits allow is divided within a second.
