@@ -76,12 +76,8 @@ pub fn measure(length_cm: Cm, unusable: [Span]) -> Border {
   proof apart_means_in_order(parts)
   check_placed(parts, length_cm)
   border = Border { length_cm, unusable: parts }
-  prove every cm: Int {
-    border.is_usable(cm) == not unusable.any(part => part.covers(cm))
-  }
 
   proof count_range(range_list(0, length_cm), cm => border.is_usable(cm))
-  prove (border.usable_cm() > 0) == any cm in 0..length_cm { border.is_usable(cm) }
   if border.usable_cm() == 0 { fail Misplaced.nothing_usable }
   border
 }

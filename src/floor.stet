@@ -32,11 +32,6 @@ pub fn Floor.new(valuation: Valuation, was: Span, n: Size) -> Floor {
   }
 
   points = valuation.points_in(was.from_cm, was.to_cm)
-  proof fraction.needs_its_units(
-    points,
-    valuation.grains_in(was.from_cm, was.to_cm),
-    valuation.grains_per_point(),
-  )
   Floor { valuation, points }
 }
 

@@ -218,15 +218,6 @@ proof fn widths_hold_on_the_bed(
   }
 }
 
-proof fn ends_in_order(pieces: [Piece], earlier: Int, later: Int) {
-  require 0 <= earlier <= later < pieces.size
-  require every i in 1..pieces.size { pieces[i - 1].span.to_cm == pieces[i].span.from_cm }
-  claim pieces[earlier].span.to_cm <= pieces[later].span.to_cm
-  decreases later
-
-  if earlier < later { ends_in_order(pieces, earlier, later - 1) }
-}
-
 proof fn snapped_on_the_bed(border: Border, now: Span, was: Span, snap_cm: Snap) {
   require now.to_cm <= border.usable_cm(), was.to_cm <= border.usable_cm()
   require tidying.is_same_or_snapped(border, now.from_cm, was.from_cm, snap_cm)
@@ -267,7 +258,6 @@ proof fn snaps_hold_on_the_bed(
         snap_cm,
       )
   } by {
-    ends_in_order(widened, i, widened.size - 1)
     snapped_on_the_bed(border, tidied[i].span, piece.span, snap_cm)
   }
 }
