@@ -1,6 +1,5 @@
 // What the scenes in this folder share. Each scene runs the real server on a simulated network,
 // disk and clock.
-import arrays
 import json { Json }
 import server/scenarios { Reply, TestClient, anonymous, as_user }
 import ../model
@@ -83,7 +82,8 @@ pub fn hand_in(household: TestClient, bed: Str, sheet: Str) {
 // Has these households sign up, join in order and hand in their sheets. The first is the steward.
 // Returns them and the bed's path.
 pub fn ready_bed<n>(plan: Plan, sheets: [(Str, Text); n]) -> ([TestClient; n], Text) {
-  households = arrays.map(sheets, sheet => sign_up(sheet.0))
+  var households = [anonymous(); n]
+  for i, (name, _) in sheets { households[i] = sign_up(name) }
   bed = mark_out(households[0], households, plan)
   for i, (_, sheet) in sheets { hand_in(households[i], bed, sheet) }
   (households, bed)
